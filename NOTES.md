@@ -1,0 +1,20 @@
+# Notes
+
+## Open questions for the owner
+- **May a diner who excludes nothing be given an ingredient with no recorded contents?** We took
+  "never assumed suitable" at its strictest, so it goes to nobody.
+- **Who goes without when there isn't enough?** We take the orders as a priority list. An earlier
+  meal may be changed to make room for a later one, but is never dropped, even if that would feed two.
+- **May the pantry hold something that has a recipe, such as yesterday's stock?** We refuse that,
+  since nobody knows which substitutes went into it. It has to be recorded as an ingredient, under a
+  name of its own.
+
+## Rules that must always hold
+1. No meal contains anything that its diner excludes, however deeply it's nested, and whoever the
+   batch was first cooked for.
+2. Nobody is served an ingredient with no recorded contents, or anything that has one inside it.
+3. Stock never goes negative: the plan takes no more than the pantry has, or than a batch makes.
+4. Abandoning an alternative returns exactly what it had reserved.
+5. Batches are whole, and a meal is covered in full or is listed as not covered.
+6. Nobody goes without because of a choice that could have been made another way. If the search
+   stops before it knows, the plan says so.
