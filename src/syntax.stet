@@ -1,0 +1,196 @@
+// Reads the recipe language into statements. Names aren't looked up until book.stet.
+import unicode
+import ./quantity { Quantity, Unit }
+
+pub data Place { file: Text, line: Int }
+
+pub Place is Shown {
+  fn text(self) -> Text { "{@file}:{@line}" }
+}
+
+// Something that the cook has to mend before there can be a plan.
+pub data Mistake { place: Place, message: Text }
+
+// Two names are the same if their keys are. `text` is as the cook spelled it.
+pub data Name { text: Text, key: Text, place: Place }
+
+pub data Part { food: Name, quantity: Quantity }
+
+// Alternatives in order of preference, each of which takes all of its parts. `nothing` has none.
+pub type Alternatives = List<List<Part>>
+
+pub type Statement =
+  | ingredient(name: Name, contents: List<Name>)
+  | recipe(name: Name, makes: Quantity, needs: List<Alternatives>)
+  | stock(Part)
+  | diner(name: Name, excludes: List<Name>)
+  | order(diner: Name, meal: Alternatives)
+
+// What an indented line would belong to.
+type Block = closed | recipe | pantry | orders
+
+// A line, or a piece of one. Its words are separated by single spaces.
+type Phrase { text: Text, place: Place }
+
+pub fn parse(file: Str, source: Str) -> List<Statement> {
+  var statements = List<Statement>(), block = Block.closed
+  for index, raw in source.trim_prefix("\u{feff}").lines() {
+    line = tidy_line(raw, Place { file, line: index + 1 }) else continue
+    if raw.chars.first() is some(first) and first.is_space() {
+      parse_indented(line, block, edit statements)
+    } else {
+      block = parse_heading(line, edit statements)
+    }
+  }
+
+  statements
+}
+
+// Returns none for a blank line or a comment.
+fn tidy_line(raw: Str, place: Place) -> Phrase? {
+  var spaced = ""
+  for character in raw.chars {
+    if character != '\t' and character.is_unsafe_to_print() {
+      fail Mistake { place, message: "this line has a control character in it" }
+    }
+
+    spaced.push_char(if character.is_space() { ' ' } else { character })
+  }
+
+  line = Phrase { text: spaced.words().list().join(" "), place }
+  if line.text.is_empty() or line.text.starts_with("#") { return none }
+
+  // A comment that could start anywhere would hide the peanuts in "contains red #40, peanuts".
+  if line.text.has('#') {
+    fail line.mistake("a # can only start a comment on a line of its own")
+  }
+
+  line
+}
+
+fn parse_heading(line: Phrase, edit statements: List<Statement>) -> Block {
+  if line.text == "pantry" { return :pantry }
+  if line.text == "orders" { return :orders }
+
+  (keyword, rest) = line.first_word()
+  match keyword {
+    "plain" => for name in rest.names() { statements.push(:ingredient(name, [])) }
+    "ingredient" => {
+      (name, contents) = rest.around("contains", example: "ingredient butter contains milk, salt")
+      statements.push(:ingredient(name.name(), contents.names()))
+    }
+    "diner" => {
+      (name, foods) = rest.around("excludes", example: "diner Ada excludes nothing")
+      excludes: List<Name> = if foods.text == "nothing" { [] } else { foods.names() }
+      statements.push(:diner(name.name(), excludes))
+    }
+    "recipe" => {
+      (name, size) = rest.around("makes", example: "recipe soup makes 6 portions")
+      (makes, extra) = size.leading_quantity()
+      if not extra.text.is_empty() { fail line.mistake("\"{extra.text}\" isn't a unit") }
+      statements.push(:recipe(name.name(), makes, []))
+      return :recipe
+    }
+    else => fail line.mistake(
+      "expected plain, ingredient, recipe, diner, pantry or orders, or else an indented line"
+    )
+  }
+
+  :closed
+}
+
+fn parse_indented(line: Phrase, block: Block, edit statements: List<Statement>) {
+  (word, rest) = line.first_word()
+  if word == "or" { return continue_last_line(rest, block, edit statements) }
+
+  match block {
+    :closed => fail line.mistake("an indented line belongs under recipe, pantry or orders")
+    :pantry => statements.push(:stock(line.part()))
+    :recipe => {
+      some(:recipe(_, _, needs)) = edit statements.last() else panic("a recipe began this block")
+      needs.push(line.alternatives())
+    }
+    :orders => {
+      (diner, some(meal)) =
+        line.text.cut(':') else fail line.mistake("expected an order such as \"Ada: soup or stew\"")
+      statements.push(:order(line.piece(diner).name(), line.piece(meal).alternatives()))
+    }
+  }
+}
+
+fn continue_last_line(more: Phrase, block: Block, edit statements: List<Statement>) {
+  match edit statements.last() {
+    some(:recipe(_, _, needs)) if block is :recipe and not needs.is_empty() =>
+      needs[needs.size - 1].append(more.alternatives())
+    some(:order(_, meal)) if block is :orders => meal.append(more.alternatives())
+    else => fail more.mistake("there's no line above for this \"or\" to continue")
+  }
+}
+
+fn Phrase.alternatives(self) -> Alternatives {
+  var alternatives: Alternatives = []
+  for alternative in @split(" or ") {
+    alternatives.push(
+      if alternative.text == "nothing" {
+        []
+      } else {
+        alternative.split("+").map(each => each.part())
+      }
+    )
+  }
+
+  alternatives
+}
+
+fn Phrase.part(self) -> Part {
+  if @text.get(0) is not some('0'..='9' | '.' | '-') {
+    return Part { food: @name(), quantity: quantity.one }
+  }
+
+  (wanted, food) = @leading_quantity()
+  Part { food: food.name(), quantity: wanted }
+}
+
+// Returns the quantity, and what follows it.
+fn Phrase.leading_quantity(self) -> (Quantity, Phrase) {
+  (number, after_number) = @first_word()
+  (word, after_word) = after_number.first_word()
+  unit = Unit.from_name(word.lower_ascii())
+  parsed = quantity.parse(number, unit else :portions) else fail @mistake(
+    "\"{number}\" isn't a usable amount: write a number above 0 with at most three decimal "
+      + "places, and a space before its unit"
+  )
+  (parsed, if unit is none { after_number } else { after_word })
+}
+
+fn Phrase.names(self) -> List<Name> { @split(",").map(each => each.name()) }
+
+fn Phrase.name(self) -> Name {
+  if @text.is_empty() { fail @mistake("a name is missing") }
+  for word in @text.words() {
+    if word is "or" | "nothing" or word.bytes.any(byte => byte is ',' | '+' | ':') {
+      fail @mistake("\"{word}\" can't be part of a name")
+    }
+  }
+
+  Name { text: @text, key: unicode.name_key(@text), place: @place }
+}
+
+fn Phrase.first_word(self) -> (Str, Phrase) {
+  (word, rest) = @text.cut(' ')
+  (word, @piece(rest else ""))
+}
+
+fn Phrase.around(self, keyword: Str, example: Str) -> (Phrase, Phrase) {
+  (before, some(after)) =
+    @text.cut_text(" {keyword} ") else fail @mistake("expected a line such as \"{example}\"")
+  (@piece(before), @piece(after))
+}
+
+fn Phrase.split(self, separator: Str) -> List<Phrase> {
+  @text.split_text(separator).map(text => @piece(text))
+}
+
+fn Phrase.piece(self, text: Str) -> Phrase { Phrase { text: text.trim(), place: @place } }
+
+fn Phrase.mistake(self, message: Str) -> Mistake { Mistake { place: @place, message } }

@@ -1,0 +1,78 @@
+fn outline_part(part: Part) -> Text {
+  "<{quantity.show(part.quantity.amount, part.quantity.measure)}>{part.food.key}"
+}
+
+fn outline_need(alternatives: Alternatives) -> Text {
+  alternatives.map(parts => parts.map(outline_part).join("&")).join("|")
+}
+
+fn keys(names: [Name]) -> Text { names.map(name => name.key).join("/") }
+
+fn outline(source: Str) -> Text {
+  parse("day", source)
+    .map(statement => match statement {
+      :ingredient(name, contents) => "ingredient {name.key}({keys(contents)})"
+      :recipe(name, makes, needs) => "recipe {outline_part(Part { food: name, quantity: makes })}({needs.map(outline_need).join(", ")})"
+      :stock(part) => "stock {outline_part(part)}"
+      :diner(name, excludes) => "diner {name.key}({keys(excludes)})"
+      :order(diner, meal) => "order {diner.key}({outline_need(meal)})"
+    })
+    .join("; ")
+}
+
+fn complaint(source: Str) -> Text {
+  _ = parse("day", source) catch mistake { return "{mistake.place}: {mistake.message}" }
+  "accepted"
+}
+
+test "ingredients and diners" {
+  expect outline("plain Leek, sea  salt") == "ingredient leek(); ingredient sea salt()"
+  expect outline("ingredient butter contains milk, salt") == "ingredient butter(milk/salt)"
+  expect outline("diner Mrs Ng excludes milk,egg") == "diner mrs ng(milk/egg)"
+  expect outline("diner Bo excludes nothing") == "diner bo()"
+}
+
+test "a recipe's lines have alternatives, which may go on to the next line" {
+  source = """
+    recipe leek and pea soup makes 6 portions
+      1 l stock
+      # This is saltier.
+        or 2 cube + 1 L water
+
+      5 g mint or nothing
+    """
+  expect outline(source) == "recipe <6>leek and pea soup(<1 l>stock|<2>cube&<1 l>water, <5 g>mint|)"
+}
+
+test "the pantry and the orders, where a bare name means one" {
+  expect outline("pantry\n  0.5 kg leek\norders\n  Ada: soup + 2 roll\n  or stew")
+    == "stock <500 g>leek; order ada(<1>soup&<2>roll|<1>stew)"
+}
+
+test "text from a word processor is read" {
+  expect outline("\u{feff}pantry\r\n\u{a0}2\tsea\u{a0}salt\r\n") == "stock <2>sea salt"
+}
+
+test "part of a list of contents or exclusions is never silently dropped" {
+  expect complaint("ingredient icing contains red #40, peanuts")
+    == "day:1: a # can only start a comment on a line of its own"
+  expect complaint("diner Ada excludes milk\n  peanuts")
+    == "day:2: an indented line belongs under recipe, pantry or orders"
+  expect complaint("diner Ada excludes milk,") == "day:1: a name is missing"
+  expect complaint("diner Ada excludes nothing, milk") == `day:1: "nothing" can't be part of a name`
+  expect complaint(each("diner Ada", "diner Ada excludes"))
+    == `day:1: expected a line such as "diner Ada excludes nothing"`
+  expect complaint("ingredient jam contains").starts_with("day:1: expected a line such as")
+  expect complaint("# old Mac\rplain leek") == "day:1: this line has a control character in it"
+}
+
+test "other mistakes name their line" {
+  expect complaint("pantry\n2 leek").starts_with("day:2: expected plain, ingredient")
+  expect complaint("pantry\n  500g leek").starts_with(`day:2: "500g" isn't a usable amount`)
+  expect complaint("pantry\n  2 kg") == "day:2: a name is missing"
+  expect complaint("recipe soup makes 6 bowls") == `day:1: "bowls" isn't a unit`
+  expect complaint("recipe soup makes 6\n  1 leek or") == `day:2: "or" can't be part of a name`
+  expect complaint("recipe soup makes 6\n  or 1 leek")
+    == `day:2: there's no line above for this "or" to continue`
+  expect complaint("orders\n  Ada soup") == `day:2: expected an order such as "Ada: soup or stew"`
+}
