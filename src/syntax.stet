@@ -1,4 +1,4 @@
-// Reads the recipe language into statements. Names aren't looked up until book.stet.
+// Reads the recipe language into statements. Names aren't looked up until resolve.stet.
 import unicode
 import ./quantity { Quantity, Unit }
 
@@ -13,6 +13,10 @@ pub data Mistake { place: Place, message: Text }
 
 // Two names are the same if their keys are. `text` is as the cook spelled it.
 pub data Name { text: Text, key: Text, place: Place }
+
+pub fn Name.mistake(self, complaint: Str) -> Mistake {
+  Mistake { place: @place, message: "\"{@text}\" {complaint}" }
+}
 
 pub data Part { food: Name, quantity: Quantity }
 

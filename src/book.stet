@@ -1,0 +1,30 @@
+// All that the cook wrote down for the day, with each name replaced by a position in a list.
+import ./quantity { Amount, Measure }
+
+pub type FoodId = Size
+pub type NeedId = Size
+pub type DinerId = Size
+pub type OrderId = Size
+
+pub data Book {
+  foods: List<Food>,  // Each comes after all that it contains or calls for.
+  needs: List<Need>,
+  diners: List<Diner>,
+  orders: List<Order>,
+}
+
+pub data Food { name: Text, kind: Kind, measure: Measure, stock: Amount }
+
+pub type Kind =
+  | unrecorded  // It's mentioned, but nothing says what's in it.
+  | ingredient(contents: List<FoodId>)
+  | recipe(Recipe)
+
+pub data Recipe { makes: Amount, needs: List<NeedId> }
+
+// A line of a recipe, or a meal. Its alternatives are in order of preference.
+pub data Need { alternatives: List<List<Part>> }
+
+pub data Part { food: FoodId, amount: Amount }
+pub data Diner { name: Text, excludes: List<FoodId> }
+pub data Order { diner: DinerId, meal: NeedId }

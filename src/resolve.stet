@@ -1,0 +1,159 @@
+// Turns statements into a Book, and refuses those that are ambiguous or contradict each other.
+import graph
+import ./book { Book, Diner, DinerId, Food, FoodId, Need, NeedId, Order, Part, Recipe }
+import ./quantity { Quantity }
+import ./syntax { Alternatives, Mistake, Name, Place, Statement }
+
+type Builder {
+  built: Book,
+  food_ids: Map<Text, FoodId>,
+  diner_ids: Map<Text, DinerId> = Map(),
+  measured_at: Map<FoodId, Place> = Map(),
+}
+
+pub fn to_book(statements: [Statement]) -> Book {
+  var builder = Builder.new(sorted_foods(statements))
+
+  // Each pass only relies on the ones before it, so the cook may write things in any order.
+  for statement in statements {
+    if statement is :recipe(name, makes, needs) { builder.add_recipe(name, makes, needs) }
+  }
+
+  for statement in statements {
+    if statement is :ingredient(name, contents) { builder.add_ingredient(name, contents) }
+    if statement is :stock(part) { builder.add_stock(part.food, part.quantity) }
+  }
+
+  for statement in statements {
+    if statement is :diner(name, excludes) { builder.add_diner(name, excludes) }
+  }
+
+  for statement in statements {
+    if statement is :order(diner, meal) { builder.add_order(diner, meal) }
+  }
+
+  builder.built
+}
+
+// Returns the food that a statement defines, if any, and the other foods that it brings up.
+fn mentions(statement: Statement) -> (Name?, List<Name>) {
+  match statement {
+    :ingredient(name, contents) => (name, contents)
+    :recipe(name, _, needs) => (name, needs.flat_map(foods_in))
+    :stock(part) => (none, [part.food])
+    :order(_, meal) => (none, foods_in(meal))
+    :diner(_, _) => (none, [])
+  }
+}
+
+fn foods_in(alternatives: Alternatives) -> List<Name> {
+  alternatives.flat_map(parts => parts.map(part => part.food))
+}
+
+// Lists each food once, after everything that goes into it.
+fn sorted_foods(statements: [Statement]) -> List<Name> {
+  var names = Map<Text, Name>(), defined = Set<Text>(), edges = List<(Text, Text)>()
+  for statement in statements {
+    (subject, others) = mentions(statement)
+    for other in others { _ = names.get_or_insert(other.key, other) }
+    name = subject else continue
+    if not defined.add(name.key) {
+      fail name.mistake("is already defined at {names[name.key].place}")
+    }
+
+    names[name.key] = name
+    for other in others { edges.push((name.key, other.key)) }
+  }
+
+  match graph.dependency_order(names.keys(), edges) {
+    :sorted(keys) => keys.map(key => names[key])
+    :cycle(keys) => {
+      first = names[keys[0]]
+      path = keys.map(key => names[key].text).join(" > ")
+      fail first.mistake("is inside itself: {path} > {first.text}")
+    }
+  }
+}
+
+fn Builder.new(names: [Name]) -> Builder {
+  var foods = List<Food>(), food_ids = Map<Text, FoodId>()
+  for id, name in names {
+    foods.push(Food { name: name.text, kind: :unrecorded, measure: :count, stock: 0 })
+    food_ids[name.key] = id
+  }
+
+  Builder { built: Book { foods, needs: [], diners: [], orders: [] }, food_ids }
+}
+
+fn Builder.food(self, name: Name) -> edit Food { @built.foods[@food_ids[name.key]] }
+
+fn Builder.add_recipe(edit self, name: Name, makes: Quantity, lines: [Alternatives]) {
+  batch = @part(name, makes)
+  needs = lines.map(line => @add_need(line))
+  @food(name).kind = :recipe(Recipe { makes: batch.amount, needs })
+}
+
+fn Builder.add_ingredient(edit self, name: Name, contents: [Name]) {
+  for inner in contents { @refuse_recipe(inner) }
+  @food(name).kind = :ingredient(contents.map(inner => @food_ids[inner.key]))
+}
+
+fn Builder.add_stock(edit self, name: Name, donated: Quantity) {
+  @refuse_recipe(name)
+  part = @part(name, donated)
+  edit food = @food(name)
+  food.stock = food.stock.checked_add(part.amount)
+    else fail name.mistake("adds up to more than can be counted")
+}
+
+// Nobody knows which alternatives went into something that was made elsewhere, or on another day.
+fn Builder.refuse_recipe(self, name: Name) {
+  if @food(name).kind is :recipe(_) {
+    fail name.mistake("is a recipe: give the ready-made kind its own name and ingredient line")
+  }
+}
+
+fn Builder.add_diner(edit self, name: Name, excluded: [Name]) {
+  if @diner_ids.has(name.key) { fail name.mistake("already has a diner line") }
+
+  var excludes = List<FoodId>()
+  for food in excluded {
+    // A misspelled exclusion would match nothing, and so protect nobody.
+    if not @food_ids.has(food.key) or @food(food).kind is :unrecorded {
+      fail food.mistake("is excluded but isn't recorded: check its spelling, or list it as plain")
+    }
+
+    excludes.push_unique(@food_ids[food.key])
+  }
+
+  @diner_ids[name.key] = @built.diners.size
+  @built.diners.push(Diner { name: name.text, excludes: excludes.sorted() })
+}
+
+fn Builder.add_order(edit self, name: Name, alternatives: Alternatives) {
+  diner = @diner_ids.get(name.key) else fail name.mistake("has an order but no diner line")
+  meal = @add_need(alternatives)
+  @built.orders.push(Order { diner, meal })
+}
+
+fn Builder.add_need(edit self, written: Alternatives) -> NeedId {
+  alternatives = written.map(parts => parts.map(part => @part(part.food, part.quantity)))
+  @built.needs.push(Need { alternatives })
+  @built.needs.size - 1
+}
+
+// A food's first quantity settles how it's measured, since grams can't be turned into litres.
+fn Builder.part(edit self, name: Name, written: Quantity) -> Part {
+  id = @food_ids[name.key]
+  edit food = @built.foods[id]
+  if not @measured_at.has(id) {
+    @measured_at[id] = name.place
+    food.measure = written.measure
+  } else if food.measure != written.measure {
+    fail name.mistake(
+      "is measured {written.measure.phrase} here, but {food.measure.phrase} at {@measured_at[id]}"
+    )
+  }
+
+  Part { food: id, amount: written.amount }
+}
