@@ -1,0 +1,107 @@
+// The stock, and every reservation that has been made against it.
+import ./book { Food, FoodId, OrderId }
+import ./quantity { Amount }
+
+pub type LotId = Size
+
+// The pantry's stock of one food, or one cooked batch. `since` counts the draws made before it.
+pub data Lot { food: FoodId, size: Amount, since: Size }
+
+pub type Destination = meal(OrderId) | batch(LotId)
+pub data Draw { lot: LotId, amount: Amount, into: Destination }
+
+pub type Ledger {
+  pub readonly lots: List<Lot>,
+  pub readonly left: List<Int>,
+  pub readonly draws: List<Draw>,
+}
+  claim @left.size == @lots.size
+  claim every lot in @lots { lot.since <= @draws.size }
+  claim every id, lot in @lots {
+    every earlier in 0..id { @lots[earlier].since <= lot.since }
+  }
+  claim every at, draw in @draws { draw.lot < @lots.size and @lots[draw.lot].since <= at }
+  // Stock never goes negative.
+  claim every amount in @left { amount >= 0 }
+  // Nothing appears or vanishes.
+  claim every id in 0..@lots.size { @left[id] + drawn(@draws, id) == @lots[id].size }
+
+pub spec fn drawn(draws: [Draw], lot: Int) -> Int {
+  draws.sum(draw => if draw.lot == lot { draw.amount } else { 0 })
+}
+
+// The pantry's lots come first, so an ingredient's FoodId is also the id of its lot.
+pub fn Ledger.new(foods: [Food]) -> Ledger {
+  claim result.draws.is_empty() and result.lots.size == foods.size
+  claim every id, food in foods {
+    result.lots[id].food == id and result.lots[id].size == food.stock
+  }
+
+  Ledger {
+    lots: List.filled_by(foods.size, id => Lot { food: id, size: foods[id].stock, since: 0 }),
+    left: foods.map(food => Int(food.stock)),
+    draws: [],
+  }
+}
+
+pub fn Ledger.add_batch(edit self, food: FoodId, size: Amount) -> LotId {
+  claim result == old @lots.size and @draws == old @draws
+  claim @lots == old @lots + [Lot { food, size, since: @draws.size }]
+
+  @lots.push(Lot { food, size, since: @draws.size })
+  @left.push(size)
+  @lots.size - 1
+}
+
+// Reserves all of the amount, or returns false and reserves nothing.
+pub fn Ledger.reserve(edit self, draw: Draw) -> Bool {
+  require draw.lot < @lots.size
+  claim result == (draw.amount <= (old @left)[draw.lot])
+  claim @lots == old @lots
+  claim @draws == if result { old @draws + [draw] } else { old @draws }
+
+  if draw.amount > @left[draw.lot] { return false }
+  @left[draw.lot] -= draw.amount
+  @draws.push(draw)
+  true
+}
+
+// A moment that the ledger can go back to.
+pub type Mark { lots: Size, draws: Size, pub readonly then: ProofOnly<Ledger> }
+  claim @lots == @then.lots.size and @draws == @then.draws.size
+
+pub fn Ledger.mark(self) -> Mark {
+  claim result.then == self
+
+  Mark { lots: @lots.size, draws: @draws.size, then: proof_only(self) }
+}
+
+// Lots and draws have only been added since `earlier`, which is all that `add_batch` and `reserve`
+// do.
+pub spec fn Ledger.grew_from(self, earlier: Ledger) -> Bool {
+  earlier.lots.size <= @lots.size
+    and earlier.draws.size <= @draws.size
+    and @lots[..earlier.lots.size] == earlier.lots
+    and @draws[..earlier.draws.size] == earlier.draws
+}
+
+pub fn Ledger.rewind(edit self, mark: Mark) {
+  require mark.lots <= @lots.size and mark.draws <= @draws.size
+  require mark.lots == 0 or @lots[mark.lots - 1].since <= mark.draws
+  require mark.lots == @lots.size or @lots[mark.lots].since >= mark.draws
+
+  // Abandoning an alternative returns exactly what it had reserved.
+  claim if (old self).grew_from(mark.then) { self == mark.then }
+
+  while @draws.size > mark.draws {
+    invariant mark.draws <= @draws.size <= old @draws.size and @draws == (old @draws)[..@draws.size]
+    invariant @left.size == @lots.size and every amount in @left { amount >= 0 }
+    invariant every id in 0..@lots.size { @left[id] + drawn(@draws, id) == @lots[id].size }
+
+    draw = @draws.pop() else panic("there are more draws than at the mark")
+    @left[draw.lot] += draw.amount
+  }
+
+  @lots.truncate(mark.lots)
+  @left.truncate(mark.lots)
+}
