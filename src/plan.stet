@@ -1,0 +1,26 @@
+// Decides which orders are covered, and how.
+import ./book { Book, OrderId }
+import ./search { Draft, Kitchen, Outcome }
+
+pub data Plan { draft: Draft, uncovered: List<OrderId> }
+
+// Takes the orders as a priority list. Making room for one may change earlier meals, but never
+// drops them.
+pub fn make(day: Book) -> Plan {
+  kitchen = Kitchen.new(day)
+  var draft = Draft.new(day), uncovered = List<OrderId>()
+  for order in 0..day.orders.size {
+    match admit(kitchen, draft, order) {
+      :found(larger) => draft = larger
+      :no_way => uncovered.push(order)
+    }
+  }
+
+  Plan { draft, uncovered }
+}
+
+fn admit(kitchen: Kitchen, draft: Draft, order: OrderId) -> Outcome {
+  outcome = search.extend(kitchen, draft, [order])
+  if outcome is :found(_) { return outcome }
+  search.extend(kitchen, Draft.new(kitchen.day), draft.served + [order])
+}

@@ -1,0 +1,78 @@
+import ./helpers { book_of }
+import ./ledger { Destination, Ledger }
+
+fn sources(day: Book, stock: Ledger, into: Destination) -> Text {
+  var names = List<Text>()
+  for draw in stock.draws.filter(each => each.into == into) {
+    food = day.foods[stock.lots[draw.lot].food]
+    inside = if food.kind is :recipe(_) { "({sources(day, stock, :batch(draw.lot))})" } else { "" }
+    names.push(food.name + inside)
+  }
+
+  names.join(" ")
+}
+
+const regulars = """
+  plain milk, oil, leek, rice, egg
+  ingredient butter contains milk
+  diner Ada excludes nothing
+  diner Bo excludes milk
+  diner Cy excludes egg
+
+  """
+
+// Each order's meal, with what went into each batch in brackets.
+fn meals(source: Str) -> List<Text> {
+  day = book_of(regulars + source)
+  made = make(day)
+  List.filled_by(day.orders.size, order => sources(day, made.draft.stock, :meal(order)))
+}
+
+const soup = "recipe soup makes 2\n  1 leek\n  1 butter or 1 oil\n"
+
+fn day_of(recipes: Str, pantry: Str, orders: Str) -> List<Text> {
+  meals("{recipes}\npantry\n {pantry.replace(",", "\n")}\norders\n {orders.replace(",", "\n")}")
+}
+
+test "the first alternative that's suitable and in stock is taken" {
+  expect day_of(soup, "leek, butter, oil", "Ada: soup") == ["soup(leek butter)"]
+  expect day_of(soup, "leek, oil", "Ada: soup") == ["soup(leek oil)"]
+  expect day_of(soup, "leek, butter, oil", "Bo: soup") == ["soup(leek oil)"]
+  expect day_of(soup, "leek, butter, rice", "Bo: soup or rice") == ["rice"]
+}
+
+test "an unrecorded ingredient is passed over, even for a diner who excludes nothing" {
+  expect day_of("", "tin, rice", "Ada: tin or rice, Ada: tin") == ["rice", ""]
+}
+
+test "an abandoned alternative and an uncovered meal leave their stock for others" {
+  expect day_of(soup, "leek, rice", "Ada: soup or rice, Ada: leek + egg, Bo: leek")
+    == ["rice", "", "leek"]
+}
+
+test "an earlier meal is changed for a later diner, but is never dropped" {
+  expect day_of("", "egg, rice", "Ada: rice or egg, Cy: rice or egg, Bo: egg")
+    == ["egg", "rice", ""]
+}
+
+test "a nested batch is cooked another way, so that two dishes can share it" {
+  recipes = soup + "recipe pie makes 1\n  1 soup\nrecipe risotto makes 1\n  1 soup\n  1 rice"
+  expect day_of(recipes, "leek, butter, oil, rice", "Ada: pie, Bo: risotto")
+    == ["pie(soup(leek oil))", "risotto(soup(leek oil) rice)"]
+}
+
+test "leftovers don't go to someone who excludes what's deep inside them" {
+  recipes = soup + "recipe pie makes 2\n  1 soup"
+  expect day_of(recipes, "leek, butter", "Ada: pie, Bo: pie or soup, Cy: pie")
+    == ["pie(soup(leek butter))", "", "pie(soup(leek butter))"]
+}
+
+test "leftovers are saved for the diner who can't eat any other batch" {
+  expect day_of(soup, "2 leek, butter, oil", "Bo: soup, Ada: soup, Bo: soup")
+    == ["soup(leek oil)", "soup(leek butter)", "soup(leek oil)"]
+}
+
+test "only whole batches are cooked" {
+  expect day_of(soup, "1.5 leek, 1.5 oil", "Ada: 3 soup") == [""]
+  expect day_of(soup, "2 leek, butter, oil", "Ada: 3 soup") == ["soup(leek butter) soup(leek oil)"]
+}
