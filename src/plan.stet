@@ -1,8 +1,14 @@
 // Decides which orders are covered, and how.
+import ./audit
 import ./book { Book, OrderId }
 import ./search { Draft, Kitchen, Outcome }
 
-pub data Plan { draft: Draft, uncovered: List<OrderId> }
+pub type Plan {
+  pub readonly day: Book,
+  pub readonly draft: Draft,
+  pub readonly uncovered: List<OrderId>,
+}
+  claim audit.is_safe(@day, @draft.stock)
 
 // Takes the orders as a priority list. Making room for one may change earlier meals, but never
 // drops them.
@@ -16,7 +22,8 @@ pub fn make(day: Book) -> Plan {
     }
   }
 
-  Plan { draft, uncovered }
+  if not audit.passes(day, draft.stock) { panic("the search never serves an unsuitable meal") }
+  Plan { day, draft, uncovered }
 }
 
 fn admit(kitchen: Kitchen, draft: Draft, order: OrderId) -> Outcome {

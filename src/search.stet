@@ -41,14 +41,18 @@ pub data Decision { fork: Fork, into: Destination, branch: Size }
 
 pub type Fork =
   | alternative(NeedId)  // Which alternative to take. The branch is its position as written.
-  | share(Share)  // How much to take from a batch.
+  | share(Share)         // How much to take from a batch.
 
 pub data Share { batch: LotId, wanted: Amount, most: Amount, is_fresh: Bool }
 
 // Leftovers may be passed over, since a later diner might be unable to eat any other batch.
-fn Share.branch_count(self) -> Size { if @is_fresh { 1 } else { 2 } }
+fn Share.branch_count(self) -> Size {
+  if @is_fresh { 1 } else { 2 }
+}
 
-fn Share.amount(self, branch: Size) -> Amount { if branch == 0 { @most } else { 0 } }
+fn Share.amount(self, branch: Size) -> Amount {
+  if branch == 0 { @most } else { 0 }
+}
 
 pub type Outcome = found(Draft) | no_way
 

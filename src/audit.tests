@@ -1,0 +1,37 @@
+import ./helpers { book_of, food_id }
+
+// Audits a pie for Ada, whose pastry was made with this fat.
+fn passes_with(fat: Str, excludes: Str) -> Bool {
+  day = book_of("""
+    plain milk, oil
+    ingredient butter contains milk
+    ingredient spread contains oil, emulsifier
+    recipe pastry makes 1
+    recipe pie makes 1
+    pantry
+      1 butter
+      1 oil
+      1 spread
+    diner Bo excludes oil, milk
+    diner Ada excludes {excludes}
+    orders
+      Ada: pie
+    """)
+  var stock = Ledger.new(day.foods)
+  pie = stock.add_batch(food_id(day, "pie"), 1)
+  pastry = stock.add_batch(food_id(day, "pastry"), 1)
+  expect stock.reserve(Draw { lot: pie, amount: 1, into: :meal(0) })
+  expect stock.reserve(Draw { lot: pastry, amount: 1, into: :batch(pie) })
+  expect stock.reserve(Draw { lot: food_id(day, fat), amount: 1, into: :batch(pastry) })
+  passes(day, stock)
+}
+
+test "a meal is judged by its own diner's exclusions" {
+  expect passes_with("oil", excludes: "milk")
+  expect passes_with("butter", excludes: "nothing")
+}
+
+test "something excluded or unrecorded is found, however it got in" {
+  expect not passes_with("butter", excludes: each("milk", "butter", "pastry", "pie"))
+  expect not passes_with("spread", excludes: "nothing")
+}
