@@ -1,0 +1,141 @@
+// Writes a plan out for the cook.
+import unicode
+import ./book { Book, FoodId, Part }
+import ./ledger { Destination, Draw, LotId }
+import ./plan { Plan }
+import ./quantity { Amount }
+
+type Report {
+  plan: read Plan,
+  day: read Book,
+  batch_numbers: Map<LotId, Int>,  // In cooking order.
+}
+
+pub fn write(made: Plan) -> Text {
+  report = Report { plan: made, day: made.day, batch_numbers: number_batches(made) }
+  total = made.day.orders.size.with_noun("meal", "meals")
+  "Covered {made.draft.served.size} of {total}.\n"
+    + section("NOT COVERED", report.uncovered())
+    + section("BATCHES, in cooking order", report.batches())
+    + section("MEALS, each only from the batch that's named", report.meals())
+    + section("PICKING LIST", report.picking_list())
+    + section("LEFTOVERS", report.leftovers())
+    + section("NO RECORDED CONTENTS, so used in no meal", report.unrecorded())
+}
+
+// The book lists each recipe after those that it calls for, which makes that a cooking order.
+fn number_batches(made: Plan) -> Map<LotId, Int> {
+  lots = made.draft.stock.lots
+  first = made.day.foods.size
+  batches = List.filled_by(lots.size - first, offset => LotId(first + offset))
+  var numbers = Map<LotId, Int>()
+  for at, batch in batches.sorted_by(lot => lots[lot].food) { numbers[batch] = at + 1 }
+  numbers
+}
+
+fn Report.uncovered(self) -> Text {
+  var text = ""
+  for id in @plan.uncovered {
+    order = @day.orders[id]
+    wanted = @day.needs[order.meal].alternatives.map(parts => @names(parts)).join(" or ")
+    text += "{@day.diners[order.diner].name}: {wanted}\n"
+  }
+
+  text
+}
+
+fn Report.batches(self) -> Text {
+  var text = ""
+  for batch, number in @batch_numbers {
+    lot = @plan.draft.stock.lots[batch]
+    text += "Batch {number}: {@day.foods[lot.food].name}, makes {@amount(lot.food, lot.size)}\n"
+
+    var rows = List<List<Text>>()
+    for draw in @draws_into(:batch(batch)) { rows.push([@drawn_amount(draw), @source(draw.lot)]) }
+    text += indent(unicode.format_table(rows, [:right]))
+    for note in @substitutions(:batch(batch)) { text += "  * {note}\n" }
+  }
+
+  text
+}
+
+fn Report.meals(self) -> Text {
+  var rows = List<List<Text>>()
+  for order in @plan.draft.served.sorted() {
+    servings = @draws_into(:meal(order)).map(draw => "{@drawn_amount(draw)} {@source(draw.lot)}")
+    rows.push([@day.diners[@day.orders[order].diner].name, joined(servings)])
+    for note in @substitutions(:meal(order)) { rows.push(["", "* {note}"]) }
+  }
+
+  unicode.format_table(rows, [])
+}
+
+fn Report.picking_list(self) -> Text {
+  var rows = List<List<Text>>()
+  for id, food in @day.foods {
+    left = @plan.draft.stock.left[id]
+    if left == food.stock { continue }
+    rows.push([@amount(id, food.stock - left), food.name, "leaves {@amount(id, left)}"])
+  }
+
+  unicode.format_table(rows.sorted_by(row => unicode.name_key(row[1])), [:right])
+}
+
+fn Report.leftovers(self) -> Text {
+  stock = @plan.draft.stock
+  var rows = List<List<Text>>()
+  for batch, _ in @batch_numbers {
+    if stock.left[batch] == 0 { continue }
+    rows.push([@amount(stock.lots[batch].food, stock.left[batch]), @source(batch)])
+  }
+
+  unicode.format_table(rows, [:right])
+}
+
+fn Report.unrecorded(self) -> Text {
+  names = @day.foods.filter(food => food.kind is :unrecorded).map(food => "{food.name}\n")
+  names.sorted_by(name => unicode.name_key(name)).join("")
+}
+
+fn Report.substitutions(self, into: Destination) -> List<Text> {
+  var notes = List<Text>()
+  for decision in @plan.draft.decisions {
+    if decision.branch == 0 or decision.into != into { continue }
+    :alternative(need) = decision.fork else continue
+    alternatives = @day.needs[need].alternatives
+    notes.push("{@names(alternatives[decision.branch])} instead of {@names(alternatives[0])}")
+  }
+
+  notes
+}
+
+fn Report.draws_into(self, into: Destination) -> List<Draw> {
+  @plan.draft.stock.draws.filter(draw => draw.into == into)
+}
+
+fn Report.source(self, lot: LotId) -> Text {
+  name = @day.foods[@plan.draft.stock.lots[lot].food].name
+  if @batch_numbers.get(lot) is some(number) { "{name} (batch {number})" } else { name }
+}
+
+fn Report.drawn_amount(self, draw: Draw) -> Text {
+  @amount(@plan.draft.stock.lots[draw.lot].food, draw.amount)
+}
+
+fn Report.amount(self, food: FoodId, amount: Amount) -> Text {
+  quantity.show(amount, @day.foods[food].measure)
+}
+
+fn Report.names(self, parts: [Part]) -> Text {
+  joined(parts.map(part => @day.foods[part.food].name))
+}
+
+fn joined(parts: [Text]) -> Text {
+  if parts.is_empty() { "nothing" } else { parts.join(" + ") }
+}
+
+fn section(title: Str, body: Str) -> Text {
+  if body.is_empty() { "" } else { "\n{title}\n{indent(body)}" }
+}
+
+fn indent(text: Str) -> Text { text.lines().map(line => "  {line}\n").join("") }
