@@ -1,7 +1,8 @@
 // Decides which orders are covered, and how.
 import ./audit
 import ./book { Book, OrderId }
-import ./search { Draft, Kitchen, Outcome }
+import ./kitchen { Kitchen }
+import ./search { Draft, Outcome }
 
 pub type Plan {
   pub readonly day: Book,

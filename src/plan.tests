@@ -1,5 +1,7 @@
+import ./book { FoodId, NeedId }
 import ./helpers { book_of }
 import ./ledger { Destination, Ledger }
+import ./model { World }
 
 fn sources(day: Book, stock: Ledger, into: Destination) -> Text {
   var names = List<Text>()
@@ -75,4 +77,54 @@ test "leftovers are saved for the diner who can't eat any other batch" {
 test "only whole batches are cooked" {
   expect day_of(soup, "1.5 leek, 1.5 oil", "Ada: 3 soup") == [""]
   expect day_of(soup, "2 leek, butter, oil", "Ada: 3 soup") == ["soup(leek butter) soup(leek oil)"]
+}
+
+test "a helping is split between batches when that's the only way to feed everyone" {
+  rolls = "recipe roll makes 2\n  1 butter or 1 egg"
+  expect day_of(rolls, "butter, egg", "Ada: 2 roll, Bo: roll, Cy: roll")
+    == ["roll(butter) roll(egg)", "roll(egg)", "roll(butter)"]
+}
+
+// What went into a batch or a meal is exactly one alternative of each of these needs.
+fn expect_made_as_written(made: Plan, into: Destination, needs: [NeedId]) {
+  var decided = List<NeedId>(), owed = Map<FoodId, Int>()
+  for decision in made.draft.decisions.filter(each => each.into == into) {
+    :alternative(need) = decision.fork else continue
+    decided.push(need)
+    for part in made.day.needs[need].alternatives[decision.branch] {
+      owed.get_or_insert(part.food, 0) += part.amount
+    }
+  }
+
+  for draw in made.draft.stock.draws.filter(each => each.into == into) {
+    owed.get_or_insert(made.draft.stock.lots[draw.lot].food, 0) -= draw.amount
+  }
+
+  expect decided == needs and owed.all((_, amount) => amount == 0)
+}
+
+// Nothing is missing from a batch or a meal, and nothing is still held by an abandoned one.
+fn expect_exact(made: Plan) {
+  for id, order in made.day.orders {
+    is_covered = not made.uncovered.has(id)
+    expect made.draft.served.count(served => served == id) == if is_covered { 1 } else { 0 }
+    needs: List<NeedId> = if is_covered { [order.meal] } else { [] }
+    expect_made_as_written(made, :meal(id), needs)
+  }
+
+  stock = made.draft.stock
+  expect not stock.draws.any(draw => draw.into is :batch(lot) and lot >= stock.lots.size)
+  for batch in made.day.foods.size..stock.lots.size {
+    :recipe(recipe) = made.day.foods[stock.lots[batch].food].kind else panic("it has no recipe")
+    expect stock.lots[batch].size == recipe.makes and stock.left[batch] < recipe.makes
+    expect_made_as_written(made, :batch(batch), recipe.needs)
+  }
+}
+
+test "a small day covers just the orders that the model can" (seed: u64) {
+  set_time_limit(120s)
+  world = World.new(seed)
+  made = make(book_of(world.source()))
+  expect made.uncovered.map(order => Int(order)) == world.uncovered()
+  expect_exact(made)
 }

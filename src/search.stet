@@ -4,28 +4,9 @@
 // why the choices are on a stack of their own, and not on the call stack.
 import bitset { BitSet }
 import ./book { Book, FoodId, NeedId, OrderId, Part, Recipe }
-import ./diet
+import ./kitchen { Kitchen }
 import ./ledger { Destination, Draw, Ledger, LotId, Mark }
 import ./quantity { Amount }
-
-// The book, and what's worked out from it once for all searches.
-pub type Kitchen {
-  pub day: Book,
-  forbidden: List<BitSet>,  // For each diner, the foods that they can't be given.
-}
-
-pub fn Kitchen.new(day: Book) -> Kitchen {
-  Kitchen { day, forbidden: day.diners.map(diner => forbidden_foods(day, diner.excludes)) }
-}
-
-fn forbidden_foods(day: Book, excludes: [FoodId]) -> BitSet {
-  var forbidden = BitSet.new()
-  for food, is_allowed in diet.allowed_foods(day.foods, excludes) {
-    if not is_allowed { forbidden.add(food) }
-  }
-
-  forbidden
-}
 
 // A plan for some of the orders.
 pub data Draft {
@@ -43,15 +24,14 @@ pub type Fork =
   | alternative(NeedId)  // Which alternative to take. The branch is its position as written.
   | share(Share)         // How much to take from a batch.
 
-pub data Share { batch: LotId, wanted: Amount, most: Amount, is_fresh: Bool }
+pub data Share { batch: LotId, wanted: Amount, least: Amount, most: Amount, grain: Amount }
 
-// Leftovers may be passed over, since a later diner might be unable to eat any other batch.
-fn Share.branch_count(self) -> Size {
-  if @is_fresh { 1 } else { 2 }
-}
+fn Share.branch_count(self) -> Int { (@most - @least) / @grain + 1 }
 
+// As much as possible is tried first. Taking less saves some for a later diner, who might be unable
+// to eat any other batch.
 fn Share.amount(self, branch: Size) -> Amount {
-  if branch == 0 { @most } else { 0 }
+  if branch == 0 { @most } else { @least + (branch - 1) * @grain }
 }
 
 pub type Outcome = found(Draft) | no_way
@@ -169,7 +149,9 @@ fn Draft.foods_in(self, batch: LotId) -> BitSet {
 
 fn Search.choose_share(edit self, batch: LotId, wanted: Amount, into: Destination, is_fresh: Bool) {
   most = min(wanted, @draft.stock.left[batch])
-  @choose(:share(Share { batch, wanted, most, is_fresh }), into)
+  grain = @kitchen.grains[@draft.stock.lots[batch].food]
+  least = if is_fresh { grain } else { 0 }
+  @choose(:share(Share { batch, wanted, least, most, grain }), into)
 }
 
 fn Search.choose(edit self, fork: Fork, into: Destination) {
@@ -215,7 +197,7 @@ fn Search.back_up(edit self) -> Bool {
   false
 }
 
-fn Search.branch_count(self, fork: Fork) -> Size {
+fn Search.branch_count(self, fork: Fork) -> Int {
   match fork {
     :alternative(need) => @kitchen.day.needs[need].alternatives.size
     :share(share) => share.branch_count()
