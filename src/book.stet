@@ -25,6 +25,8 @@ pub data Recipe { makes: Amount, needs: List<NeedId> }
 // A line of a recipe, or a meal. Its alternatives are in order of preference.
 pub data Need { alternatives: List<List<Part>> }
 
+pub fn Need.all_parts(self) -> List<Part> { @alternatives.flat_map(parts => parts) }
+
 pub data Part { food: FoodId, amount: Amount }
 pub data Diner { name: Text, excludes: List<FoodId> }
 pub data Order { diner: DinerId, meal: NeedId }

@@ -8,6 +8,8 @@ pub type Kitchen {
   pub readonly day: Book,
   // For each diner, the foods that they can't be given.
   pub readonly forbidden: List<BitSet>,
+  // For each food, itself and all that any of its alternatives might call for, at any depth.
+  pub readonly reach: List<BitSet>,
   // For each food, the largest amount that divides all its quantities. Sharing a batch out more
   // finely than that never helps.
   pub readonly grains: List<Amount>,
@@ -15,7 +17,7 @@ pub type Kitchen {
 
 pub fn Kitchen.new(day: Book) -> Kitchen {
   forbidden = day.diners.map(diner => forbidden_foods(day, diner.excludes))
-  Kitchen { day, forbidden, grains: grains_of(day) }
+  Kitchen { day, forbidden, reach: reach_of(day), grains: grains_of(day) }
 }
 
 fn forbidden_foods(day: Book, excludes: [FoodId]) -> BitSet {
@@ -27,6 +29,22 @@ fn forbidden_foods(day: Book, excludes: [FoodId]) -> BitSet {
   forbidden
 }
 
+fn reach_of(day: Book) -> List<BitSet> {
+  var reach = List<BitSet>()
+  for id, food in day.foods {
+    var foods = BitSet.of([id])
+    if food.kind is :recipe(recipe) {
+      for need in recipe.needs {
+        for part in day.needs[need].all_parts() { foods.add_all(reach[part.food]) }
+      }
+    }
+
+    reach.push(foods)
+  }
+
+  reach
+}
+
 fn grains_of(day: Book) -> List<Amount> {
   var grains = List<Amount>()
   for food in day.foods {
@@ -34,9 +52,7 @@ fn grains_of(day: Book) -> List<Amount> {
   }
 
   for need in day.needs {
-    for parts in need.alternatives {
-      for part in parts { grains[part.food] = grains[part.food].gcd(part.amount) }
-    }
+    for part in need.all_parts() { grains[part.food] = grains[part.food].gcd(part.amount) }
   }
 
   grains

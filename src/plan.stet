@@ -19,7 +19,7 @@ pub fn make(day: Book) -> Plan {
   for order in 0..day.orders.size {
     match admit(kitchen, draft, order) {
       :found(larger) => draft = larger
-      :no_way => uncovered.push(order)
+      :no_way(_) => uncovered.push(order)
     }
   }
 

@@ -128,3 +128,14 @@ test "a small day covers just the orders that the model can" (seed: u64) {
   expect made.uncovered.map(order => Int(order)) == world.uncovered()
   expect_exact(made)
 }
+
+test "a shortage jumps back over the choices that had nothing to do with it" {
+  orders = "Ada: butter or oil" + ", Ada: rice or egg".repeat(60) + ", Cy: butter"
+  served = day_of("", "butter, oil, 60 rice, 60 egg", orders)
+  expect served.join(" ") == "oil " + "rice ".repeat(60) + "butter"
+}
+
+test "a long recipe isn't retried in every way when its last line can't be met" {
+  feast = "recipe feast makes 1\n" + "  1 rice or 1 egg\n".repeat(60) + "  1 leek"
+  expect day_of(feast, "oil, 60 rice, 60 egg", "Ada: feast or oil") == ["oil"]
+}

@@ -34,13 +34,25 @@ fn Share.amount(self, branch: Size) -> Amount {
   if branch == 0 { @most } else { @least + (branch - 1) * @grain }
 }
 
-pub type Outcome = found(Draft) | no_way
+// The foods that caused a dead end. It would still be one if all other foods were unlimited, and
+// suited everybody.
+pub data Blame { short: BitSet = BitSet.new(), refused: BitSet = BitSet.new() }
+
+fn Blame.add_all(edit self, other: Blame) {
+  @short.add_all(other.short)
+  @refused.add_all(other.refused)
+}
+
+fn Blame.has_any(self, foods: BitSet) -> Bool { @short.has_any(foods) or @refused.has_any(foods) }
+
+pub type Outcome = found(Draft) | no_way(Blame)
 
 // Finds the first way, in order of preference, to add all of these orders to a draft.
 pub fn extend(kitchen: Kitchen, take draft: Draft, orders: [OrderId]) -> Outcome {
   var search = Search { kitchen, orders, draft }
   while search.next_task() is some(task) {
-    if not search.perform(task) and not search.back_up() { return :no_way }
+    var blame = search.perform(task) else continue
+    if not search.back_up(edit blame) { return :no_way(blame) }
   }
 
   search.draft.served.extend(orders)
@@ -59,7 +71,13 @@ type Task { goal: Goal, into: Destination }
 type Agenda = empty | next(Task, rest: Frozen<Agenda>)
 
 // A decision, and all that's needed to go back and make it differently.
-type Choice { decision: Decision, mark: Mark, agenda: Frozen<Agenda>, begun: Size }
+type Choice {
+  decision: Decision,
+  mark: Mark,
+  agenda: Frozen<Agenda>,
+  begun: Size,
+  blame: Blame,  // Why its other branches were ruled out.
+}
 
 type Search {
   kitchen: read Kitchen,
@@ -85,13 +103,13 @@ fn Search.do_next(edit self, goal: Goal, into: Destination) {
   @agenda = Frozen.of(Agenda.next(Task { goal, into }, @agenda))
 }
 
-// What the diner whose order is being evaluated can't be given.
-fn Search.forbidden(self) -> read BitSet {
-  @kitchen.forbidden[@kitchen.day.orders[@orders[@begun - 1]].diner]
+// What can't be given to the diner whose order was the last of `begun` to be started.
+fn Search.forbidden(self, begun: Size) -> read BitSet {
+  @kitchen.forbidden[@kitchen.day.orders[@orders[begun - 1]].diner]
 }
 
-// Returns false at a dead end.
-fn Search.perform(edit self, task: Task) -> Bool {
+// Returns none if it went well, and what's to blame at a dead end.
+fn Search.perform(edit self, task: Task) -> Blame? {
   match task.goal {
     :meet(need) => @choose(:alternative(need), task.into)
     :supply(part, first_lot) => return @supply(part, first_lot, task.into)
@@ -101,29 +119,29 @@ fn Search.perform(edit self, task: Task) -> Bool {
     }
   }
 
-  true
+  none
 }
 
-fn Search.supply(edit self, part: Part, first_lot: LotId, into: Destination) -> Bool {
-  if @forbidden().has(part.food) { return false }
+fn Search.supply(edit self, part: Part, first_lot: LotId, into: Destination) -> Blame? {
+  if @forbidden(@begun).has(part.food) { return Blame { refused: BitSet.of([part.food]) } }
 
-  :recipe(recipe) = @kitchen.day.foods[part.food].kind
-    else return @draft.stock.reserve(Draw { lot: part.food, amount: part.amount, into })
+  :recipe(recipe) = @kitchen.day.foods[part.food].kind else {
+    if @draft.stock.reserve(Draw { lot: part.food, amount: part.amount, into }) { return none }
+    return Blame { short: BitSet.of([part.food]) }
+  }
 
-  if @find_leftovers(part.food, first_lot) is some(batch) {
+  if @draft.find_leftovers(part.food, first_lot) is some(batch) {
     @choose_share(batch, part.amount, into, is_fresh: false)
   } else {
     @start_batch(recipe, part, into)
   }
 
-  true
+  none
 }
 
-fn Search.find_leftovers(self, food: FoodId, first_lot: LotId) -> LotId? {
-  stock = @draft.stock
-  for lot in first_lot..stock.lots.size {
-    if stock.left[lot] == 0 or stock.lots[lot].food != food { continue }
-    if not @draft.made_from[lot].has_any(@forbidden()) { return lot }
+fn Draft.find_leftovers(self, food: FoodId, first_lot: LotId) -> LotId? {
+  for lot in first_lot..@stock.lots.size {
+    if @stock.left[lot] > 0 and @stock.lots[lot].food == food { return lot }
   }
 
   none
@@ -148,15 +166,20 @@ fn Draft.foods_in(self, batch: LotId) -> BitSet {
 }
 
 fn Search.choose_share(edit self, batch: LotId, wanted: Amount, into: Destination, is_fresh: Bool) {
-  most = min(wanted, @draft.stock.left[batch])
+  var refused = @draft.made_from[batch]
+  refused.retain_all(@forbidden(@begun))
+
+  // The only share of an unsuitable batch is none of it. That still goes on the stack, so that a
+  // dead end can be blamed on how the batch was cooked.
+  most = if refused.is_empty() { min(wanted, @draft.stock.left[batch]) } else { 0 }
   grain = @kitchen.grains[@draft.stock.lots[batch].food]
   least = if is_fresh { grain } else { 0 }
-  @choose(:share(Share { batch, wanted, least, most, grain }), into)
+  @choose(:share(Share { batch, wanted, least, most, grain }), into, Blame { refused })
 }
 
-fn Search.choose(edit self, fork: Fork, into: Destination) {
+fn Search.choose(edit self, fork: Fork, into: Destination, take blame: Blame = Blame {}) {
   decision = Decision { fork, into, branch: 0 }
-  @follow(Choice { decision, mark: @draft.stock.mark(), agenda: @agenda, begun: @begun })
+  @follow(Choice { decision, mark: @draft.stock.mark(), agenda: @agenda, begun: @begun, blame })
 }
 
 fn Search.follow(edit self, take choice: Choice) {
@@ -181,20 +204,47 @@ fn Search.take_share(edit self, share: Share, amount: Amount, into: Destination)
   }
 }
 
-// Abandons choices, latest first, until one has a branch left to follow. Returns false if none has.
-fn Search.back_up(edit self) -> Bool {
+// Abandons choices, latest first, until one has another branch that could help, and follows that.
+// Returns false if none has, and then `blame` covers all that was tried.
+fn Search.back_up(edit self, edit blame: Blame) -> Bool {
   while @choices.pop() is some(choice) {
+    if not @has_part_in(choice, blame) { continue }
+    blame.add_all(choice.blame)
     branch = choice.decision.branch + 1
-    if branch == @branch_count(choice.decision.fork) { continue }
+    if branch == @branch_count(choice.decision.fork) or not @could_help(choice, blame) { continue }
 
     @draft.stock.rewind(choice.mark)
     @agenda = choice.agenda
     @begun = choice.begun
-    @follow(Choice { ..choice, decision: Decision { ..choice.decision, branch } })
+    decision = Decision { ..choice.decision, branch }
+    @follow(Choice { ..choice, decision, blame })
     return true
   }
 
   false
+}
+
+// A branch that can't involve any of the blamed foods took nothing that was missed. Jumping over
+// such choices keeps a shortage of butter from retrying everybody's vegetables.
+fn Search.has_part_in(self, choice: Choice, blame: Blame) -> Bool {
+  match choice.decision.fork {
+    :alternative(need) => {
+      parts = @kitchen.day.needs[need].alternatives[choice.decision.branch]
+      parts.any(part => blame.has_any(@kitchen.reach[part.food]))
+    }
+    :share(share) => blame.has_any(@reach_of(share.batch))
+  }
+}
+
+// Taking less of a batch only helps if this diner could have one that somebody else was refused.
+fn Search.could_help(self, choice: Choice, blame: Blame) -> Bool {
+  :share(share) = choice.decision.fork else return true
+  blame.refused.iter()
+    .any(food => @reach_of(share.batch).has(food) and not @forbidden(choice.begun).has(food))
+}
+
+fn Search.reach_of(self, batch: LotId) -> read BitSet {
+  @kitchen.reach[@draft.stock.lots[batch].food]
 }
 
 fn Search.branch_count(self, fork: Fork) -> Int {
