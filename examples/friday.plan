@@ -2,6 +2,7 @@ Covered 8 of 9 meals.
 
 NOT COVERED
   Flo: leek soup or lentil pie
+    excluded: potato
 
 BATCHES, in cooking order
   Batch 1: stock, makes 2 l

@@ -30,3 +30,9 @@ pub fn Need.all_parts(self) -> List<Part> { @alternatives.flat_map(parts => part
 pub data Part { food: FoodId, amount: Amount }
 pub data Diner { name: Text, excludes: List<FoodId> }
 pub data Order { diner: DinerId, meal: NeedId }
+
+// The orders are for the same meal, and their diners exclude the same foods.
+pub fn Book.are_alike(self, first: OrderId, second: OrderId) -> Bool {
+  (a, b) = (@orders[first], @orders[second])
+  @needs[a.meal] == @needs[b.meal] and @diners[a.diner].excludes == @diners[b.diner].excludes
+}

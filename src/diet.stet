@@ -56,6 +56,18 @@ pub fn allowed_foods(foods: [Food], excludes: [FoodId]) -> List<Bool> {
   allowed
 }
 
+// Follows the contents of a food that isn't allowed, down to one that's excluded or unrecorded.
+pub fn trace_refusal(foods: [Food], excludes: [FoodId], refused: FoodId) -> List<FoodId> {
+  allowed = allowed_foods(foods, excludes)
+  var path: List<FoodId> = [refused], food = refused
+  while not excludes.has(food) and foods[food].kind is :ingredient(contents) {
+    food = contents.first_where(part => not allowed[part]) else panic("a refusal has a cause")
+    path.push(food)
+  }
+
+  path
+}
+
 // Nothing excluded or unrecorded is inside an allowed food, however deeply it's nested.
 pub proof fn allowed_throughout(
   foods: [Food],

@@ -1,4 +1,4 @@
-// anotherway FILE...
+// anotherway [--effort N] FILE...
 import cli
 import io
 import system
@@ -11,6 +11,7 @@ import ./syntax { Mistake, Statement }
 // 1 if some aren't, 2 if a file can't be read or has a mistake, and 3 if the plan can't be printed.
 data Options {
   files: Files,  // ingredients, recipes, diners, the pantry and orders, split up as you like
+  effort: plan.Effort = 1,  // search N times as hard before giving up on a meal
 }
 
 type Files = List<cli.File> where it.size > 0
@@ -39,7 +40,7 @@ fn main() -> u8 {
     }
   }
 
-  made = plan.make(day)
+  made = plan.make(day, options.effort)
   io.write_stdout(report.write(made)) catch e { return complain(3, "the plan is incomplete: {e}") }
   if made.uncovered.is_empty() { 0 } else { 1 }
 }

@@ -2,33 +2,87 @@
 import ./audit
 import ./book { Book, OrderId }
 import ./kitchen { Kitchen }
-import ./search { Draft, Outcome }
+import ./search { Blame, Draft, Outcome }
+
+// How many steps a search may take without getting any further, at an effort of 1.
+const patience = 100_000
+
+// Multiplies the work that's done for an order before giving up on it.
+pub type Effort = u32 where it >= 1
+
+pub data Miss {
+  order: OrderId,
+  blame: Blame = Blame {},
+  is_certain: Bool,  // Every way of changing the earlier meals was ruled out.
+}
 
 pub type Plan {
   pub readonly day: Book,
   pub readonly draft: Draft,
-  pub readonly uncovered: List<OrderId>,
+  pub readonly uncovered: List<Miss>,
 }
   claim audit.is_safe(@day, @draft.stock)
 
 // Takes the orders as a priority list. Making room for one may change earlier meals, but never
 // drops them.
-pub fn make(day: Book) -> Plan {
+pub fn make(day: Book, effort: Effort = 1) -> Plan {
   kitchen = Kitchen.new(day)
-  var draft = Draft.new(day), uncovered = List<OrderId>()
-  for order in 0..day.orders.size {
-    match admit(kitchen, draft, order) {
-      :found(larger) => draft = larger
-      :no_way(_) => uncovered.push(order)
-    }
-  }
+  var planner = Planner { kitchen, effort, draft: Draft.new(day) }
+  for order in 0..day.orders.size { planner.admit(order) }
+  uncovered = planner.explain_misses()
 
+  draft = planner.draft
   if not audit.passes(day, draft.stock) { panic("the search never serves an unsuitable meal") }
   Plan { day, draft, uncovered }
 }
 
-fn admit(kitchen: Kitchen, draft: Draft, order: OrderId) -> Outcome {
-  outcome = search.extend(kitchen, draft, [order])
-  if outcome is :found(_) { return outcome }
-  search.extend(kitchen, Draft.new(kitchen.day), draft.served + [order])
+type Planner { kitchen: read Kitchen, effort: Effort, draft: Draft, missed: List<Miss> = [] }
+
+fn Planner.admit(edit self, order: OrderId) {
+  if @missed.first_where(miss => @kitchen.day.are_alike(miss.order, order)) is some(earlier) {
+    return @missed.push(Miss { ..earlier, order })
+  }
+
+  match @find_room(order) {
+    :found(larger) => @draft = larger
+    :no_way(_) => @missed.push(Miss { order, is_certain: true })
+    :gave_up => @missed.push(Miss { order, is_certain: false })
+  }
+}
+
+fn Planner.find_room(self, order: OrderId) -> Outcome {
+  added = @extend(@draft, [order])
+  if added is :found(_) { return added }
+
+  // There's no point in changing other meals for one that the whole pantry couldn't make.
+  alone = @try_alone(order)
+  if alone is :no_way(_) { return alone }
+
+  @extend(Draft.new(@kitchen.day), @draft.served + [order])
+}
+
+// Finds why the whole pantry can't make each missed order, or else why what's left of it can't.
+fn Planner.explain_misses(edit self) -> List<Miss> {
+  var uncovered = List<Miss>()
+  for miss in @missed {
+    if @try_alone(miss.order) is :no_way(blame) {
+      uncovered.push(Miss { ..miss, blame })
+      continue
+    }
+
+    match @extend(@draft, [miss.order]) {
+      // A later change made room that its own search didn't find.
+      :found(larger) => @draft = larger
+      :no_way(blame) => uncovered.push(Miss { ..miss, blame })
+      :gave_up => uncovered.push(miss)
+    }
+  }
+
+  uncovered
+}
+
+fn Planner.try_alone(self, order: OrderId) -> Outcome { @extend(Draft.new(@kitchen.day), [order]) }
+
+fn Planner.extend(self, draft: Draft, orders: [OrderId]) -> Outcome {
+  search.extend(@kitchen, draft, orders, patience * Int(@effort))
 }

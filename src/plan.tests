@@ -106,7 +106,7 @@ fn expect_made_as_written(made: Plan, into: Destination, needs: [NeedId]) {
 // Nothing is missing from a batch or a meal, and nothing is still held by an abandoned one.
 fn expect_exact(made: Plan) {
   for id, order in made.day.orders {
-    is_covered = not made.uncovered.has(id)
+    is_covered = not made.uncovered.any(miss => miss.order == id)
     expect made.draft.served.count(served => served == id) == if is_covered { 1 } else { 0 }
     needs: List<NeedId> = if is_covered { [order.meal] } else { [] }
     expect_made_as_written(made, :meal(id), needs)
@@ -125,7 +125,7 @@ test "a small day covers just the orders that the model can" (seed: u64) {
   set_time_limit(120s)
   world = World.new(seed)
   made = make(book_of(world.source()))
-  expect made.uncovered.map(order => Int(order)) == world.uncovered()
+  expect made.uncovered.map(miss => Int(miss.order)) == world.uncovered()
   expect_exact(made)
 }
 
@@ -138,4 +138,16 @@ test "a shortage jumps back over the choices that had nothing to do with it" {
 test "a long recipe isn't retried in every way when its last line can't be met" {
   feast = "recipe feast makes 1\n" + "  1 rice or 1 egg\n".repeat(60) + "  1 leek"
   expect day_of(feast, "oil, 60 rice, 60 egg", "Ada: feast or oil") == ["oil"]
+}
+
+test "a meal that the whole pantry couldn't make is ruled out without changing the others" {
+  // This day once kept the search busy for minutes.
+  made = make(book_of(World.new(763).source()))
+  expect made.uncovered.map(miss => (miss.order, miss.is_certain)) == [(4, true)]
+}
+
+test "a search that gives up says so, and more effort takes it further" {
+  day = book_of(regulars + "recipe drop makes 1\norders\n  Ada: 60000 drop")
+  expect make(day).uncovered == [Miss { order: 0, is_certain: false }]
+  expect make(day, effort: 2).uncovered.is_empty()
 }

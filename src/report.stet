@@ -1,6 +1,7 @@
 // Writes a plan out for the cook.
 import unicode
-import ./book { Book, FoodId, Part }
+import ./book { Book, Diner, FoodId, Part }
+import ./diet
 import ./ledger { Destination, Draw, LotId }
 import ./plan { Plan }
 import ./quantity { Amount }
@@ -35,13 +36,27 @@ fn number_batches(made: Plan) -> Map<LotId, Int> {
 
 fn Report.uncovered(self) -> Text {
   var text = ""
-  for id in @plan.uncovered {
-    order = @day.orders[id]
+  for miss in @plan.uncovered {
+    order = @day.orders[miss.order]
+    diner = @day.diners[order.diner]
     wanted = @day.needs[order.meal].alternatives.map(parts => @names(parts)).join(" or ")
-    text += "{@day.diners[order.diner].name}: {wanted}\n"
+    text += "{diner.name}: {wanted}\n"
+
+    for food in miss.blame.refused.iter() { text += "  {@refusal(diner, food)}\n" }
+    short = miss.blame.short.list().map(food => @day.foods[food].name)
+    if not short.is_empty() { text += "  not enough: {short.sorted().join(", ")}\n" }
+    if not miss.is_certain {
+      text += "  not every way was tried: a higher --effort may find one\n"
+    }
   }
 
   text
+}
+
+fn Report.refusal(self, diner: Diner, food: FoodId) -> Text {
+  path = diet.trace_refusal(@day.foods, diner.excludes, food)
+  reason = if diner.excludes.has(path[path.size - 1]) { "excluded" } else { "no recorded contents" }
+  "{reason}: {path.reversed().map(id => @day.foods[id].name).join(", in ")}"
 }
 
 fn Report.batches(self) -> Text {

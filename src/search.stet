@@ -45,12 +45,22 @@ fn Blame.add_all(edit self, other: Blame) {
 
 fn Blame.has_any(self, foods: BitSet) -> Bool { @short.has_any(foods) or @refused.has_any(foods) }
 
-pub type Outcome = found(Draft) | no_way(Blame)
+pub type Outcome = found(Draft) | no_way(Blame) | gave_up
 
-// Finds the first way, in order of preference, to add all of these orders to a draft.
-pub fn extend(kitchen: Kitchen, take draft: Draft, orders: [OrderId]) -> Outcome {
+// Finds the first way, in order of preference, to add all of these orders to a draft. Gives up
+// after `patience` steps in a row that reach no further order.
+pub fn extend(kitchen: Kitchen, take draft: Draft, orders: [OrderId], patience: Int) -> Outcome {
   var search = Search { kitchen, orders, draft }
+  var furthest = 0, steps = 0
   while search.next_task() is some(task) {
+    if search.begun > furthest {
+      furthest = search.begun
+      steps = 0
+    }
+
+    if steps >= patience { return :gave_up }
+    steps += 1
+
     var blame = search.perform(task) else continue
     if not search.back_up(edit blame) { return :no_way(blame) }
   }
