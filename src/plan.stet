@@ -2,10 +2,15 @@
 import ./audit
 import ./book { Book, OrderId }
 import ./kitchen { Kitchen }
-import ./search { Blame, Draft, Outcome }
+import ./ranking { Ranking }
+import ./search { Blame, Draft, Outcome, Stall, Strategy }
 
 // How many steps a search may take without getting any further, at an effort of 1.
-const patience = 100_000
+const long_patience = 100_000
+const short_patience = 1_000
+
+// How many times to start the day again for one order, at an effort of 1.
+const restarts = 100
 
 // Multiplies the work that's done for an order before giving up on it.
 pub type Effort = u32 where it >= 1
@@ -27,7 +32,8 @@ pub type Plan {
 // drops them.
 pub fn make(day: Book, effort: Effort = 1) -> Plan {
   kitchen = Kitchen.new(day)
-  var planner = Planner { kitchen, effort, draft: Draft.new(day) }
+  var planner = Planner { kitchen, effort, ranking: Ranking.new(day), draft: Draft.new(day) }
+
   for order in 0..day.orders.size { planner.admit(order) }
   uncovered = planner.explain_misses()
 
@@ -36,7 +42,13 @@ pub fn make(day: Book, effort: Effort = 1) -> Plan {
   Plan { day, draft, uncovered }
 }
 
-type Planner { kitchen: read Kitchen, effort: Effort, draft: Draft, missed: List<Miss> = [] }
+type Planner {
+  kitchen: read Kitchen,
+  effort: Effort,
+  ranking: Ranking,
+  draft: Draft,
+  missed: List<Miss> = [],
+}
 
 fn Planner.admit(edit self, order: OrderId) {
   if @missed.first_where(miss => @kitchen.day.are_alike(miss.order, order)) is some(earlier) {
@@ -46,11 +58,11 @@ fn Planner.admit(edit self, order: OrderId) {
   match @find_room(order) {
     :found(larger) => @draft = larger
     :no_way(_) => @missed.push(Miss { order, is_certain: true })
-    :gave_up => @missed.push(Miss { order, is_certain: false })
+    :gave_up(_) => @missed.push(Miss { order, is_certain: false })
   }
 }
 
-fn Planner.find_room(self, order: OrderId) -> Outcome {
+fn Planner.find_room(edit self, order: OrderId) -> Outcome {
   added = @extend(@draft, [order])
   if added is :found(_) { return added }
 
@@ -58,7 +70,29 @@ fn Planner.find_room(self, order: OrderId) -> Outcome {
   alone = @try_alone(order)
   if alone is :no_way(_) { return alone }
 
-  @extend(Draft.new(@kitchen.day), @draft.served + [order])
+  sequence = @draft.served + [order]
+  together = @extend(Draft.new(@kitchen.day), sequence)
+  if together is :gave_up(stall) { @restart(sequence, stall) } else { together }
+}
+
+// On a large day, backing up one choice at a time never reaches the early ones. So this starts
+// again, several times. Each time it plans first for whoever was left short, and is more sparing
+// with what they lacked.
+fn Planner.restart(edit self, take sequence: List<OrderId>, take stall: Stall) -> Outcome {
+  var thrifty = @ranking
+  for _ in 0..restarts * Int(@effort) {
+    thrifty.spare(@kitchen.day, stall.short.list())
+    sequence.retain(order => order != stall.order)
+    sequence.insert(0, stall.order)
+
+    strategy = Strategy { ranking: thrifty, patience: short_patience }
+    outcome = search.extend(@kitchen, Draft.new(@kitchen.day), sequence, strategy)
+    if outcome is :found(_) { @ranking = thrifty }
+    :gave_up(next_stall) = outcome else return outcome
+    stall = next_stall
+  }
+
+  :gave_up(stall)
 }
 
 // Finds why the whole pantry can't make each missed order, or else why what's left of it can't.
@@ -74,7 +108,7 @@ fn Planner.explain_misses(edit self) -> List<Miss> {
       // A later change made room that its own search didn't find.
       :found(larger) => @draft = larger
       :no_way(blame) => uncovered.push(Miss { ..miss, blame })
-      :gave_up => uncovered.push(miss)
+      :gave_up(_) => uncovered.push(miss)
     }
   }
 
@@ -84,5 +118,6 @@ fn Planner.explain_misses(edit self) -> List<Miss> {
 fn Planner.try_alone(self, order: OrderId) -> Outcome { @extend(Draft.new(@kitchen.day), [order]) }
 
 fn Planner.extend(self, draft: Draft, orders: [OrderId]) -> Outcome {
-  search.extend(@kitchen, draft, orders, patience * Int(@effort))
+  strategy = Strategy { ranking: @ranking, patience: long_patience * Int(@effort) }
+  search.extend(@kitchen, draft, orders, strategy)
 }

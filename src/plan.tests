@@ -151,3 +151,22 @@ test "a search that gives up says so, and more effort takes it further" {
   expect make(day).uncovered == [Miss { order: 0, is_certain: false }]
   expect make(day, effort: 2).uncovered.is_empty()
 }
+
+test "a large day is moved to the dish that goes further" {
+  recipes = "recipe pie makes 4\n  1 leek\n  1 butter or 1 oil\nrecipe broth makes 8\n  1 leek"
+  orders = ["Ada: pie or broth"; 80].join(", ")
+  expect day_of(recipes, "10 leek, 5 butter, 5 oil", orders) == List.filled(80, "broth(leek)")
+}
+
+test "diners who are scattered through a large day get the one batch that suits them" {
+  big_soup = soup.replace("makes 2", "makes 6")
+  orders = List.filled(6, "Ada: soup, ".repeat(9) + "Bo: soup").join(", ")
+  for at, meal in day_of(big_soup, "10 leek, 9 butter, oil", orders) {
+    expect meal == if at % 10 == 9 { "soup(leek oil)" } else { "soup(leek butter)" }
+  }
+}
+
+test "when a large day runs out, it's the last orders that go without" {
+  served = day_of(soup, "20 leek, 10 butter, 10 oil", ["Ada: soup"; 50].join(", "))
+  for at, meal in served { expect meal.is_empty() == (at >= 40) }
+}

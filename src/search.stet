@@ -7,6 +7,7 @@ import ./book { Book, FoodId, NeedId, OrderId, Part, Recipe }
 import ./kitchen { Kitchen }
 import ./ledger { Destination, Draw, Ledger, LotId, Mark }
 import ./quantity { Amount }
+import ./ranking { Ranking }
 
 // A plan for some of the orders.
 pub data Draft {
@@ -45,23 +46,40 @@ fn Blame.add_all(edit self, other: Blame) {
 
 fn Blame.has_any(self, foods: BitSet) -> Bool { @short.has_any(foods) or @refused.has_any(foods) }
 
-pub type Outcome = found(Draft) | no_way(Blame) | gave_up
+// The order that a search never got past, and the foods that it ran short of.
+pub data Stall { order: OrderId, short: BitSet }
 
-// Finds the first way, in order of preference, to add all of these orders to a draft. Gives up
-// after `patience` steps in a row that reach no further order.
-pub fn extend(kitchen: Kitchen, take draft: Draft, orders: [OrderId], patience: Int) -> Outcome {
-  var search = Search { kitchen, orders, draft }
-  var furthest = 0, steps = 0
+pub type Outcome = found(Draft) | no_way(Blame) | gave_up(Stall)
+
+pub data Strategy {
+  ranking: read Ranking,
+  patience: Int,  // How many steps in a row may be taken without reaching a further order.
+}
+
+// Finds the first way, by the strategy's ranking, to add all of these orders to a draft.
+pub fn extend(
+  kitchen: Kitchen,
+  take draft: Draft,
+  orders: [OrderId],
+  strategy: Strategy,
+) -> Outcome {
+  var search = Search { kitchen, orders, strategy, draft }
+  var furthest = 0, steps = 0, short = BitSet.new()
   while search.next_task() is some(task) {
     if search.begun > furthest {
       furthest = search.begun
       steps = 0
+      short.clear()
     }
 
-    if steps >= patience { return :gave_up }
+    if steps >= strategy.patience {
+      return :gave_up(Stall { order: orders[furthest - 1], short })
+    }
+
     steps += 1
 
     var blame = search.perform(task) else continue
+    if search.begun == furthest { short.add_all(blame.short) }
     if not search.back_up(edit blame) { return :no_way(blame) }
   }
 
@@ -83,6 +101,7 @@ type Agenda = empty | next(Task, rest: Frozen<Agenda>)
 // A decision, and all that's needed to go back and make it differently.
 type Choice {
   decision: Decision,
+  attempt: Size = 0,  // How many other branches have been tried.
   mark: Mark,
   agenda: Frozen<Agenda>,
   begun: Size,
@@ -92,6 +111,7 @@ type Choice {
 type Search {
   kitchen: read Kitchen,
   orders: [OrderId],
+  strategy: Strategy,
   draft: Draft,
   begun: Size = 0,  // How many of the orders have been started.
   agenda: Frozen<Agenda> = Frozen.of(Agenda.empty),
@@ -188,7 +208,7 @@ fn Search.choose_share(edit self, batch: LotId, wanted: Amount, into: Destinatio
 }
 
 fn Search.choose(edit self, fork: Fork, into: Destination, take blame: Blame = Blame {}) {
-  decision = Decision { fork, into, branch: 0 }
+  decision = Decision { fork, into, branch: @branch(fork, 0) }
   @follow(Choice { decision, mark: @draft.stock.mark(), agenda: @agenda, begun: @begun, blame })
 }
 
@@ -220,14 +240,14 @@ fn Search.back_up(edit self, edit blame: Blame) -> Bool {
   while @choices.pop() is some(choice) {
     if not @has_part_in(choice, blame) { continue }
     blame.add_all(choice.blame)
-    branch = choice.decision.branch + 1
-    if branch == @branch_count(choice.decision.fork) or not @could_help(choice, blame) { continue }
+    attempt = choice.attempt + 1
+    if attempt == @branch_count(choice.decision.fork) or not @could_help(choice, blame) { continue }
 
     @draft.stock.rewind(choice.mark)
     @agenda = choice.agenda
     @begun = choice.begun
-    decision = Decision { ..choice.decision, branch }
-    @follow(Choice { ..choice, decision, blame })
+    decision = Decision { ..choice.decision, branch: @branch(choice.decision.fork, attempt) }
+    @follow(Choice { ..choice, decision, attempt, blame })
     return true
   }
 
@@ -255,6 +275,10 @@ fn Search.could_help(self, choice: Choice, blame: Blame) -> Bool {
 
 fn Search.reach_of(self, batch: LotId) -> read BitSet {
   @kitchen.reach[@draft.stock.lots[batch].food]
+}
+
+fn Search.branch(self, fork: Fork, attempt: Size) -> Size {
+  if fork is :alternative(need) { @strategy.ranking.branch(need, attempt) } else { attempt }
 }
 
 fn Search.branch_count(self, fork: Fork) -> Int {
