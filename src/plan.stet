@@ -35,6 +35,7 @@ pub fn make(day: Book, effort: Effort = 1) -> Plan {
   var planner = Planner { kitchen, effort, ranking: Ranking.new(day), draft: Draft.new(day) }
 
   for order in 0..day.orders.size { planner.admit(order) }
+  if planner.ranking.is_sparing() { planner.restore_preferences() }
   uncovered = planner.explain_misses()
 
   draft = planner.draft
@@ -93,6 +94,38 @@ fn Planner.restart(edit self, take sequence: List<OrderId>, take stall: Stall) -
   }
 
   :gave_up(stall)
+}
+
+// Sparing a food everywhere saves more of it than was needed. This gives each decision in turn the
+// most preferred alternative that still lets the rest of the day be finished.
+fn Planner.restore_preferences(edit self) {
+  // Earlier orders get first pick, unless the day only works with someone moved ahead of them.
+  if @replan(@draft.served.sorted(), settled: []) is some(in_order) { @draft = in_order }
+
+  var at: Size = 0
+  while at < @draft.decisions.size {
+    if @improve(at) is some(better) { @draft = better }
+    at += 1
+  }
+}
+
+fn Planner.improve(self, at: Size) -> Draft? {
+  decision = @draft.decisions[at]
+  if decision.fork is not :alternative(_) { return none }
+
+  for preferred in 0..decision.branch {
+    var settled = @draft.decisions[..at].map(earlier => earlier.branch)
+    settled.push(preferred)
+    if @replan(@draft.served, settled) is some(better) { return better }
+  }
+
+  none
+}
+
+fn Planner.replan(self, sequence: [OrderId], take settled: List<Size>) -> Draft? {
+  strategy = Strategy { ranking: @ranking, patience: short_patience * Int(@effort), settled }
+  outcome = search.extend(@kitchen, Draft.new(@kitchen.day), sequence, strategy)
+  if outcome is :found(draft) { draft } else { none }
 }
 
 // Finds why the whole pantry can't make each missed order, or else why what's left of it can't.

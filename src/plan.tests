@@ -170,3 +170,10 @@ test "when a large day runs out, it's the last orders that go without" {
   served = day_of(soup, "20 leek, 10 butter, 10 oil", ["Ada: soup"; 50].join(", "))
   for at, meal in served { expect meal.is_empty() == (at >= 40) }
 }
+
+test "no more diners are moved from their first choice than have to be" {
+  recipes = "recipe pie makes 4\n  1 leek\n  1 butter or 1 oil\nrecipe broth makes 8\n  1 leek"
+  orders = ["Ada: pie or broth"; 80].join(", ")
+  expect day_of(recipes, "12 leek, 5 butter, 5 oil", orders)
+    == List<Text>.filled(16, "pie(leek butter)") + List<Text>.filled(64, "broth(leek)")
+}

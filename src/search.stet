@@ -54,6 +54,7 @@ pub type Outcome = found(Draft) | no_way(Blame) | gave_up(Stall)
 pub data Strategy {
   ranking: read Ranking,
   patience: Int,  // How many steps in a row may be taken without reaching a further order.
+  settled: List<Size> = [],  // The branches that the first choices have to take.
 }
 
 // Finds the first way, by the strategy's ranking, to add all of these orders to a draft.
@@ -208,7 +209,8 @@ fn Search.choose_share(edit self, batch: LotId, wanted: Amount, into: Destinatio
 }
 
 fn Search.choose(edit self, fork: Fork, into: Destination, take blame: Blame = Blame {}) {
-  decision = Decision { fork, into, branch: @branch(fork, 0) }
+  branch = @strategy.settled.get(@choices.size) else @branch(fork, 0)
+  decision = Decision { fork, into, branch }
   @follow(Choice { decision, mark: @draft.stock.mark(), agenda: @agenda, begun: @begun, blame })
 }
 
@@ -237,7 +239,7 @@ fn Search.take_share(edit self, share: Share, amount: Amount, into: Destination)
 // Abandons choices, latest first, until one has another branch that could help, and follows that.
 // Returns false if none has, and then `blame` covers all that was tried.
 fn Search.back_up(edit self, edit blame: Blame) -> Bool {
-  while @choices.pop() is some(choice) {
+  while @choices.size > @strategy.settled.size and @choices.pop() is some(choice) {
     if not @has_part_in(choice, blame) { continue }
     blame.add_all(choice.blame)
     attempt = choice.attempt + 1
