@@ -18,3 +18,19 @@
 5. Batches are whole, and a meal is covered in full or is listed as not covered.
 6. Nobody goes without because of a choice that could have been made another way. If the search
    stops before it knows, the plan says so.
+
+## Other rules
+- Names ignore case and extra spaces, but not plurals. Keywords are in lower case.
+- A name can't have `,`, `+`, `:`, `#`, or the word `or` or `nothing` in it.
+- Pantry lines for the same food add up.
+- Each food is measured one way throughout: by count, by weight or by volume.
+- One line of a batch takes one alternative in full, and is never half butter and half oil.
+  Different batches may take different alternatives, and a helping may come from several batches.
+- Covering a meal matters more than any preference. After that, all of an earlier order's
+  preferences, down to its garnish, come before a later order's. On a large, tight day, a diner who
+  would otherwise go short may get first pick.
+- An order that ends in `or nothing` is optional, and counts as covered even if it gets nothing.
+- The first mistake stops the run, with its file and line. Mistakes include defining a food or a
+  diner twice, a food that's inside itself, an order with no `diner` line, an exclusion of something
+  unrecorded, and an ingredient that lists a recipe among its contents.
+- Excluding a recipe excludes that preparation, but not its ingredients or a ready-made version.
