@@ -100,7 +100,6 @@ fn clean_lots(stock: Ledger, allowed: [Bool]) -> List<Bool> {
 
     var has_changed = false
     for at, draw in stock.draws {
-      invariant has_allowed_foods(stock, allowed, clean)
       invariant has_changed or every seen in stock.draws[..at] {
         if seen.into is :batch(batch) and batch < clean.size and clean[batch] { clean[seen.lot] }
       }

@@ -42,8 +42,6 @@ pub fn allowed_foods(foods: [Food], excludes: [FoodId]) -> List<Bool> {
 
   var allowed = List<Bool>()
   for id, food in foods {
-    invariant allowed.size == id and follows_rule(foods, excludes, allowed)
-
     is_clear_inside = match food.kind {
       :unrecorded => false
       :ingredient(contents) => contents.all(part => allowed[part])

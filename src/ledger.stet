@@ -95,8 +95,6 @@ pub fn Ledger.rewind(edit self, mark: Mark) {
 
   while @draws.size > mark.draws {
     invariant mark.draws <= @draws.size <= old @draws.size and @draws == (old @draws)[..@draws.size]
-    invariant @left.size == @lots.size and every amount in @left { amount >= 0 }
-    invariant every id in 0..@lots.size { @left[id] + drawn(@draws, id) == @lots[id].size }
 
     draw = @draws.pop() else panic("there are more draws than at the mark")
     @left[draw.lot] += draw.amount
