@@ -12,7 +12,8 @@
 ## Rules that must always hold
 1. No meal contains anything that its diner excludes, however deeply it's nested, and whoever the
    batch was first cooked for.
-2. Nobody is served an ingredient with no recorded contents, or anything that has one inside it.
+2. Nobody is served an ingredient with no recorded contents, or anything that has one inside it. A
+   recipe with no lines has no recorded contents.
 3. Stock never goes negative: the plan takes no more than the pantry has, or than a batch makes.
 4. Abandoning an alternative returns exactly what it had reserved.
 5. Batches are whole, and a meal is covered in full or is listed as not covered.

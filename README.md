@@ -49,7 +49,8 @@ There are leeks for only one batch, so it's made with oil, and Mr Bo can share i
 stay on the shelf, because nothing says what's in them.
 
 - **Contents.** A `plain` ingredient contains only itself. Anything without a `plain`, `ingredient`
-  or `recipe` line is served to nobody, and nor is anything that contains it.
+  or `recipe` line is served to nobody. Nor is a recipe with no lines, or anything that contains
+  one of these.
 - **Exclusions** name recorded ingredients or recipes. Only your records count, so to exclude a
   group, write `plain dairy` and `ingredient milk contains dairy`.
 - **Alternatives** are separated by `or`, which may start a new line. `+` joins things that are

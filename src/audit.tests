@@ -7,7 +7,9 @@ fn passes_with(fat: Str, excludes: Str) -> Bool {
     ingredient butter contains milk
     ingredient spread contains oil, emulsifier
     recipe pastry makes 1
+      oil or butter or spread
     recipe pie makes 1
+      pastry
     pantry
       1 butter
       1 oil
@@ -34,4 +36,12 @@ test "a meal is judged by its own diner's exclusions" {
 test "something excluded or unrecorded is found, however it got in" {
   expect not passes_with("butter", excludes: each("milk", "butter", "pastry", "pie"))
   expect not passes_with("spread", excludes: "nothing")
+}
+
+test "a batch of a recipe with no lines is found" {
+  day = book_of("recipe soup makes 4\ndiner Ada excludes nothing\norders\n  Ada: soup")
+  var stock = Ledger.new(day.foods)
+  soup = stock.add_batch(food_id(day, "soup"), 4000)
+  expect stock.reserve(Draw { lot: soup, amount: 1000, into: :meal(0) })
+  expect not passes(day, stock)
 }

@@ -15,6 +15,15 @@ pub data Book {
 
 pub data Food { name: Text, kind: Kind, measure: Measure, stock: Amount }
 
+// A recipe with no lines says no more about what's in it than a bare name does.
+pub fn Food.is_recorded(self) -> Bool {
+  match @kind {
+    :unrecorded => false
+    :ingredient(_) => true
+    :recipe(recipe) => not recipe.needs.is_empty()
+  }
+}
+
 pub type Kind =
   | unrecorded  // It's mentioned, but nothing says what's in it.
   | ingredient(contents: List<FoodId>)

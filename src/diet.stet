@@ -16,6 +16,7 @@ pub spec fn contains(foods: [Food], outer: Int, inner: Int, depth: Int) -> Bool 
 pub spec fn is_harmless(foods: [Food], excludes: [FoodId], id: Int) -> Bool {
   0 <= id < foods.size
     and foods[id].kind is not :unrecorded
+    and not (foods[id].kind is :recipe(recipe) and recipe.needs.size == 0)
     and every excluded in excludes { excluded != id }
 }
 
@@ -35,20 +36,19 @@ spec fn contents_are_allowed(food: Food, allowed: [Bool]) -> Bool {
   }
 }
 
-// Has a flag for each food. A recipe is allowed unless it's excluded by name, since what's in a
-// batch depends on the alternatives that were taken for it.
+// Has a flag for each food. A recipe with lines is allowed unless it's excluded by name, since
+// what's in a batch depends on the alternatives that were taken for it.
 pub fn allowed_foods(foods: [Food], excludes: [FoodId]) -> List<Bool> {
   claim result.size == foods.size and follows_rule(foods, excludes, result)
 
   var allowed = List<Bool>()
   for id, food in foods {
     is_clear_inside = match food.kind {
-      :unrecorded => false
       :ingredient(contents) => contents.all(part => allowed[part])
-      :recipe(_) => true
+      :unrecorded | :recipe(_) => true
     }
 
-    allowed.push(is_clear_inside and not excludes.has(id))
+    allowed.push(food.is_recorded() and is_clear_inside and not excludes.has(id))
   }
 
   allowed

@@ -47,6 +47,11 @@ test "an unrecorded ingredient is passed over, even for a diner who excludes not
   expect day_of("", "tin, rice", "Ada: tin or rice, Ada: tin") == ["rice", ""]
 }
 
+test "a recipe with no lines is passed over, and so is a dish that needs it" {
+  recipes = "recipe soup makes 4\nrecipe pie makes 1\n  1 soup\n  1 leek"
+  expect day_of(recipes, "leek, rice", "Ada: soup, Ada: pie, Ada: soup or rice") == ["", "", "rice"]
+}
+
 test "an abandoned alternative and an uncovered meal leave their stock for others" {
   expect day_of(soup, "leek, rice", "Ada: soup or rice, Ada: leek + egg, Bo: leek")
     == ["rice", "", "leek"]
@@ -147,7 +152,8 @@ test "a meal that the whole pantry couldn't make is ruled out without changing t
 }
 
 test "a search that gives up says so, and more effort takes it further" {
-  day = book_of(regulars + "recipe drop makes 1\norders\n  Ada: 60000 drop")
+  drops = "recipe drop makes 1\n  1 oil\npantry\n  30000 oil\norders\n  Ada: 30000 drop"
+  day = book_of(regulars + drops)
   expect make(day).uncovered == [Miss { order: 0, is_certain: false }]
   expect make(day, effort: 2).uncovered.is_empty()
 }

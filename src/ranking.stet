@@ -36,9 +36,11 @@ fn cheapest_first(day: Book, scarcity: [Int]) -> List<List<Size>> {
 fn unit_prices(day: Book, scarcity: [Int]) -> List<F64> {
   var prices = List<F64>()
   for id, food in day.foods {
-    price = if food.kind is :recipe(recipe) {
+    price = if not food.is_recorded() {
+      F64.infinity()
+    } else if food.kind is :recipe(recipe) {
       recipe.needs.sum(need => least_cost(day.needs[need], prices)) / F64(recipe.makes)
-    } else if food.stock == 0 or food.kind is :unrecorded {
+    } else if food.stock == 0 {
       F64.infinity()
     } else {
       F64(scarcity[id]) / F64(food.stock)

@@ -108,7 +108,7 @@ fn Report.leftovers(self) -> Text {
 }
 
 fn Report.unrecorded(self) -> Text {
-  names = @day.foods.filter(food => food.kind is :unrecorded).map(food => "{food.name}\n")
+  names = @day.foods.filter(food => not food.is_recorded()).map(food => "{food.name}\n")
   names.sorted_by(name => unicode.name_key(name)).join("")
 }
 
