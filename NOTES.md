@@ -27,6 +27,8 @@
 - Each food is measured one way throughout: by count, by weight or by volume.
 - One line of a batch takes one alternative in full, and is never half butter and half oil.
   Different batches may take different alternatives, and a helping may come from several batches.
+- A batch is never cooked from nothing. If all of a recipe's lines are optional, at least one has to
+  be met, or else the dish is reported as short.
 - Covering a meal matters more than any preference. After that, all of an earlier order's
   preferences, down to its garnish, come before a later order's. On a large, tight day, a diner who
   would otherwise go short may get first pick.

@@ -52,6 +52,15 @@ test "a recipe with no lines is passed over, and so is a dish that needs it" {
   expect day_of(recipes, "leek, rice", "Ada: soup, Ada: pie, Ada: soup or rice") == ["", "", "rice"]
 }
 
+test "a batch whose lines are all optional still needs something in it" {
+  salad = "recipe salad makes 1\n  leek or nothing\n  nothing or egg"
+  expect day_of(salad, "rice", "Ada: salad, Ada: salad or rice") == ["", "rice"]
+  expect day_of(salad, "leek, egg", "Ada: salad, Ada: salad") == ["salad(leek)", "salad(egg)"]
+  expect day_of(salad, "leek, egg", "Ada: salad, Cy: salad") == ["salad(egg)", "salad(leek)"]
+  expect day_of(salad, "leek", "Ada: salad, Bo: leek") == ["salad(leek)", ""]
+  expect day_of("recipe air makes 1\n  nothing", "rice", "Ada: air") == [""]
+}
+
 test "an abandoned alternative and an uncovered meal leave their stock for others" {
   expect day_of(soup, "leek, rice", "Ada: soup or rice, Ada: leek + egg, Bo: leek")
     == ["rice", "", "leek"]

@@ -144,10 +144,7 @@ fn Search.perform(edit self, task: Task) -> Blame? {
   match task.goal {
     :meet(need) => @choose(:alternative(need), task.into)
     :supply(part, first_lot) => return @supply(part, first_lot, task.into)
-    :finish(batch, wanted) => {
-      @draft.made_from[batch] = @draft.foods_in(batch)
-      @choose_share(batch, wanted, task.into, is_fresh: true)
-    }
+    :finish(batch, wanted) => return @finish_batch(batch, wanted, task.into)
   }
 
   none
@@ -183,6 +180,18 @@ fn Search.start_batch(edit self, recipe: Recipe, wanted: Part, into: Destination
   batch = @draft.stock.add_batch(wanted.food, recipe.makes)
   @do_next(:finish(batch, wanted.amount), into)
   for need in reverse recipe.needs { @do_next(:meet(need), :batch(batch)) }
+}
+
+// A batch can't be cooked from nothing. If every line was left out, the dish itself is short.
+fn Search.finish_batch(edit self, batch: LotId, wanted: Amount, into: Destination) -> Blame? {
+  foods = @draft.foods_in(batch)
+  if foods.is_empty() {
+    return Blame { short: BitSet.of([@draft.stock.lots[batch].food]) }
+  }
+
+  @draft.made_from[batch] = foods
+  @choose_share(batch, wanted, into, is_fresh: true)
+  none
 }
 
 fn Draft.foods_in(self, batch: LotId) -> BitSet {
@@ -262,6 +271,11 @@ fn Search.has_part_in(self, choice: Choice, blame: Blame) -> Bool {
   match choice.decision.fork {
     :alternative(need) => {
       parts = @kitchen.day.needs[need].alternatives[choice.decision.branch]
+      if parts.is_empty() and choice.decision.into is :batch(batch) {
+        // Leaving a line out only matters if that left the batch empty.
+        return blame.short.has(@draft.stock.lots[batch].food)
+      }
+
       parts.any(part => blame.has_any(@kitchen.reach[part.food]))
     }
     :share(share) => blame.has_any(@reach_of(share.batch))
