@@ -89,9 +89,10 @@ pub fn Ledger.rewind(edit self, mark: Mark) {
   require mark.lots <= @lots.size and mark.draws <= @draws.size
   require mark.lots == 0 or @lots[mark.lots - 1].since <= mark.draws
   require mark.lots == @lots.size or @lots[mark.lots].since >= mark.draws
+  proved require @grew_from(mark.then)
 
   // Abandoning an alternative returns exactly what it had reserved.
-  claim if (old self).grew_from(mark.then) { self == mark.then }
+  claim self == mark.then
 
   while @draws.size > mark.draws {
     invariant mark.draws <= @draws.size <= old @draws.size and @draws == (old @draws)[..@draws.size]

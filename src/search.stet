@@ -109,6 +109,14 @@ type Choice {
   blame: Blame,  // Why its other branches were ruled out.
 }
 
+// They differ at most in which branch is being tried.
+spec fn is_same_point(a: Choice, b: Choice) -> Bool {
+  a.mark.then == b.mark.then
+    and a.decision.fork == b.decision.fork
+    and a.decision.into == b.decision.into
+    and a.begun == b.begun
+}
+
 type Search {
   kitchen: read Kitchen,
   orders: [OrderId],
@@ -118,6 +126,11 @@ type Search {
   agenda: Frozen<Agenda> = Frozen.of(Agenda.empty),
   choices: List<Choice> = [],
 }
+  // The stock can be rewound to any open choice, and from there to any earlier one.
+  claim every choice in @choices { @draft.stock.grew_from(choice.mark.then) }
+  claim every at, choice in @choices {
+    every earlier in 0..at { choice.mark.then.grew_from(@choices[earlier].mark.then) }
+  }
 
 fn Search.next_task(edit self) -> Task? {
   if @agenda is :next(task, rest) {
@@ -224,6 +237,10 @@ fn Search.choose(edit self, fork: Fork, into: Destination, take blame: Blame = B
 }
 
 fn Search.follow(edit self, take choice: Choice) {
+  // Every branch starts from the stock as it was when the choice came up.
+  proved require @draft.stock == choice.mark.then
+  claim identical(@choices, old @choices + [old choice])
+
   Decision { fork, into, branch } = choice.decision
   @choices.push(choice)
   match fork {
@@ -248,7 +265,16 @@ fn Search.take_share(edit self, share: Share, amount: Amount, into: Destination)
 // Abandons choices, latest first, until one has another branch that could help, and follows that.
 // Returns false if none has, and then `blame` covers all that was tried.
 fn Search.back_up(edit self, edit blame: Blame) -> Bool {
+  // The search goes back to the point where one of its open choices came up.
+  claim if result {
+    0 < @choices.size <= old @choices.size
+      and every at, choice in @choices { is_same_point(choice, (old @choices)[at]) }
+  }
+
   while @choices.size > @strategy.settled.size and @choices.pop() is some(choice) {
+    invariant @choices.size <= old @choices.size
+    invariant every at, open in @choices { is_same_point(open, (old @choices)[at]) }
+
     if not @has_part_in(choice, blame) { continue }
     blame.add_all(choice.blame)
     attempt = choice.attempt + 1
