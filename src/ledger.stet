@@ -30,6 +30,40 @@ pub spec fn drawn(draws: [Draw], lot: Int) -> Int {
   draws.sum(draw => if draw.lot == lot { draw.amount } else { 0 })
 }
 
+// Each food has one lot of just the pantry's amount, and every other lot is one whole batch.
+pub spec fn Ledger.is_stocked_from(self, foods: [Food]) -> Bool {
+  foods.size <= @lots.size and every id, lot in @lots {
+    if id < foods.size {
+      lot.food == id and lot.size == foods[id].stock
+    } else {
+      lot.food < foods.size and foods[lot.food].kind is :recipe(recipe) and lot.size == recipe.makes
+    }
+  }
+}
+
+// How much of a food has been reserved, from whichever lots.
+pub spec fn Ledger.used(self, food: Int) -> Int {
+  @draws.sum(draw => if @lots.get(draw.lot) is some(lot) and lot.food == food {
+    draw.amount
+  } else {
+    0
+  })
+}
+
+// No more of an ingredient is used than the cook said there is.
+pub spec fn Ledger.is_within_pantry(self, foods: [Food]) -> Bool {
+  every id, food in foods { food.kind is :recipe(_) or @used(id) <= food.stock }
+}
+
+pub proof fn stays_within_pantry(stock: Ledger, foods: [Food]) {
+  require stock.is_stocked_from(foods)
+  claim stock.is_within_pantry(foods)
+
+  prove every id, food in foods {
+    food.kind is :recipe(_) or stock.used(id) == drawn(stock.draws, id)
+  }
+}
+
 // The pantry's lots come first, so an ingredient's FoodId is also the id of its lot.
 pub fn Ledger.new(foods: [Food]) -> Ledger {
   claim result.draws.is_empty() and result.lots.size == foods.size

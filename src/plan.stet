@@ -2,6 +2,7 @@
 import ./audit
 import ./book { Book, OrderId }
 import ./kitchen { Kitchen }
+import ./ledger
 import ./ranking { Ranking }
 import ./search { Blame, Draft, Outcome, Stall, Strategy }
 
@@ -27,10 +28,14 @@ pub type Plan {
   pub readonly uncovered: List<Miss>,
 }
   claim audit.is_safe(@day, @draft.stock)
+  claim @draft.stock.is_stocked_from(@day.foods)
+  claim @draft.stock.is_within_pantry(@day.foods)
 
 // Takes the orders as a priority list. Making room for one may change earlier meals, but never
 // drops them.
 pub fn make(day: Book, effort: Effort = 1) -> Plan {
+  claim result.day == day
+
   kitchen = Kitchen.new(day)
   var planner = Planner { kitchen, effort, ranking: Ranking.new(day), draft: Draft.new(day) }
 
@@ -40,6 +45,7 @@ pub fn make(day: Book, effort: Effort = 1) -> Plan {
 
   draft = planner.draft
   if not audit.passes(day, draft.stock) { panic("the search never serves an unsuitable meal") }
+  proof ledger.stays_within_pantry(draft.stock, day.foods)
   Plan { day, draft, uncovered }
 }
 
@@ -50,6 +56,7 @@ type Planner {
   draft: Draft,
   missed: List<Miss> = [],
 }
+  claim @draft.stock.is_stocked_from(@kitchen.day.foods)
 
 fn Planner.admit(edit self, order: OrderId) {
   if @missed.first_where(miss => @kitchen.day.are_alike(miss.order, order)) is some(earlier) {
@@ -151,6 +158,8 @@ fn Planner.explain_misses(edit self) -> List<Miss> {
 fn Planner.try_alone(self, order: OrderId) -> Outcome { @extend(Draft.new(@kitchen.day), [order]) }
 
 fn Planner.extend(self, draft: Draft, orders: [OrderId]) -> Outcome {
+  proved require draft.stock.is_stocked_from(@kitchen.day.foods)
+
   strategy = Strategy { ranking: @ranking, patience: long_patience * Int(@effort) }
   search.extend(@kitchen, draft, orders, strategy)
 }

@@ -64,6 +64,9 @@ pub fn extend(
   orders: [OrderId],
   strategy: Strategy,
 ) -> Outcome {
+  proved require draft.stock.is_stocked_from(kitchen.day.foods)
+  claim if result is :found(larger) { larger.stock.is_stocked_from(kitchen.day.foods) }
+
   var search = Search { kitchen, orders, strategy, draft }
   var furthest = 0, steps = 0, short = BitSet.new()
   while search.next_task() is some(task) {
@@ -126,6 +129,8 @@ type Search {
   agenda: Frozen<Agenda> = Frozen.of(Agenda.empty),
   choices: List<Choice> = [],
 }
+  claim @draft.stock.is_stocked_from(@kitchen.day.foods)
+  claim every choice in @choices { choice.mark.then.is_stocked_from(@kitchen.day.foods) }
   // The stock can be rewound to any open choice, and from there to any earlier one.
   claim every choice in @choices { @draft.stock.grew_from(choice.mark.then) }
   claim every at, choice in @choices {
@@ -190,6 +195,8 @@ fn Draft.find_leftovers(self, food: FoodId, first_lot: LotId) -> LotId? {
 
 // No recipe calls itself, so nothing can draw on the batch before it's finished.
 fn Search.start_batch(edit self, recipe: Recipe, wanted: Part, into: Destination) {
+  proved require @kitchen.day.foods.get(wanted.food) is some(food) and food.kind == :recipe(recipe)
+
   batch = @draft.stock.add_batch(wanted.food, recipe.makes)
   @do_next(:finish(batch, wanted.amount), into)
   for need in reverse recipe.needs { @do_next(:meet(need), :batch(batch)) }
