@@ -1,6 +1,7 @@
 // Decides which orders are covered, and how.
 import ./audit
 import ./book { Book, OrderId }
+import ./completeness
 import ./kitchen { Kitchen }
 import ./ledger
 import ./ranking { Ranking }
@@ -30,6 +31,7 @@ pub type Plan {
   claim audit.is_safe(@day, @draft.stock)
   claim @draft.stock.is_stocked_from(@day.foods)
   claim @draft.stock.is_within_pantry(@day.foods)
+  claim completeness.is_complete(@day, @draft, @uncovered.map(miss => miss.order))
 
 // Takes the orders as a priority list. Making room for one may change earlier meals, but never
 // drops them.
@@ -45,6 +47,10 @@ pub fn make(day: Book, effort: Effort = 1) -> Plan {
 
   draft = planner.draft
   if not audit.passes(day, draft.stock) { panic("the search never serves an unsuitable meal") }
+  if not completeness.passes(day, draft, uncovered.map(miss => miss.order)) {
+    panic("the search makes each meal and batch in full, and nothing else")
+  }
+
   proof ledger.stays_within_pantry(draft.stock, day.foods)
   Plan { day, draft, uncovered }
 }

@@ -192,3 +192,9 @@ test "no more diners are moved from their first choice than have to be" {
   expect day_of(recipes, "12 leek, 5 butter, 5 oil", orders)
     == List<Text>.filled(16, "pie(leek butter)") + List<Text>.filled(64, "broth(leek)")
 }
+
+test "a meal may add up to more than one amount can hold" {
+  most = "9000000000000000"
+  expect day_of("recipe sea makes {most}\n  oil", "2 oil", "Ada: {most} sea + {most} sea")
+    == ["sea(oil) sea(oil)"]
+}
