@@ -1,7 +1,8 @@
 import ./book { FoodId, NeedId }
 import ./helpers { book_of }
 import ./ledger { Destination, Ledger }
-import ./model { World }
+import ./model
+import ./worlds { World }
 
 fn sources(day: Book, stock: Ledger, into: Destination) -> Text {
   var names = List<Text>()
@@ -139,7 +140,19 @@ test "a small day covers just the orders that the model can" (seed: u64) {
   set_time_limit(120s)
   world = World.new(seed)
   made = make(book_of(world.source()))
-  expect made.uncovered.map(miss => Int(miss.order)) == world.uncovered()
+  expect made.uncovered.map(miss => Int(miss.order)) == model.uncovered(world)
+  expect_exact(made)
+}
+
+// About one varied day in 3,000 needs more than the usual effort.
+const ample_effort: Effort = 1000
+
+test "with ample effort, a varied day misses just what the model does, and is certain" (seed: u64) {
+  set_time_limit(120s)
+  world = World.varied(seed)
+  made = make(book_of(world.source()), ample_effort)
+  expect made.uncovered.map(miss => Int(miss.order)) == model.uncovered(world)
+  expect made.uncovered.all(miss => miss.is_certain)
   expect_exact(made)
 }
 

@@ -1,0 +1,169 @@
+// Random days, as plain numbers that the models can read, and as the text that a cook would write.
+import random { Rng }
+
+// Foods are numbered, with the ingredients first.
+pub const ingredient_count = 5
+pub const food_count = 8
+
+// Each alternative is up to two foods, with how many scoops of each.
+pub type Line = List<List<(Int, Int)>>
+
+pub data Dish { makes: Int, lines: List<Line> }
+pub data Meal { diner: Int, line: Line }
+
+// What one scoop of a food is, in thousandths of an item, a gram or a millilitre.
+pub table Scoop | size: Int | unit: Str {
+  item          | 1000      | ""
+  half          | 500       | ""
+  pinch         | 125       | "g"
+  bag           | 750_000   | "g"
+  spoon         | 7500      | "ml"
+  jug           | 600_000   | "ml"
+}
+
+pub data World {
+  stock: List<Int> = [],
+  contents: List<List<Int>?> = [],
+  recipes: List<Dish> = [],
+  scoops: List<Scoop> = List.filled(food_count, Scoop.item),
+  excludes: List<List<Int>> = [],  // For each diner.
+  meals: List<Meal> = [],
+}
+
+fn random_line(edit rng: Rng, low: Int, high: Int) -> Line {
+  List.filled_by(1 + rng.below(3), _ => {
+    part_count = if rng.below(5) == 0 { 2 } else { 1 }
+    List.filled_by(part_count, _ => (low + rng.below(high - low), 1 + rng.below(3) / 2))
+  })
+}
+
+// Five diners with an order each. Everything is counted, and nothing is optional.
+pub fn World.new(seed: u64) -> World {
+  var rng = random.new(seed), world = World {}
+  for food in 0..ingredient_count {
+    world.stock.push(rng.below(5))
+    inside: List<Int> = if food > 0 and rng.below(4) == 0 { [rng.below(food)] } else { [] }
+    world.contents.push(if rng.below(15) == 0 { none } else { inside })
+  }
+
+  for food in ingredient_count..food_count {
+    lines = List.filled_by(1 + rng.below(2), _ => random_line(edit rng, 0, food))
+    world.recipes.push(Dish { makes: 1 + rng.below(3), lines })
+  }
+
+  for diner in 0..5 {
+    // Excluding an unrecorded food is refused as a mistake, which resolve.tests covers.
+    excludes: List<Int> = List.filled_by(rng.below(3), _ => rng.below(ingredient_count + 1))
+    world.excludes.push(excludes.filter(food => world.contents.get(food) is not some(none)))
+    world.order(edit rng, diner)
+  }
+
+  world
+}
+
+fn World.order(edit self, edit rng: Rng, diner: Int) {
+  @meals.push(Meal { diner, line: random_line(edit rng, ingredient_count - 1, food_count) })
+}
+
+// Adds weights and volumes, second orders, `or nothing`, and now and then a recipe with no lines.
+pub fn World.varied(seed: u64) -> World {
+  var rng = random.new(~seed), world = World.new(seed)
+  for edit scoop in world.scoops { scoop = Scoop.all[rng.below(Scoop.all.size)] }
+  for _ in 0..rng.below(3) {
+    diner = rng.below(world.excludes.size)
+    world.order(edit rng, diner)
+  }
+
+  rng.shuffle(edit world.meals)
+  for edit meal in world.meals {
+    if rng.below(8) == 0 { allow_nothing(edit rng, edit meal.line) }
+  }
+
+  for edit dish in world.recipes {
+    if rng.below(25) == 0 { dish.lines.clear() }
+    for edit line in dish.lines {
+      if rng.below(4) == 0 { allow_nothing(edit rng, edit line) }
+    }
+  }
+
+  world
+}
+
+// `nothing` is usually the last resort, but it may come anywhere.
+fn allow_nothing(edit rng: Rng, edit line: Line) {
+  line.insert(if rng.below(4) == 0 { rng.below(line.size) } else { line.size }, [])
+}
+
+fn decimal(thousandths: Int) -> Text { "{thousandths / 1000}.{(thousandths % 1000).zero_pad(3)}" }
+
+// The unit depends on the count, so that each food is written in several.
+fn World.amount_text(self, food: Int, count: Int) -> Text {
+  amount = count * @scoops[food].size
+  match @scoops[food] {
+    :item => "{count}"
+    :half => "{decimal(amount)} portions"
+    :bag if count % 2 == 0 => "{decimal(amount / 1000)} kg"
+    :pinch | :bag => "{decimal(amount)} g"
+    :spoon if count % 3 == 1 => "{decimal(amount / 5)} tsp"
+    :spoon if count % 3 == 2 => "{decimal(amount / 15)} tbsp"
+    :jug if count % 2 == 1 => "{decimal(amount / 1000)} l"
+    :spoon | :jug => "{decimal(amount)} ml"
+  }
+}
+
+fn World.line_text(self, line: Line) -> Text {
+  line
+    .map(
+      parts => listed(parts.map(((food, count)) => "{@amount_text(food, count)} f{food}"), " + ")
+    )
+    .join(" or ")
+}
+
+fn list_text(foods: [Int]) -> Text { listed(foods.map(food => "f{food}"), ", ") }
+
+pub fn listed(items: [Text], separator: Str) -> Text {
+  if items.is_empty() { "nothing" } else { items.join(separator) }
+}
+
+pub fn World.source(self) -> Text {
+  var text = ""
+  for food, count in @stock {
+    if count > 0 { text += "pantry\n  {@amount_text(food, count)} f{food}\n" }
+    match @contents[food] {
+      none => {}
+      some([]) => text += "plain f{food}\n"
+      some(inside) => text += "ingredient f{food} contains {list_text(inside)}\n"
+    }
+  }
+
+  for at, dish in @recipes {
+    food = ingredient_count + at
+    text += "recipe f{food} makes {@amount_text(food, dish.makes)}\n"
+    for line in dish.lines { text += "  {@line_text(line)}\n" }
+  }
+
+  for diner, foods in @excludes { text += "diner d{diner} excludes {list_text(foods)}\n" }
+  for meal in @meals { text += "orders\n  d{meal.diner}: {@line_text(meal.line)}\n" }
+  text
+}
+
+// All that the models know of what's in a pot, as a mask. Bit N says that diner N can't have it,
+// and an empty pot is 0.
+pub type Pot = Int
+
+const not_empty: Pot = 1 << 30
+const unfit_for_all: Pot = -1
+
+pub fn suits(pot: Pot, diner: Int) -> Bool { pot & (1 << diner) == 0 }
+
+// For a recipe, this leaves out what went into the batch.
+pub fn World.pot_of(self, food: Int) -> Pot {
+  var pot = not_empty
+  for diner, foods in @excludes {
+    if foods.has(food) { pot |= 1 << diner }
+  }
+
+  if food >= ingredient_count { return pot }
+  for inner in @contents[food] else return unfit_for_all { pot |= @pot_of(inner) }
+  pot
+}
