@@ -53,11 +53,16 @@ fn after_line(world: World, before: [State], line: Line, diner: Int) -> List<Sta
 }
 
 // The orders that can't be met in any way that also meets those that were covered before them.
-pub fn uncovered(world: World) -> List<Int> {
+// Those in `given_up` don't count as covered, even if they could have been.
+pub fn uncovered(world: World, given_up: [Int] = []) -> List<Int> {
   var states: List<State> = [State { stock: world.stock }], missed = List<Int>()
   for order, meal in world.meals {
     next = after_line(world, states, meal.line, meal.diner).map(state => State { ..state, pot: 0 })
-    if next.is_empty() { missed.push(order) } else { states = Set.of(next).keys() }
+    if next.is_empty() {
+      missed.push(order)
+    } else if not given_up.has(order) {
+      states = Set.of(next).keys()
+    }
   }
 
   missed

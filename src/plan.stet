@@ -7,15 +7,25 @@ import ./ledger
 import ./ranking { Ranking }
 import ./search { Blame, Draft, Outcome, Stall, Strategy }
 
-// How many steps a search may take without getting any further, at an effort of 1.
-const long_patience = 100_000
-const short_patience = 1_000
-
-// How many times to start the day again for one order, at an effort of 1.
-const restarts = 100
-
 // Multiplies the work that's done for an order before giving up on it.
 pub type Effort = u32 where it >= 1
+
+// Each patience is how many steps a search may take without getting any further.
+data Limits {
+  patience: Int,
+  restarts: Int,  // How many times to start the day again for one order.
+  restart_patience: Int,
+  replan_patience: Int,
+}
+
+fn Limits.new(effort: Effort) -> Limits {
+  Limits {
+    patience: 100_000 * Int(effort),
+    restarts: 100 * Int(effort),
+    restart_patience: 1_000,
+    replan_patience: 1_000 * Int(effort),
+  }
+}
 
 pub data Miss {
   order: OrderId,
@@ -38,9 +48,14 @@ pub type Plan {
 pub fn make(day: Book, effort: Effort = 1) -> Plan {
   claim result.day == day
 
-  kitchen = Kitchen.new(day)
-  var planner = Planner { kitchen, effort, ranking: Ranking.new(day), draft: Draft.new(day) }
+  make_within(day, Limits.new(effort))
+}
 
+fn make_within(day: Book, limits: Limits) -> Plan {
+  claim result.day == day
+
+  kitchen = Kitchen.new(day)
+  var planner = Planner.new(kitchen, limits)
   for order in 0..day.orders.size { planner.admit(order) }
   if planner.ranking.is_sparing() { planner.restore_preferences() }
   uncovered = planner.explain_misses()
@@ -57,12 +72,16 @@ pub fn make(day: Book, effort: Effort = 1) -> Plan {
 
 type Planner {
   kitchen: read Kitchen,
-  effort: Effort,
+  limits: Limits,
   ranking: Ranking,
   draft: Draft,
   missed: List<Miss> = [],
 }
   claim @draft.stock.is_stocked_from(@kitchen.day.foods)
+
+fn Planner.new(kitchen: Kitchen, limits: Limits) -> Planner {
+  Planner { kitchen, limits, ranking: Ranking.new(kitchen.day), draft: Draft.new(kitchen.day) }
+}
 
 fn Planner.admit(edit self, order: OrderId) {
   if @missed.first_where(miss => @kitchen.day.are_alike(miss.order, order)) is some(earlier) {
@@ -94,12 +113,12 @@ fn Planner.find_room(edit self, order: OrderId) -> Outcome {
 // with what they lacked.
 fn Planner.restart(edit self, take sequence: List<OrderId>, take stall: Stall) -> Outcome {
   var thrifty = @ranking
-  for _ in 0..restarts * Int(@effort) {
+  for _ in 0..@limits.restarts {
     thrifty.spare(@kitchen.day, stall.short.list())
     sequence.retain(order => order != stall.order)
     sequence.insert(0, stall.order)
 
-    strategy = Strategy { ranking: thrifty, patience: short_patience }
+    strategy = Strategy { ranking: thrifty, patience: @limits.restart_patience }
     outcome = search.extend(@kitchen, Draft.new(@kitchen.day), sequence, strategy)
     if outcome is :found(_) { @ranking = thrifty }
     :gave_up(next_stall) = outcome else return outcome
@@ -136,7 +155,7 @@ fn Planner.improve(self, at: Size) -> Draft? {
 }
 
 fn Planner.replan(self, sequence: [OrderId], take settled: List<Size>) -> Draft? {
-  strategy = Strategy { ranking: @ranking, patience: short_patience * Int(@effort), settled }
+  strategy = Strategy { ranking: @ranking, patience: @limits.replan_patience, settled }
   outcome = search.extend(@kitchen, Draft.new(@kitchen.day), sequence, strategy)
   if outcome is :found(draft) { draft } else { none }
 }
@@ -166,6 +185,6 @@ fn Planner.try_alone(self, order: OrderId) -> Outcome { @extend(Draft.new(@kitch
 fn Planner.extend(self, draft: Draft, orders: [OrderId]) -> Outcome {
   proved require draft.stock.is_stocked_from(@kitchen.day.foods)
 
-  strategy = Strategy { ranking: @ranking, patience: long_patience * Int(@effort) }
+  strategy = Strategy { ranking: @ranking, patience: @limits.patience }
   search.extend(@kitchen, draft, orders, strategy)
 }

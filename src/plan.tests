@@ -1,3 +1,4 @@
+import random
 import ./book { FoodId, NeedId }
 import ./helpers { book_of }
 import ./ledger { Destination, Ledger }
@@ -154,6 +155,55 @@ test "with ample effort, a varied day misses just what the model does, and is ce
   expect made.uncovered.map(miss => Int(miss.order)) == model.uncovered(world)
   expect made.uncovered.all(miss => miss.is_certain)
   expect_exact(made)
+}
+
+// A miss is only called certain if no way of making the earlier meals leaves room for it.
+fn expect_honest(world: World, made: Plan) {
+  missed = made.uncovered.map(miss => Int(miss.order))
+  impossible = model.uncovered(world, given_up: missed)
+  expect made.uncovered.all(miss => not miss.is_certain or impossible.has(miss.order))
+  expect impossible.all(order => missed.has(order))
+  expect_exact(made)
+}
+
+// Limits that are this small make a small day stall, restart and give up, as a large one does.
+fn small_limits(seed: u64) -> Limits {
+  var rng = random.new(seed +% 1)
+  Limits {
+    patience: 1 + rng.below(30),
+    restarts: rng.below(5),
+    restart_patience: 1 + rng.below(60),
+    replan_patience: 1 + rng.below(60),
+  }
+}
+
+test "however soon the search gives up, a certain miss is one that the model can't cover" (
+  seed: u64,
+) {
+  set_time_limit(120s)
+  world = World.varied(seed)
+  expect_honest(world, make_within(book_of(world.source()), small_limits(seed)))
+}
+
+test "small limits often lead to a restart that works, and to both kinds of miss" {
+  var rescued = 0, certain = 0, uncertain = 0
+  for seed in u64(0)..200 {
+    kitchen = Kitchen.new(book_of(World.varied(seed).source()))
+    var planner = Planner.new(kitchen, small_limits(seed))
+    for order in 0..kitchen.day.orders.size { planner.admit(order) }
+    if planner.ranking.is_sparing() { rescued += 1 }
+    if planner.missed.any(miss => miss.is_certain) { certain += 1 }
+    if planner.missed.any(miss => not miss.is_certain) { uncertain += 1 }
+  }
+
+  expect [rescued, certain, uncertain].filter(days => days < 10) == []
+}
+
+test "a small day that misses a meal for lack of effort says so" {
+  (seed, order) = each((17756, 5), (18758, 2))
+  day = book_of(World.varied(u64(seed)).source())
+  expect make(day).uncovered.map(miss => (Int(miss.order), miss.is_certain)) == [(order, false)]
+  expect not make(day, ample_effort).uncovered.any(miss => miss.order == order)
 }
 
 test "a shortage jumps back over the choices that had nothing to do with it" {
