@@ -32,6 +32,8 @@
 - Covering a meal matters more than any preference. After that, all of an earlier order's
   preferences, down to its garnish, come before a later order's. On a large, tight day, a diner who
   would otherwise go short may get first pick.
+- Suitable leftovers are used, oldest first, before another batch is started, even if a new one
+  could have a more preferred ingredient. That counts as one of the order's preferences.
 - An order that ends in `or nothing` is optional, and counts as covered even if it gets nothing.
 - The first mistake stops the run, with its file and line. Mistakes include defining a food or a
   diner twice, a food that's inside itself, an order with no `diner` line, an exclusion of something

@@ -3,6 +3,7 @@ import ./book { FoodId, NeedId }
 import ./helpers { book_of }
 import ./ledger { Destination, Ledger }
 import ./model
+import ./preference_model
 import ./worlds { World }
 
 fn sources(day: Book, stock: Ledger, into: Destination) -> Text {
@@ -204,6 +205,31 @@ test "a small day that misses a meal for lack of effort says so" {
   day = book_of(World.varied(u64(seed)).source())
   expect make(day).uncovered.map(miss => (Int(miss.order), miss.is_certain)) == [(order, false)]
   expect not make(day, ample_effort).uncovered.any(miss => miss.order == order)
+}
+
+fn expect_preferred(world: World, made: Plan) {
+  meals = made.draft.served.sorted().map(order => world.meals[order])
+  best = preference_model.preferred(world, meals) else panic("the covered meals can be made")
+  alternatives = made.draft.decisions.filter(decision => decision.fork is :alternative(_))
+  expect alternatives.map(decision => Int(decision.branch)) == best.taken
+}
+
+test "a varied day takes the alternatives that the model prefers" (seed: u64) {
+  set_time_limit(120s)
+  world = World.varied(seed)
+  expect_preferred(world, make(book_of(world.source()), ample_effort))
+}
+
+test "an earlier order's garnish comes before a later order's first choice, but not its meal" {
+  pilaf = "recipe pilaf makes 1\n  1 rice\n  1 egg or nothing"
+  expect day_of(pilaf, "rice, egg, leek", "Ada: pilaf, Bo: egg or leek")
+    == ["pilaf(rice egg)", "leek"]
+  expect day_of(pilaf, "rice, egg", "Ada: pilaf, Bo: egg or leek") == ["pilaf(rice)", "egg"]
+}
+
+test "leftovers are used before a batch is cooked in a more preferred way" {
+  expect day_of(soup, "2 leek, butter, oil", "Bo: soup, Ada: soup")
+    == ["soup(leek oil)", "soup(leek oil)"]
 }
 
 test "a shortage jumps back over the choices that had nothing to do with it" {
