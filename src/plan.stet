@@ -57,7 +57,7 @@ fn make_within(day: Book, limits: Limits) -> Plan {
   kitchen = Kitchen.new(day)
   var planner = Planner.new(kitchen, limits)
   for order in 0..day.orders.size { planner.admit(order) }
-  if planner.ranking.is_sparing() { planner.restore_preferences() }
+  if planner.has_restarted { planner.restore_preferences() }
   uncovered = planner.explain_misses()
 
   draft = planner.draft
@@ -76,6 +76,7 @@ type Planner {
   ranking: Ranking,
   draft: Draft,
   missed: List<Miss> = [],
+  has_restarted: Bool = false,  // The draft comes from a restart, which sets preferences aside.
 }
   claim @draft.stock.is_stocked_from(@kitchen.day.foods)
 
@@ -120,7 +121,11 @@ fn Planner.restart(edit self, take sequence: List<OrderId>, take stall: Stall) -
 
     strategy = Strategy { ranking: thrifty, patience: @limits.restart_patience }
     outcome = search.extend(@kitchen, Draft.new(@kitchen.day), sequence, strategy)
-    if outcome is :found(_) { @ranking = thrifty }
+    if outcome is :found(_) {
+      @ranking = thrifty
+      @has_restarted = true
+    }
+
     :gave_up(next_stall) = outcome else return outcome
     stall = next_stall
   }

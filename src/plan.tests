@@ -192,7 +192,7 @@ test "small limits often lead to a restart that works, and to both kinds of miss
     kitchen = Kitchen.new(book_of(World.varied(seed).source()))
     var planner = Planner.new(kitchen, small_limits(seed))
     for order in 0..kitchen.day.orders.size { planner.admit(order) }
-    if planner.ranking.is_sparing() { rescued += 1 }
+    if planner.has_restarted { rescued += 1 }
     if planner.missed.any(miss => miss.is_certain) { certain += 1 }
     if planner.missed.any(miss => not miss.is_certain) { uncertain += 1 }
   }
@@ -218,6 +218,35 @@ test "a varied day takes the alternatives that the model prefers" (seed: u64) {
   set_time_limit(120s)
   world = World.varied(seed)
   expect_preferred(world, make(book_of(world.source()), ample_effort))
+}
+
+// The first search stalls early, but the restarts and the replanning have ample patience. Meals
+// that can't be covered are left out, since a restart can take a minute to rule one out.
+fn expect_preferences_restored(seed: u64) {
+  whole = World.varied(seed)
+  covered = make(book_of(whole.source()), ample_effort).draft.served.sorted()
+  world = World { ..whole, meals: covered.map(order => whole.meals[order]) }
+
+  ample = Limits.new(ample_effort).patience
+  limits = Limits {
+    ..small_limits(seed),
+    restarts: 1,
+    restart_patience: ample,
+    replan_patience: ample,
+  }
+
+  made = make_within(book_of(world.source()), limits)
+  expect made.uncovered.is_empty()
+  expect_preferred(world, made)
+}
+
+test "a restarted day gets all of its preferences back" (seed: u64) {
+  set_time_limit(120s)
+  expect_preferences_restored(seed)
+}
+
+test "a restart that spared no food doesn't leave a later order with first pick" {
+  expect_preferences_restored(each(1, 4, 177))
 }
 
 test "an earlier order's garnish comes before a later order's first choice, but not its meal" {

@@ -18,8 +18,6 @@ pub fn Ranking.spare(edit self, day: Book, foods: [FoodId]) {
   @branches = cheapest_first(day, @scarcity)
 }
 
-pub fn Ranking.is_sparing(self) -> Bool { @scarcity.any(count => count > 0) }
-
 pub fn Ranking.branch(self, need: NeedId, attempt: Size) -> Size { @branches[need][attempt] }
 
 // Ties stay as they were written.
