@@ -5,6 +5,7 @@ import ./diet
 import ./ledger { Destination, Draw, LotId }
 import ./plan { Plan }
 import ./quantity { Amount }
+import ./worksheet { Pick }
 
 type Report {
   plan: read Plan,
@@ -24,13 +25,9 @@ pub fn write(made: Plan) -> Text {
     + section("NO RECORDED CONTENTS, so used in no meal", report.unrecorded())
 }
 
-// The book lists each recipe after those that it calls for, which makes that a cooking order.
 fn number_batches(made: Plan) -> Map<LotId, Int> {
-  lots = made.draft.stock.lots
-  first = made.day.foods.size
-  batches = List.filled_by(lots.size - first, offset => LotId(first + offset))
   var numbers = Map<LotId, Int>()
-  for at, batch in batches.sorted_by(lot => lots[lot].food) { numbers[batch] = at + 1 }
+  for at, batch in worksheet.cooking_order(made) { numbers[batch] = at + 1 }
   numbers
 }
 
@@ -87,10 +84,9 @@ fn Report.meals(self) -> Text {
 
 fn Report.picking_list(self) -> Text {
   var rows = List<List<Text>>()
-  for id, food in @day.foods {
-    left = @plan.draft.stock.left[id]
-    if left == food.stock { continue }
-    rows.push([@amount(id, food.stock - left), food.name, "leaves {@amount(id, left)}"])
+  for pick in worksheet.picks(@plan) {
+    Pick { food, amount, leaves } = pick
+    rows.push([@amount(food, amount), @day.foods[food].name, "leaves {@amount(food, leaves)}"])
   }
 
   unicode.format_table(rows.sorted_by(row => unicode.name_key(row[1])), [:right])
