@@ -1,21 +1,10 @@
 import random
 import ./book { FoodId, NeedId }
-import ./helpers { book_of }
-import ./ledger { Destination, Ledger }
+import ./helpers { book_of, sources }
+import ./ledger { Destination }
 import ./model
 import ./preference_model
 import ./worlds { World }
-
-fn sources(day: Book, stock: Ledger, into: Destination) -> Text {
-  var names = List<Text>()
-  for draw in stock.draws.filter(each => each.into == into) {
-    food = day.foods[stock.lots[draw.lot].food]
-    inside = if food.kind is :recipe(_) { "({sources(day, stock, :batch(draw.lot))})" } else { "" }
-    names.push(food.name + inside)
-  }
-
-  names.join(" ")
-}
 
 const regulars = """
   plain milk, oil, leek, rice, egg

@@ -1,4 +1,6 @@
-import ./helpers { book_of }
+import ./cook
+import ./helpers { book_of, sources }
+import ./worlds { World }
 
 test "each uncovered meal comes with its reasons" {
   day = book_of("""
@@ -37,4 +39,26 @@ test "each uncovered meal comes with its reasons" {
       soup
 
     """
+}
+
+// Following the printed plan makes the very meals and batches that were checked.
+fn expect_followed(world: World) {
+  made = plan.make(book_of(world.source()))
+  (day, stock) = (made.day, made.draft.stock)
+  done = cook.follow(world, write(made), missed: made.uncovered.map(miss => Int(miss.order)))
+  expect done.meals == made.draft.served.sorted().map(order => sources(day, stock, :meal(order)))
+
+  var planned = List<(Text, Int)>()
+  for batch in day.foods.size..stock.lots.size {
+    name = day.foods[stock.lots[batch].food].name
+    planned.push(("{name}({sources(day, stock, :batch(batch))})", stock.left[batch]))
+  }
+
+  cooked = done.batches.map(batch => (batch.origin, batch.left * world.scoops[batch.food].size))
+  expect cooked.sorted() == planned.sorted()
+}
+
+test "a cook can follow the printed plan of a varied day" (seed: u64) {
+  set_time_limit(120s)
+  expect_followed(World.varied(seed))
 }

@@ -1,0 +1,169 @@
+// A cook who has only the printed plan and the day's own records, and does just what the plan says.
+// Nothing here uses the program's code.
+import ./worlds { Line, Pot, World, food_count, ingredient_count }
+
+// `origin` names the food, with what went into it in brackets.
+pub data Batch { food: Int, left: Int, pot: Pot, origin: Text }
+
+pub data Cook {
+  world: World,
+  pantry: List<Int>,
+  batches: List<Batch> = [],
+  meals: List<Text> = [],  // The origins of each meal that was served.
+}
+
+// A batch or a meal as it's printed. Each item is like "2 l f5 (batch 1)".
+data Entry { heading: Text, items: List<Text> = [], notes: List<Text> = [] }
+
+// Fails the test unless the plan can be followed, and covers all but the `missed` orders.
+pub fn follow(world: World, printed: Str, missed: [Int]) -> Cook {
+  var cook = Cook { world, pantry: world.stock }
+  for entry in entries(section(printed, "BATCHES")) { cook.make_batch(entry) }
+
+  meals = entries(section(printed, "MEALS"))
+  var apologies = List<Text>()
+  for order, meal in world.meals {
+    if missed.has(order) {
+      apologies.push("d{meal.diner}: {meal.line.map(parts => names(parts)).join(" or ")}")
+    } else {
+      cook.serve(meals[cook.meals.size], meal)
+    }
+  }
+
+  expect meals.size == cook.meals.size
+  expect printed.starts_with("Covered {meals.size} of {world.meals.size} meal")
+  expect entries(section(printed, "NOT COVERED")).map(entry => entry.heading) == apologies
+  expect section(printed, "PICKING LIST").map(line => squeezed(line)) == cook.picked()
+  expect section(printed, "LEFTOVERS").map(line => squeezed(line)) == cook.leftovers()
+  cook
+}
+
+fn section(printed: Str, title: Str) -> List<Text> {
+  found = printed.split_text("\n\n").first_where(each => each.starts_with(title)) else return []
+  found.lines()[1..].map(line => "{line[2..]}")
+}
+
+fn squeezed(line: Str) -> Text { line.words().list().join(" ") }
+
+fn entries(lines: [Text]) -> List<Entry> {
+  var found = List<Entry>()
+  for line in lines {
+    text = squeezed(line)
+    if not line.starts_with(" ") {
+      found.push(Entry { heading: text })
+    } else if text.strip_prefix("* ") is some(note) {
+      found[found.size - 1].notes.push(note)
+    } else {
+      found[found.size - 1].items.push(text)
+    }
+  }
+
+  found
+}
+
+fn Cook.make_batch(edit self, entry: Entry) {
+  food = number_in(entry.heading.words().list()[2])
+  dish = @world.recipes[food - ingredient_count]
+  expect entry.heading == "Batch {@batches.size + 1}: f{food}, makes {@shown(food, dish.makes)}"
+  expect not entry.items.is_empty()
+
+  (pot, origins) = @gather(entry, dish.lines)
+  origin = "f{food}({origins})"
+  @batches.push(Batch { food, left: dish.makes, pot: pot | @world.pot_of(food), origin })
+}
+
+fn Cook.serve(edit self, entry: Entry, meal: worlds.Meal) {
+  servings = entry.heading.strip_prefix("d{meal.diner} ") else panic("it's for another diner")
+  items = servings.split_text(" + ").filter(item => item != "nothing").map(item => "{item}")
+  (pot, origins) = @gather(Entry { ..entry, items }, [meal.line])
+  expect worlds.suits(pot, meal.diner)
+  @meals.push(origins)
+}
+
+// Takes each item from where the plan says that it is. Returns the pot, and the items' origins.
+fn Cook.gather(edit self, entry: Entry, lines: [Line]) -> (Pot, Text) {
+  var pot = 0, origins = List<Text>(), counts = List.filled(food_count, 0)
+  for item in entry.items {
+    (what, source) = item.cut_text(" (batch ")
+    (amount, some(name)) = what.cut_last(' ') else panic("an item has an amount and a name")
+    food = number_in(name)
+    count = @scoops_in(food, amount)
+    counts[food] += count
+
+    if source is some(number) {
+      edit batch = @batches[number_in(number) - 1]
+      expect batch.food == food and batch.left >= count
+      batch.left -= count
+      pot |= batch.pot
+      origins.push(batch.origin)
+    } else {
+      expect @pantry[food] >= count
+      @pantry[food] -= count
+      pot |= @world.pot_of(food)
+      origins.push(name)
+    }
+  }
+
+  expect readings(lines).has((counts, entry.notes))
+  (pot, origins.join(" "))
+}
+
+// For each way to take one alternative of every line, its count of each food, and its notes.
+fn readings(lines: [Line]) -> List<(List<Int>, List<Text>)> {
+  line = lines.last() else return [(List.filled(food_count, 0), [])]
+  var found = List<(List<Int>, List<Text>)>()
+  for earlier in readings(lines[..lines.size - 1]) {
+    for position, parts in line {
+      var counts = earlier.0, notes = earlier.1
+      for (food, count) in parts { counts[food] += count }
+      if position > 0 { notes.push("{names(parts)} instead of {names(line[0])}") }
+      found.push((counts, notes))
+    }
+  }
+
+  found
+}
+
+fn Cook.picked(self) -> List<Text> {
+  var rows = List<Text>()
+  for food, left in @pantry {
+    used = @world.stock[food] - left
+    if used > 0 {
+      rows.push("{@shown(food, used)} f{food} leaves {@shown(food, left)}")
+    }
+  }
+
+  rows
+}
+
+fn Cook.leftovers(self) -> List<Text> {
+  var rows = List<Text>()
+  for at, batch in @batches {
+    if batch.left > 0 {
+      rows.push("{@shown(batch.food, batch.left)} f{batch.food} (batch {at + 1})")
+    }
+  }
+
+  rows
+}
+
+fn Cook.shown(self, food: Int, count: Int) -> Text {
+  scoop = @world.scoops[food]
+  amount = count * scoop.size
+  if scoop.unit.is_empty() { return "{F64(amount) / 1e3}" }
+  if amount < 1_000_000 { return "{F64(amount) / 1e3} {scoop.unit}" }
+  "{F64(amount) / 1e6} {if scoop.unit == "g" { "kg" } else { "l" }}"
+}
+
+fn Cook.scoops_in(self, food: Int, amount: Str) -> Int {
+  [1, 2].first_where(count => @shown(food, count) == amount)
+    else panic("a drawn line only calls for one or two scoops")
+}
+
+fn names(parts: [(Int, Int)]) -> Text { worlds.listed(parts.map(((food, _)) => "f{food}"), " + ") }
+
+const around_numbers = ascii_set("f,)")
+
+fn number_in(word: Str) -> Int {
+  word.trim_chars(around_numbers).to_int() else panic("it has no number")
+}
