@@ -1,9 +1,11 @@
 import random
 import ./book { FoodId, NeedId }
+import ./cook
 import ./helpers { book_of, sources }
 import ./ledger { Destination }
 import ./model
 import ./preference_model
+import ./report
 import ./worlds { World }
 
 const regulars = """
@@ -209,13 +211,17 @@ test "a varied day takes the alternatives that the model prefers" (seed: u64) {
   expect_preferred(world, make(book_of(world.source()), ample_effort))
 }
 
+// A varied day, without the orders that it can't cover.
+fn coverable_world(seed: u64) -> World {
+  whole = World.varied(seed)
+  covered = make(book_of(whole.source()), ample_effort).draft.served.sorted()
+  World { ..whole, meals: covered.map(order => whole.meals[order]) }
+}
+
 // The first search stalls early, but the restarts and the replanning have ample patience. Meals
 // that can't be covered are left out, since a restart can take a minute to rule one out.
 fn expect_preferences_restored(seed: u64) {
-  whole = World.varied(seed)
-  covered = make(book_of(whole.source()), ample_effort).draft.served.sorted()
-  world = World { ..whole, meals: covered.map(order => whole.meals[order]) }
-
+  world = coverable_world(seed)
   ample = Limits.new(ample_effort).patience
   limits = Limits {
     ..small_limits(seed),
@@ -272,6 +278,29 @@ test "a search that gives up says so, and more effort takes it further" {
   day = book_of(regulars + drops)
   expect make(day).uncovered == [Miss { order: 0, is_certain: false }]
   expect make(day, effort: 2).uncovered.is_empty()
+}
+
+// Up to 105 orders, all of which can be covered. The stock is often only just enough.
+fn large_world(seed: u64) -> World { coverable_world(seed).repeated(15) }
+
+test "a large day that can be covered has no certain miss, and its plan can be followed" (
+  seed: u64,
+) {
+  set_time_limit(120s)
+  world = large_world(seed)
+  made = make(book_of(world.source()))
+  expect not made.uncovered.any(miss => miss.is_certain)
+  _ = cook.follow(world, report.write(made), missed: made.uncovered.map(miss => Int(miss.order)))
+}
+
+test "these large days need a restart at the usual effort, and are then covered in full" {
+  set_time_limit(120s)
+  day = book_of(large_world(each(2, 5, 7, 10, 17, 20, 27, 29)).source())
+  kitchen = Kitchen.new(day)
+  var planner = Planner.new(kitchen, Limits.new(1))
+  for order in 0..day.orders.size { planner.admit(order) }
+  expect planner.has_restarted
+  expect make(day).uncovered.is_empty()
 }
 
 test "a large day is moved to the dish that goes further" {

@@ -94,6 +94,12 @@ fn allow_nothing(edit rng: Rng, edit line: Line) {
   line.insert(if rng.below(4) == 0 { rng.below(line.size) } else { line.size }, [])
 }
 
+// Has the pantry and the orders of several such days. If one can be covered, so can this.
+pub fn World.repeated(self, times: Size) -> World {
+  meals = List.filled(times, @meals).flat_map(round => round)
+  World { ..self, stock: @stock.map(count => count * times), meals }
+}
+
 fn decimal(thousandths: Int) -> Text { "{thousandths / 1000}.{(thousandths % 1000).zero_pad(3)}" }
 
 // The unit depends on the count, so that each food is written in several.
