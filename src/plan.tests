@@ -283,14 +283,28 @@ test "a search that gives up says so, and more effort takes it further" {
 // Up to 105 orders, all of which can be covered. The stock is often only just enough.
 fn large_world(seed: u64) -> World { coverable_world(seed).repeated(15) }
 
-test "a large day that can be covered has no certain miss, and its plan can be followed" (
-  seed: u64,
-) {
-  set_time_limit(120s)
+// Plans a large day, and expects no certain miss, and a printed plan that can be followed.
+fn checked_large_plan(seed: u64) -> Plan {
   world = large_world(seed)
   made = make(book_of(world.source()))
   expect not made.uncovered.any(miss => miss.is_certain)
   _ = cook.follow(world, report.write(made), missed: made.uncovered.map(miss => Int(miss.order)))
+  made
+}
+
+test "a large day that can be covered has no certain miss" (seed: u64) {
+  set_time_limit(120s)
+  _ = checked_large_plan(seed)
+}
+
+test "an order that's like an uncertain miss is no more certain" {
+  drops =
+    "recipe drop makes 1\n  1 oil\npantry\n  60000 oil\norders" + "\n  Ada: 30000 drop".repeat(2)
+  expect make(book_of(regulars + drops)).uncovered.map(miss => miss.is_certain) == [false, false]
+}
+
+test "meals are printed as they were ordered, even if a diner was moved ahead" {
+  expect not checked_large_plan(22).draft.served.is_sorted()
 }
 
 test "these large days need a restart at the usual effort, and are then covered in full" {
@@ -325,6 +339,14 @@ test "when a large day runs out, it's the last orders that go without" {
 test "no more diners are moved from their first choice than have to be" {
   recipes = "recipe pie makes 4\n  1 leek\n  1 butter or 1 oil\nrecipe broth makes 8\n  1 leek"
   orders = ["Ada: pie or broth"; 80].join(", ")
+  expect day_of(recipes, "12 leek, 5 butter, 5 oil", orders)
+    == List<Text>.filled(16, "pie(leek butter)") + List<Text>.filled(64, "broth(leek)")
+}
+
+test "a diner who was moved to a third choice gets their first one back, and not their second" {
+  recipes = "recipe pie makes 4\n  1 leek\n  1 butter or 1 oil\n"
+    + "recipe flan makes 4\n  1 leek\nrecipe broth makes 8\n  1 leek"
+  orders = ["Ada: pie or flan or broth"; 80].join(", ")
   expect day_of(recipes, "12 leek, 5 butter, 5 oil", orders)
     == List<Text>.filled(16, "pie(leek butter)") + List<Text>.filled(64, "broth(leek)")
 }
