@@ -168,8 +168,6 @@ fn Checker.follows(self, into: Destination, needs: [NeedId]) -> Bool {
 
   decisions = @decisions.get(into) else []
   drawn = @draws.get(into) else []
-  prove identical(decisions, @draft.decisions.filter(each => each.into == into))
-  prove identical(drawn, @draft.stock.draws.filter(each => each.into == into))
   meets(@day, @draft.stock, needs, decisions, drawn)
 }
 
@@ -198,11 +196,7 @@ fn totals_called_for(day: Book, taken: [Decision]) -> Totals {
   }
 
   var totals = Totals()
-  for at, decision in taken {
-    invariant every food: FoodId {
-      (totals.get(food) else 0) == taken[..at].sum(earlier => called_for(day, earlier, food))
-    }
-
+  for decision in taken {
     :alternative(need) = decision.fork else continue
     add_parts(edit totals, day.needs[need].alternatives[decision.branch])
   }

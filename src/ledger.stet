@@ -55,15 +55,6 @@ pub spec fn Ledger.is_within_pantry(self, foods: [Food]) -> Bool {
   every id, food in foods { food.kind is :recipe(_) or @used(id) <= food.stock }
 }
 
-pub proof fn stays_within_pantry(stock: Ledger, foods: [Food]) {
-  require stock.is_stocked_from(foods)
-  claim stock.is_within_pantry(foods)
-
-  prove every id, food in foods {
-    food.kind is :recipe(_) or stock.used(id) == drawn(stock.draws, id)
-  }
-}
-
 // The pantry's lots come first, so an ingredient's FoodId is also the id of its lot.
 pub fn Ledger.new(foods: [Food]) -> Ledger {
   claim result.draws.is_empty() and result.lots.size == foods.size

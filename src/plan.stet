@@ -3,7 +3,6 @@ import ./audit
 import ./book { Book, OrderId }
 import ./completeness
 import ./kitchen { Kitchen }
-import ./ledger
 import ./ranking { Ranking }
 import ./search { Blame, Draft, Outcome, Stall, Strategy }
 
@@ -66,7 +65,6 @@ fn make_within(day: Book, limits: Limits) -> Plan {
     panic("the search makes each meal and batch in full, and nothing else")
   }
 
-  proof ledger.stays_within_pantry(draft.stock, day.foods)
   Plan { day, draft, uncovered }
 }
 

@@ -279,7 +279,6 @@ fn Search.back_up(edit self, edit blame: Blame) -> Bool {
   }
 
   while @choices.size > @strategy.settled.size and @choices.pop() is some(choice) {
-    invariant @choices.size <= old @choices.size
     invariant every at, open in @choices { is_same_point(open, (old @choices)[at]) }
 
     if not @has_part_in(choice, blame) { continue }

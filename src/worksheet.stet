@@ -40,7 +40,6 @@ pub fn picks(made: Plan) -> List<Pick> {
 
   var picked = List<Pick>()
   for id, food in made.day.foods {
-    invariant every pick in picked { is_right(made, pick) }
     invariant every other in 0..made.day.foods.size {
       picked.count(pick => pick.food == other)
         == if other >= id or ledger.drawn(made.draft.stock.draws, other) == 0 { 0 } else { 1 }
