@@ -8,6 +8,9 @@
 - **May the pantry hold something that has a recipe, such as yesterday's stock?** We refuse that,
   since nobody knows which substitutes went into it. It has to be recorded as an ingredient, under a
   name of its own.
+- **May a recipe whose lines are all optional be made with none of them?** We say no, since a diner
+  would get an empty plate. So if a garnish is such a recipe, the dish that calls it needs its own
+  `or nothing`.
 
 ## Rules that must always hold
 1. No meal contains anything that its diner excludes, however deeply it's nested, and whoever the

@@ -61,24 +61,50 @@ stay on the shelf, because nothing says what's in them.
 - **Orders** are in priority order. An earlier meal may be changed to cover a later one, but it's
   never dropped.
 
-When a large day runs short, there can be too many combinations to try. Those meals are marked "not
-every way was tried", and `--effort 10` searches ten times as hard. On test days with too little
-food, 150 orders took under a second, 500 took 3 seconds and 2,000 took half a minute.
+When a day runs short, there can be too many combinations to try, and a meal may be missed that
+could have been covered. That's rare on a day of a few orders, and likelier on a large one. Those
+meals are marked "not every way was tried", and `--effort 10` searches ten times as hard, which
+doesn't always find a way. On test days with too little food, 150 orders took under a second, 500
+took 3 seconds and 2,000 took half a minute.
 
 ## What you can rely on
+The proofs and checks begin once your files have been read, and end before the plan is turned into
+text. They cover every plan that's printed, but don't show that a run always ends with one.
+
 **Proved**
-- Stock never goes negative, in the pantry or in a batch. What's left and what's reserved always
-  add up to what there was.
-- Going back to an earlier point returns exactly what was reserved since, and removes the batches
-  started since. That the search goes back to the right point is only tested.
+- Stock never goes negative. A plan uses no more of an ingredient than the pantry has, and no more
+  of a batch than it makes. What's left and what's used add up to what there was.
+- Every batch is one whole batch of a recipe.
+- Abandoning an alternative returns exactly what it had reserved, and removes the batches that it
+  had started. The next alternative starts from the stock as it was when that choice came up.
+- The picking list has each food that's taken from the pantry once, with just the amount that's
+  taken and the amount that's left.
+- The cooking order has each batch once, after every batch that goes into it. That relies on the
+  checks below.
 
 **Checked on every run**
+
+The checks are separate from the search, and are proved never to pass a plan that breaks one of
+these rules. If one failed, the program would stop without printing a plan.
 - No meal contains anything that its diner excludes, or anything unrecorded, at any depth of
-  batches or contents. The check is separate from the search, and is proved never to pass a plan that
-  breaks this rule. If it failed, the program would stop without printing a plan.
+  batches or contents. A recipe with no lines counts as unrecorded.
+- Each order is either covered or listed as not covered, and just once.
+- A covered meal gets exactly one of its order's alternatives, and a batch gets exactly one for each
+  line of its recipe. No batch is empty, and a meal is empty only if its order allows `nothing`.
+- Nothing is held for a meal that isn't covered, some of every batch is used, and no dish is taken
+  ready-made from the pantry.
 
 **Only tested**
-- Reading your files, and printing the plan.
-- That batches and meals are complete, and that preferences are followed.
-- That a meal is covered whenever it can be. Small random days are compared with a model that
-  tries everything. On large days it's a best effort, marked as above.
+
+The random days have weights, volumes, optional lines and diners with several orders.
+- Reading your files, and the reasons that are given for a missed meal.
+- That the search's plans pass the checks.
+- That a meal is covered whenever it can be, or else is marked "not every way was tried". Small
+  random days are compared with a model that tries everything, and again with the search cut short.
+  Large ones that are known to be coverable must have no unmarked miss.
+- That preferences are followed. Small random days are compared with a second model, also after the
+  search has had to start again. On large days it's a best effort, and the plan doesn't say when a
+  more preferred way may have been missed.
+- That the printed text matches the plan that was checked. A test follows the printed plans of
+  random days as a cook would, by their batch numbers, amounts and substitutions, and compares what
+  it used with the picking list and the leftovers.
