@@ -356,3 +356,21 @@ test "a meal may add up to more than one amount can hold" {
   expect day_of("recipe sea makes {most}\n  oil", "2 oil", "Ada: {most} sea + {most} sea")
     == ["sea(oil) sea(oil)"]
 }
+
+test "nobody gets nothing while their dish is left over" {
+  // There are so many ways to share out the sauce that even this small day has to start again.
+  recipes = """
+    recipe sauce makes 2 l
+      250 g butter
+    recipe soup makes 2
+      1 leek
+      300 g butter or 75 ml oil
+    recipe pie makes 6
+      400 ml sauce
+    recipe toast makes 6
+      15 ml sauce
+    """
+  orders = "Ada: soup or nothing, Cy: soup or pie, Cy: pie, Bo: soup"
+  expect day_of(recipes, "925 g butter, 100 ml oil, leek", orders)
+    == ["soup(leek oil)", "pie(sauce(butter))", "pie(sauce(butter))", "soup(leek oil)"]
+}
