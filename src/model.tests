@@ -3,7 +3,7 @@
 import ./worlds { Line, Pot, World, ingredient_count }
 
 // `pot` is all that has been gathered for the dish in hand.
-data State { stock: List<Int>, leftovers: List<(Int, Pot)> = [], pot: Pot = 0 }
+pub data State { stock: List<Int>, leftovers: List<(Int, Pot)> = [], pot: Pot = 0 }
 
 fn after_unit(world: World, state: State, food: Int, diner: Int) -> List<State> {
   var states = List<State>()
@@ -66,4 +66,10 @@ pub fn uncovered(world: World, given_up: [Int] = []) -> List<Int> {
   }
 
   missed
+}
+
+// One alternative can be made from this food alone, in a way that suits all of these diners.
+pub fn can_make(world: World, spare: State, parts: List<(Int, Int)>, diners: [Int]) -> Bool {
+  after_line(world, [spare], [parts], diners[0])
+    .any(state => diners.all(diner => worlds.suits(state.pot, diner)))
 }

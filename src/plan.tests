@@ -283,12 +283,12 @@ test "a search that gives up says so, and more effort takes it further" {
 // Up to 105 orders, all of which can be covered. The stock is often only just enough.
 fn large_world(seed: u64) -> World { coverable_world(seed).repeated(15) }
 
-// Plans a large day, and expects no certain miss, and a printed plan that can be followed.
+// Plans a large day. It has no certain miss, and its plan can be followed and withholds nothing.
 fn checked_large_plan(seed: u64) -> Plan {
   world = large_world(seed)
   made = make(book_of(world.source()))
   expect not made.uncovered.any(miss => miss.is_certain)
-  _ = cook.follow(world, report.write(made), missed: made.uncovered.map(miss => Int(miss.order)))
+  expect_nothing_withheld(world, made)
   made
 }
 
@@ -373,4 +373,37 @@ test "nobody gets nothing while their dish is left over" {
   orders = "Ada: soup or nothing, Cy: soup or pie, Cy: pie, Bo: soup"
   expect day_of(recipes, "925 g butter, 100 ml oil, leek", orders)
     == ["soup(leek oil)", "pie(sauce(butter))", "pie(sauce(butter))", "soup(leek oil)"]
+}
+
+// The diners who eat any of what goes in here.
+fn eaters(made: Plan, into: Destination) -> List<Int> {
+  match into {
+    :meal(order) => [made.day.orders[order].diner]
+    :batch(batch) => made.draft.stock.draws
+      .filter(draw => draw.lot == batch)
+      .flat_map(draw => eaters(made, draw.into))
+  }
+}
+
+// Once the cook has followed the plan, what remains can't make anything that a meal or a batch
+// would rather have had.
+fn expect_nothing_withheld(world: World, made: Plan) {
+  missed = made.uncovered.map(miss => Int(miss.order))
+  done = cook.follow(world, report.write(made), missed)
+  leftovers = done.batches.flat_map(batch => List.filled(batch.left, (batch.food, batch.pot)))
+  spare = model.State { stock: done.pantry, leftovers }
+
+  needs = world.recipes.flat_map(dish => dish.lines) + world.meals.map(meal => meal.line)
+  for decision in made.draft.decisions {
+    :alternative(need) = decision.fork else continue
+    diners = eaters(made, decision.into)
+    preferred = needs[need][..decision.branch].filter(parts => not parts.is_empty())
+    expect preferred.filter(parts => model.can_make(world, spare, parts, diners)) == []
+  }
+}
+
+test "however soon the search gives up, nobody is denied food that's spare" (seed: u64) {
+  set_time_limit(120s)
+  world = World.varied(seed).repeated(3)
+  expect_nothing_withheld(world, make_within(book_of(world.source()), small_limits(seed)))
 }
