@@ -33,8 +33,10 @@
 - A batch is never cooked from nothing. If all of a recipe's lines are optional, at least one has to
   be met, or else the dish is reported as short.
 - Covering a meal matters more than any preference. After that, all of an earlier order's
-  preferences, down to its garnish, come before a later order's. On a large, tight day, a diner who
-  would otherwise go short may get first pick.
+  preferences, down to its garnish, come before a later order's. On a tight day, even a small one, a
+  later order may get first pick.
+- Nobody gets a substitute, or `nothing`, if the food that remains at the end could make what they
+  preferred. When there's a choice, that food goes to meals before it goes to a batch's lines.
 - Suitable leftovers are used, oldest first, before another batch is started, even if a new one
   could have a more preferred ingredient. That counts as one of the order's preferences.
 - An order that ends in `or nothing` is optional, and counts as covered even if it gets nothing.

@@ -75,8 +75,9 @@ text. They cover every plan that's printed, but don't show that a run always end
 - Stock never goes negative. A plan uses no more of an ingredient than the pantry has, and no more
   of a batch than it makes. What's left and what's used add up to what there was.
 - Every batch is one whole batch of a recipe.
-- Abandoning an alternative returns exactly what it had reserved, and removes the batches that it
-  had started. The next alternative starts from the stock as it was when that choice came up.
+- When the search backs out of an alternative, it returns exactly what that had reserved, and removes
+  the batches that it had started. The next alternative starts from the stock as it was when that
+  choice came up. A substitute that's swapped for spare food at the end is left to the checks below.
 - The picking list has each food that's taken from the pantry once, with just the amount that's
   taken and the amount that's left.
 - The cooking order has each batch once, after every batch that goes into it. That relies on the
@@ -103,8 +104,10 @@ The random days have weights, volumes, optional lines and diners with several or
   random days are compared with a model that tries everything, and again with the search cut short.
   Large ones that are known to be coverable must have no unmarked miss.
 - That preferences are followed. Small random days are compared with a second model, also after the
-  search has had to start again. On large days it's a best effort, and the plan doesn't say when a
-  more preferred way may have been missed.
+  search has had to start again, at 1,000 times the usual effort. At the usual effort, a tight day
+  may miss a more preferred way, even with only a few orders, and the plan doesn't say so.
+- That nobody gets a substitute while the food for what they preferred is spare. A model tries to
+  make it from what remains on small and large random days.
 - That the printed text matches the plan that was checked. A test follows the printed plans of
   random days as a cook would, by their batch numbers, amounts and substitutions, and compares what
   it used with the picking list and the leftovers.

@@ -5,6 +5,7 @@ import ./completeness
 import ./kitchen { Kitchen }
 import ./ranking { Ranking }
 import ./search { Blame, Draft, Outcome, Stall, Strategy }
+import ./upgrade
 
 // Multiplies the work that's done for an order before giving up on it.
 pub type Effort = u32 where it >= 1
@@ -15,6 +16,7 @@ data Limits {
   restarts: Int,  // How many times to start the day again for one order.
   restart_patience: Int,
   replan_patience: Int,
+  upgrade_patience: Int,
 }
 
 fn Limits.new(effort: Effort) -> Limits {
@@ -23,6 +25,7 @@ fn Limits.new(effort: Effort) -> Limits {
     restarts: 100 * Int(effort),
     restart_patience: 1_000,
     replan_patience: 1_000 * Int(effort),
+    upgrade_patience: 10_000 * Int(effort),
   }
 }
 
@@ -57,9 +60,12 @@ fn make_within(day: Book, limits: Limits) -> Plan {
   var planner = Planner.new(kitchen, limits)
   for order in 0..day.orders.size { planner.admit(order) }
   if planner.has_restarted { planner.restore_preferences() }
-  uncovered = planner.explain_misses()
+  planner.review_misses()
 
-  draft = planner.draft
+  // An upgrade frees its substitute, which a missed meal or another upgrade may be able to use.
+  while planner.has_restarted and planner.hand_out_spare_food() { planner.review_misses() }
+
+  (draft, uncovered) = (planner.draft, planner.missed)
   if not audit.passes(day, draft.stock) { panic("the search never serves an unsuitable meal") }
   if not completeness.passes(day, draft, uncovered.map(miss => miss.order)) {
     panic("the search makes each meal and batch in full, and nothing else")
@@ -114,8 +120,8 @@ fn Planner.restart(edit self, take sequence: List<OrderId>, take stall: Stall) -
   var thrifty = @ranking
   for _ in 0..@limits.restarts {
     thrifty.spare(@kitchen.day, stall.short.list())
-    sequence.retain(order => order != stall.order)
-    sequence.insert(0, stall.order)
+    stalled = sequence.remove(stall.at)
+    sequence.insert(0, stalled)
 
     strategy = Strategy { ranking: thrifty, patience: @limits.restart_patience }
     outcome = search.extend(@kitchen, Draft.new(@kitchen.day), sequence, strategy)
@@ -163,8 +169,33 @@ fn Planner.replan(self, sequence: [OrderId], take settled: List<Size>) -> Draft?
   if outcome is :found(draft) { draft } else { none }
 }
 
+// Replanning may give up, and leave someone with a substitute though what they wanted is spare.
+// Meals get first pick of it, by priority, and then the batches' lines. Returns true if any did.
+fn Planner.hand_out_spare_food(edit self) -> Bool {
+  strategy = Strategy { ranking: Ranking.new(@kitchen.day), patience: @limits.upgrade_patience }
+  var has_changed = false
+  for order in @draft.served.sorted() {
+    at = @draft.decisions.find_where(decision => decision.into == :meal(order))
+      else panic("a meal begins with the choice of its alternative")
+    if @try_upgrade(at, strategy) { has_changed = true }
+  }
+
+  var at: Size = 0
+  while at < @draft.decisions.size {
+    if @draft.decisions[at].into is :batch(_) and @try_upgrade(at, strategy) { has_changed = true }
+    at += 1
+  }
+
+  has_changed
+}
+
+fn Planner.try_upgrade(edit self, at: Size, strategy: Strategy) -> Bool {
+  @draft = upgrade.attempt(@kitchen, @draft, at, strategy) else return false
+  true
+}
+
 // Finds why the whole pantry can't make each missed order, or else why what's left of it can't.
-fn Planner.explain_misses(edit self) -> List<Miss> {
+fn Planner.review_misses(edit self) {
   var uncovered = List<Miss>()
   for miss in @missed {
     if @try_alone(miss.order) is :no_way(blame) {
@@ -180,7 +211,7 @@ fn Planner.explain_misses(edit self) -> List<Miss> {
     }
   }
 
-  uncovered
+  @missed = uncovered
 }
 
 fn Planner.try_alone(self, order: OrderId) -> Outcome { @extend(Draft.new(@kitchen.day), [order]) }

@@ -162,6 +162,7 @@ fn expect_honest(world: World, made: Plan) {
 fn small_limits(seed: u64) -> Limits {
   var rng = random.new(seed +% 1)
   Limits {
+    ..Limits.new(1),
     patience: 1 + rng.below(30),
     restarts: rng.below(5),
     restart_patience: 1 + rng.below(60),

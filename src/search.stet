@@ -46,14 +46,14 @@ fn Blame.add_all(edit self, other: Blame) {
 
 fn Blame.has_any(self, foods: BitSet) -> Bool { @short.has_any(foods) or @refused.has_any(foods) }
 
-// The order that a search never got past, and the foods that it ran short of.
-pub data Stall { order: OrderId, short: BitSet }
+// The position of the request that a search never got past, and the foods that it ran short of.
+pub data Stall { at: Size, short: BitSet }
 
 pub type Outcome = found(Draft) | no_way(Blame) | gave_up(Stall)
 
 pub data Strategy {
   ranking: read Ranking,
-  patience: Int,  // How many steps in a row may be taken without reaching a further order.
+  patience: Int,  // How many steps in a row may be taken without reaching a further request.
   settled: List<Size> = [],  // The branches that the first choices have to take.
 }
 
@@ -67,7 +67,30 @@ pub fn extend(
   proved require draft.stock.is_stocked_from(kitchen.day.foods)
   claim if result is :found(larger) { larger.stock.is_stocked_from(kitchen.day.foods) }
 
-  var search = Search { kitchen, orders, strategy, draft }
+  requests = orders.map(order => Request.for_meal(kitchen, order))
+  outcome = meet_all(kitchen, draft, requests, strategy)
+  :found(larger) = outcome else return outcome
+  :found(Draft { ..larger, served: larger.served + orders })
+}
+
+// A meal or a line of a batch, and the foods that those who'll eat it can't be given.
+pub data Request { need: NeedId, into: Destination, forbidden: BitSet }
+
+fn Request.for_meal(kitchen: Kitchen, id: OrderId) -> Request {
+  order = kitchen.day.orders[id]
+  Request { need: order.meal, into: :meal(id), forbidden: kitchen.forbidden[order.diner] }
+}
+
+pub fn meet_all(
+  kitchen: Kitchen,
+  take draft: Draft,
+  requests: [Request],
+  strategy: Strategy,
+) -> Outcome {
+  proved require draft.stock.is_stocked_from(kitchen.day.foods)
+  claim if result is :found(larger) { larger.stock.is_stocked_from(kitchen.day.foods) }
+
+  var search = Search { kitchen, requests, strategy, draft }
   var furthest = 0, steps = 0, short = BitSet.new()
   while search.next_task() is some(task) {
     if search.begun > furthest {
@@ -76,9 +99,7 @@ pub fn extend(
       short.clear()
     }
 
-    if steps >= strategy.patience {
-      return :gave_up(Stall { order: orders[furthest - 1], short })
-    }
+    if steps >= strategy.patience { return :gave_up(Stall { at: furthest - 1, short }) }
 
     steps += 1
 
@@ -87,7 +108,6 @@ pub fn extend(
     if not search.back_up(edit blame) { return :no_way(blame) }
   }
 
-  search.draft.served.extend(orders)
   search.draft.decisions.append(search.choices.map(choice => choice.decision))
   :found(search.draft)
 }
@@ -99,7 +119,7 @@ type Goal =
 
 type Task { goal: Goal, into: Destination }
 
-// What's left to do for the current order. It's immutable, so that each choice can keep its own.
+// What's left to do for the current request. It's immutable, so that each choice can keep its own.
 type Agenda = empty | next(Task, rest: Frozen<Agenda>)
 
 // A decision, and all that's needed to go back and make it differently.
@@ -122,10 +142,10 @@ spec fn is_same_point(a: Choice, b: Choice) -> Bool {
 
 type Search {
   kitchen: read Kitchen,
-  orders: [OrderId],
+  requests: [Request],
   strategy: Strategy,
   draft: Draft,
-  begun: Size = 0,  // How many of the orders have been started.
+  begun: Size = 0,  // How many of the requests have been started.
   agenda: Frozen<Agenda> = Frozen.of(Agenda.empty),
   choices: List<Choice> = [],
 }
@@ -143,19 +163,17 @@ fn Search.next_task(edit self) -> Task? {
     return task
   }
 
-  order = try @orders.get(@begun)
+  request = try @requests.get(@begun)
   @begun += 1
-  Task { goal: :meet(@kitchen.day.orders[order].meal), into: :meal(order) }
+  Task { goal: :meet(request.need), into: request.into }
 }
 
 fn Search.do_next(edit self, goal: Goal, into: Destination) {
   @agenda = Frozen.of(Agenda.next(Task { goal, into }, @agenda))
 }
 
-// What can't be given to the diner whose order was the last of `begun` to be started.
-fn Search.forbidden(self, begun: Size) -> read BitSet {
-  @kitchen.forbidden[@kitchen.day.orders[@orders[begun - 1]].diner]
-}
+// What can't go into the request that was the last of `begun` to be started.
+fn Search.forbidden(self, begun: Size) -> read BitSet { @requests[begun - 1].forbidden }
 
 // Returns none if it went well, and what's to blame at a dead end.
 fn Search.perform(edit self, task: Task) -> Blame? {

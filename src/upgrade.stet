@@ -1,0 +1,147 @@
+// Changes one meal, or one line of a batch, to a more preferred alternative. It uses only food
+// that's spare, so the rest of the day needn't be planned again.
+import bitset { BitSet }
+import ./book { Book, Part }
+import ./kitchen { Kitchen }
+import ./ledger { Destination, Draw, Ledger, Lot, LotId }
+import ./search { Decision, Draft, Request, Strategy }
+
+// Gives the decision at this position the best alternative that it can have, if that's a change.
+pub fn attempt(kitchen: Kitchen, draft: Draft, position: Size, strategy: Strategy) -> Draft? {
+  claim if result is some(better) { better.stock.is_stocked_from(kitchen.day.foods) }
+
+  decision = draft.decisions[position]
+  :alternative(need) = decision.fork else return none
+  if decision.branch == 0 { return none }
+
+  substitute = kitchen.day.needs[need].alternatives[decision.branch]
+  (freed, into) = take_back(kitchen.day, draft, substitute, decision.into)
+  requests = [Request { need, into, forbidden: forbidden_in(kitchen, freed.stock, into) }]
+  for preferred in 0..decision.branch {
+    outcome =
+      search.meet_all(kitchen, copy freed, requests, Strategy { ..strategy, settled: [preferred] })
+    :found(found) = outcome else continue
+
+    // A batch can't lose its last line, even if `nothing` is preferred there.
+    if into is :batch(_) and not found.stock.draws.any(draw => draw.into == into) { continue }
+
+    // The new decision takes the old one's place, so that a batch's lines stay in sequence.
+    var better = found
+    at = freed.decisions.find(Decision { ..decision, into }) else panic("it was kept")
+    better.decisions[at] = better.decisions.remove(freed.decisions.size)
+    better.made_from = contents_of_batches(better.stock)
+    return better
+  }
+
+  none
+}
+
+// Takes these parts out of a meal or a batch, and drops the batches that nobody then uses. That
+// renumbers the others, so this also returns what `into` has become.
+fn take_back(day: Book, draft: Draft, parts: [Part], into: Destination) -> (Draft, Destination) {
+  claim result.0.stock.is_stocked_from(day.foods)
+
+  lots = draft.stock.lots
+  draws = without_parts(draft.stock.draws, lots, parts, into)
+  eaten = eaten_lots(lots, draws)
+
+  var stock = Ledger.new(day.foods), new_ids = Map<LotId, LotId>()
+  for id in eaten.iter() {
+    invariant stock.is_stocked_from(day.foods)
+
+    food = lots[id].food
+    new_ids[id] = if day.foods[food].kind is :recipe(recipe) {
+      stock.add_batch(food, recipe.makes)
+    } else {
+      id
+    }
+  }
+
+  for draw in draws {
+    invariant stock.is_stocked_from(day.foods)
+
+    kept = renumbered(draw.into, new_ids) else continue
+    if not stock.reserve(Draw { ..draw, lot: new_ids[draw.lot], into: kept }) {
+      panic("no more is drawn than was before")
+    }
+  }
+
+  decisions = draft.decisions.filter_map(
+    each => renumbered(each.into, new_ids).map(kept => Decision { ..each, into: kept })
+  )
+  freed = Draft {
+    stock,
+    served: copy draft.served,
+    decisions,
+    made_from: contents_of_batches(stock),
+  }
+
+  (freed, renumbered(into, new_ids) else panic("whoever ate it still does"))
+}
+
+fn renumbered(into: Destination, new_ids: Map<LotId, LotId>) -> Destination? {
+  if into is :batch(batch) { Destination.batch(try new_ids.get(batch)) } else { into }
+}
+
+fn without_parts(
+  take draws: List<Draw>,
+  lots: [Lot],
+  parts: [Part],
+  into: Destination,
+) -> List<Draw> {
+  for part in parts {
+    var owed = part.amount
+    for edit draw in draws {
+      if draw.into != into or lots[draw.lot].food != part.food { continue }
+      returned = min(owed, draw.amount)
+      draw.amount -= returned
+      owed -= returned
+    }
+  }
+
+  draws.filter(draw => draw.amount > 0)
+}
+
+// All that goes into a batch comes before anything that's taken out of it.
+fn in_cooking_order(lots: [Lot], draws: [Draw]) -> List<Draw> {
+  draws.sorted_by(draw => lots[draw.lot].food)
+}
+
+// The lots that end up in a meal.
+fn eaten_lots(lots: [Lot], draws: [Draw]) -> BitSet {
+  var eaten = BitSet.new()
+  for draw in reverse in_cooking_order(lots, draws) {
+    if draw.into is :batch(batch) and not eaten.has(batch) { continue }
+    eaten.add(draw.lot)
+  }
+
+  eaten
+}
+
+// The foods that can't be given to somebody who eats any of what goes in here.
+fn forbidden_in(kitchen: Kitchen, stock: Ledger, into: Destination) -> BitSet {
+  var reached = Set.of([into])
+  for draw in in_cooking_order(stock.lots, stock.draws) {
+    if reached.has(:batch(draw.lot)) { reached.add(draw.into) }
+  }
+
+  var forbidden = BitSet.new()
+  for place in reached {
+    :meal(order) = place else continue
+    forbidden.add_all(kitchen.forbidden[kitchen.day.orders[order].diner])
+  }
+
+  forbidden
+}
+
+fn contents_of_batches(stock: Ledger) -> Map<LotId, BitSet> {
+  var made_from = Map<LotId, BitSet>()
+  for draw in in_cooking_order(stock.lots, stock.draws) {
+    :batch(batch) = draw.into else continue
+    var foods = BitSet.of([stock.lots[draw.lot].food])
+    if made_from.get(draw.lot) is some(inner) { foods.add_all(inner) }
+    made_from.get_or_insert(batch, BitSet.new()).add_all(foods)
+  }
+
+  made_from
+}
