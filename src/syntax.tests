@@ -76,3 +76,10 @@ test "other mistakes name their line" {
     == `day:2: there's no line above for this "or" to continue`
   expect complaint("orders\n  Ada soup") == `day:2: expected an order such as "Ada: soup or stew"`
 }
+
+test "a heading that's mistyped or indented isn't read as food" {
+  expect complaint("plain gravy contains salt, stock cube")
+    == `day:1: "contains" can't be part of a name`
+  expect complaint("pantry\n  1 leek\n  recipe soup makes 4\n    3 leek")
+    == `day:3: "makes" can't be part of a name`
+}
