@@ -83,3 +83,20 @@ test "a heading that's mistyped or indented isn't read as food" {
   expect complaint("pantry\n  1 leek\n  recipe soup makes 4\n    3 leek")
     == `day:3: "makes" can't be part of a name`
 }
+
+test "wherever a name may stand, a heading is refused, with or without its first word" {
+  heading = each("ingredient a contains b", "recipe a makes 2", "diner a excludes b")
+  (_, rest) = heading.cut(' ')
+  place = each(
+    "plain x, ?",
+    "ingredient x contains y, ?",
+    "diner x excludes y, ?",
+    "recipe x makes 1\n  ?",
+    "recipe x makes 1\n  y\n  or 2 g ?",
+    "pantry\n  ?",
+    "orders\n  ?: x",
+    "orders\n  x: y + ?",
+  )
+  expect complaint(place.replace("?", "a b")) == "accepted"
+  expect complaint(place.replace("?", each(heading, try rest))) != "accepted"
+}
