@@ -25,7 +25,8 @@
 
 ## Other rules
 - Names ignore case and extra spaces, but not plurals. Keywords are in lower case.
-- A name can't have `,`, `+`, `:`, `#`, or the word `or` or `nothing` in it.
+- A name can't have `,`, `+`, `:`, `#`, or the word `or`, `nothing`, `contains`, `makes` or
+  `excludes` in it.
 - Pantry lines for the same food add up.
 - Each food is measured one way throughout: by count, by weight or by volume.
 - One line of a batch takes one alternative in full, and is never half butter and half oil.

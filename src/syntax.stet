@@ -169,10 +169,13 @@ fn Phrase.leading_quantity(self) -> (Quantity, Phrase) {
 
 fn Phrase.names(self) -> List<Name> { @split(",").map(each => each.name()) }
 
+// If a name could have a heading's word in it, a misplaced heading would be read as a food.
+const reserved_words: List<Text> = ["or", "nothing", "contains", "makes", "excludes"]
+
 fn Phrase.name(self) -> Name {
   if @text.is_empty() { fail @mistake("a name is missing") }
   for word in @text.words() {
-    if word is "or" | "nothing" or word.bytes.any(byte => byte is ',' | '+' | ':') {
+    if reserved_words.has(word) or word.bytes.any(byte => byte is ',' | '+' | ':') {
       fail @mistake("\"{word}\" can't be part of a name")
     }
   }
