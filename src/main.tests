@@ -67,3 +67,10 @@ test "damaged input is refused or planned, with no panic or hang" (position: u16
     () => report.write(plan.make(day)).size,
   )
 }
+
+test "a pantry that's named twice isn't counted twice" with scenarios {
+  with_tool(() => {
+    stderr = "anotherway: friday is the same file as friday: give each file once\n"
+    expect run_command("kitchen friday friday") == CommandResult { exit_code: 2, stderr }
+  })
+}
