@@ -27,3 +27,17 @@ expect_text err 'no such file or folder'
 
 expect_exit 0 "$PROGRAM" --help
 expect_text out usage
+
+# One donation is never counted twice, by whatever name it's given. Two that are alike add up.
+printf 'plain egg\ndiner Al excludes nothing\norders\n Al: 2 egg\n' > orders
+printf 'pantry\n 1 egg\n' > pantry
+ln -s pantry symbolic
+ln pantry hard
+for again in pantry ./pantry "$PWD/pantry" symbolic hard; do
+  expect_exit 2 "$PROGRAM" pantry orders "$again"
+  expect_text err 'is the same file as pantry'
+done
+
+cp pantry another
+expect_exit 0 "$PROGRAM" pantry orders another
+cat another | expect_exit 0 "$PROGRAM" pantry orders /dev/stdin
