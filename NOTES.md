@@ -27,7 +27,8 @@
 - Names ignore case and extra spaces, but not plurals. Keywords are in lower case.
 - A name can't have `,`, `+`, `:`, `#`, or the word `or`, `nothing`, `contains`, `makes` or
   `excludes` in it.
-- Pantry lines for the same food add up.
+- Pantry lines for the same food add up. A file that's given twice, by any name, is refused, but a
+  copy of it counts again.
 - Each food is measured one way throughout: by count, by weight or by volume.
 - One line of a batch takes one alternative in full, and is never half butter and half oil.
   Different batches may take different alternatives, and a helping may come from several batches.

@@ -18,9 +18,18 @@ type Files = List<cli.File> where it.size > 0
 
 Options is cli.Cli { files as "FILE" }
 
+// Donations and orders add up, so a file that was read twice would double them.
+data Repeat { first: Text, again: Text }
+
 fn read_statements(files: [cli.File]) -> List<Statement> {
-  var statements = List<Statement>()
+  var statements = List<Statement>(), names = Map<(Int, Int), Text>()
   for file in files {
+    if io.stat(file.path()) is some(stat) {
+      identity = (stat.device, stat.inode)
+      if names.get(identity) is some(first) { fail Repeat { first, again: file.text() } }
+      names[identity] = file.text()
+    }
+
     statements.append(syntax.parse(file.text(), io.read_text(file.path())))
   }
 
@@ -36,6 +45,8 @@ fn main() -> u8 {
   day = resolve.to_book(read_statements(options.files)) catch e {
     return match e {
       Mistake(mistake) => complain(2, "{mistake.place}: {mistake.message}")
+      Repeat(repeat) =>
+        complain(2, "{repeat.again} is the same file as {repeat.first}: give each file once")
       io.Error(error) => complain(2, "{error}")
     }
   }
