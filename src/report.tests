@@ -62,3 +62,23 @@ test "a cook can follow the printed plan of a varied day" (seed: u64) {
   set_time_limit(120s)
   expect_followed(World.varied(seed))
 }
+
+test "alternatives that differ only in their amounts are told apart" {
+  day = book_of("""
+    plain leek
+    recipe soup makes 1
+      400 g leek or 200 g leek
+    diner Ada excludes nothing
+    pantry
+      300 g leek
+    orders
+      Ada: 2 soup or soup
+      Ada: 3 soup or 2 soup or 1 kg leek
+    """)
+  lines = write(plan.make(day)).lines().map(line => "{line.trim()}")
+  expect lines.filter(line => line.starts_with("*") or line.starts_with("Ada:")) == [
+    "Ada: 3 soup or 2 soup or leek",
+    "* 200 g leek instead of 400 g leek",
+    "* 1 soup instead of 2 soup",
+  ]
+}
