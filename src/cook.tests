@@ -104,6 +104,11 @@ fn Cook.gather(edit self, entry: Entry, lines: [Line]) -> (Pot, Text) {
     }
   }
 
+  for note in entry.notes {
+    (taken, wanted) = note.cut_text(" instead of ")
+    expect wanted != taken
+  }
+
   expect readings(lines).has((counts, entry.notes))
   (pot, origins.join(" "))
 }
