@@ -42,6 +42,8 @@
 - Suitable leftovers are used, oldest first, before another batch is started, even if a new one
   could have a more preferred ingredient. That counts as one of the order's preferences.
 - An order that ends in `or nothing` is optional, and counts as covered even if it gets nothing.
+- A substitution or a missed meal is given by its names, with amounts only if another of its
+  alternatives has the same names.
 - The first mistake stops the run, with its file and line. Mistakes include defining a food or a
   diner twice, a food that's inside itself, an order with no `diner` line, an exclusion of something
   unrecorded, and an ingredient that lists a recipe among its contents.

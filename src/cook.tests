@@ -24,7 +24,9 @@ pub fn follow(world: World, printed: Str, missed: [Int]) -> Cook {
   var apologies = List<Text>()
   for order, meal in world.meals {
     if missed.has(order) {
-      apologies.push("d{meal.diner}: {meal.line.map(parts => names(parts)).join(" or ")}")
+      apologies.push(
+        "d{meal.diner}: {meal.line.map(parts => cook.label(meal.line, parts)).join(" or ")}"
+      )
     } else {
       cook.serve(meals[cook.meals.size], meal)
     }
@@ -109,19 +111,22 @@ fn Cook.gather(edit self, entry: Entry, lines: [Line]) -> (Pot, Text) {
     expect wanted != taken
   }
 
-  expect readings(lines).has((counts, entry.notes))
+  expect @readings(lines).has((counts, entry.notes))
   (pot, origins.join(" "))
 }
 
 // For each way to take one alternative of every line, its count of each food, and its notes.
-fn readings(lines: [Line]) -> List<(List<Int>, List<Text>)> {
+fn Cook.readings(self, lines: [Line]) -> List<(List<Int>, List<Text>)> {
   line = lines.last() else return [(List.filled(food_count, 0), [])]
   var found = List<(List<Int>, List<Text>)>()
-  for earlier in readings(lines[..lines.size - 1]) {
+  for earlier in @readings(lines[..lines.size - 1]) {
     for position, parts in line {
       var counts = earlier.0, notes = earlier.1
       for (food, count) in parts { counts[food] += count }
-      if position > 0 { notes.push("{names(parts)} instead of {names(line[0])}") }
+      if position > 0 {
+        notes.push("{@label(line, parts)} instead of {@label(line, line[0])}")
+      }
+
       found.push((counts, notes))
     }
   }
@@ -163,6 +168,11 @@ fn Cook.shown(self, food: Int, count: Int) -> Text {
 fn Cook.scoops_in(self, food: Int, amount: Str) -> Int {
   [1, 2].first_where(count => @shown(food, count) == amount)
     else panic("a drawn line only calls for one or two scoops")
+}
+
+fn Cook.label(self, line: Line, parts: [(Int, Int)]) -> Text {
+  if line.count(other => names(other) == names(parts)) == 1 { return names(parts) }
+  worlds.listed(parts.map(((food, count)) => "{@shown(food, count)} f{food}"), " + ")
 }
 
 fn names(parts: [(Int, Int)]) -> Text { worlds.listed(parts.map(((food, _)) => "f{food}"), " + ") }

@@ -1,6 +1,6 @@
 // Writes a plan out for the cook.
 import unicode
-import ./book { Book, Diner, FoodId, Part }
+import ./book { Book, Diner, FoodId, Need, Part }
 import ./diet
 import ./ledger { Destination, Draw, LotId }
 import ./plan { Plan }
@@ -36,7 +36,8 @@ fn Report.uncovered(self) -> Text {
   for miss in @plan.uncovered {
     order = @day.orders[miss.order]
     diner = @day.diners[order.diner]
-    wanted = @day.needs[order.meal].alternatives.map(parts => @names(parts)).join(" or ")
+    meal = @day.needs[order.meal]
+    wanted = meal.alternatives.map(parts => @alternative(meal, parts)).join(" or ")
     text += "{diner.name}: {wanted}\n"
 
     for food in miss.blame.refused.iter() { text += "  {@refusal(diner, food)}\n" }
@@ -112,9 +113,10 @@ fn Report.substitutions(self, into: Destination) -> List<Text> {
   var notes = List<Text>()
   for decision in @plan.draft.decisions {
     if decision.branch == 0 or decision.into != into { continue }
-    :alternative(need) = decision.fork else continue
-    alternatives = @day.needs[need].alternatives
-    notes.push("{@names(alternatives[decision.branch])} instead of {@names(alternatives[0])}")
+    :alternative(id) = decision.fork else continue
+    need = @day.needs[id]
+    taken = @alternative(need, need.alternatives[decision.branch])
+    notes.push("{taken} instead of {@alternative(need, need.alternatives[0])}")
   }
 
   notes
@@ -135,6 +137,13 @@ fn Report.drawn_amount(self, draw: Draw) -> Text {
 
 fn Report.amount(self, food: FoodId, amount: Amount) -> Text {
   quantity.show(amount, @day.foods[food].measure)
+}
+
+// Has amounts only if the names wouldn't tell it from another of the need's alternatives.
+fn Report.alternative(self, need: Need, parts: [Part]) -> Text {
+  names = @names(parts)
+  if need.alternatives.count(other => @names(other) == names) == 1 { return names }
+  joined(parts.map(part => "{@amount(part.food, part.amount)} {@day.foods[part.food].name}"))
 }
 
 fn Report.names(self, parts: [Part]) -> Text {
