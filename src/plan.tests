@@ -408,3 +408,8 @@ test "however soon the search gives up, nobody is denied food that's spare" (see
   world = World.varied(seed).repeated(3)
   expect_nothing_withheld(world, make_within(book_of(world.source()), small_limits(seed)))
 }
+
+test "these large days have a recipe whose lines are all optional, and are covered in full" {
+  set_time_limit(120s)
+  expect checked_large_plan(each(18, 300, 345)).uncovered.size == 0
+}
