@@ -193,10 +193,13 @@ test "small limits often lead to a restart that works, and to both kinds of miss
 }
 
 test "a small day that misses a meal for lack of effort says so" {
-  (seed, order) = each((17756, 5), (18758, 2))
-  day = book_of(World.varied(u64(seed)).source())
-  expect make(day).uncovered.map(miss => (Int(miss.order), miss.is_certain)) == [(order, false)]
-  expect not make(day, ample_effort).uncovered.any(miss => miss.order == order)
+  day = book_of(World.varied(18758).source())
+  expect make(day).uncovered.map(miss => (Int(miss.order), miss.is_certain)) == [(2, false)]
+  expect not make(day, ample_effort).uncovered.any(miss => miss.order == 2)
+}
+
+test "this small day has a recipe whose lines are all optional, and is covered in full" {
+  expect make(book_of(World.varied(17756).source())).uncovered.is_empty()
 }
 
 fn expect_preferred(world: World, made: Plan) {
@@ -305,7 +308,7 @@ test "an order that's like an uncertain miss is no more certain" {
 }
 
 test "meals are printed as they were ordered, even if a diner was moved ahead" {
-  expect not checked_large_plan(22).draft.served.is_sorted()
+  expect not checked_large_plan(each(5, 20)).draft.served.is_sorted()
 }
 
 test "these large days need a restart at the usual effort, and are then covered in full" {
@@ -411,5 +414,5 @@ test "however soon the search gives up, nobody is denied food that's spare" (see
 
 test "these large days have a recipe whose lines are all optional, and are covered in full" {
   set_time_limit(120s)
-  expect checked_large_plan(each(18, 300, 345)).uncovered.size == 0
+  expect checked_large_plan(each(18, 22, 300, 345)).uncovered.size == 0
 }

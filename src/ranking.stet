@@ -1,5 +1,6 @@
 // The sequence in which a search tries each need's alternatives.
 import ./book { Book, FoodId, Need, NeedId, Part }
+import ./diet
 
 pub type Ranking {
   scarcity: List<Int>,  // How many times each food has stalled a search.
@@ -32,12 +33,13 @@ fn cheapest_first(day: Book, scarcity: [Int]) -> List<List<Size>> {
 // An ingredient's whole stock costs its scarcity, and a recipe costs its cheapest alternatives.
 // Prices only guide the search, so they needn't be exact.
 fn unit_prices(day: Book, scarcity: [Int]) -> List<F64> {
+  is_servable = diet.allowed_foods(day.foods, excludes: [])
   var prices = List<F64>()
   for id, food in day.foods {
-    price = if not food.is_recorded() {
+    price = if not is_servable[id] {
       F64.infinity()
     } else if food.kind is :recipe(recipe) {
-      recipe.needs.sum(need => least_cost(day.needs[need], prices)) / F64(recipe.makes)
+      batch_cost(recipe.needs.map(need => day.needs[need]), prices) / F64(recipe.makes)
     } else if food.stock == 0 {
       F64.infinity()
     } else {
@@ -48,6 +50,13 @@ fn unit_prices(day: Book, scarcity: [Int]) -> List<F64> {
   }
 
   prices
+}
+
+// Even if every line is optional, one of them has to be met.
+fn batch_cost(lines: [Need], prices: [F64]) -> F64 {
+  with_food = lines.flat_map(line => line.alternatives.filter(parts => not parts.is_empty()))
+  cheapest = with_food.map(parts => cost(parts, prices)).min() else return F64.infinity()
+  max(cheapest, lines.sum(line => least_cost(line, prices)))
 }
 
 fn least_cost(need: Need, prices: [F64]) -> F64 {
