@@ -217,9 +217,10 @@ test "a varied day takes the alternatives that the model prefers" (seed: u64) {
 
 // A varied day, without the orders that it can't cover.
 fn coverable_world(seed: u64) -> World {
-  whole = World.varied(seed)
-  covered = make(book_of(whole.source()), ample_effort).draft.served.sorted()
-  World { ..whole, meals: covered.map(order => whole.meals[order]) }
+  var world = World.varied(seed)
+  impossible = model.uncovered(world)
+  for order in reverse impossible { _ = world.meals.remove(order) }
+  world
 }
 
 // The first search stalls early, but the restarts and the replanning have ample patience. Meals
@@ -241,6 +242,13 @@ fn expect_preferences_restored(seed: u64) {
 
 test "a restarted day gets all of its preferences back" (seed: u64) {
   set_time_limit(120s)
+  expect_preferences_restored(seed)
+}
+
+test "a day that would take minutes with ample effort is still planned at the usual effort" {
+  seed: u64 = 15831410705909146327
+  world = World.varied(seed)
+  expect_honest(world, make(book_of(world.source())))
   expect_preferences_restored(seed)
 }
 
