@@ -10,7 +10,19 @@
   name of its own.
 - **May a recipe whose lines are all optional be made with none of them?** We say no, since a diner
   would get an empty plate. So if a garnish is such a recipe, the dish that calls it needs its own
-  `or nothing`.
+  `or nothing`. Any one line will do, so a soup whose lines are all optional may be just its salt.
+- **Should excluding a food also exclude what it's made of, or a ready-made version?** We say no. So
+  after `ingredient nuts contains peanut, walnut`, a diner who excludes nuts can be served a peanut,
+  and one who excludes the recipe for pesto can be served a jar of it. The language could have a line
+  for groups, or the plan could list each exclusion that rules out nothing in the pantry.
+- **Is a diner who gets `nothing` covered?** We say yes, if their order allows it. So an early
+  `soup or nothing` loses its soup to a later order that has to have it, and the exit code is 0. Such
+  meals could be listed beside the uncovered ones.
+- **Is it enough to mark a meal that the search gave up on?** We say yes, though on a day with only
+  just enough food it may miss many that could be covered. Ruling that out needs an exact solver.
+- **Should the plan say when a more preferred way may have been missed?** It doesn't, since that
+  would be said on most tight days.
+- **Do leftovers come before a more preferred batch?** We say yes, to waste less.
 
 ## Rules that must always hold
 1. No meal contains anything that its diner excludes, however deeply it's nested, and whoever the
@@ -42,9 +54,11 @@
 - Suitable leftovers are used, oldest first, before another batch is started, even if a new one
   could have a more preferred ingredient. That counts as one of the order's preferences.
 - An order that ends in `or nothing` is optional, and counts as covered even if it gets nothing.
+- A missed meal's reasons are the obstacles that the search met first. Removing those may reveal
+  others.
 - A substitution or a missed meal is given by its names, with amounts only if another of its
   alternatives has the same names.
 - The first mistake stops the run, with its file and line. Mistakes include defining a food or a
   diner twice, a food that's inside itself, an order with no `diner` line, an exclusion of something
-  unrecorded, and an ingredient that lists a recipe among its contents.
+  that no line defines, and an ingredient that lists a recipe among its contents.
 - Excluding a recipe excludes that preparation, but not its ingredients or a ready-made version.

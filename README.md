@@ -52,20 +52,22 @@ stay on the shelf, because nothing says what's in them.
   or `recipe` line is served to nobody. Nor is a recipe with no lines, or anything that contains
   one of these.
 - **Exclusions** name recorded ingredients or recipes. Only your records count, so to exclude a
-  group, write `plain dairy` and `ingredient milk contains dairy`.
+  group, write `plain dairy` and `ingredient milk contains dairy`. It doesn't work the other way
+  round: excluding a food doesn't exclude what that food contains.
 - **Alternatives** are separated by `or`, which may start a new line. `+` joins things that are
   needed together, and `or nothing` makes a line optional.
 - **Amounts** are above 0, with up to three decimal places, in `g`, `kg`, `ml`, `l`, `tsp` (5 ml) or
   `tbsp` (15 ml). A number alone, or with `portions`, is a count, and a bare name means one.
 - **Batches** are whole. What's left of one goes to any other dish or diner that it suits.
 - **Orders** are in priority order. An earlier meal may be changed to cover a later one, but it's
-  never dropped.
+  never dropped, unless its order allows `nothing`.
 
 When a day runs short, there can be too many combinations to try, and a meal may be missed that
 could have been covered. That's rare on a day of a few orders, and likelier on a large one. Those
 meals are marked "not every way was tried", and `--effort 10` searches ten times as hard, which
-doesn't always find a way. On test days with too little food, 150 orders took under a second, 500
-took 3 seconds and 2,000 took half a minute.
+doesn't always find a way. Of 1,000 large, tight test days that could be covered in full, 18 had
+such a miss, and the worst lost half of its meals. On test days with too little food, 150 orders
+took a second or two, 500 took 3 seconds and 2,000 took half a minute.
 
 ## What you can rely on
 The proofs and checks begin once your files have been read, and end before the plan is turned into
@@ -75,9 +77,9 @@ text. They cover every plan that's printed, but don't show that a run always end
 - Stock never goes negative. A plan uses no more of an ingredient than the pantry has, and no more
   of a batch than it makes. What's left and what's used add up to what there was.
 - Every batch is one whole batch of a recipe.
-- When the search backs out of an alternative, it returns exactly what that had reserved, and removes
+- When the search abandons an alternative, it returns exactly what that had reserved, and removes
   the batches that it had started. The next alternative starts from the stock as it was when that
-  choice came up. A substitute that's swapped for spare food at the end is left to the checks below.
+  choice came up. If a substitute is swapped for spare food at the end, its return is only checked.
 - The picking list has each food that's taken from the pantry once, with just the amount that's
   taken and the amount that's left.
 - The cooking order has each batch once, after every batch that goes into it. That relies on the
@@ -100,14 +102,16 @@ these rules. If one failed, the program would stop without printing a plan.
 The random days have weights, volumes, optional lines and diners with several orders.
 - Reading your files, and the reasons that are given for a missed meal.
 - That the search's plans pass the checks.
-- That a meal is covered whenever it can be, or else is marked "not every way was tried". Small
+- That earlier orders come first, and that a meal is covered whenever it can be, or else is marked
+  "not every way was tried". A plan that covered nothing would meet every proof and check. Small
   random days are compared with a model that tries everything, and again with the search cut short.
   Large ones that are known to be coverable must have no unmarked miss.
 - That preferences are followed. Small random days are compared with a second model, also after the
   search has had to start again, at 1,000 times the usual effort. At the usual effort, a tight day
   may miss a more preferred way, even with only a few orders, and the plan doesn't say so.
 - That nobody gets a substitute while the food for what they preferred is spare. A model tries to
-  make it from what remains on small and large random days.
+  make it from what remains on small and large random days. That search has a limit too, so it may
+  give up on a meal that needs many batches.
 - That the printed text matches the plan that was checked. A test follows the printed plans of
   random days as a cook would, by their batch numbers, amounts and substitutions, and compares what
   it used with the picking list and the leftovers.
