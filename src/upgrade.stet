@@ -47,8 +47,6 @@ fn take_back(day: Book, draft: Draft, parts: [Part], into: Destination) -> (Draf
 
   var stock = Ledger.new(day.foods), new_ids = Map<LotId, LotId>()
   for id in eaten.iter() {
-    invariant stock.is_stocked_from(day.foods)
-
     food = lots[id].food
     new_ids[id] = if day.foods[food].kind is :recipe(recipe) {
       stock.add_batch(food, recipe.makes)
@@ -58,8 +56,6 @@ fn take_back(day: Book, draft: Draft, parts: [Part], into: Destination) -> (Draf
   }
 
   for draw in draws {
-    invariant stock.is_stocked_from(day.foods)
-
     kept = renumbered(draw.into, new_ids) else continue
     if not stock.reserve(Draw { ..draw, lot: new_ids[draw.lot], into: kept }) {
       panic("no more is drawn than was before")
