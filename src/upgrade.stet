@@ -62,9 +62,10 @@ fn take_back(day: Book, draft: Draft, parts: [Part], into: Destination) -> (Draf
     }
   }
 
-  decisions = draft.decisions.filter_map(
-    each => renumbered(each.into, new_ids).map(kept => Decision { ..each, into: kept })
-  )
+  // The shares were for the old draws, so only the alternatives still say anything.
+  alternatives = draft.decisions.filter(each => each.fork is :alternative(_))
+  decisions = alternatives.filter_map(each => renumbered(each.into, new_ids)
+    .map(kept => Decision { ..each, into: kept }))
   freed = Draft {
     stock,
     served: copy draft.served,
