@@ -424,3 +424,24 @@ test "these large days have a recipe whose lines are all optional, and are cover
   set_time_limit(120s)
   expect checked_large_plan(each(18, 22, 300, 345)).uncovered.size == 0
 }
+
+const egg_dishes = """
+  plain tofu
+  diner Di excludes tofu
+  recipe scramble makes 1
+    2 egg or 100 g tofu
+  recipe quiche makes 6
+    4 egg
+  """
+
+test "a donation of tofu loses no meals for sixty diners who exclude it" {
+  orders = ["Di: scramble or quiche"; 60].join(", ")
+  expect day_of(egg_dishes, each("40 egg", "40 egg, 1 kg tofu"), orders)
+    == List.filled(60, "quiche(egg)")
+}
+
+test "a donation of tofu covers ten more diners who can eat it" {
+  orders = ["Di: scramble or quiche"; 60].join(", ") + ", Ada: scramble or quiche".repeat(10)
+  expect day_of(egg_dishes, "40 egg, 1 kg tofu", orders)
+    == List<Text>.filled(60, "quiche(egg)") + List<Text>.filled(10, "scramble(tofu)")
+}
