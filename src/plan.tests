@@ -215,9 +215,8 @@ test "a varied day takes the alternatives that the model prefers" (seed: u64) {
   expect_preferred(world, make(book_of(world.source()), ample_effort))
 }
 
-// A varied day, without the orders that it can't cover.
-fn coverable_world(seed: u64) -> World {
-  var world = World.varied(seed)
+// The day, without the orders that it can't cover.
+fn coverable(take world: World) -> World {
   impossible = model.uncovered(world)
   for order in reverse impossible { _ = world.meals.remove(order) }
   world
@@ -226,7 +225,7 @@ fn coverable_world(seed: u64) -> World {
 // The first search stalls early, but the restarts and the replanning have ample patience. Meals
 // that can't be covered are left out, since a restart can take a minute to rule one out.
 fn expect_preferences_restored(seed: u64) {
-  world = coverable_world(seed)
+  world = coverable(World.varied(seed))
   ample = Limits.new(ample_effort).patience
   limits = Limits {
     ..small_limits(seed),
@@ -293,7 +292,7 @@ test "a search that gives up says so, and more effort takes it further" {
 }
 
 // Up to 105 orders, all of which can be covered. The stock is often only just enough.
-fn large_world(seed: u64) -> World { coverable_world(seed).repeated(15) }
+fn large_world(seed: u64) -> World { coverable(World.varied(seed)).repeated(15) }
 
 // Plans a large day. It has no certain miss, and its plan can be followed and withholds nothing.
 fn checked_large_plan(seed: u64) -> Plan {
@@ -444,4 +443,23 @@ test "a donation of tofu covers ten more diners who can eat it" {
   orders = ["Di: scramble or quiche"; 60].join(", ") + ", Ada: scramble or quiche".repeat(10)
   expect day_of(egg_dishes, "40 egg, 1 kg tofu", orders)
     == List<Text>.filled(60, "quiche(egg)") + List<Text>.filled(10, "scramble(tofu)")
+}
+
+test "donating a food that every diner excludes changes nothing in a large day's plan" (seed: u64) {
+  set_time_limit(120s)
+  var rng = random.new(seed +% 2), world = World.varied(seed)
+  excluded = rng.below(worlds.ingredient_count)
+  world.contents[excluded] = []
+  world.stock[excluded] = 0
+  for edit foods in world.excludes { foods.push(excluded) }
+
+  // It's a last resort for every line, so any dish would look free if it could be used.
+  for edit dish in world.recipes {
+    for edit line in dish.lines { line.push([(excluded, 1)]) }
+  }
+
+  world = coverable(world).repeated(15)
+  before = report.write(make(book_of(world.source())))
+  world.stock[excluded] = 1000
+  expect report.write(make(book_of(world.source()))) == before
 }
