@@ -4,10 +4,19 @@ import ./book { Book, FoodId }
 import ./diet
 import ./quantity { Amount }
 
+pub type DietId = Size
+
+// What's common to the diners who exclude the same foods.
+pub data Diet {
+  forbidden: BitSet,            // The foods that they can't be given.
+  menu: BitSet = BitSet.new(),  // All that their orders might call for, at any depth.
+}
+
 pub type Kitchen {
   pub readonly day: Book,
-  // For each diner, the foods that they can't be given.
-  pub readonly forbidden: List<BitSet>,
+  pub readonly diets: List<Diet>,
+  // For each order, its diner's diet.
+  pub readonly diet_ids: List<DietId>,
   // For each food, itself and all that any of its alternatives might call for, at any depth.
   pub readonly reach: List<BitSet>,
   // For each food, the largest amount that divides all its quantities. Sharing a batch out more
@@ -16,8 +25,25 @@ pub type Kitchen {
 }
 
 pub fn Kitchen.new(day: Book) -> Kitchen {
-  forbidden = day.diners.map(diner => forbidden_foods(day, diner.excludes))
-  Kitchen { day, forbidden, reach: reach_of(day), grains: grains_of(day) }
+  reach = reach_of(day)
+  (diets, diet_ids) = diets_of(day, reach)
+  Kitchen { day, diets, diet_ids, reach, grains: grains_of(day) }
+}
+
+fn diets_of(day: Book, reach: [BitSet]) -> (List<Diet>, List<DietId>) {
+  var diets = List<Diet>(), ids = List<DietId>(), known = Map<List<FoodId>, DietId>()
+  for order in day.orders {
+    excludes = day.diners[order.diner].excludes
+    id = known.get_or_insert(excludes, diets.size)
+    if id == diets.size {
+      diets.push(Diet { forbidden: forbidden_foods(day, excludes) })
+    }
+
+    for part in day.needs[order.meal].all_parts() { diets[id].menu.add_all(reach[part.food]) }
+    ids.push(id)
+  }
+
+  (diets, ids)
 }
 
 fn forbidden_foods(day: Book, excludes: [FoodId]) -> BitSet {

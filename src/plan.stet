@@ -85,7 +85,7 @@ type Planner {
   claim @draft.stock.is_stocked_from(@kitchen.day.foods)
 
 fn Planner.new(kitchen: Kitchen, limits: Limits) -> Planner {
-  Planner { kitchen, limits, ranking: Ranking.new(kitchen.day), draft: Draft.new(kitchen.day) }
+  Planner { kitchen, limits, ranking: Ranking.new(kitchen), draft: Draft.new(kitchen.day) }
 }
 
 fn Planner.admit(edit self, order: OrderId) {
@@ -119,7 +119,7 @@ fn Planner.find_room(edit self, order: OrderId) -> Outcome {
 fn Planner.restart(edit self, take sequence: List<OrderId>, take stall: Stall) -> Outcome {
   var thrifty = @ranking
   for _ in 0..@limits.restarts {
-    thrifty.spare(@kitchen.day, stall.short.list())
+    thrifty.spare(@kitchen, stall.short)
     stalled = sequence.remove(stall.at)
     sequence.insert(0, stalled)
 
@@ -172,7 +172,7 @@ fn Planner.replan(self, sequence: [OrderId], take settled: List<Size>) -> Draft?
 // Replanning may give up, and leave someone with a substitute though what they wanted is spare.
 // Meals get first pick of it, by priority, and then the batches' lines. Returns true if any did.
 fn Planner.hand_out_spare_food(edit self) -> Bool {
-  strategy = Strategy { ranking: Ranking.new(@kitchen.day), patience: @limits.upgrade_patience }
+  strategy = Strategy { ranking: Ranking.new(@kitchen), patience: @limits.upgrade_patience }
   var has_changed = false
   for order in @draft.served.sorted() {
     at = @draft.decisions.find_where(decision => decision.into == :meal(order))

@@ -1,66 +1,91 @@
 // The sequence in which a search tries each need's alternatives.
+import bitset { BitSet }
 import ./book { Book, FoodId, Need, NeedId, Part }
-import ./diet
+import ./kitchen { DietId, Kitchen }
 
 pub type Ranking {
-  scarcity: List<Int>,  // How many times each food has stalled a search.
-  branches: List<List<Size>>,
+  scarcity: List<Int>,      // How many times each food has stalled a search.
+  prices: List<List<F64>>,  // For each diet, since a cheap way is no use to those who can't eat it.
 }
 
-// Nothing is scarce yet, so the alternatives that are in stock come in the cook's own order.
-pub fn Ranking.new(day: Book) -> Ranking {
-  scarcity = List.filled(day.foods.size, 0)
-  Ranking { scarcity, branches: cheapest_first(day, scarcity) }
+// Nothing is scarce yet, so the alternatives that suit a diner and are in stock come in the cook's
+// own order.
+pub fn Ranking.new(kitchen: Kitchen) -> Ranking {
+  count = kitchen.day.foods.size
+  var ranking = Ranking {
+    scarcity: List.filled(count, 0),
+    prices: List.filled(kitchen.diets.size, List.filled(count, F64.infinity())),
+  }
+
+  ranking.reprice(kitchen, BitSet.new().complement(count))
+  ranking
 }
 
 // Gives more weight to using little of these foods.
-pub fn Ranking.spare(edit self, day: Book, foods: [FoodId]) {
-  for food in foods { @scarcity[food] += 1 }
-  @branches = cheapest_first(day, @scarcity)
+pub fn Ranking.spare(edit self, kitchen: Kitchen, foods: BitSet) {
+  for food in foods.iter() { @scarcity[food] += 1 }
+
+  var affected = BitSet.new()
+  for id, inside in kitchen.reach {
+    if inside.has_any(foods) { affected.add(id) }
+  }
+
+  @reprice(kitchen, affected)
 }
 
-pub fn Ranking.branch(self, need: NeedId, attempt: Size) -> Size { @branches[need][attempt] }
+// The first alternative to try, or the one after `tried`. Ties stay as they were written.
+pub fn Ranking.next_cheapest(self, diet: DietId, need: Need, tried: Size?) -> Size {
+  prices = @prices[diet]
+  passed = tried.map(at => (cost(need.alternatives[at], prices), at))
+  var best: (F64, Size)? = none
+  for at, parts in need.alternatives {
+    place = (cost(parts, prices), Size(at))
+    if passed is some(last) and place <= last { continue }
+    if best is some(cheapest) and cheapest < place { continue }
+    best = place
+  }
 
-// Ties stay as they were written.
-fn cheapest_first(day: Book, scarcity: [Int]) -> List<List<Size>> {
-  prices = unit_prices(day, scarcity)
-  day.needs.map(need => {
-    positions = List.filled_by(need.alternatives.size, at => Size(at))
-    positions.sorted_by(at => cost(need.alternatives[at], prices))
-  })
+  (best else panic("a search stops after the last alternative")).1
+}
+
+// What a diet forbids, or has no use for, keeps its infinite price.
+fn Ranking.reprice(edit self, kitchen: Kitchen, foods: BitSet) {
+  for id, diet in kitchen.diets {
+    var usable = copy foods
+    usable.retain_all(diet.menu)
+    usable.remove_all(diet.forbidden)
+    for food in usable.iter() { @prices[id][food] = @unit_price(kitchen.day, id, food) }
+  }
 }
 
 // An ingredient's whole stock costs its scarcity, and a recipe costs its cheapest alternatives.
 // Prices only guide the search, so they needn't be exact.
-fn unit_prices(day: Book, scarcity: [Int]) -> List<F64> {
-  is_servable = diet.allowed_foods(day.foods, excludes: [])
-  var prices = List<F64>()
-  for id, food in day.foods {
-    price = if not is_servable[id] {
-      F64.infinity()
-    } else if food.kind is :recipe(recipe) {
-      batch_cost(recipe.needs.map(need => day.needs[need]), prices) / F64(recipe.makes)
-    } else if food.stock == 0 {
-      F64.infinity()
-    } else {
-      F64(scarcity[id]) / F64(food.stock)
-    }
-
-    prices.push(price)
+fn Ranking.unit_price(self, day: Book, diet: DietId, id: FoodId) -> F64 {
+  food = day.foods[id]
+  if food.kind is :recipe(recipe) {
+    batch_cost(day, recipe.needs, @prices[diet]) / F64(recipe.makes)
+  } else if food.stock == 0 {
+    F64.infinity()
+  } else {
+    F64(@scarcity[id]) / F64(food.stock)
   }
-
-  prices
 }
 
 // Even if every line is optional, one of them has to be met.
-fn batch_cost(lines: [Need], prices: [F64]) -> F64 {
-  with_food = lines.flat_map(line => line.alternatives.filter(parts => not parts.is_empty()))
-  cheapest = with_food.map(parts => cost(parts, prices)).min() else return F64.infinity()
-  max(cheapest, lines.sum(line => least_cost(line, prices)))
-}
+fn batch_cost(day: Book, lines: [NeedId], prices: [F64]) -> F64 {
+  var total = 0.0, cheapest_with_food = F64.infinity()
+  for line in lines {
+    var cheapest = F64.infinity()
+    for parts in day.needs[line].alternatives {
+      price = cost(parts, prices)
+      cheapest = min(cheapest, price)
+      if not parts.is_empty() { cheapest_with_food = min(cheapest_with_food, price) }
+    }
 
-fn least_cost(need: Need, prices: [F64]) -> F64 {
-  need.alternatives.map(parts => cost(parts, prices)).min() else panic("a need has an alternative")
+    total += cheapest
+  }
+
+  max(total, cheapest_with_food)
 }
 
 fn cost(parts: [Part], prices: [F64]) -> F64 {

@@ -4,7 +4,7 @@
 // why the choices are on a stack of their own, and not on the call stack.
 import bitset { BitSet }
 import ./book { Book, FoodId, NeedId, OrderId, Part, Recipe }
-import ./kitchen { Kitchen }
+import ./kitchen { DietId, Kitchen }
 import ./ledger { Destination, Draw, Ledger, LotId, Mark }
 import ./quantity { Amount }
 import ./ranking { Ranking }
@@ -73,12 +73,13 @@ pub fn extend(
   :found(Draft { ..larger, served: larger.served + orders })
 }
 
-// A meal or a line of a batch, and the foods that those who'll eat it can't be given.
-pub data Request { need: NeedId, into: Destination, forbidden: BitSet }
+// A meal or a line of a batch, and the foods that those who'll eat it can't be given. It's ranked
+// by the diet of one of them.
+pub data Request { need: NeedId, into: Destination, forbidden: BitSet, diet: DietId }
 
 fn Request.for_meal(kitchen: Kitchen, id: OrderId) -> Request {
-  order = kitchen.day.orders[id]
-  Request { need: order.meal, into: :meal(id), forbidden: kitchen.forbidden[order.diner] }
+  (need, diet) = (kitchen.day.orders[id].meal, kitchen.diet_ids[id])
+  Request { need, into: :meal(id), forbidden: kitchen.diets[diet].forbidden, diet }
 }
 
 pub fn meet_all(
@@ -256,7 +257,7 @@ fn Search.choose_share(edit self, batch: LotId, wanted: Amount, into: Destinatio
 }
 
 fn Search.choose(edit self, fork: Fork, into: Destination, take blame: Blame = Blame {}) {
-  branch = @strategy.settled.get(@choices.size) else @branch(fork, 0)
+  branch = @strategy.settled.get(@choices.size) else @next_branch(fork, tried: none)
   decision = Decision { fork, into, branch }
   @follow(Choice { decision, mark: @draft.stock.mark(), agenda: @agenda, begun: @begun, blame })
 }
@@ -307,7 +308,8 @@ fn Search.back_up(edit self, edit blame: Blame) -> Bool {
     @draft.stock.rewind(choice.mark)
     @agenda = choice.agenda
     @begun = choice.begun
-    decision = Decision { ..choice.decision, branch: @branch(choice.decision.fork, attempt) }
+    branch = @next_branch(choice.decision.fork, tried: choice.decision.branch)
+    decision = Decision { ..choice.decision, branch }
     @follow(Choice { ..choice, decision, attempt, blame })
     return true
   }
@@ -343,8 +345,9 @@ fn Search.reach_of(self, batch: LotId) -> read BitSet {
   @kitchen.reach[@draft.stock.lots[batch].food]
 }
 
-fn Search.branch(self, fork: Fork, attempt: Size) -> Size {
-  if fork is :alternative(need) { @strategy.ranking.branch(need, attempt) } else { attempt }
+fn Search.next_branch(self, fork: Fork, tried: Size?) -> Size {
+  :alternative(need) = fork else return if tried is some(last) { last + 1 } else { 0 }
+  @strategy.ranking.next_cheapest(@requests[@begun - 1].diet, @kitchen.day.needs[need], tried)
 }
 
 fn Search.branch_count(self, fork: Fork) -> Int {

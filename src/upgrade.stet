@@ -1,8 +1,8 @@
 // Changes one meal, or one line of a batch, to a more preferred alternative. It uses only food
 // that's spare, so the rest of the day needn't be planned again.
 import bitset { BitSet }
-import ./book { Book, Part }
-import ./kitchen { Kitchen }
+import ./book { Book, NeedId, Part }
+import ./kitchen { DietId, Kitchen }
 import ./ledger { Destination, Draw, Ledger, Lot, LotId }
 import ./search { Decision, Draft, Request, Strategy }
 
@@ -16,7 +16,7 @@ pub fn attempt(kitchen: Kitchen, draft: Draft, position: Size, strategy: Strateg
 
   substitute = kitchen.day.needs[need].alternatives[decision.branch]
   (freed, into) = take_back(kitchen.day, draft, substitute, decision.into)
-  requests = [Request { need, into, forbidden: forbidden_in(kitchen, freed.stock, into) }]
+  requests = [request_for(kitchen, freed.stock, need, into)]
   for preferred in 0..decision.branch {
     outcome =
       search.meet_all(kitchen, copy freed, requests, Strategy { ..strategy, settled: [preferred] })
@@ -115,20 +115,20 @@ fn eaten_lots(lots: [Lot], draws: [Draw]) -> BitSet {
   eaten
 }
 
-// The foods that can't be given to somebody who eats any of what goes in here.
-fn forbidden_in(kitchen: Kitchen, stock: Ledger, into: Destination) -> BitSet {
+// Forbids the foods that can't be given to somebody who eats any of what goes in here.
+fn request_for(kitchen: Kitchen, stock: Ledger, need: NeedId, into: Destination) -> Request {
   var reached = Set.of([into])
   for draw in in_cooking_order(stock.lots, stock.draws) {
     if reached.has(:batch(draw.lot)) { reached.add(draw.into) }
   }
 
-  var forbidden = BitSet.new()
+  var diets = List<DietId>(), forbidden = BitSet.new()
   for place in reached {
-    :meal(order) = place else continue
-    forbidden.add_all(kitchen.forbidden[kitchen.day.orders[order].diner])
+    if place is :meal(order) { diets.push(kitchen.diet_ids[order]) }
   }
 
-  forbidden
+  for diet in diets { forbidden.add_all(kitchen.diets[diet].forbidden) }
+  Request { need, into, forbidden, diet: diets[0] }
 }
 
 fn contents_of_batches(stock: Ledger) -> Map<LotId, BitSet> {

@@ -23,7 +23,8 @@ const records = """
 // Plans the orders with their first choices settled, and then tries to upgrade these decisions.
 fn upgraded(orders: Str, take settled: List<Size>, positions: [Size]) -> List<Text> {
   day = book_of("{records} {orders.replace(",", "\n")}")
-  (kitchen, ranking) = (Kitchen.new(day), Ranking.new(day))
+  kitchen = Kitchen.new(day)
+  ranking = Ranking.new(kitchen)
   strategy = Strategy { ranking, patience: 100, settled }
   all = List.filled_by(day.orders.size, order => Size(order))
   :found(first) = search.extend(kitchen, Draft.new(day), all, strategy) else panic("it can be made")
