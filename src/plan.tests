@@ -202,11 +202,34 @@ test "this small day has a recipe whose lines are all optional, and is covered i
   expect make(book_of(World.varied(17756).source())).uncovered.is_empty()
 }
 
-fn expect_preferred(world: World, made: Plan) {
-  meals = made.draft.served.sorted().map(order => world.meals[order])
-  best = preference_model.preferred(world, meals) else panic("the covered meals can be made")
+fn best_alternatives(world: World, made: Plan) -> List<Int>? {
+  preference_model.preferred(world, made.draft.served.sorted().map(order => world.meals[order]))
+}
+
+fn alternatives_taken(made: Plan) -> List<Int> {
   alternatives = made.draft.decisions.filter(decision => decision.fork is :alternative(_))
-  expect alternatives.map(decision => Int(decision.branch)) == best.taken
+  alternatives.map(decision => Int(decision.branch))
+}
+
+fn expect_preferred(world: World, made: Plan) {
+  if best_alternatives(world, made) is some(best) { expect alternatives_taken(made) == best }
+}
+
+test "the model judges days with very many ways to make a meal" {
+  set_time_limit(120s)
+  seed: u64 = each(12657376103805210901, 4402)
+  world = World.varied(seed)
+  made = make(book_of(world.source()), ample_effort)
+  expect best_alternatives(world, made) == alternatives_taken(made)
+  expect_preferences_restored(seed)
+}
+
+test "the model judges each of a thousand varied days" {
+  set_time_limit(120s)
+  for seed in u64(0)..1000 {
+    world = World.varied(seed)
+    expect best_alternatives(world, make(book_of(world.source()))) is not none
+  }
 }
 
 test "a varied day takes the alternatives that the model prefers" (seed: u64) {

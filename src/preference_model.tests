@@ -1,106 +1,106 @@
-// A slow model of which plan is preferred. It lists every way to make a meal, best first, and takes
-// the first that lets the later meals be made. It never jumps over a choice, or gives up.
+// A slow model of which plan is preferred. It tries every way to make the meals, best first, and
+// takes the first that works. It never jumps over a choice.
+import ./model
 import ./worlds { Line, Meal, Pot, World, ingredient_count }
 
-pub data Batch { food: Int, left: Int, pot: Pot }
+data Batch { food: Int, left: Int, pot: Pot }
 
-// `pot` is all that has been gathered for the dish in hand.
-pub data State { stock: List<Int>, batches: List<Batch> = [], pot: Pot = 0 }
+type Step =
+  | serve(diner: Int)
+  | choose(Line)
+  | gather(food: Int, count: Int)
+  | cook(food: Int, count: Int, outer: Pot)  // `count` scoops of it then go into the `outer` pot.
 
-// `taken` has the position of each alternative that was taken, from the first meal down.
-pub data Way { state: State, taken: List<Int> = [] }
-
-pub fn preferred(world: World, meals: [Meal]) -> Way? {
-  var dead_ends = Set<(Int, State)>()
-  finish(world, Way { state: State { stock: world.stock } }, meals, edit dead_ends)
+data Way {
+  stock: List<Int>,
+  batches: List<Batch> = [],
+  diner: Int = 0,
+  pot: Pot = 0,  // All that has been gathered for the dish in hand.
+  todo: List<Step>,
+  taken: List<Int> = [],
 }
 
-fn finish(world: World, way: Way, meals: [Meal], edit dead_ends: Set<(Int, State)>) -> Way? {
-  meal = meals.first() else return way
-  if not dead_ends.add((meals.size, way.state)) { return none }
-  for next in after_line(world, way, meal.line, meal.diner) {
-    batches = next.state.batches.filter(batch => batch.left > 0).sorted_by(batch => batch.food)
-    tidied = Way { ..next, state: State { stock: next.state.stock, batches } }
-    if finish(world, tidied, meals[1..], edit dead_ends) is some(whole) { return whole }
+// What can still be made doesn't depend on which batch a scoop of leftovers is in.
+fn Way.pooled(self) -> model.State {
+  scoops = @batches.flat_map(batch => List.filled(batch.left, (batch.food, batch.pot)))
+  model.State { stock: @stock, leftovers: scoops.sorted(), pot: @pot }
+}
+
+// No day can keep the model busy for longer than it takes to get to this many choices.
+const max_choices = 250_000
+
+// The position of each alternative that's taken, from the first meal down, or none if the day is
+// too hard to judge.
+pub fn preferred(world: World, meals: [Meal]) -> List<Int>? {
+  var todo = List<Step>(), tried = Set<(model.State, List<Step>)>()
+  for meal in meals {
+    todo.extend([Step.serve(meal.diner), Step.choose(meal.line)])
   }
 
-  none
+  var ways: List<Way> = [Way { stock: world.stock, todo }]
+  while ways.pop() is some(way) {
+    step = way.todo.first() else return way.taken
+    if tried.size == max_choices { return none }
+
+    // If a more preferred way got to the same point, it must have been a dead end.
+    if step is :choose(_) and not tried.add((way.pooled(), way.todo)) { continue }
+    ways.append(after_step(world, Way { ..way, todo: copy way.todo[1..] }, step).reversed())
+  }
+
+  panic("the meals can be made")
 }
 
-// Of two ways that leave the kitchen the same, the later is never the preferred one.
-fn distinct(ways: [Way]) -> List<Way> {
-  var first = Map<State, Way>()
-  for way in ways { _ = first.get_or_insert(way.state, way) }
-  first.values()
-}
-
-fn after_line(world: World, before: Way, line: Line, diner: Int) -> List<Way> {
-  var after = List<Way>()
-  for position, parts in line {
-    var ways: List<Way> = [Way { ..before, taken: before.taken + [position] }]
-    for (food, count) in parts {
-      ways = distinct(ways.flat_map(way => after_part(world, way, food, count, diner, oldest: 0)))
+// The ways to take one step, best first.
+fn after_step(world: World, take way: Way, step: Step) -> List<Way> {
+  match step {
+    :serve(diner) => [Way { ..way, diner, pot: 0 }]
+    :choose(line) => List.filled_by(line.size, position => {
+      steps = line[position].map(((food, count)) => Step.gather(food, count))
+      Way { ..way, todo: steps + way.todo, taken: way.taken + [position] }
+    })
+    :gather(food, count) => after_part(world, way, food, count, oldest: 0)
+    :cook(food, count, outer) => {
+      if way.pot == 0 { return [] }
+      left = world.recipes[food - ingredient_count].makes
+      way.batches.push(Batch { food, left, pot: way.pot | world.pot_of(food) })
+      way.pot = outer
+      after_share(world, way, way.batches.size - 1, count, least: 1)
     }
-
-    after.append(ways)
   }
-
-  distinct(after)
 }
 
 // Leftovers come first, starting with the oldest, and then a new batch.
-fn after_part(world: World, way: Way, food: Int, count: Int, diner: Int, oldest: Int) -> List<Way> {
+fn after_part(world: World, way: Way, food: Int, count: Int, oldest: Int) -> List<Way> {
   if count == 0 { return [way] }
-  if not worlds.suits(world.pot_of(food), diner) { return [] }
+  if not worlds.suits(world.pot_of(food), way.diner) { return [] }
   if food < ingredient_count {
     var next = way
-    next.state.stock[food] -= count
-    next.state.pot |= world.pot_of(food)
-    return if next.state.stock[food] >= 0 { [next] } else { [] }
+    next.stock[food] -= count
+    next.pot |= world.pot_of(food)
+    return if next.stock[food] >= 0 { [next] } else { [] }
   }
 
-  for at in oldest..way.state.batches.size {
-    batch = way.state.batches[at]
-    if batch.food == food and batch.left > 0 and worlds.suits(batch.pot, diner) {
-      return after_share(world, way, at, count, diner, least: 0)
+  for at in oldest..way.batches.size {
+    batch = way.batches[at]
+    if batch.food == food and batch.left > 0 and worlds.suits(batch.pot, way.diner) {
+      return after_share(world, way, at, count, least: 0)
     }
   }
 
-  after_cooking(world, way, food, diner)
-    .flat_map(next => after_share(world, next, next.state.batches.size - 1, count, diner, least: 1))
+  lines = world.recipes[food - ingredient_count].lines.map(line => Step.choose(line))
+  [Way { ..way, pot: 0, todo: lines + [Step.cook(food, count, way.pot)] + way.todo }]
 }
 
 // As much as possible of a batch is best, and failing that, as little as possible.
-fn after_share(world: World, way: Way, at: Int, count: Int, diner: Int, least: Int) -> List<Way> {
-  batch = way.state.batches[at]
+fn after_share(world: World, way: Way, at: Int, count: Int, least: Int) -> List<Way> {
+  batch = way.batches[at]
   most = min(count, batch.left)
   var ways = List<Way>()
   for share in [most] + List.filled_by(most - least, more => least + more) {
     var next = way
-    next.state.batches[at].left -= share
-    if share > 0 { next.state.pot |= batch.pot }
-    ways.append(after_part(world, next, batch.food, count - share, diner, oldest: at + 1))
-  }
-
-  ways
-}
-
-fn after_cooking(world: World, before: Way, food: Int, diner: Int) -> List<Way> {
-  dish = world.recipes[food - ingredient_count]
-  var ways: List<Way> = [Way { ..before, state: State { ..before.state, pot: 0 } }]
-  for line in dish.lines {
-    ways = distinct(ways.flat_map(way => after_line(world, way, line, diner)))
-  }
-
-  ways.retain(way => way.state.pot != 0)
-  for edit way in ways {
-    way.state.batches.push(Batch {
-      food,
-      left: dish.makes,
-      pot: way.state.pot | world.pot_of(food),
-    })
-
-    way.state.pot = before.state.pot
+    next.batches[at].left -= share
+    if share > 0 { next.pot |= batch.pot }
+    ways.append(after_part(world, next, batch.food, count - share, oldest: at + 1))
   }
 
   ways
