@@ -486,3 +486,87 @@ test "donating a food that every diner excludes changes nothing in a large day's
   world.stock[excluded] = 1000
   expect report.write(make(book_of(world.source()))) == before
 }
+
+const three_orders = """
+  plain onion, carrot, leek
+  recipe stock makes 4
+    1 leek + 2 onion or 1 carrot
+  recipe soup makes 2
+    3 leek or 3 stock
+    1 onion + 2 stock or 1 leek
+  recipe pie makes 4
+    1 soup + 2 onion or 1 soup or 3 carrot
+    3 leek or 1 stock or 2 carrot
+  diner Ada excludes nothing
+  diner Bo excludes nothing
+  diner Cy excludes carrot
+  pantry
+    2 onion
+    4 carrot
+    3 leek
+  orders
+    Ada: 1 pie + 3 soup or 3 pie or 1 soup
+    Bo: soup
+    Cy: soup or leek
+
+  """
+
+test "the first of three orders doesn't give up its first choice for the last one's" {
+  expect report.write(make(book_of(three_orders))) == """
+    Covered 3 of 3 meals.
+
+    BATCHES, in cooking order
+      Batch 1: stock, makes 4
+        1  carrot
+        * carrot instead of leek + onion
+      Batch 2: stock, makes 4
+        1  carrot
+        * carrot instead of leek + onion
+      Batch 3: stock, makes 4
+        1  carrot
+        * carrot instead of leek + onion
+      Batch 4: stock, makes 4
+        1  carrot
+        * carrot instead of leek + onion
+      Batch 5: soup, makes 2
+        3  stock (batch 1)
+        1  onion
+        1  stock (batch 1)
+        1  stock (batch 2)
+        * stock instead of leek
+      Batch 6: soup, makes 2
+        2  stock (batch 2)
+        1  stock (batch 3)
+        1  onion
+        2  stock (batch 3)
+        * stock instead of leek
+      Batch 7: soup, makes 2
+        1  stock (batch 3)
+        2  stock (batch 4)
+        1  leek
+        * stock instead of leek
+        * leek instead of onion + stock
+      Batch 8: pie, makes 4
+        1  soup (batch 5)
+        1  stock (batch 2)
+        * soup instead of soup + onion
+        * stock instead of leek
+
+    MEALS, each only from the batch that's named
+      Ada  1 pie (batch 8) + 1 soup (batch 5) + 2 soup (batch 6)
+      Bo   1 soup (batch 7)
+      Cy   1 leek
+           * leek instead of soup
+
+    PICKING LIST
+      4  carrot  leaves 0
+      2  leek    leaves 1
+      2  onion   leaves 0
+
+    LEFTOVERS
+      2  stock (batch 4)
+      1  soup (batch 7)
+      3  pie (batch 8)
+
+    """
+}
