@@ -570,3 +570,26 @@ test "the first of three orders doesn't give up its first choice for the last on
 
     """
 }
+
+fn admits_doubt(made: Plan) -> Bool {
+  report.write(made).lines()[1] == "A more preferred plan may have been missed."
+}
+
+// A varied day with just this many orders, and a day's pantry for every five.
+fn world_with_orders(seed: u64, count: Size) -> World {
+  var world = World.varied(seed).repeated(count.ceil_div(5))
+  world.meals.truncate(count)
+  world
+}
+
+type FewOrders = Int where 1 <= it <= 10
+
+test "however soon the search gives up, a small day is the one that's preferred, or says so" (
+  seed: u64,
+  count: FewOrders,
+) {
+  set_time_limit(120s)
+  world = world_with_orders(seed, count)
+  made = make_within(book_of(world.source()), each(small_limits(seed), Limits.new(1)))
+  if not admits_doubt(made) { expect_preferred(world, made) }
+}
