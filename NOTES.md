@@ -34,6 +34,8 @@
 5. Batches are whole, and a meal is covered in full or is listed as not covered.
 6. Nobody goes without because of a choice that could have been made another way. If the search
    stops before it knows, the plan says so.
+7. With up to ten orders, no later order's preference beats an earlier one's, unless the plan says
+   that it may have.
 
 ## Other rules
 - Names ignore case and extra spaces, but not plurals. Keywords are in lower case.
@@ -47,8 +49,11 @@
 - A batch is never cooked from nothing. If all of a recipe's lines are optional, at least one has to
   be met, or else the dish is reported as short.
 - Covering a meal matters more than any preference. After that, all of an earlier order's
-  preferences, down to its garnish, come before a later order's. On a tight day, even a small one, a
-  later order may get first pick.
+  preferences, down to its garnish, come before a later order's. With more than ten orders, covered
+  or not, that's a best effort, and a later order may get first pick without a word.
+- With up to ten orders, the second line is `A more preferred plan may have been missed.` if the
+  search gave up on the preferences, or gave up on an order that comes before a covered one. It
+  doesn't change the exit code.
 - Nobody gets a substitute, or `nothing`, if the food that remains at the end could make what they
   preferred. When there's a choice, that food goes to meals before it goes to a batch's lines.
 - Suitable leftovers are used, oldest first, before another batch is started, even if a new one

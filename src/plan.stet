@@ -10,6 +10,9 @@ import ./upgrade
 // Multiplies the work that's done for an order before giving up on it.
 pub type Effort = u32 where it >= 1
 
+// With up to this many orders, preferences go strictly by priority.
+const max_strict_orders = 10
+
 // Each patience is how many steps a search may take without getting any further.
 data Limits {
   patience: Int,
@@ -17,6 +20,7 @@ data Limits {
   restart_patience: Int,
   replan_patience: Int,
   upgrade_patience: Int,
+  strict_patience: Int,
 }
 
 fn Limits.new(effort: Effort) -> Limits {
@@ -26,6 +30,7 @@ fn Limits.new(effort: Effort) -> Limits {
     restart_patience: 1_000,
     replan_patience: 1_000 * Int(effort),
     upgrade_patience: 10_000 * Int(effort),
+    strict_patience: 1_000_000 * Int(effort),
   }
 }
 
@@ -39,6 +44,8 @@ pub type Plan {
   pub readonly day: Book,
   pub readonly draft: Draft,
   pub readonly uncovered: List<Miss>,
+  // Preferences should go strictly by priority, but the search gave up before it was sure of that.
+  pub readonly is_priority_in_doubt: Bool,
 }
   claim audit.is_safe(@day, @draft.stock)
   claim @draft.stock.is_stocked_from(@day.foods)
@@ -65,13 +72,15 @@ fn make_within(day: Book, limits: Limits) -> Plan {
   // An upgrade frees its substitute, which a missed meal or another upgrade may be able to use.
   while planner.has_restarted and planner.hand_out_spare_food() { planner.review_misses() }
 
+  is_priority_in_doubt = day.orders.size <= max_strict_orders and not planner.enforce_priority()
+
   (draft, uncovered) = (planner.draft, planner.missed)
   if not audit.passes(day, draft.stock) { panic("the search never serves an unsuitable meal") }
   if not completeness.passes(day, draft, uncovered.map(miss => miss.order)) {
     panic("the search makes each meal and batch in full, and nothing else")
   }
 
-  Plan { day, draft, uncovered }
+  Plan { day, draft, uncovered, is_priority_in_doubt }
 }
 
 type Planner {
@@ -192,6 +201,25 @@ fn Planner.hand_out_spare_food(edit self) -> Bool {
 fn Planner.try_upgrade(edit self, at: Size, strategy: Strategy) -> Bool {
   @draft = upgrade.attempt(@kitchen, @draft, at, strategy) else return false
   true
+}
+
+// The most preferred plan is the first that's found with the orders in sequence and no food being
+// spared. Returns true if the draft is sure to be that one.
+fn Planner.enforce_priority(edit self) -> Bool {
+  @ranking = Ranking.new(@kitchen)
+  while @has_restarted or not @draft.served.is_sorted() {
+    strategy = Strategy { ranking: @ranking, patience: @limits.strict_patience }
+    outcome = search.extend(@kitchen, Draft.new(@kitchen.day), @draft.served.sorted(), strategy)
+    :found(best) = outcome else return false
+    @draft = best
+    @has_restarted = false
+
+    // Other food is left now, so this may cover a missed order, out of its turn.
+    @review_misses()
+  }
+
+  // An order that was given up on may have had a better claim to a later one's food.
+  @missed.all(miss => miss.is_certain or @draft.served.all(order => order < miss.order))
 }
 
 // Finds why the whole pantry can't make each missed order, or else why what's left of it can't.

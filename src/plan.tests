@@ -167,6 +167,7 @@ fn small_limits(seed: u64) -> Limits {
     restarts: rng.below(5),
     restart_patience: 1 + rng.below(60),
     replan_patience: 1 + rng.below(60),
+    strict_patience: 1 + rng.below(200),
   }
 }
 
@@ -255,6 +256,7 @@ fn expect_preferences_restored(seed: u64) {
     restarts: 1,
     restart_patience: ample,
     replan_patience: ample,
+    strict_patience: 0,  // A large day has only the replanning.
   }
 
   made = make_within(book_of(world.source()), limits)
@@ -592,4 +594,43 @@ test "however soon the search gives up, a small day is the one that's preferred,
   world = world_with_orders(seed, count)
   made = make_within(book_of(world.source()), each(small_limits(seed), Limits.new(1)))
   if not admits_doubt(made) { expect_preferred(world, made) }
+}
+
+test "a day of ten orders is strict or says that it may not be, and a day of eleven is neither" {
+  count = each(3, 10, 11)
+  day = book_of(three_orders + "  Bo: fig\n".repeat(count - 3) + "plain fig\npantry\n  8 fig")
+  hasty = make_within(day, Limits { ..Limits.new(1), strict_patience: 1000 })
+  expect admits_doubt(hasty) == (count <= 10)
+
+  made = make(day)
+  expect not admits_doubt(made)
+  if count <= 10 {
+    expect report.write(made).contains("Ada  1 pie (batch 8) + 1 soup (batch 5)")
+  }
+}
+
+test "giving up on an order leaves priority in doubt only if a later one is covered" {
+  drops = regulars + "recipe drop makes 1\n  1 oil\npantry\n  30001 oil\norders\n"
+  expect admits_doubt(make(book_of(drops + "  Ada: 30000 drop\n  Bo: 2 oil or oil")))
+  expect not admits_doubt(make(book_of(drops + "  Bo: oil\n  Ada: 30000 drop")))
+  expect not admits_doubt(make(book_of(drops + "  Ada: leek\n  Bo: oil")))
+}
+
+test "at the usual effort, priority is seldom in doubt" {
+  set_time_limit(120s)
+  var doubted = List<u64>()
+  for seed in u64(0)..200 {
+    if admits_doubt(make(book_of(world_with_orders(seed, 10).source()))) { doubted.push(seed) }
+  }
+
+  expect doubted == [190]
+  expect not admits_doubt(make(book_of(world_with_orders(190, 10).source()), effort: 100))
+}
+
+test "an order that's covered late, after it was given up on, gets its place back" {
+  seed: u64 = each(382, 516, 889, 1480)
+  world = world_with_orders(seed, 10)
+  made = make_within(book_of(world.source()), small_limits(seed))
+  expect made.draft.served.is_sorted()
+  expect best_alternatives(world, made) == alternatives_taken(made)
 }

@@ -16,7 +16,13 @@ type Report {
 pub fn write(made: Plan) -> Text {
   report = Report { plan: made, day: made.day, batch_numbers: number_batches(made) }
   total = made.day.orders.size.with_noun("meal", "meals")
-  "Covered {made.draft.served.size.with_commas()} of {total}.\n"
+  doubt = if made.is_priority_in_doubt {
+    "A more preferred plan may have been missed.\n"
+  } else {
+    ""
+  }
+
+  "Covered {made.draft.served.size.with_commas()} of {total}.\n{doubt}"
     + section("NOT COVERED", report.uncovered())
     + section("BATCHES, in cooking order", report.batches())
     + section("MEALS, each only from the batch that's named", report.meals())
