@@ -10,6 +10,9 @@ const records = """
     1 soup
   recipe salad makes 1
     nothing or 1 leek
+  recipe stew makes 1
+    2 soup
+    1 leek or 2 soup
   diner Ada excludes nothing
   diner Bo excludes butter
   pantry
@@ -57,4 +60,10 @@ test "once a batch is upgraded, its leftovers don't go to someone that it no lon
 
 test "a batch isn't upgraded to nothing at all" {
   expect upgraded("Ada: salad", [], [1]) == ["salad(leek)"]
+}
+
+test "a substitute returns its own batch, and not another line's batch of the same food" {
+  settled: List<Size> = [0, 0, 0, 0, 1]
+  expect upgraded("Ada: stew", settled, []) == ["stew(soup(butter) soup(oil))"]
+  expect upgraded("Ada: stew", settled, [4]) == ["stew(soup(butter) leek)"]
 }
