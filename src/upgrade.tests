@@ -1,6 +1,8 @@
+import random
 import ./completeness
 import ./helpers { book_of, sources }
 import ./ranking { Ranking }
+import ./worlds { World }
 
 const records = """
   plain butter, oil, leek
@@ -66,4 +68,83 @@ test "a substitute returns its own batch, and not another line's batch of the sa
   settled: List<Size> = [0, 0, 0, 0, 1]
   expect upgraded("Ada: stew", settled, []) == ["stew(soup(butter) soup(oil))"]
   expect upgraded("Ada: stew", settled, [4]) == ["stew(soup(butter) leek)"]
+}
+
+// Plans what it can of a day, with some foods being spared so that substitutes are common.
+fn draft_with_substitutes(kitchen: Kitchen, seed: u64) -> Draft {
+  var rng = random.new(seed), ranking = Ranking.new(kitchen), draft = Draft.new(kitchen.day)
+  for order in 0..kitchen.day.orders.size {
+    ranking.spare(kitchen, BitSet.of([rng.below(kitchen.day.foods.size)]))
+    outcome = search.extend(kitchen, copy draft, [order], Strategy { ranking, patience: 1000 })
+    if outcome is :found(larger) { draft = larger }
+  }
+
+  draft
+}
+
+// The positions of the draws that a decision made. A search meets a batch's lines in turn, so they
+// follow those of the earlier lines.
+fn reserved_by(day: Book, draft: Draft, position: Size) -> List<Int> {
+  (into, draws) = (draft.decisions[position].into, draft.stock.draws)
+  var reserved = List<Int>(), at = 0
+  for decision in draft.decisions[..position + 1].filter(each => each.into == into) {
+    :alternative(need) = decision.fork else continue
+    reserved.clear()
+    var owed = day.needs[need].alternatives[decision.branch].sum(part => Int(part.amount))
+    while owed > 0 {
+      if draws[at].into == into {
+        reserved.push(at)
+        owed -= draws[at].amount
+      }
+
+      at += 1
+    }
+  }
+
+  reserved
+}
+
+// Each lot's food and what's left of it, and the draws that remain, once these are returned. A
+// batch that's whole again returns its own draws, which came earlier.
+fn after_returning(day: Book, stock: Ledger, returned: [Int]) -> (List<(Size, Int)>, List<Draw>) {
+  var left = stock.left, kept = List<Draw>(), gone = List<LotId>()
+  for at, draw in reverse stock.draws {
+    if returned.has(at) or (draw.into is :batch(batch) and gone.has(batch)) {
+      left[draw.lot] += draw.amount
+      is_whole = left[draw.lot] == stock.lots[draw.lot].size
+      if draw.lot >= day.foods.size and is_whole { gone.push(draw.lot) }
+    } else {
+      kept.insert(0, draw)
+    }
+  }
+
+  for edit draw in kept {
+    draw.lot -= gone.count(lot => lot < draw.lot)
+    if draw.into is :batch(batch) { draw.into = :batch(batch - gone.count(lot => lot < batch)) }
+  }
+
+  var lots = List.filled_by(left.size, id => (stock.lots[id].food, left[id]))
+  for lot in reverse gone.sorted() { _ = lots.remove(lot) }
+  (lots, kept)
+}
+
+fn expect_exact_returns(seed: u64) {
+  day = book_of(World.varied(seed).repeated(3).source())
+  draft = draft_with_substitutes(Kitchen.new(day), seed)
+  for position, decision in draft.decisions {
+    :alternative(need) = decision.fork else continue
+    parts = day.needs[need].alternatives[decision.branch]
+    after = take_back(day, draft, parts, decision.into).0.stock
+    (lots, draws) = after_returning(day, draft.stock, reserved_by(day, draft, position))
+    expect List.filled_by(after.lots.size, id => (after.lots[id].food, after.left[id])) == lots
+    expect after.draws == draws
+  }
+}
+
+test "taking back any alternative returns just what it had reserved, to the same lots" (seed: u64) {
+  expect_exact_returns(seed)
+}
+
+test "taking back is exact on each of 200 fixed days" {
+  for seed in u64(0)..200 { expect_exact_returns(seed) }
 }
