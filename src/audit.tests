@@ -22,9 +22,9 @@ fn passes_with(fat: Str, excludes: Str) -> Bool {
   var stock = Ledger.new(day.foods)
   pie = stock.add_batch(food_id(day, "pie"), 1)
   pastry = stock.add_batch(food_id(day, "pastry"), 1)
-  expect stock.reserve(Draw { lot: pie, amount: 1, into: :meal(0) })
-  expect stock.reserve(Draw { lot: pastry, amount: 1, into: :batch(pie) })
-  expect stock.reserve(Draw { lot: food_id(day, fat), amount: 1, into: :batch(pastry) })
+  expect stock.reserve(Draw { lot: pie, amount: 1, need: 0, into: :meal(0) })
+  expect stock.reserve(Draw { lot: pastry, amount: 1, need: 0, into: :batch(pie) })
+  expect stock.reserve(Draw { lot: food_id(day, fat), amount: 1, need: 0, into: :batch(pastry) })
   passes(day, stock)
 }
 
@@ -42,6 +42,6 @@ test "a batch of a recipe with no lines is found" {
   day = book_of("recipe soup makes 4\ndiner Ada excludes nothing\norders\n  Ada: soup")
   var stock = Ledger.new(day.foods)
   soup = stock.add_batch(food_id(day, "soup"), 4000)
-  expect stock.reserve(Draw { lot: soup, amount: 1000, into: :meal(0) })
+  expect stock.reserve(Draw { lot: soup, amount: 1000, need: 0, into: :meal(0) })
   expect not passes(day, stock)
 }

@@ -31,9 +31,9 @@ const soup: LotId = 4
 fn Sketch.good() -> Sketch {
   day = book_of(source)
   draws: List<Draw> = [
-    Draw { lot: soup, amount: 1000, into: :meal(0) },
-    Draw { lot: food_id(day, "leek"), amount: 1000, into: :batch(soup) },
-    Draw { lot: food_id(day, "oil"), amount: 1000, into: :batch(soup) },
+    Draw { lot: soup, amount: 1000, need: 0, into: :meal(0) },
+    Draw { lot: food_id(day, "leek"), amount: 1000, need: 0, into: :batch(soup) },
+    Draw { lot: food_id(day, "oil"), amount: 1000, need: 0, into: :batch(soup) },
   ]
   decisions: List<Decision> = [
     Decision { fork: :alternative(day.orders[0].meal), into: :meal(0), branch: 0 },
@@ -110,7 +110,7 @@ test "each order is either covered or missed, and just once" {
 test "nothing may be held for a missed meal, or for a batch that isn't cooked" {
   var sketch = Sketch.good()
   into: Destination = each(:meal(1), :meal(2), :batch(soup - 1), :batch(soup + 1))
-  sketch.draws.push(Draw { lot: food_id(sketch.day, "rice"), amount: 1000, into })
+  sketch.draws.push(Draw { lot: food_id(sketch.day, "rice"), amount: 1000, need: 0, into })
   expect not sketch.is_passed()
 }
 
@@ -128,6 +128,6 @@ test "a dish can't come from the pantry, where nobody knows what went into it" {
   var sketch = Sketch { ..Sketch.good(), batches: [] }
   ready_made = food_id(sketch.day, "soup")
   sketch.day.foods[ready_made].stock = 1000
-  sketch.draws = [Draw { lot: ready_made, amount: 1000, into: :meal(0) }]
+  sketch.draws = [Draw { lot: ready_made, amount: 1000, need: 0, into: :meal(0) }]
   expect not sketch.is_passed()
 }

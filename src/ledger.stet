@@ -1,5 +1,5 @@
 // The stock, and every reservation that has been made against it.
-import ./book { Food, FoodId, OrderId }
+import ./book { Food, FoodId, NeedId, OrderId }
 import ./quantity { Amount }
 
 pub type LotId = Size
@@ -8,7 +8,9 @@ pub type LotId = Size
 pub data Lot { food: FoodId, size: Amount, since: Size }
 
 pub type Destination = meal(OrderId) | batch(LotId)
-pub data Draw { lot: LotId, amount: Amount, into: Destination }
+
+// `need` is the meal, or the line of the batch's recipe, that it was reserved for.
+pub data Draw { lot: LotId, amount: Amount, need: NeedId, into: Destination }
 
 pub type Ledger {
   pub readonly lots: List<Lot>,

@@ -25,7 +25,14 @@ pub type Fork =
   | alternative(NeedId)  // Which alternative to take. The branch is its position as written.
   | share(Share)         // How much to take from a batch.
 
-pub data Share { batch: LotId, wanted: Amount, least: Amount, most: Amount, grain: Amount }
+pub data Share {
+  need: NeedId,
+  batch: LotId,
+  wanted: Amount,
+  least: Amount,
+  most: Amount,
+  grain: Amount,
+}
 
 fn Share.branch_count(self) -> Int { (@most - @least) / @grain + 1 }
 
@@ -114,11 +121,11 @@ pub fn meet_all(
 }
 
 type Goal =
-  | meet(NeedId)
+  | meet
   | supply(Part, first_lot: LotId)  // Batches before `first_lot` have had their turn.
   | finish(batch: LotId, wanted: Amount)
 
-type Task { goal: Goal, into: Destination }
+type Task { goal: Goal, need: NeedId, into: Destination }
 
 // What's left to do for the current request. It's immutable, so that each choice can keep its own.
 type Agenda = empty | next(Task, rest: Frozen<Agenda>)
@@ -166,11 +173,11 @@ fn Search.next_task(edit self) -> Task? {
 
   request = try @requests.get(@begun)
   @begun += 1
-  Task { goal: :meet(request.need), into: request.into }
+  Task { goal: :meet, need: request.need, into: request.into }
 }
 
-fn Search.do_next(edit self, goal: Goal, into: Destination) {
-  @agenda = Frozen.of(Agenda.next(Task { goal, into }, @agenda))
+fn Search.do_next(edit self, goal: Goal, need: NeedId, into: Destination) {
+  @agenda = Frozen.of(Agenda.next(Task { goal, need, into }, @agenda))
 }
 
 // What can't go into the request that was the last of `begun` to be started.
@@ -179,26 +186,35 @@ fn Search.forbidden(self, begun: Size) -> read BitSet { @requests[begun - 1].for
 // Returns none if it went well, and what's to blame at a dead end.
 fn Search.perform(edit self, task: Task) -> Blame? {
   match task.goal {
-    :meet(need) => @choose(:alternative(need), task.into)
-    :supply(part, first_lot) => return @supply(part, first_lot, task.into)
-    :finish(batch, wanted) => return @finish_batch(batch, wanted, task.into)
+    :meet => @choose(:alternative(task.need), task.into)
+    :supply(part, first_lot) => return @supply(part, first_lot, task.need, task.into)
+    :finish(batch, wanted) => return @finish_batch(batch, wanted, task.need, task.into)
   }
 
   none
 }
 
-fn Search.supply(edit self, part: Part, first_lot: LotId, into: Destination) -> Blame? {
+fn Search.supply(
+  edit self,
+  part: Part,
+  first_lot: LotId,
+  need: NeedId,
+  into: Destination,
+) -> Blame? {
   if @forbidden(@begun).has(part.food) { return Blame { refused: BitSet.of([part.food]) } }
 
   :recipe(recipe) = @kitchen.day.foods[part.food].kind else {
-    if @draft.stock.reserve(Draw { lot: part.food, amount: part.amount, into }) { return none }
+    if @draft.stock.reserve(Draw { lot: part.food, amount: part.amount, need, into }) {
+      return none
+    }
+
     return Blame { short: BitSet.of([part.food]) }
   }
 
   if @draft.find_leftovers(part.food, first_lot) is some(batch) {
-    @choose_share(batch, part.amount, into, is_fresh: false)
+    @choose_share(batch, part.amount, need, into, is_fresh: false)
   } else {
-    @start_batch(recipe, part, into)
+    @start_batch(recipe, part, need, into)
   }
 
   none
@@ -213,23 +229,29 @@ fn Draft.find_leftovers(self, food: FoodId, first_lot: LotId) -> LotId? {
 }
 
 // No recipe calls itself, so nothing can draw on the batch before it's finished.
-fn Search.start_batch(edit self, recipe: Recipe, wanted: Part, into: Destination) {
+fn Search.start_batch(edit self, recipe: Recipe, wanted: Part, need: NeedId, into: Destination) {
   proved require @kitchen.day.foods.get(wanted.food) is some(food) and food.kind == :recipe(recipe)
 
   batch = @draft.stock.add_batch(wanted.food, recipe.makes)
-  @do_next(:finish(batch, wanted.amount), into)
-  for need in reverse recipe.needs { @do_next(:meet(need), :batch(batch)) }
+  @do_next(:finish(batch, wanted.amount), need, into)
+  for line in reverse recipe.needs { @do_next(:meet, line, :batch(batch)) }
 }
 
 // A batch can't be cooked from nothing. If every line was left out, the dish itself is short.
-fn Search.finish_batch(edit self, batch: LotId, wanted: Amount, into: Destination) -> Blame? {
+fn Search.finish_batch(
+  edit self,
+  batch: LotId,
+  wanted: Amount,
+  need: NeedId,
+  into: Destination,
+) -> Blame? {
   foods = @draft.foods_in(batch)
   if foods.is_empty() {
     return Blame { short: BitSet.of([@draft.stock.lots[batch].food]) }
   }
 
   @draft.made_from[batch] = foods
-  @choose_share(batch, wanted, into, is_fresh: true)
+  @choose_share(batch, wanted, need, into, is_fresh: true)
   none
 }
 
@@ -244,7 +266,14 @@ fn Draft.foods_in(self, batch: LotId) -> BitSet {
   foods
 }
 
-fn Search.choose_share(edit self, batch: LotId, wanted: Amount, into: Destination, is_fresh: Bool) {
+fn Search.choose_share(
+  edit self,
+  batch: LotId,
+  wanted: Amount,
+  need: NeedId,
+  into: Destination,
+  is_fresh: Bool,
+) {
   var refused = @draft.made_from[batch]
   refused.retain_all(@forbidden(@begun))
 
@@ -253,7 +282,7 @@ fn Search.choose_share(edit self, batch: LotId, wanted: Amount, into: Destinatio
   most = if refused.is_empty() { min(wanted, @draft.stock.left[batch]) } else { 0 }
   grain = @kitchen.grains[@draft.stock.lots[batch].food]
   least = if is_fresh { grain } else { 0 }
-  @choose(:share(Share { batch, wanted, least, most, grain }), into, Blame { refused })
+  @choose(:share(Share { need, batch, wanted, least, most, grain }), into, Blame { refused })
 }
 
 fn Search.choose(edit self, fork: Fork, into: Destination, take blame: Blame = Blame {}) {
@@ -271,20 +300,21 @@ fn Search.follow(edit self, take choice: Choice) {
   @choices.push(choice)
   match fork {
     :alternative(need) => for part in reverse @kitchen.day.needs[need].alternatives[branch] {
-      @do_next(:supply(part, 0), into)
+      @do_next(:supply(part, 0), need, into)
     }
     :share(share) => @take_share(share, share.amount(branch), into)
   }
 }
 
 fn Search.take_share(edit self, share: Share, amount: Amount, into: Destination) {
-  if amount > 0 and not @draft.stock.reserve(Draw { lot: share.batch, amount, into }) {
+  draw = Draw { lot: share.batch, amount, need: share.need, into }
+  if amount > 0 and not @draft.stock.reserve(draw) {
     panic("a share is never more than what's left of its batch")
   }
 
   if amount < share.wanted {
     rest = Part { food: @draft.stock.lots[share.batch].food, amount: share.wanted - amount }
-    @do_next(:supply(rest, share.batch + 1), into)
+    @do_next(:supply(rest, share.batch + 1), share.need, into)
   }
 }
 

@@ -1,7 +1,7 @@
 // Changes one meal, or one line of a batch, to a more preferred alternative. It uses only food
 // that's spare, so the rest of the day needn't be planned again.
 import bitset { BitSet }
-import ./book { Book, NeedId, Part }
+import ./book { Book, NeedId }
 import ./kitchen { DietId, Kitchen }
 import ./ledger { Destination, Draw, Ledger, Lot, LotId }
 import ./search { Decision, Draft, Request, Strategy }
@@ -14,8 +14,7 @@ pub fn attempt(kitchen: Kitchen, draft: Draft, position: Size, strategy: Strateg
   :alternative(need) = decision.fork else return none
   if decision.branch == 0 { return none }
 
-  substitute = kitchen.day.needs[need].alternatives[decision.branch]
-  (freed, into) = take_back(kitchen.day, draft, substitute, decision.into)
+  (freed, into) = take_back(kitchen.day, draft, need, decision.into)
   requests = [request_for(kitchen, freed.stock, need, into)]
   for preferred in 0..decision.branch {
     outcome =
@@ -36,13 +35,13 @@ pub fn attempt(kitchen: Kitchen, draft: Draft, position: Size, strategy: Strateg
   none
 }
 
-// Takes these parts out of a meal or a batch, and drops the batches that nobody then uses. That
-// renumbers the others, so this also returns what `into` has become.
-fn take_back(day: Book, draft: Draft, parts: [Part], into: Destination) -> (Draft, Destination) {
+// Returns what a meal, or one line of a batch, had reserved, and drops the batches that nobody then
+// uses. That renumbers the others, so this also says what `into` has become.
+fn take_back(day: Book, draft: Draft, need: NeedId, into: Destination) -> (Draft, Destination) {
   claim result.0.stock.is_stocked_from(day.foods)
 
   lots = draft.stock.lots
-  draws = without_parts(draft.stock.draws, lots, parts, into)
+  draws = without_parts(draft.stock.draws, need, into)
   eaten = eaten_lots(lots, draws)
 
   var stock = Ledger.new(day.foods), new_ids = Map<LotId, LotId>()
@@ -80,23 +79,9 @@ fn renumbered(into: Destination, new_ids: Map<LotId, LotId>) -> Destination? {
   if into is :batch(batch) { Destination.batch(try new_ids.get(batch)) } else { into }
 }
 
-fn without_parts(
-  take draws: List<Draw>,
-  lots: [Lot],
-  parts: [Part],
-  into: Destination,
-) -> List<Draw> {
-  for part in parts {
-    var owed = part.amount
-    for edit draw in draws {
-      if draw.into != into or lots[draw.lot].food != part.food { continue }
-      returned = min(owed, draw.amount)
-      draw.amount -= returned
-      owed -= returned
-    }
-  }
-
-  draws.filter(draw => draw.amount > 0)
+// Another line of the batch may have drawn the same food, and keeps it.
+fn without_parts(draws: [Draw], need: NeedId, into: Destination) -> List<Draw> {
+  draws.filter(draw => draw.need != need or draw.into != into)
 }
 
 // All that goes into a batch comes before anything that's taken out of it.

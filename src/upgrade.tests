@@ -133,8 +133,7 @@ fn expect_exact_returns(seed: u64) {
   draft = draft_with_substitutes(Kitchen.new(day), seed)
   for position, decision in draft.decisions {
     :alternative(need) = decision.fork else continue
-    parts = day.needs[need].alternatives[decision.branch]
-    after = take_back(day, draft, parts, decision.into).0.stock
+    after = take_back(day, draft, need, decision.into).0.stock
     (lots, draws) = after_returning(day, draft.stock, reserved_by(day, draft, position))
     expect List.filled_by(after.lots.size, id => (after.lots[id].food, after.left[id])) == lots
     expect after.draws == draws
