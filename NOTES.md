@@ -36,6 +36,7 @@
    stops before it knows, the plan says so.
 7. With up to ten orders, no later order's preference beats an earlier one's, unless the plan says
    that it may have.
+8. Every order that gets no food is listed under NOT COVERED or GIVEN NOTHING, just once.
 
 ## Other rules
 - Names ignore case and extra spaces, but not plurals. Keywords are in lower case.
@@ -58,7 +59,8 @@
   preferred. When there's a choice, that food goes to meals before it goes to a batch's lines.
 - Suitable leftovers are used, oldest first, before another batch is started, even if a new one
   could have a more preferred ingredient. That counts as one of the order's preferences.
-- An order that ends in `or nothing` is optional, and counts as covered even if it gets nothing.
+- An order that ends in `or nothing` is optional, and counts as covered even if it gets nothing. It's
+  then under MEALS and, by priority, under GIVEN NOTHING, even if `nothing` was its first choice.
 - A missed meal's reasons are the obstacles that the search met first. Removing those may reveal
   others.
 - A substitution or a missed meal is given by its names, with amounts only if another of its

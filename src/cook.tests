@@ -21,20 +21,21 @@ pub fn follow(world: World, printed: Str, missed: [Int]) -> Cook {
   for entry in entries(section(printed, "BATCHES")) { cook.make_batch(entry) }
 
   meals = entries(section(printed, "MEALS"))
-  var apologies = List<Text>()
+  var apologies = List<Text>(), empty_plates = List<Text>()
   for order, meal in world.meals {
+    wanted = "d{meal.diner}: {meal.line.map(parts => cook.label(meal.line, parts)).join(" or ")}"
     if missed.has(order) {
-      apologies.push(
-        "d{meal.diner}: {meal.line.map(parts => cook.label(meal.line, parts)).join(" or ")}"
-      )
+      apologies.push(wanted)
     } else {
       cook.serve(meals[cook.meals.size], meal)
+      if cook.meals.last() == "" { empty_plates.push(wanted) }
     }
   }
 
   expect meals.size == cook.meals.size
   expect printed.starts_with("Covered {meals.size} of {world.meals.size} meal")
   expect entries(section(printed, "NOT COVERED")).map(entry => entry.heading) == apologies
+  expect section(printed, "GIVEN NOTHING") == empty_plates
   expect section(printed, "PICKING LIST").map(line => squeezed(line)) == cook.picked()
   expect section(printed, "LEFTOVERS").map(line => squeezed(line)) == cook.leftovers()
   cook

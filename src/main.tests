@@ -74,3 +74,45 @@ test "a pantry that's named twice isn't counted twice" with scenarios {
     expect run_command("kitchen friday friday") == CommandResult { exit_code: 2, stderr }
   })
 }
+
+fn expect_run(day: Str, expected: CommandResult) {
+  with_tool(() => {
+    write_file("day", day)
+    expect run_command("day") == expected
+  })
+}
+
+test "an empty plate is listed, and still counts as covered" with scenarios {
+  day = """
+    plain leek
+    recipe soup makes 1
+      1 leek
+    diner Ada excludes nothing
+    diner Bo excludes nothing
+    pantry
+      1 leek
+    orders
+      Ada: soup or nothing
+      Bo: soup
+    """
+  stdout = """
+    Covered 2 of 2 meals.
+
+    GIVEN NOTHING, as the order allows
+      Ada: soup or nothing
+
+    BATCHES, in cooking order
+      Batch 1: soup, makes 1
+        1  leek
+
+    MEALS, each only from the batch that's named
+      Ada  nothing
+           * nothing instead of soup
+      Bo   1 soup (batch 1)
+
+    PICKING LIST
+      1  leek  leaves 0
+
+    """
+  expect_run(day, CommandResult { stdout })
+}

@@ -1,6 +1,6 @@
 // Writes a plan out for the cook.
 import unicode
-import ./book { Book, Diner, FoodId, Need, Part }
+import ./book { Book, Diner, FoodId, Need, OrderId, Part }
 import ./diet
 import ./ledger { Destination, Draw, LotId }
 import ./plan { Plan }
@@ -24,6 +24,7 @@ pub fn write(made: Plan) -> Text {
 
   "Covered {made.draft.served.size.with_commas()} of {total}.\n{doubt}"
     + section("NOT COVERED", report.uncovered())
+    + section("GIVEN NOTHING, as the order allows", report.given_nothing())
     + section("BATCHES, in cooking order", report.batches())
     + section("MEALS, each only from the batch that's named", report.meals())
     + section("PICKING LIST", report.picking_list())
@@ -40,12 +41,9 @@ fn number_batches(made: Plan) -> Map<LotId, Int> {
 fn Report.uncovered(self) -> Text {
   var text = ""
   for miss in @plan.uncovered {
-    order = @day.orders[miss.order]
-    diner = @day.diners[order.diner]
-    meal = @day.needs[order.meal]
-    wanted = meal.alternatives.map(parts => @alternative(meal, parts)).join(" or ")
-    text += "{diner.name}: {wanted}\n"
+    text += @order_line(miss.order)
 
+    diner = @day.diners[@day.orders[miss.order].diner]
     for food in miss.blame.refused.iter() { text += "  {@refusal(diner, food)}\n" }
     short = miss.blame.short.list().map(food => @day.foods[food].name)
     if not short.is_empty() { text += "  not enough: {short.sorted().join(", ")}\n" }
@@ -55,6 +53,18 @@ fn Report.uncovered(self) -> Text {
   }
 
   text
+}
+
+fn Report.given_nothing(self) -> Text {
+  unfed = @plan.draft.served.filter(order => @draws_into(:meal(order)).is_empty())
+  unfed.sorted().map(order => @order_line(order)).join("")
+}
+
+fn Report.order_line(self, id: OrderId) -> Text {
+  order = @day.orders[id]
+  meal = @day.needs[order.meal]
+  wanted = meal.alternatives.map(parts => @alternative(meal, parts)).join(" or ")
+  "{@day.diners[order.diner].name}: {wanted}\n"
 }
 
 fn Report.refusal(self, diner: Diner, food: FoodId) -> Text {
