@@ -37,6 +37,8 @@
 7. With up to ten orders, no later order's preference beats an earlier one's, unless the plan says
    that it may have.
 8. Every order that gets no food is listed under NOT COVERED or GIVEN NOTHING, just once.
+9. If a diner is served any of the contents of an ingredient that they exclude, the plan says so at
+   the top.
 
 ## Other rules
 - Names ignore case and extra spaces, but not plurals. Keywords are in lower case.

@@ -21,24 +21,52 @@ pub fn follow(world: World, printed: Str, missed: [Int]) -> Cook {
   for entry in entries(section(printed, "BATCHES")) { cook.make_batch(entry) }
 
   meals = entries(section(printed, "MEALS"))
-  var apologies = List<Text>(), empty_plates = List<Text>()
+  var apologies = List<Text>(), empty_plates = List<Text>(), eaten = Map<Int, Text>()
   for order, meal in world.meals {
     wanted = "d{meal.diner}: {meal.line.map(parts => cook.label(meal.line, parts)).join(" or ")}"
+    edit origins = eaten.get_or_insert(meal.diner, "")
     if missed.has(order) {
       apologies.push(wanted)
     } else {
       cook.serve(meals[cook.meals.size], meal)
-      if cook.meals.last() == "" { empty_plates.push(wanted) }
+      plate = cook.meals[cook.meals.size - 1]
+      if plate.is_empty() { empty_plates.push(wanted) }
+      origins += plate
     }
   }
 
   expect meals.size == cook.meals.size
   expect printed.starts_with("Covered {meals.size} of {world.meals.size} meal")
+  expect section(printed, "CHECK BEFORE COOKING") == warnings(world, eaten)
   expect entries(section(printed, "NOT COVERED")).map(entry => entry.heading) == apologies
   expect section(printed, "GIVEN NOTHING") == empty_plates
   expect section(printed, "PICKING LIST").map(line => squeezed(line)) == cook.picked()
   expect section(printed, "LEFTOVERS").map(line => squeezed(line)) == cook.leftovers()
   cook
+}
+
+// `eaten` has the origins of all of each diner's meals.
+fn warnings(world: World, eaten: Map<Int, Text>) -> List<Text> {
+  ingredients = List.filled_by(ingredient_count, food => food)
+  var lines = List<Text>()
+  for diner, origins in eaten {
+    picked = ingredients.filter(food => origins.contains("f{food}"))
+    served = picked + picked.flat_map(food => all_contents(world, food))
+    for excluded in ingredients.filter(food => world.excludes[diner].has(food)) {
+      both =
+        ingredients.filter(food => served.has(food) and all_contents(world, excluded).has(food))
+      if both.is_empty() { continue }
+      listed = both.map(food => "f{food}").join(", ")
+      lines.push("d{diner} excludes f{excluded}, and is served some of its contents: {listed}")
+    }
+  }
+
+  lines
+}
+
+fn all_contents(world: World, food: Int) -> List<Int> {
+  inside = world.contents[food] else return []
+  inside + inside.flat_map(inner => all_contents(world, inner))
 }
 
 fn section(printed: Str, title: Str) -> List<Text> {

@@ -2,6 +2,7 @@
 import unicode
 import ./book { Book, Diner, FoodId, Need, OrderId, Part }
 import ./diet
+import ./exposure
 import ./ledger { Destination, Draw, LotId }
 import ./plan { Plan }
 import ./quantity { Amount }
@@ -23,6 +24,7 @@ pub fn write(made: Plan) -> Text {
   }
 
   "Covered {made.draft.served.size.with_commas()} of {total}.\n{doubt}"
+    + section("CHECK BEFORE COOKING", report.warnings())
     + section("NOT COVERED", report.uncovered())
     + section("GIVEN NOTHING, as the order allows", report.given_nothing())
     + section("BATCHES, in cooking order", report.batches())
@@ -36,6 +38,26 @@ fn number_batches(made: Plan) -> Map<LotId, Int> {
   var numbers = Map<LotId, Int>()
   for at, batch in worksheet.cooking_order(made) { numbers[batch] = at + 1 }
   numbers
+}
+
+fn Report.warnings(self) -> Text {
+  var text = ""
+  for id in Set.of(@day.orders.map(order => order.diner)) {
+    diner = @day.diners[id]
+    for excluded in @alphabetical(diner.excludes) {
+      served = exposure.served_contents(@day, @plan.draft.stock, id, excluded)
+      if served.is_empty() { continue }
+      names = @alphabetical(served).map(food => @day.foods[food].name).join(", ")
+      text += "{diner.name} excludes {@day.foods[excluded].name}, "
+      text += "and is served some of its contents: {names}\n"
+    }
+  }
+
+  text
+}
+
+fn Report.alphabetical(self, foods: [FoodId]) -> List<FoodId> {
+  foods.sorted_by(food => unicode.name_key(@day.foods[food].name))
 }
 
 fn Report.uncovered(self) -> Text {

@@ -1,3 +1,4 @@
+import random
 import ./cook
 import ./helpers { book_of, sources }
 import ./worlds { World }
@@ -61,6 +62,27 @@ fn expect_followed(world: World) {
 test "a cook can follow the printed plan of a varied day" (seed: u64) {
   set_time_limit(120s)
   expect_followed(World.varied(seed))
+}
+
+// Most of its ingredients have others inside them, and often share those.
+fn nested_world(seed: u64) -> World {
+  var rng = random.new(seed +% 1), world = World.varied(seed)
+  for food in 1..worlds.ingredient_count {
+    world.contents[food] = List.filled_by(rng.below(3), _ => rng.below(food))
+  }
+
+  world
+}
+
+test "the cook is warned of just the excluded contents that are served" (seed: u64) {
+  set_time_limit(120s)
+  expect_followed(nested_world(seed))
+}
+
+test "those days often have warnings and empty plates" {
+  plans = List.filled_by(100, seed => write(plan.make(book_of(nested_world(u64(seed)).source()))))
+  expect plans.count(printed => printed.contains("CHECK BEFORE COOKING")) >= 20
+  expect plans.count(printed => printed.contains("GIVEN NOTHING")) >= 20
 }
 
 test "alternatives that differ only in their amounts are told apart" {

@@ -34,3 +34,8 @@ awk 'BEGIN {
 }' > day
 expect_plan 1 'Covered 1 of 2 meals.'
 grep -q 'excluded: peanut, in f1, in f2' plan
+
+# Cy excludes only nuts, so he's served that peanut, and the plan has to say so.
+printf 'ingredient nuts contains peanut\ndiner Cy excludes nuts\norders\n Cy: f10000\n' >> day
+expect_plan 1 'Covered 2 of 3 meals.'
+grep -qx '  Cy excludes nuts, and is served some of its contents: peanut' plan
