@@ -634,3 +634,13 @@ test "an order that's covered late, after it was given up on, gets its place bac
   expect made.draft.served.is_sorted()
   expect best_alternatives(world, made) == alternatives_taken(made)
 }
+
+test "the 1,000 large test days lose no more than 120 meals in all" {
+  set_time_limit(600s)
+  var lost = 0
+  for seed in u64(0)..1000 {
+    lost += make(book_of(large_world(seed).source())).uncovered.size
+  }
+
+  expect lost <= 120
+}
