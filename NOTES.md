@@ -1,28 +1,27 @@
 # Notes
 
 ## Open questions for the owner
-- **May a diner who excludes nothing be given an ingredient with no recorded contents?** We took
-  "never assumed suitable" at its strictest, so it goes to nobody.
-- **Who goes without when there isn't enough?** We take the orders as a priority list. An earlier
-  meal may be changed to make room for a later one, but is never dropped, even if that would feed two.
-- **May the pantry hold something that has a recipe, such as yesterday's stock?** We refuse that,
-  since nobody knows which substitutes went into it. It has to be recorded as an ingredient, under a
-  name of its own.
-- **May a recipe whose lines are all optional be made with none of them?** We say no, since a diner
-  would get an empty plate. So if a garnish is such a recipe, the dish that calls it needs its own
-  `or nothing`. Any one line will do, so a soup whose lines are all optional may be just its salt.
-- **Should excluding a food also exclude what it's made of, or a ready-made version?** We say no. So
-  after `ingredient nuts contains peanut, walnut`, a diner who excludes nuts can be served a peanut,
-  and one who excludes the recipe for pesto can be served a jar of it. The language could have a line
-  for groups, or the plan could list each exclusion that rules out nothing in the pantry.
-- **Is a diner who gets `nothing` covered?** We say yes, if their order allows it. So an early
-  `soup or nothing` loses its soup to a later order that has to have it, and the exit code is 0. Such
-  meals could be listed beside the uncovered ones.
-- **Is it enough to mark a meal that the search gave up on?** We say yes, though on a day with only
-  just enough food it may miss many that could be covered. Ruling that out needs an exact solver.
-- **Should the plan say when a more preferred way may have been missed?** It doesn't, since that
-  would be said on most tight days.
-- **Do leftovers come before a more preferred batch?** We say yes, to waste less.
+None.
+
+## Settled by the owner
+- **An ingredient with no recorded contents goes to nobody,** even a diner who excludes nothing.
+- **The orders are a priority list.** An earlier meal may be changed to make room for a later one,
+  but is never dropped, even if that would feed two.
+- **The pantry can't hold something that has a recipe,** such as yesterday's stock, since nobody
+  knows which substitutes went into it. It has to be recorded as an ingredient, under its own name.
+- **A recipe whose lines are all optional can't be made with none of them.** So if a garnish is such
+  a recipe, the dish that calls it needs its own `or nothing`. Any one line will do, so a soup whose
+  lines are all optional may be just its salt.
+- **Excluding a food doesn't exclude what it's made of, or a ready-made version.** If an excluded
+  ingredient's contents are served, the plan warns of it. An excluded recipe gives no warning.
+- **A diner who gets `nothing` is covered,** if their order allows it. So an early `soup or nothing`
+  loses its soup to a later order that has to have it. It's listed under GIVEN NOTHING, and the exit
+  code is 0.
+- **It's enough to mark a meal that the search gave up on.** No exact solver is asked for, but the
+  1,000 large test days may lose no more than 120 meals in all.
+- **The plan says when a more preferred one may have been missed, with up to ten orders.** Larger
+  days are a best effort, and never say so.
+- **Leftovers come before a more preferred batch,** to waste less.
 
 ## Rules that must always hold
 1. No meal contains anything that its diner excludes, however deeply it's nested, and whoever the

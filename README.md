@@ -2,9 +2,9 @@
 
 Plans a day's cooking from whatever is in the pantry. You write recipes that call other recipes,
 with substitutes in order of preference. It works through the orders, keeps each diner's exclusions
-out of their meal, and backs up when a choice leaves someone short. It prints the meals that it
-couldn't cover and why, the batches in cooking order, who is served from which batch, a picking
-list and the leftovers.
+out of their meal, and backs up when a choice leaves someone short. It prints what to check before
+cooking, the meals that it couldn't cover and why, the orders that are given nothing, the batches in
+cooking order, who is served from which batch, a picking list and the leftovers.
 
     stet build -o tmp/anotherway
     tmp/anotherway examples/kitchen.txt examples/friday.txt
@@ -53,21 +53,42 @@ stay on the shelf, because nothing says what's in them.
   one of these.
 - **Exclusions** name recorded ingredients or recipes. Only your records count, so to exclude a
   group, write `plain dairy` and `ingredient milk contains dairy`. It doesn't work the other way
-  round: excluding a food doesn't exclude what that food contains.
+  round: excluding a food doesn't exclude what that food contains, though the plan warns of it.
+  A ready-made version has to be excluded by its own name. Someone who excludes the recipe `pesto`
+  can be served `jar pesto`, with no warning.
 - **Alternatives** are separated by `or`, which may start a new line. `+` joins things that are
   needed together, and `or nothing` makes a line optional.
 - **Amounts** are above 0, with up to three decimal places, in `g`, `kg`, `ml`, `l`, `tsp` (5 ml) or
   `tbsp` (15 ml). A number alone, or with `portions`, is a count, and a bare name means one.
 - **Batches** are whole. What's left of one goes to any other dish or diner that it suits.
 - **Orders** are in priority order. An earlier meal may be changed to cover a later one, but it's
-  never dropped, unless its order allows `nothing`.
+  never dropped, unless its order allows `nothing`. An order that gets `nothing` counts as covered,
+  and is listed under GIVEN NOTHING as well as under MEALS.
 
+## Check before cooking
+After `ingredient nuts contains peanut, walnut`, a diner who excludes nuts can still be served
+peanuts, since your files can't say whether "nuts" is a group or a product. The plan's first section
+is then:
+
+    CHECK BEFORE COOKING
+      Ada excludes nuts, and is served some of its contents: peanut
+
+There's a line for each diner and excluded ingredient. It names each food that's both inside that
+ingredient and in one of the diner's meals, at any depth. It may be harmless, as when someone who
+excludes butter is served salt. If it isn't, add those foods to the diner's exclusions and run it
+again. A warning changes neither the meals nor the exit code.
+
+## When the search gives up
 When a day runs short, there can be too many combinations to try, and a meal may be missed that
 could have been covered. That's rare on a day of a few orders, and likelier on a large one. Those
 meals are marked "not every way was tried", and `--effort 10` searches ten times as hard, which
-doesn't always find a way. Of 1,000 large, tight test days that could be covered in full, 18 had
-such a miss, and the worst lost half of its meals. On test days with too little food, 150 orders
-took a second or two, 500 took 3 seconds and 2,000 took half a minute.
+doesn't always find a way. Of 1,000 large, tight test days that could be covered in full, 5 had
+such a miss. They lost 50 meals in all, and the worst lost 23 of its 60. On test days with too
+little food, 150 orders took a second or two, 500 took up to 10 seconds and 2,000 about a minute.
+
+With up to ten orders, preferences go strictly by priority. If the search gives up before it's sure
+of that, the plan's second line is "A more preferred plan may have been missed.", and a higher
+`--effort` may settle it. Larger days are a best effort, and never have that line.
 
 ## What you can rely on
 The proofs and checks begin once your files have been read, and end before the plan is turned into
@@ -79,7 +100,10 @@ text. They cover every plan that's printed, but don't show that a run always end
 - Every batch is one whole batch of a recipe.
 - When the search abandons an alternative, it returns exactly what that had reserved, and removes
   the batches that it had started. The next alternative starts from the stock as it was when that
-  choice came up. If a substitute is swapped for spare food at the end, its return is only checked.
+  choice came up. If a substitute is swapped for spare food at the end, its return is only tested.
+- For a diner and an ingredient that they exclude, every food that's both among its contents and in
+  one of their meals is found, at any depth. That each gets its warning, and that no other food
+  does, is only tested.
 - The picking list has each food that's taken from the pantry once, with just the amount that's
   taken and the amount that's left.
 - The cooking order has each batch once, after every batch that goes into it. That relies on the
@@ -106,12 +130,16 @@ The random days have weights, volumes, optional lines and diners with several or
   "not every way was tried". A plan that covered nothing would meet every proof and check. Small
   random days are compared with a model that tries everything, and again with the search cut short.
   Large ones that are known to be coverable must have no unmarked miss.
-- That preferences are followed. Small random days are compared with a second model, also after the
-  search has had to start again, at 1,000 times the usual effort. At the usual effort, a tight day
-  may miss a more preferred way, even with only a few orders, and the plan doesn't say so.
+- That preferences are followed. Random days of up to ten orders must match a second model, or say
+  that a more preferred plan may have been missed, at the usual effort and with the search cut short.
+  That model stops after a few seconds, which leaves about one day in 100,000 unjudged.
+- That a substitute which is swapped for spare food returns exactly what it had reserved, to the
+  pantry or the batch that it came from. Each alternative of a random day is taken back in turn, and
+  the stock is compared with a model's.
 - That nobody gets a substitute while the food for what they preferred is spare. A model tries to
   make it from what remains on small and large random days. That search has a limit too, so it may
   give up on a meal that needs many batches.
 - That the printed text matches the plan that was checked. A test follows the printed plans of
   random days as a cook would, by their batch numbers, amounts and substitutions, and compares what
-  it used with the picking list and the leftovers.
+  it used with the picking list and the leftovers. It also works out who should be listed under
+  CHECK BEFORE COOKING, NOT COVERED and GIVEN NOTHING.
