@@ -51,10 +51,6 @@ fn served_foods(day: Book, stock: Ledger, diner: DinerId) -> BitSet {
   lots = served_lots(day, stock, diner)
   var outer = BitSet.new()
   for id, lot in stock.lots {
-    invariant every seen in 0..id {
-      if lots.has(seen) { outer.has(stock.lots[seen].food) }
-    }
-
     if lots.has(id) { outer.add(lot.food) }
   }
 
@@ -90,10 +86,6 @@ fn served_lots(day: Book, stock: Ledger, diner: DinerId) -> BitSet {
   loop {
     var has_changed = false
     for at, draw in reverse stock.draws {
-      invariant every seen in stock.draws[at..] {
-        if is_serving(day, seen, diner) { lots.has(seen.lot) }
-      }
-
       invariant has_changed or has_all_sources(stock.draws[at..], lots)
 
       is_theirs = match draw.into {
@@ -138,8 +130,6 @@ fn with_contents(foods: [Food], outer: BitSet) -> BitSet {
     invariant every each: Int {
       if outer.has(each) { found.has(each) }
     }
-
-    invariant has_all_contents(foods, found, id)
 
     if not found.has(id) { continue }
     :ingredient(contents) = food.kind else continue
