@@ -286,3 +286,22 @@ test "warnings come first, then missed meals, then empty plates" with scenarios 
     """
   expect_run(day, CommandResult { exit_code: 1, stdout })
 }
+
+test "sixty diners who exclude tofu all get quiche, and the tofu stays on the shelf"
+    with scenarios {
+  var day = "plain egg, tofu\npantry\n  40 egg\n  1 kg tofu\n"
+    + "recipe scramble makes 1\n  2 egg or 100 g tofu\nrecipe quiche makes 6\n  4 egg\n"
+  var stdout = "Covered 60 of 60 meals.\n\nBATCHES, in cooking order\n"
+  for batch in 1..=10 { stdout += "  Batch {batch}: quiche, makes 6\n    4  egg\n" }
+
+  stdout += "\nMEALS, each only from the batch that's named\n"
+  for number in 1..=60 {
+    name = "D{number.zero_pad(2)}"
+    day += "diner {name} excludes tofu\norders\n  {name}: scramble or quiche\n"
+    stdout += "  {name}  1 quiche (batch {number.ceil_div(6)})\n"
+    stdout += "       * quiche instead of scramble\n"
+  }
+
+  stdout += "\nPICKING LIST\n  40  egg  leaves 0\n"
+  expect_run(day, CommandResult { stdout })
+}
