@@ -1,14 +1,19 @@
 # Notes
 
 ## Open questions for the owner
-None.
+- **Should a leftover be served if its recipe, or a recipe that it was made with, now has no
+  lines?** A leftover is judged "whatever its recipe now says", but rule 2 says that such a recipe is
+  unrecorded. For now rule 2 wins: the leftover goes to nobody, and is carried until its date.
+- **Should tomorrow's pantry spell out what the ingredients contained?** It doesn't, as asked. So if
+  `butter contains milk` is changed overnight to `plain butter`, or to a recipe, yesterday's soup no
+  longer counts as having milk in it. Rule 11 relies on those records staying true.
 
 ## Settled by the owner
 - **An ingredient with no recorded contents goes to nobody,** even a diner who excludes nothing.
 - **The orders are a priority list.** An earlier meal may be changed to make room for a later one,
   but is never dropped, even if that would feed two.
-- **The pantry can't hold something that has a recipe,** such as yesterday's stock, since nobody
-  knows which substitutes went into it. It has to be recorded as an ingredient, under its own name.
+- **The pantry can only hold something that has a recipe as a leftover,** which says what it was
+  made with. Anything else that's ready-made has to be recorded as an ingredient, under its own name.
 - **A recipe whose lines are all optional can't be made with none of them.** So if a garnish is such
   a recipe, the dish that calls it needs its own `or nothing`. Any one line will do, so a soup whose
   lines are all optional may be just its salt.
@@ -38,13 +43,19 @@ None.
 8. Every order that gets no food is listed under NOT COVERED or GIVEN NOTHING, just once.
 9. If a diner is served any of the contents of an ingredient that they exclude, the plan says so at
    the top.
+10. No meal has anything in it that's past its date, however many days and batches it has passed
+    through.
+11. Food that's carried over never reaches a diner who excludes anything that went into it.
+12. Nothing is lost or invented overnight. All food is used, thrown away or carried, and the file
+    reads back as exactly what remained.
+13. Tomorrow's pantry is written whole or not at all, never after a mistake, and never over an input.
 
 ## Other rules
 - Names ignore case and extra spaces, but not plurals. Keywords are in lower case.
 - A name can't have `,`, `+`, `:`, `#`, or the word `or`, `nothing`, `contains`, `makes` or
   `excludes` in it.
-- Pantry lines for the same food add up. A file that's given twice, by any name, is refused, but a
-  copy of it counts again.
+- Pantry lines for the same ingredient add up if their dates match. A file that's given twice, by any
+  name, is refused, but a copy of it counts again, unless it has a leftover.
 - Each food is measured one way throughout: by count, by weight or by volume.
 - One line of a batch takes one alternative in full, and is never half butter and half oil.
   Different batches may take different alternatives, and a helping may come from several batches.
@@ -58,8 +69,9 @@ None.
   doesn't change the exit code.
 - Nobody gets a substitute, or `nothing`, if the food that remains at the end could make what they
   preferred. When there's a choice, that food goes to meals before it goes to a batch's lines.
-- Suitable leftovers are used, oldest first, before another batch is started, even if a new one
-  could have a more preferred ingredient. That counts as one of the order's preferences.
+- Suitable leftovers are used before another batch is started, even if a new one could have a more
+  preferred ingredient. Those in the pantry come first, by use-by date and then as read, and then
+  today's, oldest first. That counts as one of the order's preferences.
 - An order that ends in `or nothing` is optional, and counts as covered even if it gets nothing. It's
   then under MEALS and, by priority, under GIVEN NOTHING, even if `nothing` was its first choice.
 - A missed meal's reasons are the obstacles that the search met first. Removing those may reveal
@@ -70,3 +82,13 @@ None.
   diner twice, a food that's inside itself, an order with no `diner` line, an exclusion of something
   that no line defines, and an ingredient that lists a recipe among its contents.
 - Excluding a recipe excludes that preparation, but not its ingredients or a ready-made version.
+- An ingredient's dates never decide which alternative is taken. They're dealt out once the meals are
+  settled.
+- A batch number and a day name one batch, so two leftovers can't share them, even if they're of
+  different recipes or are out of date.
+- A leftover may be larger than its recipe now makes, and its date isn't compared with `keeps`.
+- A batch that would keep beyond 9999-12-31, the last date that can be written, has that date.
+- An unrecorded food is listed under NO RECORDED CONTENTS even if it's only in what's thrown away.
+- The plan is printed before tomorrow's pantry is written. If it can't be printed, nothing is written.
+- In tomorrow's pantry, a counted food whose name begins with a unit is written with `portions`, as
+  in `2 portions L eggs`, so that it isn't read back as litres.
