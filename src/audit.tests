@@ -19,7 +19,7 @@ fn passes_with(fat: Str, excludes: Str) -> Bool {
     orders
       Ada: pie
     """)
-  var stock = Ledger.new(day.foods)
+  var stock = Ledger.new(day)
   pie = stock.add_batch(food_id(day, "pie"), 1)
   pastry = stock.add_batch(food_id(day, "pastry"), 1)
   expect stock.reserve(Draw { lot: pie, amount: 1, need: 0, into: :meal(0) })
@@ -40,7 +40,7 @@ test "something excluded or unrecorded is found, however it got in" {
 
 test "a batch of a recipe with no lines is found" {
   day = book_of("recipe soup makes 4\ndiner Ada excludes nothing\norders\n  Ada: soup")
-  var stock = Ledger.new(day.foods)
+  var stock = Ledger.new(day)
   soup = stock.add_batch(food_id(day, "soup"), 4000)
   expect stock.reserve(Draw { lot: soup, amount: 1000, need: 0, into: :meal(0) })
   expect not passes(day, stock)

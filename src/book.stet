@@ -1,4 +1,5 @@
 // All that the cook wrote down for the day, with each name replaced by a position in a list.
+import time { Date }
 import ./quantity { Amount, Measure }
 
 pub type FoodId = Size
@@ -11,8 +12,24 @@ pub data Book {
   needs: List<Need>,
   diners: List<Diner>,
   orders: List<Order>,
+  today: Date? = none,
+  dated: List<Item> = [],  // The pantry's dated food, earliest first and then as it was read.
 }
 
+pub data Item { food: FoodId, amount: Amount, use_by: Date }
+
+// The pantry's lots are each food's undated stock, and then the dated items. Today's batches are
+// numbered on from here.
+pub fn Book.first_batch(self) -> Size { @foods.size + @dated.size }
+
+pub fn Book.item_at(self, lot: Size) -> read Item? { @dated.get(lot - @foods.size) }
+
+// Food may be used on its date.
+pub fn Book.is_out_of_date(self, lot: Size) -> Bool {
+  @item_at(lot) is some(item) and @today is some(today) and item.use_by < today
+}
+
+// `stock` is what the pantry has with no date.
 pub data Food { name: Text, kind: Kind, measure: Measure, stock: Amount }
 
 // A recipe with no lines says no more about what's in it than a bare name does.

@@ -7,7 +7,9 @@ import ./search { Decision, Draft }
 pub spec fn is_complete(day: Book, draft: Draft, missed: [OrderId]) -> Bool {
   lists_each_order_once(day, draft.served + missed)
     and (every order in draft.served { is_full_meal(day, draft, order) })
-    and (every batch in day.foods.size..draft.stock.lots.size { is_full_batch(day, draft, batch) })
+    and (every batch in day.first_batch()..draft.stock.lots.size {
+      is_full_batch(day, draft, batch)
+    })
     and every draw in draft.stock.draws { has_a_place(day, draft, draw) }
 }
 
@@ -83,10 +85,12 @@ spec fn supplied(stock: Ledger, draw: Draw, food: FoodId) -> Int {
 spec fn has_a_place(day: Book, draft: Draft, draw: Draw) -> Bool {
   lots = draft.stock.lots
   if draw.lot >= lots.size { return false }
-  if draw.lot < day.foods.size and day.foods[draw.lot].kind is :recipe(_) { return false }
+  food = day.foods.get(lots[draw.lot].food) else return false
+  if draw.lot < day.first_batch() and food.kind is :recipe(_) { return false }
   match draw.into {
     :meal(order) => draft.served.has(order)
-    :batch(batch) => day.foods.size <= batch < lots.size and lots[draw.lot].food < lots[batch].food
+    :batch(batch) =>
+      day.first_batch() <= batch < lots.size and lots[draw.lot].food < lots[batch].food
   }
 }
 
@@ -106,7 +110,7 @@ pub fn passes(day: Book, draft: Draft, missed: [OrderId]) -> Bool {
     draws: draft.stock.draws.group_by(each => each.into),
   }
 
-  for batch in day.foods.size..draft.stock.lots.size {
+  for batch in day.first_batch()..draft.stock.lots.size {
     if not checker.passes_batch(batch) { return false }
   }
 
@@ -150,10 +154,12 @@ fn Checker.passes_draw(self, draw: Draw) -> Bool {
   claim if result { has_a_place(@day, @draft, draw) }
 
   lots = @draft.stock.lots
-  if @day.foods.get(draw.lot) is some(food) and food.kind is :recipe(_) { return false }
+  food = @day.foods[lots[draw.lot].food]
+  if draw.lot < @day.first_batch() and food.kind is :recipe(_) { return false }
   match draw.into {
     :meal(order) => @draft.served.has(order)
-    :batch(batch) => @day.foods.size <= batch < lots.size and lots[draw.lot].food < lots[batch].food
+    :batch(batch) =>
+      @day.first_batch() <= batch < lots.size and lots[draw.lot].food < lots[batch].food
   }
 }
 

@@ -44,7 +44,7 @@ fn Sketch.good() -> Sketch {
 }
 
 fn Sketch.is_passed(self) -> Bool {
-  var stock = Ledger.new(@day.foods)
+  var stock = Ledger.new(@day)
   for name in @batches { _ = stock.add_batch(food_id(@day, name), 2000) }
   for draw in @draws { expect stock.reserve(draw) }
   passes(@day, Draft { stock, served: @served, decisions: @decisions }, @missed)

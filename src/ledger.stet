@@ -1,10 +1,11 @@
 // The stock, and every reservation that has been made against it.
-import ./book { Food, FoodId, NeedId, OrderId }
+import ./book { Book, FoodId, NeedId, OrderId }
 import ./quantity { Amount }
 
 pub type LotId = Size
 
-// The pantry's stock of one food, or one cooked batch. `since` counts the draws made before it.
+// A food's undated stock, a dated item or one of today's batches. `since` counts the draws made
+// before it.
 pub data Lot { food: FoodId, size: Amount, since: Size }
 
 pub type Destination = meal(OrderId) | batch(LotId)
@@ -32,43 +33,39 @@ pub spec fn drawn(draws: [Draw], lot: Int) -> Int {
   draws.sum(draw => if draw.lot == lot { draw.amount } else { 0 })
 }
 
-// Each food has one lot of just the pantry's amount, and every other lot is one whole batch.
-pub spec fn Ledger.is_stocked_from(self, foods: [Food]) -> Bool {
-  foods.size <= @lots.size and every id, lot in @lots {
+// The first lots are just what the pantry has, and every other lot is one whole batch.
+pub spec fn Ledger.is_stocked_from(self, day: Book) -> Bool {
+  foods = day.foods
+  foods.size + day.dated.size <= @lots.size and every id, lot in @lots {
     if id < foods.size {
       lot.food == id and lot.size == foods[id].stock
+    } else if day.dated.get(id - foods.size) is some(item) {
+      lot.food == item.food and lot.size == item.amount
     } else {
       lot.food < foods.size and foods[lot.food].kind is :recipe(recipe) and lot.size == recipe.makes
     }
   }
 }
 
-// How much of a food has been reserved, from whichever lots.
-pub spec fn Ledger.used(self, food: Int) -> Int {
-  @draws.sum(draw => if @lots.get(draw.lot) is some(lot) and lot.food == food {
-    draw.amount
-  } else {
-    0
-  })
+// No more is used than the cook said there is, of any date, and all else that's used is a recipe.
+pub spec fn Ledger.is_within_pantry(self, day: Book) -> Bool {
+  (every id, food in day.foods { drawn(@draws, id) <= food.stock })
+    and (every at, item in day.dated { drawn(@draws, day.foods.size + at) <= item.amount })
+    and every draw in @draws {
+      draw.lot < day.foods.size + day.dated.size
+        or (day.foods.get(@lots[draw.lot].food) is some(food) and food.kind is :recipe(_))
+    }
 }
 
-// No more of an ingredient is used than the cook said there is.
-pub spec fn Ledger.is_within_pantry(self, foods: [Food]) -> Bool {
-  every id, food in foods { food.kind is :recipe(_) or @used(id) <= food.stock }
-}
+// An ingredient's FoodId is also the id of its undated lot.
+pub fn Ledger.new(day: Book) -> Ledger {
+  claim result.draws.is_empty() and result.lots.size == day.foods.size + day.dated.size
+  claim result.is_stocked_from(day)
 
-// The pantry's lots come first, so an ingredient's FoodId is also the id of its lot.
-pub fn Ledger.new(foods: [Food]) -> Ledger {
-  claim result.draws.is_empty() and result.lots.size == foods.size
-  claim every id, food in foods {
-    result.lots[id].food == id and result.lots[id].size == food.stock
-  }
-
-  Ledger {
-    lots: List.filled_by(foods.size, id => Lot { food: id, size: foods[id].stock, since: 0 }),
-    left: foods.map(food => Int(food.stock)),
-    draws: [],
-  }
+  undated =
+    List.filled_by(day.foods.size, id => Lot { food: id, size: day.foods[id].stock, since: 0 })
+  lots = undated + day.dated.map(item => Lot { food: item.food, size: item.amount, since: 0 })
+  Ledger { left: lots.map(lot => Int(lot.size)), lots, draws: [] }
 }
 
 pub fn Ledger.add_batch(edit self, food: FoodId, size: Amount) -> LotId {

@@ -1,6 +1,6 @@
 import ./helpers { book_of }
 
-fn five_leeks() -> Ledger { Ledger.new(book_of("pantry\n  5 leek").foods) }
+fn five_leeks() -> Ledger { Ledger.new(book_of("pantry\n  5 leek")) }
 
 test "the last of a lot can be reserved, and no more" {
   var stock = five_leeks()

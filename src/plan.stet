@@ -2,6 +2,7 @@
 import ./audit
 import ./book { Book, OrderId }
 import ./completeness
+import ./dates
 import ./kitchen { Kitchen }
 import ./ranking { Ranking }
 import ./search { Blame, Draft, Outcome, Stall, Strategy }
@@ -48,8 +49,9 @@ pub type Plan {
   pub readonly is_priority_in_doubt: Bool,
 }
   claim audit.is_safe(@day, @draft.stock)
-  claim @draft.stock.is_stocked_from(@day.foods)
-  claim @draft.stock.is_within_pantry(@day.foods)
+  claim dates.is_fresh(@day, @draft.stock)
+  claim @draft.stock.is_stocked_from(@day)
+  claim @draft.stock.is_within_pantry(@day)
   claim completeness.is_complete(@day, @draft, @uncovered.map(miss => miss.order))
 
 // Takes the orders as a priority list. Making room for one may change earlier meals, but never
@@ -63,7 +65,7 @@ pub fn make(day: Book, effort: Effort = 1) -> Plan {
 fn make_within(day: Book, limits: Limits) -> Plan {
   claim result.day == day
 
-  kitchen = Kitchen.new(day)
+  kitchen = Kitchen.new(dates.pooled(day))
   var planner = Planner.new(kitchen, limits)
   for order in 0..day.orders.size { planner.admit(order) }
   if planner.has_restarted { planner.restore_preferences() }
@@ -74,7 +76,9 @@ fn make_within(day: Book, limits: Limits) -> Plan {
 
   is_priority_in_doubt = day.orders.size <= max_strict_orders and not planner.enforce_priority()
 
-  (draft, uncovered) = (planner.draft, planner.missed)
+  draft = Draft { ..planner.draft, stock: dates.deal(day, planner.draft.stock) }
+  uncovered = planner.missed
+  if not dates.passes(day, draft.stock) { panic("the search never uses what's out of date") }
   if not audit.passes(day, draft.stock) { panic("the search never serves an unsuitable meal") }
   if not completeness.passes(day, draft, uncovered.map(miss => miss.order)) {
     panic("the search makes each meal and batch in full, and nothing else")
@@ -91,7 +95,7 @@ type Planner {
   missed: List<Miss> = [],
   has_restarted: Bool = false,  // The draft comes from a restart, which sets preferences aside.
 }
-  claim @draft.stock.is_stocked_from(@kitchen.day.foods)
+  claim @draft.stock.is_stocked_from(@kitchen.day)
 
 fn Planner.new(kitchen: Kitchen, limits: Limits) -> Planner {
   Planner { kitchen, limits, ranking: Ranking.new(kitchen), draft: Draft.new(kitchen.day) }
@@ -245,7 +249,7 @@ fn Planner.review_misses(edit self) {
 fn Planner.try_alone(self, order: OrderId) -> Outcome { @extend(Draft.new(@kitchen.day), [order]) }
 
 fn Planner.extend(self, draft: Draft, orders: [OrderId]) -> Outcome {
-  proved require draft.stock.is_stocked_from(@kitchen.day.foods)
+  proved require draft.stock.is_stocked_from(@kitchen.day)
 
   strategy = Strategy { ranking: @ranking, patience: @limits.patience }
   search.extend(@kitchen, draft, orders, strategy)

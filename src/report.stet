@@ -27,6 +27,7 @@ pub fn write(made: Plan) -> Text {
     + section("CHECK BEFORE COOKING", report.warnings())
     + section("NOT COVERED", report.uncovered())
     + section("GIVEN NOTHING, as the order allows", report.given_nothing())
+    + section("OUT OF DATE, throw away", report.out_of_date())
     + section("BATCHES, in cooking order", report.batches())
     + section("MEALS, each only from the batch that's named", report.meals())
     + section("PICKING LIST", report.picking_list())
@@ -95,6 +96,16 @@ fn Report.refusal(self, diner: Diner, food: FoodId) -> Text {
   "{reason}: {path.reversed().map(id => @day.foods[id].name).join(", in ")}"
 }
 
+fn Report.out_of_date(self) -> Text {
+  var rows = List<List<Text>>()
+  for id in worksheet.out_of_date(@plan).sorted_by(id => @shelf_place(id)) {
+    lot = @plan.draft.stock.lots[id]
+    rows.push([@amount(lot.food, lot.size), @source(id)])
+  }
+
+  unicode.format_table(rows, [:right])
+}
+
 fn Report.batches(self) -> Text {
   var text = ""
   for batch, number in @batch_numbers {
@@ -123,12 +134,19 @@ fn Report.meals(self) -> Text {
 
 fn Report.picking_list(self) -> Text {
   var rows = List<List<Text>>()
-  for pick in worksheet.picks(@plan) {
-    Pick { food, amount, leaves } = pick
-    rows.push([@amount(food, amount), @day.foods[food].name, "leaves {@amount(food, leaves)}"])
+  for pick in worksheet.picks(@plan).sorted_by(pick => @shelf_place(pick.lot)) {
+    Pick { lot, amount, leaves } = pick
+    food = @plan.draft.stock.lots[lot].food
+    rows.push([@amount(food, amount), @source(lot), "leaves {@amount(food, leaves)}"])
   }
 
-  unicode.format_table(rows.sorted_by(row => unicode.name_key(row[1])), [:right])
+  unicode.format_table(rows, [:right])
+}
+
+// Sorts by name, and then by date, with undated stock last.
+fn Report.shelf_place(self, lot: LotId) -> (Text, Int) {
+  name = unicode.name_key(@day.foods[@plan.draft.stock.lots[lot].food].name)
+  (name, if @day.item_at(lot) is some(item) { item.use_by.day_number() } else { Int.max_value() })
 }
 
 fn Report.leftovers(self) -> Text {
@@ -166,7 +184,8 @@ fn Report.draws_into(self, into: Destination) -> List<Draw> {
 
 fn Report.source(self, lot: LotId) -> Text {
   name = @day.foods[@plan.draft.stock.lots[lot].food].name
-  if @batch_numbers.get(lot) is some(number) { "{name} (batch {number})" } else { name }
+  if @batch_numbers.get(lot) is some(number) { return "{name} (batch {number})" }
+  if @day.item_at(lot) is some(item) { "{name} (use by {item.use_by})" } else { name }
 }
 
 fn Report.drawn_amount(self, draw: Draw) -> Text {

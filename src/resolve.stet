@@ -1,6 +1,7 @@
 // Turns statements into a Book, and refuses those that are ambiguous or contradict each other.
 import graph
-import ./book { Book, Diner, DinerId, Food, FoodId, Need, NeedId, Order, Part, Recipe }
+import time { Date }
+import ./book { Book, Diner, DinerId, Food, FoodId, Item, Need, NeedId, Order, Part, Recipe }
 import ./quantity { Quantity }
 import ./syntax { Alternatives, Mistake, Name, Place, Statement }
 
@@ -9,10 +10,12 @@ type Builder {
   food_ids: Map<Text, FoodId>,
   diner_ids: Map<Text, DinerId> = Map(),
   measured_at: Map<FoodId, Place> = Map(),
+  totals: Map<FoodId, Int> = Map(),  // Of all dates, since the search pools them.
+  dated_positions: Map<(FoodId, Date), Size> = Map(),
 }
 
 pub fn to_book(statements: [Statement]) -> Book {
-  var builder = Builder.new(sorted_foods(statements))
+  var builder = Builder.new(sorted_foods(statements), today_in(statements))
 
   // Each pass only relies on the ones before it, so the cook may write things in any order.
   for statement in statements {
@@ -22,6 +25,9 @@ pub fn to_book(statements: [Statement]) -> Book {
   for statement in statements {
     if statement is :ingredient(name, contents) { builder.add_ingredient(name, contents) }
     if statement is :stock(part) { builder.add_stock(part.food, part.quantity) }
+    if statement is :dated_stock(part, use_by) {
+      builder.add_dated_stock(part.food, part.quantity, use_by)
+    }
   }
 
   for statement in statements {
@@ -32,7 +38,22 @@ pub fn to_book(statements: [Statement]) -> Book {
     if statement is :order(diner, meal) { builder.add_order(diner, meal) }
   }
 
+  builder.built.dated.sort_by(item => item.use_by)
   builder.built
+}
+
+fn today_in(statements: [Statement]) -> Date? {
+  var found: (Date, Place)? = none
+  for statement in statements {
+    :today(date, place) = statement else continue
+    if found is some((_, first)) {
+      fail Mistake { place, message: "today is already given at {first}" }
+    }
+
+    found = (date, place)
+  }
+
+  found.map(((date, _)) => date)
 }
 
 // Returns the food that a statement defines, if any, and the other foods that it brings up.
@@ -40,9 +61,9 @@ fn mentions(statement: Statement) -> (Name?, List<Name>) {
   match statement {
     :ingredient(name, contents) => (name, contents)
     :recipe(name, _, needs) => (name, needs.flat_map(foods_in))
-    :stock(part) => (none, [part.food])
+    :stock(part) | :dated_stock(part, _) => (none, [part.food])
     :order(_, meal) => (none, foods_in(meal))
-    :diner(_, _) => (none, [])
+    :diner(_, _) | :today(_, _) => (none, [])
   }
 }
 
@@ -75,14 +96,14 @@ fn sorted_foods(statements: [Statement]) -> List<Name> {
   }
 }
 
-fn Builder.new(names: [Name]) -> Builder {
+fn Builder.new(names: [Name], today: Date?) -> Builder {
   var foods = List<Food>(), food_ids = Map<Text, FoodId>()
   for id, name in names {
     foods.push(Food { name: name.text, kind: :unrecorded, measure: :count, stock: 0 })
     food_ids[name.key] = id
   }
 
-  Builder { built: Book { foods, needs: [], diners: [], orders: [] }, food_ids }
+  Builder { built: Book { foods, needs: [], diners: [], orders: [], today }, food_ids }
 }
 
 fn Builder.food(self, name: Name) -> edit Food { @built.foods[@food_ids[name.key]] }
@@ -99,11 +120,29 @@ fn Builder.add_ingredient(edit self, name: Name, contents: [Name]) {
 }
 
 fn Builder.add_stock(edit self, name: Name, donated: Quantity) {
+  part = @count_in(name, donated)
+  @food(name).stock += part.amount
+}
+
+fn Builder.add_dated_stock(edit self, name: Name, donated: Quantity, use_by: Date) {
+  @require_today(name)
+  Part { food, amount } = @count_in(name, donated)
+  at = @dated_positions.get_or_insert((food, use_by), @built.dated.size)
+  if at == @built.dated.size { @built.dated.push(Item { food, amount: 0, use_by }) }
+  @built.dated[at].amount += amount
+}
+
+fn Builder.count_in(edit self, name: Name, donated: Quantity) -> Part {
   @refuse_recipe(name)
   part = @part(name, donated)
-  edit food = @food(name)
-  food.stock = food.stock.checked_add(part.amount)
-    else fail name.mistake("adds up to more than can be counted")
+  edit total = @totals.get_or_insert(part.food, 0)
+  total =
+    total.checked_add(part.amount) else fail name.mistake("adds up to more than can be counted")
+  part
+}
+
+fn Builder.require_today(self, name: Name) -> ignorable Date {
+  @built.today else fail name.mistake("has a date, which needs a line such as \"today 2027-01-12\"")
 }
 
 // Nobody knows which alternatives went into something that was made elsewhere, or on another day.

@@ -58,3 +58,33 @@ test "quantities of a food have to be of one kind, and fit when they're added" {
   expect complaint("pantry" + "\n  9000000000000000 pea".repeat(2))
     == `day:3: "pea" adds up to more than can be counted`
 }
+
+test "a date needs just one `today`, which may come anywhere" {
+  leek = "pantry\n  1 leek, use by 2027-01-20\n"
+  expect complaint(leek).starts_with(`day:2: "leek" has a date, which needs a line such as`)
+  expect complaint(leek + "today 2027-01-12") == "accepted"
+  expect complaint("today 2027-01-12\ntoday " + each("2027-01-12", "2027-01-13"))
+    == "day:2: today is already given at day:1"
+}
+
+test "an ingredient's lines add up only if their dates match" {
+  day = book_of("""
+    today 2027-01-12
+    pantry
+      1 leek, use by 2027-01-20
+      2 leek
+      4 leek, use by 2027-01-01
+      8 Leek, use by 2027-01-20
+    """)
+  expect day.foods[0].stock == 2000
+  expect day.dated.map(item => "{item.amount} {item.use_by}")
+    == ["4000 2027-01-01", "9000 2027-01-20"]
+}
+
+test "dated stock is no way round the rules for the pantry" {
+  dated = "today 2027-01-12\npantry\n  9000000000000000 pea, use by 2027-01-20\n"
+  expect complaint(dated + "recipe pea makes 1").starts_with(`day:3: "pea" is a recipe`)
+  expect complaint(dated + "  1 g pea").starts_with(`day:4: "pea" is measured by weight`)
+  expect complaint(dated + "  9000000000000000 pea" + each("", ", use by 2027-01-21"))
+    == `day:4: "pea" adds up to more than can be counted`
+}

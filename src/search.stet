@@ -17,7 +17,7 @@ pub data Draft {
   made_from: Map<LotId, BitSet> = Map(),  // All the foods that went into each batch, at any depth.
 }
 
-pub fn Draft.new(day: Book) -> Draft { Draft { stock: Ledger.new(day.foods) } }
+pub fn Draft.new(day: Book) -> Draft { Draft { stock: Ledger.new(day) } }
 
 pub data Decision { fork: Fork, into: Destination, branch: Size }
 
@@ -71,8 +71,8 @@ pub fn extend(
   orders: [OrderId],
   strategy: Strategy,
 ) -> Outcome {
-  proved require draft.stock.is_stocked_from(kitchen.day.foods)
-  claim if result is :found(larger) { larger.stock.is_stocked_from(kitchen.day.foods) }
+  proved require draft.stock.is_stocked_from(kitchen.day)
+  claim if result is :found(larger) { larger.stock.is_stocked_from(kitchen.day) }
 
   requests = orders.map(order => Request.for_meal(kitchen, order))
   outcome = meet_all(kitchen, draft, requests, strategy)
@@ -95,8 +95,8 @@ pub fn meet_all(
   requests: [Request],
   strategy: Strategy,
 ) -> Outcome {
-  proved require draft.stock.is_stocked_from(kitchen.day.foods)
-  claim if result is :found(larger) { larger.stock.is_stocked_from(kitchen.day.foods) }
+  proved require draft.stock.is_stocked_from(kitchen.day)
+  claim if result is :found(larger) { larger.stock.is_stocked_from(kitchen.day) }
 
   var search = Search { kitchen, requests, strategy, draft }
   var furthest = 0, steps = 0, short = BitSet.new()
@@ -157,8 +157,8 @@ type Search {
   agenda: Frozen<Agenda> = Frozen.of(Agenda.empty),
   choices: List<Choice> = [],
 }
-  claim @draft.stock.is_stocked_from(@kitchen.day.foods)
-  claim every choice in @choices { choice.mark.then.is_stocked_from(@kitchen.day.foods) }
+  claim @draft.stock.is_stocked_from(@kitchen.day)
+  claim every choice in @choices { choice.mark.then.is_stocked_from(@kitchen.day) }
   // The stock can be rewound to any open choice, and from there to any earlier one.
   claim every choice in @choices { @draft.stock.grew_from(choice.mark.then) }
   claim every at, choice in @choices {

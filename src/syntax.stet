@@ -1,4 +1,5 @@
 // Reads the recipe language into statements. Names aren't looked up until resolve.stet.
+import time { Date }
 import unicode
 import ./quantity { Quantity, Unit }
 
@@ -26,7 +27,9 @@ pub type Alternatives = List<List<Part>>
 pub type Statement =
   | ingredient(name: Name, contents: List<Name>)
   | recipe(name: Name, makes: Quantity, needs: List<Alternatives>)
+  | today(Date, Place)
   | stock(Part)
+  | dated_stock(Part, use_by: Date)
   | diner(name: Name, excludes: List<Name>)
   | order(diner: Name, meal: Alternatives)
 
@@ -78,6 +81,7 @@ fn parse_heading(line: Phrase, edit statements: List<Statement>) -> Block {
 
   (keyword, rest) = line.first_word()
   match keyword {
+    "today" => statements.push(:today(rest.date(), line.place))
     "plain" => for name in rest.names() { statements.push(:ingredient(name, [])) }
     "ingredient" => {
       (name, contents) = rest.around("contains", example: "ingredient butter contains milk, salt")
@@ -96,7 +100,7 @@ fn parse_heading(line: Phrase, edit statements: List<Statement>) -> Block {
       return :recipe
     }
     else => fail line.mistake(
-      "expected plain, ingredient, recipe, diner, pantry or orders, or else an indented line"
+      "expected plain, ingredient, recipe, diner, today, pantry or orders, or else an indented line"
     )
   }
 
@@ -109,7 +113,7 @@ fn parse_indented(line: Phrase, block: Block, edit statements: List<Statement>) 
 
   match block {
     :closed => fail line.mistake("an indented line belongs under recipe, pantry or orders")
-    :pantry => statements.push(:stock(line.part()))
+    :pantry => statements.push(parse_stock(line))
     :recipe => {
       some(:recipe(_, _, needs)) = edit statements.last() else panic("a recipe began this block")
       needs.push(line.alternatives())
@@ -119,6 +123,15 @@ fn parse_indented(line: Phrase, block: Block, edit statements: List<Statement>) 
         line.text.cut(':') else fail line.mistake("expected an order such as \"Ada: soup or stew\"")
       statements.push(:order(line.piece(diner).name(), line.piece(meal).alternatives()))
     }
+  }
+}
+
+fn parse_stock(line: Phrase) -> Statement {
+  example = "500 g leek, use by 2027-01-20"
+  match line.clauses() {
+    [food] => :stock(food.part())
+    [food, use_by] => :dated_stock(food.part(), use_by.after("use by", example).date())
+    else => fail line.unlike(example)
   }
 }
 
@@ -167,6 +180,10 @@ fn Phrase.leading_quantity(self) -> (Quantity, Phrase) {
   (parsed, if unit is none { after_number } else { after_word })
 }
 
+fn Phrase.date(self) -> Date {
+  Date.parse(@text) else fail @mistake("\"{@text}\" isn't a real date, written like 2027-01-20")
+}
+
 fn Phrase.names(self) -> List<Name> { @split(",").map(each => each.name()) }
 
 // If a name could have a heading's word in it, a misplaced heading would be read as a food.
@@ -189,9 +206,18 @@ fn Phrase.first_word(self) -> (Str, Phrase) {
 }
 
 fn Phrase.around(self, keyword: Str, example: Str) -> (Phrase, Phrase) {
-  (before, some(after)) =
-    @text.cut_text(" {keyword} ") else fail @mistake("expected a line such as \"{example}\"")
+  (before, some(after)) = @text.cut_text(" {keyword} ") else fail @unlike(example)
   (@piece(before), @piece(after))
+}
+
+fn Phrase.after(self, keywords: Str, example: Str) -> Phrase {
+  @piece(@text.strip_prefix("{keywords} ") else fail @unlike(example))
+}
+
+// Leaves "1,000 g" whole, so that it's refused as an amount.
+fn Phrase.clauses(self) -> List<Phrase> {
+  pieces = @split(",")
+  if pieces.size > 1 and pieces[1].text.get(0) is some('0'..='9') { [self] } else { pieces }
 }
 
 fn Phrase.split(self, separator: Str) -> List<Phrase> {
@@ -201,3 +227,7 @@ fn Phrase.split(self, separator: Str) -> List<Phrase> {
 fn Phrase.piece(self, text: Str) -> Phrase { Phrase { text: text.trim(), place: @place } }
 
 fn Phrase.mistake(self, message: Str) -> Mistake { Mistake { place: @place, message } }
+
+fn Phrase.unlike(self, example: Str) -> Mistake {
+  @mistake("expected a line such as \"{example}\"")
+}

@@ -14,6 +14,8 @@ fn outline(source: Str) -> Text {
       :ingredient(name, contents) => "ingredient {name.key}({keys(contents)})"
       :recipe(name, makes, needs) => "recipe {outline_part(Part { food: name, quantity: makes })}({needs.map(outline_need).join(", ")})"
       :stock(part) => "stock {outline_part(part)}"
+      :dated_stock(part, use_by) => "stock {outline_part(part)} to {use_by}"
+      :today(date, _) => "today {date}"
       :diner(name, excludes) => "diner {name.key}({keys(excludes)})"
       :order(diner, meal) => "order {diner.key}({outline_need(meal)})"
     })
@@ -99,4 +101,21 @@ test "wherever a name may stand, a heading is refused, with or without its first
   )
   expect complaint(place.replace("?", "a b")) == "accepted"
   expect complaint(place.replace("?", each(heading, try rest))) != "accepted"
+}
+
+test "today, and a pantry line's date" {
+  expect outline("today 2028-02-29\npantry\n  500 g leek ,use  by 2028-03-01")
+    == "today 2028-02-29; stock <500 g>leek to 2028-03-01"
+}
+
+test "a date has to be real, and written in full" {
+  date = each("2027-02-29", "2027-13-01", "2027-04-31", "2027-1-5", "12/01/2027", "2027-01-12 noon")
+  expect complaint(each("\ntoday {date}", "pantry\n  1 leek, use by {date}"))
+    == "day:2: \"{date}\" isn't a real date, written like 2027-01-20"
+}
+
+test "a pantry line's clauses are never silently dropped" {
+  clauses = each("", "use by", "best before 2027-01-20", "use by 2027-01-20, use by 2027-01-19")
+  expect complaint("pantry\n  1 leek, {clauses}").starts_with("day:2: expected a line such as")
+  expect complaint("pantry\n  1,000 g leek").starts_with(`day:2: "1,000" isn't a usable amount`)
 }

@@ -8,7 +8,7 @@ import ./search { Decision, Draft, Request, Strategy }
 
 // Gives the decision at this position the best alternative that it can have, if that's a change.
 pub fn attempt(kitchen: Kitchen, draft: Draft, position: Size, strategy: Strategy) -> Draft? {
-  claim if result is some(better) { better.stock.is_stocked_from(kitchen.day.foods) }
+  claim if result is some(better) { better.stock.is_stocked_from(kitchen.day) }
 
   decision = draft.decisions[position]
   :alternative(need) = decision.fork else return none
@@ -38,16 +38,16 @@ pub fn attempt(kitchen: Kitchen, draft: Draft, position: Size, strategy: Strateg
 // Returns what a meal, or one line of a batch, had reserved, and drops the batches that nobody then
 // uses. That renumbers the others, so this also says what `into` has become.
 fn take_back(day: Book, draft: Draft, need: NeedId, into: Destination) -> (Draft, Destination) {
-  claim result.0.stock.is_stocked_from(day.foods)
+  claim result.0.stock.is_stocked_from(day)
 
   lots = draft.stock.lots
   draws = without_parts(draft.stock.draws, need, into)
   eaten = eaten_lots(lots, draws)
 
-  var stock = Ledger.new(day.foods), new_ids = Map<LotId, LotId>()
+  var stock = Ledger.new(day), new_ids = Map<LotId, LotId>()
   for id in eaten.iter() {
     food = lots[id].food
-    new_ids[id] = if day.foods[food].kind is :recipe(recipe) {
+    new_ids[id] = if id >= day.first_batch() and day.foods[food].kind is :recipe(recipe) {
       stock.add_batch(food, recipe.makes)
     } else {
       id

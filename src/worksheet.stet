@@ -1,5 +1,4 @@
 // The numbers that the cook works from, before they're turned into text.
-import ./book { FoodId }
 import ./ledger { LotId }
 import ./plan { Plan }
 import ./quantity { Amount }
@@ -7,8 +6,8 @@ import ./quantity { Amount }
 // The book lists each recipe after those that it calls for, which makes that a cooking order.
 pub fn cooking_order(made: Plan) -> List<LotId> {
   // Each batch is there once, and nothing else is.
-  claim result.size == made.draft.stock.lots.size - made.day.foods.size
-  claim every batch in made.day.foods.size..made.draft.stock.lots.size { result.has(batch) }
+  claim result.size == made.draft.stock.lots.size - made.day.first_batch()
+  claim every batch in made.day.first_batch()..made.draft.stock.lots.size { result.has(batch) }
 
   // No batch needs one that hasn't been cooked yet.
   claim every draw in made.draft.stock.draws {
@@ -20,42 +19,51 @@ pub fn cooking_order(made: Plan) -> List<LotId> {
   }
 
   lots = made.draft.stock.lots
-  first = made.day.foods.size
+  first = made.day.first_batch()
   batches = List.filled_by(lots.size - first, offset => LotId(first + offset))
   prove every batch in first..lots.size { batches[batch - first] == batch }
   batches.sorted_by(batch => lots[batch].food)
 }
 
-pub data Pick { food: FoodId, amount: Amount, leaves: Amount }
+pub data Pick { lot: LotId, amount: Amount, leaves: Amount }
 
 pub fn picks(made: Plan) -> List<Pick> {
   // Each is just what the batches and meals take from the pantry, and leaves the rest.
   claim every pick in result { is_right(made, pick) }
 
   // All that they take is listed, and once.
-  claim every food in 0..made.day.foods.size {
-    result.count(pick => pick.food == food)
-      == if ledger.drawn(made.draft.stock.draws, food) == 0 { 0 } else { 1 }
+  claim every lot in 0..made.day.first_batch() {
+    result.count(pick => pick.lot == lot)
+      == if ledger.drawn(made.draft.stock.draws, lot) == 0 { 0 } else { 1 }
   }
 
   var picked = List<Pick>()
-  for id, food in made.day.foods {
-    invariant every other in 0..made.day.foods.size {
-      picked.count(pick => pick.food == other)
-        == if other >= id or ledger.drawn(made.draft.stock.draws, other) == 0 { 0 } else { 1 }
+  for lot in 0..made.day.first_batch() {
+    invariant every other in 0..made.day.first_batch() {
+      picked.count(pick => pick.lot == other)
+        == if other >= lot or ledger.drawn(made.draft.stock.draws, other) == 0 { 0 } else { 1 }
     }
 
-    leaves = made.draft.stock.left[id]
-    if leaves != food.stock {
-      picked.push(Pick { food: id, amount: food.stock - leaves, leaves })
-    }
+    (size, leaves) = (made.draft.stock.lots[lot].size, made.draft.stock.left[lot])
+    if leaves != size { picked.push(Pick { lot, amount: size - leaves, leaves }) }
   }
 
   picked
 }
 
 spec fn is_right(made: Plan, pick: Pick) -> Bool {
-  pick.food < made.day.foods.size
-    and pick.amount == ledger.drawn(made.draft.stock.draws, pick.food)
-    and pick.amount + pick.leaves == made.day.foods[pick.food].stock
+  pick.lot < made.day.first_batch()
+    and pick.amount == ledger.drawn(made.draft.stock.draws, pick.lot)
+    and pick.amount + pick.leaves
+      == if made.day.item_at(pick.lot) is some(item) {
+        item.amount
+      } else {
+        made.day.foods[pick.lot].stock
+      }
+}
+
+pub fn out_of_date(made: Plan) -> List<LotId> {
+  List
+    .filled_by(made.day.first_batch(), lot => LotId(lot))
+    .filter(lot => made.day.is_out_of_date(lot))
 }

@@ -1,0 +1,74 @@
+import ./helpers { book_of }
+import ./plan
+import ./report
+
+test "the earliest dates go to the batches in cooking order, and then to the meals by priority" {
+  day = book_of("""
+    today 2027-01-12
+    plain leek, Apple
+    recipe stock makes 1
+      2 leek
+    recipe soup makes 1
+      1 leek
+      1 stock
+    diner Ada excludes nothing
+    diner Bo excludes nothing
+    pantry
+      2 leek
+      9 leek, use by 2027-01-11
+      2 leek, use by 2027-01-14
+      1 leek, use by 2027-01-13
+      1 leek, use by 2027-01-12
+      8 leek, use by 2026-12-31
+      1 apple, use by 2027-01-11
+    orders
+      Ada: 2 leek
+      Bo: soup
+      Bo: apple or nothing
+      Ada: 2 leek
+    """)
+  expect report.write(plan.make(day)) == """
+    Covered 3 of 4 meals.
+
+    NOT COVERED
+      Ada: leek
+        not enough: leek
+
+    GIVEN NOTHING, as the order allows
+      Bo: Apple or nothing
+
+    OUT OF DATE, throw away
+      1  Apple (use by 2027-01-11)
+      8  leek (use by 2026-12-31)
+      9  leek (use by 2027-01-11)
+
+    BATCHES, in cooking order
+      Batch 1: stock, makes 1
+        1  leek (use by 2027-01-12)
+        1  leek (use by 2027-01-13)
+      Batch 2: soup, makes 1
+        1  leek (use by 2027-01-14)
+        1  stock (batch 1)
+
+    MEALS, each only from the batch that's named
+      Ada  1 leek (use by 2027-01-14) + 1 leek
+      Bo   1 soup (batch 2)
+      Bo   nothing
+           * nothing instead of Apple
+
+    PICKING LIST
+      1  leek (use by 2027-01-12)  leaves 0
+      1  leek (use by 2027-01-13)  leaves 0
+      2  leek (use by 2027-01-14)  leaves 0
+      1  leek                      leaves 1
+
+    """
+}
+
+test "the check refuses food that's past its date, but not food on its last day" {
+  (use_by, is_usable) = each(("2027-01-11", false), ("2027-01-12", true))
+  day = book_of("today 2027-01-12\npantry\n  1 leek, use by {use_by}")
+  var stock = Ledger.new(day)
+  expect stock.reserve(Draw { lot: 1, amount: 1, need: 0, into: :meal(0) })
+  expect passes(day, stock) == is_usable
+}
