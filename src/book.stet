@@ -46,7 +46,8 @@ pub type Kind =
   | ingredient(contents: List<FoodId>)
   | recipe(Recipe)
 
-pub data Recipe { makes: Amount, needs: List<NeedId> }
+// `keeps` is how many days after today a batch may still be used.
+pub data Recipe { makes: Amount, keeps: Int, needs: List<NeedId> }
 
 // A line of a recipe, or a meal. Its alternatives are in order of preference.
 pub data Need { alternatives: List<List<Part>> }

@@ -1,5 +1,6 @@
 // Use-by dates. An ingredient's dates never decide a meal, so the search sees all of it as one lot,
 // and the dates are dealt out afterwards.
+import time { Date }
 import ./book { Book }
 import ./ledger { Destination, Draw, Ledger, LotId }
 
@@ -77,4 +78,61 @@ pub fn passes(day: Book, stock: Ledger) -> Bool {
   claim if result { is_fresh(day, stock) }
 
   not stock.draws.any(draw => day.is_out_of_date(draw.lot))
+}
+
+// Has each lot's date. Undated stock has none, and nor has a batch on a day with no `today`.
+pub fn use_by(day: Book, stock: Ledger) -> List<Date?> {
+  claim result.size == stock.lots.size
+
+  // A batch never outlasts its recipe's `keeps`, or anything that went into it.
+  claim every lot, date in result { is_no_later(date, own_date(day, stock, lot)) }
+  claim none_outlasts(stock.draws, result)
+
+  // Nor is its date any sooner than that.
+  claim every lot in 0..result.size { has_cause(day, stock, result, lot) }
+
+  var found = List.filled_by(stock.lots.size, lot => own_date(day, stock, lot))
+  loop {
+    var has_changed = false
+    for at, draw in stock.draws {
+      invariant has_changed or none_outlasts(stock.draws[..at], found)
+
+      :batch(batch) = draw.into else continue
+      inner = found[draw.lot] else continue
+      if found[batch] is some(outer) and outer <= inner { continue }
+      found[batch] = inner
+      has_changed = true
+    }
+
+    if not has_changed { return found }
+  }
+}
+
+// No later date can be written, or read back.
+const last_date = Date { year: 9999, month: 12, day: 31 }
+
+// The date that a lot has before anything goes into it.
+fn own_date(day: Book, stock: Ledger, lot: LotId) -> Date? {
+  if lot < day.first_batch() { return day.item_at(lot)?.use_by }
+  :recipe(recipe) = day.foods[stock.lots[lot].food].kind else panic("a batch is of a recipe")
+  (try day.today).plus_days(recipe.keeps) else last_date
+}
+
+spec fn is_no_later(first: Date?, second: Date?) -> Bool {
+  limit = second else return true
+  first is some(date) and date <= limit
+}
+
+spec fn none_outlasts(draws: [Draw], found: [Date?]) -> Bool {
+  every draw in draws {
+    if draw.into is :batch(batch) {
+      batch < found.size and draw.lot < found.size and is_no_later(found[batch], found[draw.lot])
+    }
+  }
+}
+
+spec fn has_cause(day: Book, stock: Ledger, found: [Date?], lot: LotId) -> Bool {
+  found[lot] == own_date(day, stock, lot) or any draw in stock.draws {
+    draw.into == :batch(lot) and is_no_later(found[draw.lot], found[lot])
+  }
 }

@@ -72,3 +72,39 @@ test "the check refuses food that's past its date, but not food on its last day"
   expect stock.reserve(Draw { lot: 1, amount: 1, need: 0, into: :meal(0) })
   expect passes(day, stock) == is_usable
 }
+
+// The line of LEFTOVERS for a soup that has a leek inside its stock.
+fn soup_left_over(today: Str, keeps: Str, leek: Str) -> Text {
+  day = book_of("""
+    {today}
+    plain leek
+    recipe stock makes 1, keeps {keeps} days
+      2 leek
+    recipe soup makes 2, keeps {keeps} days
+      1 stock
+    diner Ada excludes nothing
+    pantry
+      1 leek
+      1 leek{leek}
+    orders
+      Ada: soup
+    """)
+  lines = report.write(plan.make(day)).lines()
+  lines[lines.size - 1].trim()
+}
+
+test "a batch keeps no longer than anything that's in it, at any depth" {
+  today = "today 2027-12-30"
+  expect soup_left_over(today, "3", each("", ", use by 2028-01-02", ", use by 2030-01-01"))
+    == "1  soup (batch 2), use by 2028-01-02"
+  expect soup_left_over(today, "3", ", use by 2027-12-30") == "1  soup (batch 2), use by 2027-12-30"
+}
+
+test "a batch that would outlast the calendar has its last date" {
+  keeps = each("3000000", "{Int.max_value()}")
+  expect soup_left_over("today 2027-01-12", keeps, "") == "1  soup (batch 2), use by 9999-12-31"
+}
+
+test "without `today`, a batch has no date" {
+  expect soup_left_over("", "3", "") == "1  soup (batch 2)"
+}

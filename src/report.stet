@@ -1,6 +1,8 @@
 // Writes a plan out for the cook.
+import time { Date }
 import unicode
 import ./book { Book, Diner, FoodId, Need, OrderId, Part }
+import ./dates
 import ./diet
 import ./exposure
 import ./ledger { Destination, Draw, LotId }
@@ -12,10 +14,11 @@ type Report {
   plan: read Plan,
   day: read Book,
   batch_numbers: Map<LotId, Int>,  // In cooking order.
+  use_by: List<Date?>,             // For each lot.
 }
 
 pub fn write(made: Plan) -> Text {
-  report = Report { plan: made, day: made.day, batch_numbers: number_batches(made) }
+  report = Report.new(made)
   total = made.day.orders.size.with_noun("meal", "meals")
   doubt = if made.is_priority_in_doubt {
     "A more preferred plan may have been missed.\n"
@@ -35,10 +38,11 @@ pub fn write(made: Plan) -> Text {
     + section("NO RECORDED CONTENTS, so used in no meal", report.unrecorded())
 }
 
-fn number_batches(made: Plan) -> Map<LotId, Int> {
-  var numbers = Map<LotId, Int>()
-  for at, batch in worksheet.cooking_order(made) { numbers[batch] = at + 1 }
-  numbers
+fn Report.new(made: Plan) -> Report {
+  var batch_numbers = Map<LotId, Int>()
+  for at, batch in worksheet.cooking_order(made) { batch_numbers[batch] = at + 1 }
+  use_by = dates.use_by(made.day, made.draft.stock)
+  Report { plan: made, day: made.day, batch_numbers, use_by }
 }
 
 fn Report.warnings(self) -> Text {
@@ -146,7 +150,7 @@ fn Report.picking_list(self) -> Text {
 // Sorts by name, and then by date, with undated stock last.
 fn Report.shelf_place(self, lot: LotId) -> (Text, Int) {
   name = unicode.name_key(@day.foods[@plan.draft.stock.lots[lot].food].name)
-  (name, if @day.item_at(lot) is some(item) { item.use_by.day_number() } else { Int.max_value() })
+  (name, if @use_by[lot] is some(date) { date.day_number() } else { Int.max_value() })
 }
 
 fn Report.leftovers(self) -> Text {
@@ -154,7 +158,8 @@ fn Report.leftovers(self) -> Text {
   var rows = List<List<Text>>()
   for batch, _ in @batch_numbers {
     if stock.left[batch] == 0 { continue }
-    rows.push([@amount(stock.lots[batch].food, stock.left[batch]), @source(batch)])
+    amount = @amount(stock.lots[batch].food, stock.left[batch])
+    rows.push([amount, @source(batch) + @date_clause(batch)])
   }
 
   unicode.format_table(rows, [:right])
@@ -186,6 +191,10 @@ fn Report.source(self, lot: LotId) -> Text {
   name = @day.foods[@plan.draft.stock.lots[lot].food].name
   if @batch_numbers.get(lot) is some(number) { return "{name} (batch {number})" }
   if @day.item_at(lot) is some(item) { "{name} (use by {item.use_by})" } else { name }
+}
+
+fn Report.date_clause(self, lot: LotId) -> Text {
+  if @use_by[lot] is some(date) { ", use by {date}" } else { "" }
 }
 
 fn Report.drawn_amount(self, draw: Draw) -> Text {

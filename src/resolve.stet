@@ -19,7 +19,9 @@ pub fn to_book(statements: [Statement]) -> Book {
 
   // Each pass only relies on the ones before it, so the cook may write things in any order.
   for statement in statements {
-    if statement is :recipe(name, makes, needs) { builder.add_recipe(name, makes, needs) }
+    if statement is :recipe(name, makes, keeps, needs) {
+      builder.add_recipe(name, makes, keeps, needs)
+    }
   }
 
   for statement in statements {
@@ -60,7 +62,7 @@ fn today_in(statements: [Statement]) -> Date? {
 fn mentions(statement: Statement) -> (Name?, List<Name>) {
   match statement {
     :ingredient(name, contents) => (name, contents)
-    :recipe(name, _, needs) => (name, needs.flat_map(foods_in))
+    :recipe(name, _, _, needs) => (name, needs.flat_map(foods_in))
     :stock(part) | :dated_stock(part, _) => (none, [part.food])
     :order(_, meal) => (none, foods_in(meal))
     :diner(_, _) | :today(_, _) => (none, [])
@@ -108,10 +110,10 @@ fn Builder.new(names: [Name], today: Date?) -> Builder {
 
 fn Builder.food(self, name: Name) -> edit Food { @built.foods[@food_ids[name.key]] }
 
-fn Builder.add_recipe(edit self, name: Name, makes: Quantity, lines: [Alternatives]) {
+fn Builder.add_recipe(edit self, name: Name, makes: Quantity, keeps: Int, lines: [Alternatives]) {
   batch = @part(name, makes)
   needs = lines.map(line => @add_need(line))
-  @food(name).kind = :recipe(Recipe { makes: batch.amount, needs })
+  @food(name).kind = :recipe(Recipe { makes: batch.amount, keeps, needs })
 }
 
 fn Builder.add_ingredient(edit self, name: Name, contents: [Name]) {

@@ -26,7 +26,7 @@ pub type Alternatives = List<List<Part>>
 
 pub type Statement =
   | ingredient(name: Name, contents: List<Name>)
-  | recipe(name: Name, makes: Quantity, needs: List<Alternatives>)
+  | recipe(name: Name, makes: Quantity, keeps: Int, needs: List<Alternatives>)
   | today(Date, Place)
   | stock(Part)
   | dated_stock(Part, use_by: Date)
@@ -93,10 +93,7 @@ fn parse_heading(line: Phrase, edit statements: List<Statement>) -> Block {
       statements.push(:diner(name.name(), excludes))
     }
     "recipe" => {
-      (name, size) = rest.around("makes", example: "recipe soup makes 6 portions")
-      (makes, extra) = size.leading_quantity()
-      if not extra.text.is_empty() { fail line.mistake("\"{extra.text}\" isn't a unit") }
-      statements.push(:recipe(name.name(), makes, []))
+      statements.push(parse_recipe(rest))
       return :recipe
     }
     else => fail line.mistake(
@@ -107,6 +104,26 @@ fn parse_heading(line: Phrase, edit statements: List<Statement>) -> Block {
   :closed
 }
 
+fn parse_recipe(heading: Phrase) -> Statement {
+  (name, details) = heading.around("makes", example: "recipe soup makes 6 portions")
+  clauses = details.clauses()
+  (makes, extra) = clauses[0].leading_quantity()
+  if not extra.text.is_empty() { fail heading.mistake("\"{extra.text}\" isn't a unit") }
+
+  example = "recipe soup makes 6 portions, keeps 2 days"
+  keeps = match clauses {
+    [_] => 0
+    [_, clause] => {
+      (days, unit) = clause.after("keeps", example).first_word()
+      if unit.text is not "day" | "days" { fail heading.unlike(example) }
+      heading.piece(days).whole_number()
+    }
+    else => fail heading.unlike(example)
+  }
+
+  :recipe(name.name(), makes, keeps, [])
+}
+
 fn parse_indented(line: Phrase, block: Block, edit statements: List<Statement>) {
   (word, rest) = line.first_word()
   if word == "or" { return continue_last_line(rest, block, edit statements) }
@@ -115,7 +132,7 @@ fn parse_indented(line: Phrase, block: Block, edit statements: List<Statement>) 
     :closed => fail line.mistake("an indented line belongs under recipe, pantry or orders")
     :pantry => statements.push(parse_stock(line))
     :recipe => {
-      some(:recipe(_, _, needs)) = edit statements.last() else panic("a recipe began this block")
+      some(:recipe(_, _, _, needs)) = edit statements.last() else panic("a recipe began this block")
       needs.push(line.alternatives())
     }
     :orders => {
@@ -137,7 +154,7 @@ fn parse_stock(line: Phrase) -> Statement {
 
 fn continue_last_line(more: Phrase, block: Block, edit statements: List<Statement>) {
   match edit statements.last() {
-    some(:recipe(_, _, needs)) if block is :recipe and not needs.is_empty() =>
+    some(:recipe(_, _, _, needs)) if block is :recipe and not needs.is_empty() =>
       needs[needs.size - 1].append(more.alternatives())
     some(:order(_, meal)) if block is :orders => meal.append(more.alternatives())
     else => fail more.mistake("there's no line above for this \"or\" to continue")
@@ -178,6 +195,10 @@ fn Phrase.leading_quantity(self) -> (Quantity, Phrase) {
       + "places, and a space before its unit"
   )
   (parsed, if unit is none { after_number } else { after_word })
+}
+
+fn Phrase.whole_number(self) -> Int {
+  @text.parse_digits(10) else fail @mistake("\"{@text}\" isn't a usable whole number")
 }
 
 fn Phrase.date(self) -> Date {

@@ -12,7 +12,7 @@ fn outline(source: Str) -> Text {
   parse("day", source)
     .map(statement => match statement {
       :ingredient(name, contents) => "ingredient {name.key}({keys(contents)})"
-      :recipe(name, makes, needs) => "recipe {outline_part(Part { food: name, quantity: makes })}({needs.map(outline_need).join(", ")})"
+      :recipe(name, makes, _, needs) => "recipe {outline_part(Part { food: name, quantity: makes })}({needs.map(outline_need).join(", ")})"
       :stock(part) => "stock {outline_part(part)}"
       :dated_stock(part, use_by) => "stock {outline_part(part)} to {use_by}"
       :today(date, _) => "today {date}"
@@ -118,4 +118,19 @@ test "a pantry line's clauses are never silently dropped" {
   clauses = each("", "use by", "best before 2027-01-20", "use by 2027-01-20, use by 2027-01-19")
   expect complaint("pantry\n  1 leek, {clauses}").starts_with("day:2: expected a line such as")
   expect complaint("pantry\n  1,000 g leek").starts_with(`day:2: "1,000" isn't a usable amount`)
+}
+
+test "`keeps` takes a whole number of days, and is 0 if it's left out" {
+  (clause, days) = each(("", 0), (", keeps 0 days", 0), (", keeps 1 day", 1), (",keeps 12 day", 12))
+  [:recipe(_, _, keeps, _)] =
+    parse("day", "recipe soup makes " + each("3", "3 l") + clause) else panic("it's one recipe")
+  expect keeps == days
+}
+
+test "any other `keeps` is a mistake" {
+  number = each("1.5", "-1", "two", "9".repeat(20))
+  expect complaint("recipe soup makes 3, keeps {number} days")
+    == "day:1: \"{number}\" isn't a usable whole number"
+  clause = each("", "keeps 2", "keeps 2 weeks", "2 days", "keeps 2 days, keeps 1 day")
+  expect complaint("recipe soup makes 3, {clause}").starts_with("day:1: ")
 }
