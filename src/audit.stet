@@ -4,12 +4,14 @@ import ./book { Book, DinerId, FoodId }
 import ./diet
 import ./ledger { Draw, Ledger }
 
-// The food is somewhere in the lot: in its recorded contents, or in a lot that was cooked into it.
+// The food is somewhere in the lot: in its recorded contents, in what a leftover was made with, or
+// in a lot that was cooked into it.
 pub spec fn has_inside(day: Book, stock: Ledger, lot: Int, food: Int, depth: Int) -> Bool {
   decreases depth
 
   if not 0 <= lot < stock.lots.size { return false }
   if diet.contains(day.foods, stock.lots[lot].food, food, depth) { return true }
+  if any part in day.made_with(lot) { diet.contains(day.foods, part, food, depth) } { return true }
   depth > 0 and any draw in stock.draws {
     goes_into(draw, lot) and has_inside(day, stock, draw.lot, food, depth - 1)
   }
@@ -55,7 +57,7 @@ fn passes_for(day: Book, stock: Ledger, diner: DinerId) -> Bool {
 
   excludes = day.diners[diner].excludes
   allowed = diet.allowed_foods(day.foods, excludes)
-  clean = clean_lots(stock, allowed)
+  clean = clean_lots(day, stock, allowed)
   prove every lot in 0..clean.size {
     if clean[lot] { suits(day, stock, lot, excludes) }
   } by {
@@ -79,24 +81,31 @@ fn passes_for(day: Book, stock: Ledger, diner: DinerId) -> Bool {
 }
 
 // A clean lot is of an allowed food, and only clean lots went into it.
-spec fn is_settled(stock: Ledger, allowed: [Bool], clean: [Bool]) -> Bool {
-  has_allowed_foods(stock, allowed, clean) and every draw in stock.draws {
+spec fn is_settled(day: Book, stock: Ledger, allowed: [Bool], clean: [Bool]) -> Bool {
+  has_allowed_foods(day, stock, allowed, clean) and every draw in stock.draws {
     if draw.into is :batch(batch) and batch < clean.size and clean[batch] { clean[draw.lot] }
   }
 }
 
-spec fn has_allowed_foods(stock: Ledger, allowed: [Bool], clean: [Bool]) -> Bool {
+spec fn has_allowed_foods(day: Book, stock: Ledger, allowed: [Bool], clean: [Bool]) -> Bool {
   clean.size == stock.lots.size and every id, lot in stock.lots {
-    if clean[id] { lot.food < allowed.size and allowed[lot.food] }
+    if clean[id] {
+      lot.food < allowed.size
+        and allowed[lot.food]
+        and every part in day.made_with(id) { part < allowed.size and allowed[part] }
+    }
   }
 }
 
-fn clean_lots(stock: Ledger, allowed: [Bool]) -> List<Bool> {
-  claim is_settled(stock, allowed, result)
+fn clean_lots(day: Book, stock: Ledger, allowed: [Bool]) -> List<Bool> {
+  claim is_settled(day, stock, allowed, result)
 
-  var clean = stock.lots.map(lot => allowed[lot.food])
+  var clean = List.filled_by(stock.lots.size, id => {
+    allowed[stock.lots[id].food] and day.made_with(id).all(part => allowed[part])
+  })
+
   loop {
-    invariant has_allowed_foods(stock, allowed, clean)
+    invariant has_allowed_foods(day, stock, allowed, clean)
 
     var has_changed = false
     for at, draw in stock.draws {
@@ -124,7 +133,7 @@ proof fn clean_throughout(
   food: Int,
   depth: Int,
 ) {
-  require diet.follows_rule(day.foods, excludes, allowed) and is_settled(stock, allowed, clean)
+  require diet.follows_rule(day.foods, excludes, allowed) and is_settled(day, stock, allowed, clean)
   require 0 <= lot < clean.size
   claim if clean[lot] and has_inside(day, stock, lot, food, depth) {
     diet.is_harmless(day.foods, excludes, food)
@@ -134,6 +143,12 @@ proof fn clean_throughout(
 
   if not clean[lot] { return }
   diet.allowed_throughout(day.foods, excludes, allowed, stock.lots[lot].food, food, depth)
+  prove every part in day.made_with(lot) {
+    if diet.contains(day.foods, part, food, depth) { diet.is_harmless(day.foods, excludes, food) }
+  } by {
+    diet.allowed_throughout(day.foods, excludes, allowed, part, food, depth)
+  }
+
   if depth > 0 {
     prove every draw in stock.draws {
       if goes_into(draw, lot) and has_inside(day, stock, draw.lot, food, depth - 1) {

@@ -45,3 +45,28 @@ test "a batch of a recipe with no lines is found" {
   expect stock.reserve(Draw { lot: soup, amount: 1000, need: 0, into: :meal(0) })
   expect not passes(day, stock)
 }
+
+test "what a leftover was made with is found, whatever its recipe now says" {
+  (fat, is_suitable) = each(("oil", true), ("butter", false), ("lard", false), ("jam", false))
+  day = book_of("""
+    today 2027-01-12
+    plain milk, oil
+    ingredient butter contains milk
+    recipe jam makes 1
+      oil
+    recipe pastry makes 1
+      butter
+    recipe pie makes 1
+      pastry
+    pantry
+      1 pastry, batch 1 of 2027-01-11, use by 2027-01-12, made with oil, {fat}
+    diner Ada excludes milk, jam
+    orders
+      Ada: pie
+    """)
+  var stock = Ledger.new(day)
+  pie = stock.add_batch(food_id(day, "pie"), 1)
+  expect stock.reserve(Draw { lot: pie, amount: 1, need: 0, into: :meal(0) })
+  expect stock.reserve(Draw { lot: day.foods.size, amount: 1, need: 0, into: :batch(pie) })
+  expect passes(day, stock) == is_suitable
+}

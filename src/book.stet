@@ -16,13 +16,25 @@ pub data Book {
   dated: List<Item> = [],  // The pantry's dated food, earliest first and then as it was read.
 }
 
-pub data Item { food: FoodId, amount: Amount, use_by: Date }
+// Only a leftover has an origin.
+pub data Item { food: FoodId, amount: Amount, use_by: Date, origin: Origin? = none }
+
+// `made_with` is all that went into the batch, whatever its recipe now says. Those foods may be
+// anywhere in the book.
+pub data Origin { batch: Int, cooked_on: Date, made_with: List<FoodId> }
 
 // The pantry's lots are each food's undated stock, and then the dated items. Today's batches are
 // numbered on from here.
 pub fn Book.first_batch(self) -> Size { @foods.size + @dated.size }
 
 pub fn Book.item_at(self, lot: Size) -> read Item? { @dated.get(lot - @foods.size) }
+
+// This is empty unless the lot is a leftover in the pantry.
+pub fn Book.made_with(self, lot: Size) -> [FoodId] {
+  item = @item_at(lot) else return []
+  origin = item.origin else return []
+  origin.made_with
+}
 
 // Food may be used on its date.
 pub fn Book.is_out_of_date(self, lot: Size) -> Bool {

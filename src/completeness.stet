@@ -80,13 +80,18 @@ spec fn supplied(stock: Ledger, draw: Draw, food: FoodId) -> Int {
   if stock.lots.get(draw.lot) is some(lot) and lot.food == food { draw.amount } else { 0 }
 }
 
-// Only ingredients come from the pantry. A draw goes to a covered meal, or to a batch of a food
-// that's later in the book, so no batch is made from itself.
+// A dish only comes from the pantry if it says what it was made with. A draw goes to a covered
+// meal, or to a batch of a food that's later in the book, so no batch is made from itself.
 spec fn has_a_place(day: Book, draft: Draft, draw: Draw) -> Bool {
   lots = draft.stock.lots
   if draw.lot >= lots.size { return false }
   food = day.foods.get(lots[draw.lot].food) else return false
-  if draw.lot < day.first_batch() and food.kind is :recipe(_) { return false }
+  if draw.lot < day.first_batch()
+      and food.kind is :recipe(_)
+      and day.made_with(draw.lot).size == 0 {
+    return false
+  }
+
   match draw.into {
     :meal(order) => draft.served.has(order)
     :batch(batch) =>
@@ -155,7 +160,8 @@ fn Checker.passes_draw(self, draw: Draw) -> Bool {
 
   lots = @draft.stock.lots
   food = @day.foods[lots[draw.lot].food]
-  if draw.lot < @day.first_batch() and food.kind is :recipe(_) { return false }
+  is_ready_made = draw.lot < @day.first_batch() and food.kind is :recipe(_)
+  if is_ready_made and @day.made_with(draw.lot).is_empty() { return false }
   match draw.into {
     :meal(order) => @draft.served.has(order)
     :batch(batch) =>

@@ -5,12 +5,17 @@ import ./book { Book }
 import ./ledger { Destination, Draw, Ledger, LotId }
 
 // The day as the search sees it. Every lot keeps its id, but what's out of date is empty, and the
-// rest of an ingredient is all in its undated lot.
+// rest of an ingredient is all in its undated lot. Leftovers stay apart, since each has its own
+// foods.
 pub fn pooled(day: Book) -> Book {
   var usable = copy day
   for at, item in day.dated {
-    if not day.is_out_of_date(day.foods.size + at) { usable.foods[item.food].stock += item.amount }
-    usable.dated[at].amount = 0
+    if day.is_out_of_date(day.foods.size + at) {
+      usable.dated[at].amount = 0
+    } else if item.origin is none {
+      usable.foods[item.food].stock += item.amount
+      usable.dated[at].amount = 0
+    }
   }
 
   usable
@@ -47,7 +52,7 @@ fn dated_lots(day: Book) -> List<List<LotId>> {
   var shelves = List.filled(day.foods.size, List<LotId>())
   for at, item in reverse day.dated {
     lot = day.foods.size + at
-    if not day.is_out_of_date(lot) { shelves[item.food].push(lot) }
+    if item.origin is none and not day.is_out_of_date(lot) { shelves[item.food].push(lot) }
   }
 
   shelves

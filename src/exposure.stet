@@ -51,7 +51,9 @@ fn served_foods(day: Book, stock: Ledger, diner: DinerId) -> BitSet {
   lots = served_lots(day, stock, diner)
   var outer = BitSet.new()
   for id, lot in stock.lots {
-    if lots.has(id) { outer.add(lot.food) }
+    if not lots.has(id) { continue }
+    outer.add(lot.food)
+    for part in day.made_with(id) { outer.add(part) }
   }
 
   foods = with_contents(day.foods, outer)
@@ -165,7 +167,9 @@ proof fn batches_throughout(
 ) {
   require has_all_sources(stock.draws, lots) and has_all_contents(day.foods, foods, 0)
   require every id, each in stock.lots {
-    if lots.has(id) { foods.has(each.food) }
+    if lots.has(id) {
+      foods.has(each.food) and every part in day.made_with(id) { foods.has(part) }
+    }
   }
 
   claim if lots.has(lot) and audit.has_inside(day, stock, lot, food, depth) { foods.has(food) }
@@ -173,6 +177,12 @@ proof fn batches_throughout(
 
   if not 0 <= lot < stock.lots.size { return }
   contents_throughout(day.foods, foods, stock.lots[lot].food, food, depth)
+  prove every part in day.made_with(lot) {
+    if foods.has(part) and diet.contains(day.foods, part, food, depth) { foods.has(food) }
+  } by {
+    contents_throughout(day.foods, foods, part, food, depth)
+  }
+
   if depth > 0 {
     prove every draw in stock.draws {
       if lots.has(draw.lot) and audit.has_inside(day, stock, draw.lot, food, depth - 1) {

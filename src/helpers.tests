@@ -9,12 +9,21 @@ pub fn food_id(day: Book, name: Str) -> FoodId {
   day.foods.find_where(food => food.name == name) else panic("the test names one of its foods")
 }
 
-// The foods that went in, with what went into each batch in brackets.
+// The foods that went in, with what went into each batch in brackets. They're square for a
+// leftover.
 pub fn sources(day: Book, stock: Ledger, into: Destination) -> Text {
   var names = List<Text>()
   for draw in stock.draws.filter(each => each.into == into) {
     food = day.foods[stock.lots[draw.lot].food]
-    inside = if food.kind is :recipe(_) { "({sources(day, stock, :batch(draw.lot))})" } else { "" }
+    made_with = day.made_with(draw.lot).map(part => day.foods[part].name)
+    inside = if draw.lot >= day.first_batch() {
+      "({sources(day, stock, :batch(draw.lot))})"
+    } else if made_with.is_empty() {
+      ""
+    } else {
+      "[{made_with.join(" ")}]"
+    }
+
     names.push(food.name + inside)
   }
 

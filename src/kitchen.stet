@@ -12,12 +12,17 @@ pub data Diet {
   menu: BitSet = BitSet.new(),  // All that their orders might call for, at any depth.
 }
 
+// What the pantry has of a batch from an earlier day.
+pub data Leftover { amount: Amount, made_with: BitSet }
+
 pub type Kitchen {
   pub readonly day: Book,
   pub readonly diets: List<Diet>,
   // For each order, its diner's diet.
   pub readonly diet_ids: List<DietId>,
-  // For each food, itself and all that any of its alternatives might call for, at any depth.
+  // For each food, those of its leftovers that aren't empty.
+  pub readonly leftovers: List<List<Leftover>>,
+  // For each food, itself and all that its alternatives or leftovers might bring in, at any depth.
   pub readonly reach: List<BitSet>,
   // For each food, the largest amount that divides all its quantities. Sharing a batch out more
   // finely than that never helps.
@@ -25,9 +30,10 @@ pub type Kitchen {
 }
 
 pub fn Kitchen.new(day: Book) -> Kitchen {
-  reach = reach_of(day)
+  leftovers = leftovers_of(day)
+  reach = reach_of(day, leftovers)
   (diets, diet_ids) = diets_of(day, reach)
-  Kitchen { day, diets, diet_ids, reach, grains: grains_of(day) }
+  Kitchen { day, diets, diet_ids, leftovers, reach, grains: grains_of(day) }
 }
 
 fn diets_of(day: Book, reach: [BitSet]) -> (List<Diet>, List<DietId>) {
@@ -55,10 +61,25 @@ fn forbidden_foods(day: Book, excludes: [FoodId]) -> BitSet {
   forbidden
 }
 
-fn reach_of(day: Book) -> List<BitSet> {
+fn leftovers_of(day: Book) -> List<List<Leftover>> {
+  var leftovers = List.filled(day.foods.size, List<Leftover>())
+  for item in day.dated {
+    if item.amount > 0 and item.origin is some(origin) {
+      leftovers[item.food].push(Leftover {
+        amount: item.amount,
+        made_with: BitSet.of(origin.made_with),
+      })
+    }
+  }
+
+  leftovers
+}
+
+fn reach_of(day: Book, leftovers: [List<Leftover>]) -> List<BitSet> {
   var reach = List<BitSet>()
   for id, food in day.foods {
     var foods = BitSet.of([id])
+    for leftover in leftovers[id] { foods.add_all(leftover.made_with) }
     if food.kind is :recipe(recipe) {
       for need in recipe.needs {
         for part in day.needs[need].all_parts() { foods.add_all(reach[part.food]) }
@@ -81,5 +102,6 @@ fn grains_of(day: Book) -> List<Amount> {
     for part in need.all_parts() { grains[part.food] = grains[part.food].gcd(part.amount) }
   }
 
+  for item in day.dated { grains[item.food] = grains[item.food].gcd(item.amount) }
   grains
 }

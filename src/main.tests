@@ -358,3 +358,71 @@ test "a batch's date passes up through the dishes that it goes into, across a le
     """
   expect_run(day, CommandResult { stdout })
 }
+
+test "a leftover is judged and warned of by what it was made with" with scenarios {
+  day = """
+    today 2027-03-03
+    plain milk, oil, leek, peanut, apple
+    ingredient butter contains milk
+    ingredient nuts contains peanut
+    recipe soup makes 4
+      1 leek
+    diner Ada excludes nuts
+    diner Bo excludes milk
+    diner Cy excludes nothing
+    pantry
+      1 soup, batch 1 of 2027-03-02, use by 2027-03-05, made with leek, butter, peanut
+      1 soup, batch 2 of 2027-03-02, use by 2027-03-04, made with leek, oil
+      1 soup, batch 1 of 2027-03-01, use by 2027-03-03, made with leek, gravy powder
+      2 apple
+    orders
+      Ada: soup
+      Bo: soup
+      Cy: soup or apple
+    """
+  stdout = """
+    Covered 3 of 3 meals.
+
+    CHECK BEFORE COOKING
+      Ada excludes nuts, and is served some of its contents: peanut
+
+    MEALS, each only from the batch that's named
+      Ada  1 soup (batch 1 of 2027-03-02)
+      Bo   1 soup (batch 2 of 2027-03-02)
+      Cy   1 apple
+           * apple instead of soup
+
+    PICKING LIST
+      1  apple                         leaves 1
+      1  soup (batch 2 of 2027-03-02)  leaves 0
+      1  soup (batch 1 of 2027-03-02)  leaves 0
+
+    NO RECORDED CONTENTS, so used in no meal
+      gravy powder
+
+    """
+  expect_run(day, CommandResult { stdout })
+}
+
+test "two days' pantries that list the same batch are refused" with scenarios {
+  with_tool(() => {
+    write_file(
+      "day",
+      """
+        today 2027-01-13
+        plain leek
+        recipe soup makes 4, keeps 2 days
+          1 leek
+        diner Ada excludes nothing
+        orders
+          Ada: soup
+        """,
+    )
+    soup = "soup, batch 1 of 2027-01-11, use by 2027-01-13, made with leek\n"
+    write_file("after-mon", "pantry\n  3 {soup}")
+    write_file("after-tue", "pantry\n  2 {soup}")
+    stderr = `anotherway: after-tue:2: "soup" is batch 1 of 2027-01-11, `
+      + "which is already listed at after-mon:2\n"
+    expect run_command("day after-mon after-tue") == CommandResult { exit_code: 2, stderr }
+  })
+}

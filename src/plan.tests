@@ -644,3 +644,61 @@ test "the 1,000 large test days lose no more than 120 meals in all" {
 
   expect lost <= 120
 }
+
+// Plans a day whose pantry also has these leftovers. Each is like "2 soup: leek, oil".
+fn day_after(leftovers: [Text], recipes: Str, pantry: Str, orders: Str) -> List<Text> {
+  var source = "{recipes}\ntoday 2027-01-12\npantry\n"
+  for at, leftover in leftovers {
+    clauses = ", batch {at + 1} of 2027-01-11, use by 2027-01-12, made with"
+    source += "  {leftover.replace(":", clauses)}\n"
+  }
+
+  day_of(source, pantry, orders)
+}
+
+test "the pantry's leftovers go to meals and recipes before a batch is cooked" {
+  recipes = soup + "recipe pie makes 1\n  1 soup"
+  expect day_after(
+    ["2 soup: egg"],
+    recipes,
+    "leek, butter, rice",
+    "Ada: pie, Bo: soup or rice, Ada: soup",
+  ) == ["pie(soup[egg])", "soup[egg]", "soup(leek butter)"]
+}
+
+test "a leftover is a first choice, though its recipe can't be cooked today" {
+  expect day_after(["1 soup: egg"], soup, "2 rice", "Ada: soup or rice, Ada: soup or rice")
+    == ["soup[egg]", "rice"]
+}
+
+test "a leftover is saved for the diner who can't eat any other batch" {
+  expect day_after(["1 soup: oil"], soup, "leek, butter", "Ada: soup, Bo: soup")
+    == ["soup(leek butter)", "soup[oil]"]
+  expect day_after(["1 soup: oil", "1 soup: egg"], soup, "rice", "Ada: soup, Cy: soup")
+    == ["soup[egg]", "soup[oil]"]
+}
+
+test "a leftover is split as finely as its amount needs" {
+  leftovers: List<Text> = ["1.5 soup: oil", "0.5 soup: egg"]
+  expect day_after(leftovers, soup, "rice", "Ada: soup, Cy: soup")
+    == ["soup[oil] soup[egg]", "soup[oil]"]
+}
+
+test "a leftover isn't served while its recipe, or one that's in it, has no lines" {
+  leftover: Text = each("1 stew: leek", "1 soup: leek, stew")
+  recipes = soup + "recipe stew makes 1"
+  expect day_after([leftover], recipes, "rice", "Ada: stew or soup or rice") == ["rice"]
+}
+
+test "a few leftovers don't stop a large day from moving to the dish that goes further" {
+  recipes = "recipe pie makes 4\n  1 leek\n  1 butter or 1 oil\nrecipe broth makes 8\n  1 leek"
+  orders = ["Ada: pie or broth"; 82].join(", ")
+  expect day_after(["2 pie: egg"], recipes, "10 leek, 5 butter, 5 oil", orders)
+    == List<Text>.filled(2, "pie[egg]") + List<Text>.filled(80, "broth(leek)")
+}
+
+test "a large day's leftovers are saved for those who can have nothing else" {
+  orders = ["Ada: soup or rice"; 150].join(", ") + ", Ada: soup".repeat(150)
+  expect day_after(["150 soup: egg"], soup, "150 rice", orders)
+    == List<Text>.filled(150, "rice") + List<Text>.filled(150, "soup[egg]")
+}

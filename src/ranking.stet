@@ -4,7 +4,7 @@ import ./book { Book, FoodId, Need, NeedId, Part }
 import ./kitchen { DietId, Kitchen }
 
 pub type Ranking {
-  scarcity: List<Int>,      // How many times each food has stalled a search.
+  scarcity: List<Int>,      // How many times each food, or one in it, has stalled a search.
   prices: List<List<F64>>,  // For each diet, since a cheap way is no use to those who can't eat it.
 }
 
@@ -23,13 +23,12 @@ pub fn Ranking.new(kitchen: Kitchen) -> Ranking {
 
 // Gives more weight to using little of these foods.
 pub fn Ranking.spare(edit self, kitchen: Kitchen, foods: BitSet) {
-  for food in foods.iter() { @scarcity[food] += 1 }
-
   var affected = BitSet.new()
   for id, inside in kitchen.reach {
     if inside.has_any(foods) { affected.add(id) }
   }
 
+  for food in affected.iter() { @scarcity[food] += 1 }
   @reprice(kitchen, affected)
 }
 
@@ -54,21 +53,30 @@ fn Ranking.reprice(edit self, kitchen: Kitchen, foods: BitSet) {
     var usable = copy foods
     usable.retain_all(diet.menu)
     usable.remove_all(diet.forbidden)
-    for food in usable.iter() { @prices[id][food] = @unit_price(kitchen.day, id, food) }
+    for food in usable.iter() { @prices[id][food] = @unit_price(kitchen, id, food) }
   }
 }
 
-// An ingredient's whole stock costs its scarcity, and a recipe costs its cheapest alternatives.
-// Prices only guide the search, so they needn't be exact.
-fn Ranking.unit_price(self, day: Book, diet: DietId, id: FoodId) -> F64 {
-  food = day.foods[id]
-  if food.kind is :recipe(recipe) {
-    batch_cost(day, recipe.needs, @prices[diet]) / F64(recipe.makes)
-  } else if food.stock == 0 {
-    F64.infinity()
-  } else {
-    F64(@scarcity[id]) / F64(food.stock)
+// An ingredient's whole stock costs its scarcity. A recipe costs its cheapest alternatives, or less
+// if it has plenty of leftovers, which are priced like stock. If those were free, one portion would
+// make the dish look free for everybody. Prices only guide the search, so they needn't be exact.
+fn Ranking.unit_price(self, kitchen: Kitchen, diet: DietId, id: FoodId) -> F64 {
+  food = kitchen.day.foods[id]
+  :recipe(recipe) = food.kind else return @stock_price(id, F64(food.stock))
+
+  var ready = 0.0
+  for leftover in kitchen.leftovers[id] {
+    if not leftover.made_with.has_any(kitchen.diets[diet].forbidden) {
+      ready += F64(leftover.amount)
+    }
   }
+
+  fresh = batch_cost(kitchen.day, recipe.needs, @prices[diet]) / F64(recipe.makes)
+  min(fresh, @stock_price(id, ready))
+}
+
+fn Ranking.stock_price(self, id: FoodId, stock: F64) -> F64 {
+  if stock == 0.0 { F64.infinity() } else { F64(@scarcity[id]) / stock }
 }
 
 // Even if every line is optional, one of them has to be met.

@@ -190,7 +190,9 @@ fn Report.draws_into(self, into: Destination) -> List<Draw> {
 fn Report.source(self, lot: LotId) -> Text {
   name = @day.foods[@plan.draft.stock.lots[lot].food].name
   if @batch_numbers.get(lot) is some(number) { return "{name} (batch {number})" }
-  if @day.item_at(lot) is some(item) { "{name} (use by {item.use_by})" } else { name }
+  item = @day.item_at(lot) else return name
+  origin = item.origin else return "{name} (use by {item.use_by})"
+  "{name} (batch {origin.batch} of {origin.cooked_on})"
 }
 
 fn Report.date_clause(self, lot: LotId) -> Text {

@@ -104,3 +104,38 @@ test "alternatives that differ only in their amounts are told apart" {
     "* 1 soup instead of 2 soup",
   ]
 }
+
+test "a missed meal's reasons include what a leftover was made with" {
+  day = book_of("""
+    today 2027-01-12
+    plain milk, leek, fish
+    ingredient butter contains milk
+    recipe stock makes 1
+      1 leek
+    recipe soup makes 1
+      1 leek
+    diner Ada excludes milk, stock, fish
+    pantry
+      1 soup, batch 1 of 2027-01-11, use by 2027-01-12, made with butter, stock, cube
+      1 soup, batch 2 of 2027-01-11, use by 2027-01-11, made with fish
+    orders
+      Ada: soup
+    """)
+  expect write(plan.make(day)) == """
+    Covered 0 of 1 meal.
+
+    NOT COVERED
+      Ada: soup
+        excluded: milk, in butter
+        excluded: stock
+        no recorded contents: cube
+        not enough: leek
+
+    OUT OF DATE, throw away
+      1  soup (batch 2 of 2027-01-11)
+
+    NO RECORDED CONTENTS, so used in no meal
+      cube
+
+    """
+}

@@ -1,9 +1,11 @@
 // Turns statements into a Book, and refuses those that are ambiguous or contradict each other.
 import graph
 import time { Date }
-import ./book { Book, Diner, DinerId, Food, FoodId, Item, Need, NeedId, Order, Part, Recipe }
+import ./book {
+  Book, Diner, DinerId, Food, FoodId, Item, Need, NeedId, Order, Origin, Part, Recipe,
+}
 import ./quantity { Quantity }
-import ./syntax { Alternatives, Mistake, Name, Place, Statement }
+import ./syntax { Alternatives, Leftover, Mistake, Name, Place, Statement }
 
 type Builder {
   built: Book,
@@ -12,6 +14,7 @@ type Builder {
   measured_at: Map<FoodId, Place> = Map(),
   totals: Map<FoodId, Int> = Map(),  // Of all dates, since the search pools them.
   dated_positions: Map<(FoodId, Date), Size> = Map(),
+  batches_at: Map<(Int, Date), Place> = Map(),
 }
 
 pub fn to_book(statements: [Statement]) -> Book {
@@ -30,6 +33,8 @@ pub fn to_book(statements: [Statement]) -> Book {
     if statement is :dated_stock(part, use_by) {
       builder.add_dated_stock(part.food, part.quantity, use_by)
     }
+
+    if statement is :leftover(leftover) { builder.add_leftover(leftover) }
   }
 
   for statement in statements {
@@ -64,6 +69,7 @@ fn mentions(statement: Statement) -> (Name?, List<Name>) {
     :ingredient(name, contents) => (name, contents)
     :recipe(name, _, _, needs) => (name, needs.flat_map(foods_in))
     :stock(part) | :dated_stock(part, _) => (none, [part.food])
+    :leftover(leftover) => (none, [leftover.part.food] + leftover.made_with)
     :order(_, meal) => (none, foods_in(meal))
     :diner(_, _) | :today(_, _) => (none, [])
   }
@@ -134,6 +140,23 @@ fn Builder.add_dated_stock(edit self, name: Name, donated: Quantity, use_by: Dat
   @built.dated[at].amount += amount
 }
 
+fn Builder.add_leftover(edit self, leftover: Leftover) {
+  Leftover { part, batch, cooked_on, use_by, made_with } = leftover
+  name = part.food
+  if cooked_on >= @require_today(name) { fail name.mistake("wasn't cooked before today") }
+  if @food(name).kind is not :recipe(_) { fail name.mistake("is a leftover, but has no recipe") }
+
+  // Two days' pantries may both have it, and then it would be counted twice.
+  if @batches_at.get((batch, cooked_on)) is some(first) {
+    fail name.mistake("is batch {batch} of {cooked_on}, which is already listed at {first}")
+  }
+
+  @batches_at[(batch, cooked_on)] = name.place
+  Part { food, amount } = @part(name, part.quantity)
+  origin = Origin { batch, cooked_on, made_with: made_with.map(inner => @food_ids[inner.key]) }
+  @built.dated.push(Item { food, amount, use_by, origin })
+}
+
 fn Builder.count_in(edit self, name: Name, donated: Quantity) -> Part {
   @refuse_recipe(name)
   part = @part(name, donated)
@@ -147,7 +170,7 @@ fn Builder.require_today(self, name: Name) -> ignorable Date {
   @built.today else fail name.mistake("has a date, which needs a line such as \"today 2027-01-12\"")
 }
 
-// Nobody knows which alternatives went into something that was made elsewhere, or on another day.
+// Only a leftover's line says which alternatives went into something that wasn't made today.
 fn Builder.refuse_recipe(self, name: Name) {
   if @food(name).kind is :recipe(_) {
     fail name.mistake("is a recipe: give the ready-made kind its own name and ingredient line")

@@ -88,3 +88,19 @@ test "dated stock is no way round the rules for the pantry" {
   expect complaint(dated + "  9000000000000000 pea" + each("", ", use by 2027-01-21"))
     == `day:4: "pea" adds up to more than can be counted`
 }
+
+test "a leftover has a recipe, was cooked before today, and is listed once" {
+  soup = "pantry\n  1 soup, batch 1 of 2027-01-11, use by 2027-01-11, made with soup, stew\n"
+  recipes = "recipe soup makes 1\nrecipe stew makes 1\n  1 soup\n"
+  today = "today 2027-01-12\n"
+  expect complaint(soup + recipes + today) == "accepted"
+  expect complaint(soup + recipes).starts_with(`day:2: "soup" has a date`)
+  expect complaint(soup + today + each("", "plain soup"))
+    == `day:2: "soup" is a leftover, but has no recipe`
+  expect complaint(soup + recipes + each("today 2027-01-11", "today 2027-01-10"))
+    == `day:2: "soup" wasn't cooked before today`
+
+  name = each("soup", "stew")
+  expect complaint(soup + soup.replace("1 soup", "2 {name}") + recipes + today)
+    == "day:4: \"{name}\" is batch 1 of 2027-01-11, which is already listed at day:2"
+}

@@ -17,7 +17,20 @@ pub data Draft {
   made_from: Map<LotId, BitSet> = Map(),  // All the foods that went into each batch, at any depth.
 }
 
-pub fn Draft.new(day: Book) -> Draft { Draft { stock: Ledger.new(day) } }
+pub fn Draft.new(day: Book) -> Draft {
+  Draft { stock: Ledger.new(day), made_from: contents_of_leftovers(day) }
+}
+
+// A leftover in the pantry is a batch that's already cooked. Its lot comes before today's, so it's
+// offered first.
+pub fn contents_of_leftovers(day: Book) -> Map<LotId, BitSet> {
+  var made_from = Map<LotId, BitSet>()
+  for at, item in day.dated {
+    if item.origin is some(origin) { made_from[day.foods.size + at] = BitSet.of(origin.made_with) }
+  }
+
+  made_from
+}
 
 pub data Decision { fork: Fork, into: Destination, branch: Size }
 

@@ -24,12 +24,16 @@ pub data Part { food: Name, quantity: Quantity }
 // Alternatives in order of preference, each of which takes all of its parts. `nothing` has none.
 pub type Alternatives = List<List<Part>>
 
+// Some of a batch that was cooked on an earlier day.
+pub data Leftover { part: Part, batch: Int, cooked_on: Date, use_by: Date, made_with: List<Name> }
+
 pub type Statement =
   | ingredient(name: Name, contents: List<Name>)
   | recipe(name: Name, makes: Quantity, keeps: Int, needs: List<Alternatives>)
   | today(Date, Place)
   | stock(Part)
   | dated_stock(Part, use_by: Date)
+  | leftover(Leftover)
   | diner(name: Name, excludes: List<Name>)
   | order(diner: Name, meal: Alternatives)
 
@@ -147,8 +151,23 @@ fn parse_stock(line: Phrase) -> Statement {
   example = "500 g leek, use by 2027-01-20"
   match line.clauses() {
     [food] => :stock(food.part())
-    [food, use_by] => :dated_stock(food.part(), use_by.after("use by", example).date())
-    else => fail line.unlike(example)
+    [food, use_by] if not use_by.text.starts_with("batch ") =>
+      :dated_stock(food.part(), use_by.after("use by", example).date())
+    else => :leftover(parse_leftover(line))
+  }
+}
+
+fn parse_leftover(line: Phrase) -> Leftover {
+  example = "2 soup, batch 3 of 2027-01-11, use by 2027-01-13, made with leek, oil"
+  clauses = line.clauses()
+  [food, origin, use_by, first, ..] = clauses else fail line.unlike(example)
+  (batch, cooked_on) = origin.after("batch", example).around("of", example)
+  Leftover {
+    part: food.part(),
+    batch: batch.whole_number(),
+    cooked_on: cooked_on.date(),
+    use_by: use_by.after("use by", example).date(),
+    made_with: [first.after("made with", example).name()] + clauses[4..].map(each => each.name()),
   }
 }
 

@@ -15,6 +15,9 @@ fn outline(source: Str) -> Text {
       :recipe(name, makes, _, needs) => "recipe {outline_part(Part { food: name, quantity: makes })}({needs.map(outline_need).join(", ")})"
       :stock(part) => "stock {outline_part(part)}"
       :dated_stock(part, use_by) => "stock {outline_part(part)} to {use_by}"
+      :leftover(old_batch) =>
+        "leftover {outline_part(old_batch.part)}({keys(old_batch.made_with)}) "
+          + "{old_batch.batch} {old_batch.cooked_on} to {old_batch.use_by}"
       :today(date, _) => "today {date}"
       :diner(name, excludes) => "diner {name.key}({keys(excludes)})"
       :order(diner, meal) => "order {diner.key}({outline_need(meal)})"
@@ -133,4 +136,35 @@ test "any other `keeps` is a mistake" {
     == "day:1: \"{number}\" isn't a usable whole number"
   clause = each("", "keeps 2", "keeps 2 weeks", "2 days", "keeps 2 days, keeps 1 day")
   expect complaint("recipe soup makes 3, {clause}").starts_with("day:1: ")
+}
+
+test "a leftover has all three clauses, in order" {
+  (batch, use_by, foods) = ("batch 3 of 2027-01-11", "use by 2027-01-13", "made with Leek, 7 up")
+  expect outline("pantry\n  2 soup, {batch}, {use_by}, {foods}")
+    == "leftover <2>soup(leek/7 up) 3 2027-01-11 to 2027-01-13"
+
+  clauses = each(
+    batch,
+    foods,
+    "{batch}, {use_by}",
+    "{batch}, {foods}",
+    "{use_by}, {foods}",
+    "{use_by}, {batch}, {foods}",
+    "{batch}, {foods}, {use_by}",
+    "{batch}, {use_by}, made with",
+    "batch 3, {use_by}, {foods}",
+  )
+  expect complaint("pantry\n  2 soup, {clauses}").starts_with("day:2: expected a line such as")
+}
+
+test "a leftover's number, dates and foods are checked" {
+  line = "pantry\n  2 soup, batch 3 of 2027-01-11, use by 2027-01-13, made with leek"
+  (good, bad) = each(
+    ("batch 3", "batch x"),
+    ("-11", "-32"),
+    ("-13", "-00"),
+    ("leek", "nothing"),
+    ("leek", "leek,"),
+  )
+  expect complaint(line.replace(good, bad)).starts_with("day:2: ")
 }

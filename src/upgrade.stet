@@ -28,7 +28,7 @@ pub fn attempt(kitchen: Kitchen, draft: Draft, position: Size, strategy: Strateg
     var better = found
     at = freed.decisions.find(Decision { ..decision, into }) else panic("it was kept")
     better.decisions[at] = better.decisions.remove(freed.decisions.size)
-    better.made_from = contents_of_batches(better.stock)
+    better.made_from = contents_of_batches(kitchen.day, better.stock)
     return better
   }
 
@@ -69,7 +69,7 @@ fn take_back(day: Book, draft: Draft, need: NeedId, into: Destination) -> (Draft
     stock,
     served: copy draft.served,
     decisions,
-    made_from: contents_of_batches(stock),
+    made_from: contents_of_batches(day, stock),
   }
 
   (freed, renumbered(into, new_ids) else panic("whoever ate it still does"))
@@ -116,8 +116,8 @@ fn request_for(kitchen: Kitchen, stock: Ledger, need: NeedId, into: Destination)
   Request { need, into, forbidden, diet: diets[0] }
 }
 
-fn contents_of_batches(stock: Ledger) -> Map<LotId, BitSet> {
-  var made_from = Map<LotId, BitSet>()
+fn contents_of_batches(day: Book, stock: Ledger) -> Map<LotId, BitSet> {
+  var made_from = search.contents_of_leftovers(day)
   for draw in in_cooking_order(stock.lots, stock.draws) {
     :batch(batch) = draw.into else continue
     var foods = BitSet.of([stock.lots[draw.lot].food])
