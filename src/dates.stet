@@ -70,13 +70,15 @@ fn reserve(edit stock: Ledger, draw: Draw) {
   if not stock.reserve(draw) { panic("the pool was no more than its lots") }
 }
 
+pub spec fn has_expired(day: Book, lot: Int) -> Bool {
+  day.dated.get(lot - day.foods.size) is some(item)
+    and day.today is some(today)
+    and today > item.use_by
+}
+
 // Nothing that's past its date goes into a meal or a batch.
 pub spec fn is_fresh(day: Book, stock: Ledger) -> Bool {
-  every draw in stock.draws {
-    if day.dated.get(draw.lot - day.foods.size) is some(item) and day.today is some(today) {
-      today <= item.use_by
-    }
-  }
+  every draw in stock.draws { not has_expired(day, draw.lot) }
 }
 
 pub fn passes(day: Book, stock: Ledger) -> Bool {

@@ -1,4 +1,4 @@
-// anotherway [--effort N] FILE...
+// anotherway [--effort N] [--carry FILE] FILE...
 import cli
 import io
 import system
@@ -8,10 +8,12 @@ import ./resolve
 import ./syntax { Mistake, Statement }
 
 // Plans a day's cooking from recipes, a pantry and orders. Exits with 0 if every meal is covered,
-// 1 if some aren't, 2 if a file can't be read or has a mistake, and 3 if the plan can't be printed.
+// 1 if some aren't, 2 if a file can't be read or has a mistake, and 3 if the plan can't be printed
+// or tomorrow's pantry can't be written.
 data Options {
   files: Files,  // ingredients, recipes, diners, the pantry and orders, split up as you like
   effort: plan.Effort = 1,  // search N times as hard before giving up on a meal
+  carry: cli.File?,  // write tomorrow's pantry to this file
 }
 
 type Files = List<cli.File> where it.size > 0
@@ -36,6 +38,11 @@ fn read_statements(files: [cli.File]) -> List<Statement> {
   statements
 }
 
+// A name that can't be looked up isn't an input, since those have just been read.
+fn is_same_file(output: cli.File, input: cli.File) -> Bool {
+  io.is_same_file(output.path(), input.path()) catch _ { false }
+}
+
 fn complain(exit_code: u8, message: Str) -> u8 {
   io.report(exit_code, "anotherway: {system.unquoted_line(message)}")
 }
@@ -51,7 +58,23 @@ fn main() -> u8 {
     }
   }
 
+  if options.carry is some(carry) {
+    if options.files.first_where(file => is_same_file(carry, file)) is some(input) {
+      return complain(2, "--carry {carry.text()} would replace the input file {input.text()}")
+    }
+
+    if day.today is none {
+      return complain(2, "--carry needs a line such as \"today 2027-01-12\"")
+    }
+  }
+
   made = plan.make(day, options.effort)
   io.write_stdout(report.write(made)) catch e { return complain(3, "the plan is incomplete: {e}") }
+  if options.carry is some(carry) {
+    io.save(carry.path(), report.pantry(made)) catch e {
+      return complain(3, "tomorrow's pantry couldn't be written: {e}")
+    }
+  }
+
   if made.uncovered.is_empty() { 0 } else { 1 }
 }

@@ -1,6 +1,8 @@
 // These tests run the real main on a simulated machine.
 import tasks
-import server/scenarios { CommandResult, run_command, start_command, write_file }
+import server/scenarios {
+  CommandResult, check_all_or_nothing, read_file, run_command, start_command, write_file,
+}
 
 const kitchen: [u8] = embed "../examples/kitchen.txt"
 const friday: [u8] = embed "../examples/friday.txt"
@@ -424,5 +426,220 @@ test "two days' pantries that list the same batch are refused" with scenarios {
     stderr = `anotherway: after-tue:2: "soup" is batch 1 of 2027-01-11, `
       + "which is already listed at after-mon:2\n"
     expect run_command("day after-mon after-tue") == CommandResult { exit_code: 2, stderr }
+  })
+}
+
+const soup_kitchen = """
+  plain milk, leek, oil, carrot, apple, fish
+  ingredient butter contains milk
+  recipe stock makes 3 l, keeps 3 days
+    300 g carrot
+  recipe soup makes 3 portions, keeps 2 days
+    1 l stock
+    400 g leek
+    50 g butter or 3 tbsp oil
+  diner Ada excludes nothing
+  diner Bo excludes milk
+  diner Cy excludes carrot
+  diner Di excludes stock
+
+  """
+
+const monday = """
+  today 2027-01-11
+  pantry
+    300 g carrot
+    1 kg leek, use by 2027-01-20
+    300 g leek, use by 2027-01-12
+    500 g leek, use by 2027-01-10
+    1 fish, use by 2027-01-10
+    50 g butter
+    90 ml oil
+  orders
+    Ada: soup
+    Bo: soup
+    Cy: fish
+
+  """
+
+const monday_plan = """
+  Covered 2 of 3 meals.
+
+  NOT COVERED
+    Cy: fish
+      not enough: fish
+
+  OUT OF DATE, throw away
+        1  fish (use by 2027-01-10)
+    500 g  leek (use by 2027-01-10)
+
+  BATCHES, in cooking order
+    Batch 1: stock, makes 3 l
+      300 g  carrot
+    Batch 2: soup, makes 3
+        1 l  stock (batch 1)
+      300 g  leek (use by 2027-01-12)
+      100 g  leek (use by 2027-01-20)
+       50 g  butter
+    Batch 3: soup, makes 3
+        1 l  stock (batch 1)
+      400 g  leek (use by 2027-01-20)
+      45 ml  oil
+      * oil instead of butter
+
+  MEALS, each only from the batch that's named
+    Ada  1 soup (batch 2)
+    Bo   1 soup (batch 3)
+
+  PICKING LIST
+     50 g  butter                    leaves 0 g
+    300 g  carrot                    leaves 0 g
+    300 g  leek (use by 2027-01-12)  leaves 0 g
+    500 g  leek (use by 2027-01-20)  leaves 500 g
+    45 ml  oil                       leaves 45 ml
+
+  LEFTOVERS
+    1 l  stock (batch 1), use by 2027-01-14
+      2  soup (batch 2), use by 2027-01-12
+      2  soup (batch 3), use by 2027-01-13
+
+  """
+
+const after_monday = """
+  pantry
+    500 g leek, use by 2027-01-20
+    45 ml oil
+    2 soup, batch 2 of 2027-01-11, use by 2027-01-12, made with butter, carrot, leek, stock
+    2 soup, batch 3 of 2027-01-11, use by 2027-01-13, made with carrot, leek, oil, stock
+    1 l stock, batch 1 of 2027-01-11, use by 2027-01-14, made with carrot
+
+  """
+
+const tuesday_plan = """
+  Covered 2 of 2 meals.
+
+  MEALS, each only from the batch that's named
+    Bo   1 soup (batch 3 of 2027-01-11)
+    Ada  1 soup (batch 2 of 2027-01-11)
+
+  PICKING LIST
+    1  soup (batch 2 of 2027-01-11)  leaves 1
+    1  soup (batch 3 of 2027-01-11)  leaves 1
+
+  """
+
+const wednesday_plan = """
+  Covered 1 of 1 meal.
+
+  OUT OF DATE, throw away
+    1  soup (batch 2 of 2027-01-11)
+
+  BATCHES, in cooking order
+    Batch 1: soup, makes 3
+        1 l  stock (batch 1 of 2027-01-11)
+      400 g  leek (use by 2027-01-20)
+      45 ml  oil
+      * oil instead of butter
+
+  MEALS, each only from the batch that's named
+    Ada  1 soup (batch 3 of 2027-01-11) + 1 soup (batch 1)
+
+  PICKING LIST
+    400 g  leek (use by 2027-01-20)       leaves 100 g
+    45 ml  oil                            leaves 0 ml
+        1  soup (batch 3 of 2027-01-11)   leaves 0
+      1 l  stock (batch 1 of 2027-01-11)  leaves 0 ml
+
+  LEFTOVERS
+    2  soup (batch 1), use by 2027-01-14
+
+  """
+
+const thursday_plan = """
+  Covered 3 of 3 meals.
+
+  MEALS, each only from the batch that's named
+    Cy  1 apple
+        * apple instead of soup
+    Di  1 apple
+        * apple instead of soup
+    Bo  1 soup (batch 1 of 2027-01-13)
+
+  PICKING LIST
+    2  apple                         leaves 0
+    1  soup (batch 1 of 2027-01-13)  leaves 1
+
+  """
+
+fn with_week(scene: fn()) {
+  with_tool(() => {
+    write_file("kitchen", soup_kitchen)
+    write_file("mon", monday)
+    write_file("tue", "today 2027-01-12\norders\n  Bo: soup\n  Ada: soup\n")
+    write_file("wed", "today 2027-01-13\norders\n  Ada: 2 soup\n")
+    write_file(
+      "thu",
+      """
+        today 2027-01-14
+        pantry
+          2 apple
+        orders
+          Cy: soup or apple
+          Di: soup or apple
+          Bo: soup or apple
+        """,
+    )
+    scene()
+  })
+}
+
+test "the pantry is carried from Monday to Thursday" with scenarios {
+  with_week(() => {
+    expect run_command("--carry after-mon kitchen mon")
+      == CommandResult { exit_code: 1, stdout: monday_plan }
+    expect read_file("after-mon") == after_monday
+    expect run_command("--carry after-tue kitchen after-mon tue")
+      == CommandResult { stdout: tuesday_plan }
+    expect run_command("--carry after-wed kitchen after-tue wed")
+      == CommandResult { stdout: wednesday_plan }
+
+    stderr = "anotherway: --carry ./after-wed would replace the input file after-wed\n"
+    expect run_command("--carry ./after-wed kitchen after-wed thu")
+      == CommandResult { exit_code: 2, stderr }
+    expect run_command("kitchen after-wed thu") == CommandResult { stdout: thursday_plan }
+  })
+}
+
+test "tomorrow's pantry isn't written after a mistake, or without `today`" with scenarios {
+  with_week(() => {
+    write_file("after", "as it was")
+    result = run_command("--carry after " + each("kitchen", "kitchen mon tue", "kitchen mon x"))
+    expect result.exit_code == 2 and result.stdout == ""
+    expect read_file("after") == "as it was"
+  })
+}
+
+test "tomorrow's pantry isn't written if the plan can't be printed" with scenarios {
+  with_week(() => {
+    process = start_command("--carry after kitchen mon")
+    process.close_output()
+    expect process.wait_for_exit(1m) == 3
+    expect read_file("after") is none
+  })
+}
+
+test "a pantry that can't be written exits with 3, after the plan" with scenarios {
+  with_week(() => {
+    result = run_command("kitchen mon --carry " + each("nowhere/after", "mon/after"))
+    expect result.exit_code == 3 and result.stdout == monday_plan
+    expect result.stderr.starts_with("anotherway: tomorrow's pantry couldn't be written: ")
+  })
+}
+
+test "tomorrow's pantry replaces the old one whole or not at all" with scenarios {
+  with_week(() => {
+    write_file("after-mon", after_monday)
+    write_file("after", "pantry\n  1 apple\n")
+    check_all_or_nothing("--carry after kitchen after-mon tue")
   })
 }

@@ -1,4 +1,5 @@
-// Writes a plan out for the cook.
+// Writes out a plan for the cook, and the pantry that it leaves for tomorrow.
+import bitset { BitSet }
 import time { Date }
 import unicode
 import ./book { Book, Diner, FoodId, Need, OrderId, Part }
@@ -7,7 +8,7 @@ import ./diet
 import ./exposure
 import ./ledger { Destination, Draw, LotId }
 import ./plan { Plan }
-import ./quantity { Amount }
+import ./quantity { Amount, Unit }
 import ./worksheet { Pick }
 
 type Report {
@@ -36,6 +37,16 @@ pub fn write(made: Plan) -> Text {
     + section("PICKING LIST", report.picking_list())
     + section("LEFTOVERS", report.leftovers())
     + section("NO RECORDED CONTENTS, so used in no meal", report.unrecorded())
+}
+
+// All that remains and isn't yet out of date, in the language of the input.
+pub fn pantry(made: Plan) -> Text {
+  require made.day.today is not none
+
+  report = Report.new(made)
+  made_with = worksheet.made_with(made.day, made.draft.stock)
+  lots = worksheet.remains(made).carried.sorted_by(lot => report.shelf_place(lot))
+  "pantry\n" + lots.map(lot => "  {report.pantry_line(lot, made_with[lot])}\n").join("")
 }
 
 fn Report.new(made: Plan) -> Report {
@@ -102,7 +113,7 @@ fn Report.refusal(self, diner: Diner, food: FoodId) -> Text {
 
 fn Report.out_of_date(self) -> Text {
   var rows = List<List<Text>>()
-  for id in worksheet.out_of_date(@plan).sorted_by(id => @shelf_place(id)) {
+  for id in worksheet.remains(@plan).thrown_away.sorted_by(id => @shelf_place(id)) {
     lot = @plan.draft.stock.lots[id]
     rows.push([@amount(lot.food, lot.size), @source(id)])
   }
@@ -147,7 +158,7 @@ fn Report.picking_list(self) -> Text {
   unicode.format_table(rows, [:right])
 }
 
-// Sorts by name, and then by date, with undated stock last.
+// Sorts by name, and then by date, with undated stock last. Lots that tie are already in sequence.
 fn Report.shelf_place(self, lot: LotId) -> (Text, Int) {
   name = unicode.name_key(@day.foods[@plan.draft.stock.lots[lot].food].name)
   (name, if @use_by[lot] is some(date) { date.day_number() } else { Int.max_value() })
@@ -163,6 +174,27 @@ fn Report.leftovers(self) -> Text {
   }
 
   unicode.format_table(rows, [:right])
+}
+
+fn Report.pantry_line(self, lot: LotId, made_with: BitSet) -> Text {
+  food = @day.foods[@plan.draft.stock.lots[lot].food]
+  var amount = quantity.show(@plan.draft.stock.left[lot], food.measure)
+
+  // "2 L eggs" would be read back as two litres.
+  first_word = food.name.cut(' ').0.lower_ascii()
+  if food.measure is :count and Unit.from_name(first_word) is not none { amount += " portions" }
+
+  (batch, cooked_on) = @origin(lot) else return "{amount} {food.name}{@date_clause(lot)}"
+  names = @alphabetical(made_with.list()).map(id => @day.foods[id].name).join(", ")
+  "{amount} {food.name}, batch {batch} of {cooked_on}{@date_clause(lot)}, made with {names}"
+}
+
+// The number of the lot's batch, and the day that it was cooked.
+fn Report.origin(self, lot: LotId) -> (Int, Date)? {
+  if @batch_numbers.get(lot) is some(number) { return (number, try @day.today) }
+  item = try @day.item_at(lot)
+  origin = try item.origin
+  (origin.batch, origin.cooked_on)
 }
 
 fn Report.unrecorded(self) -> Text {

@@ -139,3 +139,44 @@ test "a missed meal's reasons include what a leftover was made with" {
 
     """
 }
+
+test "tomorrow's pantry goes by name, date and then as read, with today's batches last" {
+  day = book_of("""
+    today 2027-01-12
+    plain Leek, apple
+    recipe soup makes 2
+      1 leek
+    diner Ada excludes apple
+    pantry
+      2 leek
+      1 leek, use by 9999-12-31
+      1 leek, use by 2027-01-11
+      1 tin, use by 2027-01-12
+      1 soup, batch 1 of 2027-01-09, use by 2027-01-13, made with apple
+      1 soup, batch 7 of 2027-01-10, use by 2027-01-12, made with leek, tin, APPLE, leek
+      1 soup, batch 2 of 2027-01-10, use by 2027-01-12, made with apple
+    orders
+      Ada: soup
+    """)
+  expect pantry(plan.make(day)) == """
+    pantry
+      2 Leek
+      1 soup, batch 7 of 2027-01-10, use by 2027-01-12, made with apple, Leek, tin
+      1 soup, batch 2 of 2027-01-10, use by 2027-01-12, made with apple
+      1 soup, batch 1 of 2027-01-12, use by 2027-01-12, made with Leek
+      1 soup, batch 1 of 2027-01-09, use by 2027-01-13, made with apple
+      1 tin, use by 2027-01-12
+
+    """
+  expect pantry(plan.make(book_of("today 2027-01-12"))) == "pantry\n"
+}
+
+type Thousandths = Int where it >= 1
+
+test "any amount of a food with an awkward name reads back the same" (amount: Thousandths) {
+  name = each("L eggs", "kg", "portions", "tbsp x", "7 up", "-", "batch 1 of 2", "made with love")
+  written = "{amount / 1000}.{(amount % 1000).zero_pad(3)} {each("portions", "g", "ml")} {name}"
+  records = "today 2027-01-12\n" + each("", "plain {name}\n")
+  day = book_of("{records}pantry\n  {written}{each("", ", use by 2027-01-12")}")
+  expect book_of(records + pantry(plan.make(day))) == day
+}

@@ -41,3 +41,25 @@ done
 cp pantry another
 expect_exit 0 "$PROGRAM" pantry orders another
 cat another | expect_exit 0 "$PROGRAM" pantry orders /dev/stdin
+
+# Tomorrow's pantry never replaces an input, by whatever name.
+echo 'today 2027-01-12' > today
+for again in pantry ./pantry "$PWD/pantry" symbolic hard; do
+  expect_exit 2 "$PROGRAM" --carry "$again" pantry orders today
+  expect_text err 'would replace the input file pantry'
+done
+expect_exit 2 "$PROGRAM" --carry pantry /dev/stdin orders today < pantry
+cmp pantry another
+
+mkdir folder
+ln -s loop loop
+for unwritable in folder nowhere/after pantry/after loop; do
+  expect_exit 3 "$PROGRAM" --carry "$unwritable" pantry orders today
+  expect_text out 'Covered 0 of 1 meal.'
+done
+
+# It's written though the meal is missed, and replaces a longer file.
+cp orders folder/after
+expect_exit 1 "$PROGRAM" --carry folder/after pantry orders today
+printf 'pantry\n  1 egg\n' | cmp - folder/after
+[ "$(ls -A folder)" = after ]
