@@ -1,23 +1,27 @@
 // A cook who has only the printed plan and the day's own records, and does just what the plan says.
 // Nothing here uses the program's code.
-import ./worlds { Line, Pot, World, food_count, ingredient_count }
+import ./worlds { Jar, Line, Pot, World, date, food_count, ingredient_count }
 
 // `origin` names the food, with what went into it in brackets.
-pub data Batch { food: Int, left: Int, pot: Pot, origin: Text }
+pub data Batch { food: Int, left: Int, pot: Pot, origin: Text, use_by: Int, made_with: List<Int> }
 
 pub data Cook {
   world: World,
   pantry: List<Int>,
+  jars: List<Jar>,
   batches: List<Batch> = [],
   meals: List<Text> = [],  // The origins of each meal that was served.
 }
+
+// All that has been gathered for a batch or a meal, and the earliest of its dates.
+data Bowl { pot: Pot = 0, origins: List<Text> = [], foods: List<Int> = [], use_by: Int = 1000 }
 
 // A batch or a meal as it's printed. Each item is like "2 l f5 (batch 1)".
 data Entry { heading: Text, items: List<Text> = [], notes: List<Text> = [] }
 
 // Fails the test unless the plan can be followed, and covers all but the `missed` orders.
 pub fn follow(world: World, printed: Str, missed: [Int]) -> Cook {
-  var cook = Cook { world, pantry: world.stock }
+  var cook = Cook { world, pantry: world.stock, jars: shelved(world.jars) }
   for entry in entries(section(printed, "BATCHES")) { cook.make_batch(entry) }
 
   meals = entries(section(printed, "MEALS"))
@@ -40,9 +44,32 @@ pub fn follow(world: World, printed: Str, missed: [Int]) -> Cook {
   expect section(printed, "CHECK BEFORE COOKING") == warnings(world, eaten)
   expect entries(section(printed, "NOT COVERED")).map(entry => entry.heading) == apologies
   expect section(printed, "GIVEN NOTHING") == empty_plates
+  expect section(printed, "OUT OF DATE").map(line => squeezed(line)) == cook.thrown_away()
   expect section(printed, "PICKING LIST").map(line => squeezed(line)) == cook.picked()
   expect section(printed, "LEFTOVERS").map(line => squeezed(line)) == cook.leftovers()
   cook
+}
+
+// Tips an ingredient's jars together if their dates match, and sorts them by name and date.
+fn shelved(jars: [Jar]) -> List<Jar> {
+  var shelf = List<Jar>()
+  for jar in jars {
+    if shelf.find_where(other => label(other) == label(jar)) is some(at) {
+      shelf[at].count += jar.count
+    } else {
+      shelf.push(jar)
+    }
+  }
+
+  shelf.sorted_by(jar => (jar.food, jar.use_by))
+}
+
+fn label(jar: Jar) -> Text {
+  if jar.is_leftover() {
+    return "f{jar.food} (batch {jar.batch} of {date(jar.cooked_on)})"
+  }
+
+  "f{jar.food} (use by {date(jar.use_by)})"
 }
 
 // `eaten` has the origins of all of each diner's meals.
@@ -98,40 +125,49 @@ fn Cook.make_batch(edit self, entry: Entry) {
   expect entry.heading == "Batch {@batches.size + 1}: f{food}, makes {@shown(food, dish.makes)}"
   expect not entry.items.is_empty()
 
-  (pot, origins) = @gather(entry, dish.lines)
-  origin = "f{food}({origins})"
-  @batches.push(Batch { food, left: dish.makes, pot: pot | @world.pot_of(food), origin })
+  bowl = @gather(entry, dish.lines)
+  @batches.push(Batch {
+    food,
+    left: dish.makes,
+    pot: bowl.pot | @world.pot_of(food),
+    origin: "f{food}({bowl.origins.join(" ")})",
+    use_by: min(bowl.use_by, (@world.today else 0) + dish.keeps),
+    made_with: bowl.foods,
+  })
 }
 
 fn Cook.serve(edit self, entry: Entry, meal: worlds.Meal) {
   servings = entry.heading.strip_prefix("d{meal.diner} ") else panic("it's for another diner")
   items = servings.split_text(" + ").filter(item => item != "nothing").map(item => "{item}")
-  (pot, origins) = @gather(Entry { ..entry, items }, [meal.line])
-  expect worlds.suits(pot, meal.diner)
-  @meals.push(origins)
+  bowl = @gather(Entry { ..entry, items }, [meal.line])
+  expect worlds.suits(bowl.pot, meal.diner)
+  expect bowl.use_by >= (@world.today else 0)
+  @meals.push(bowl.origins.join(" "))
 }
 
-// Takes each item from where the plan says that it is. Returns the pot, and the items' origins.
-fn Cook.gather(edit self, entry: Entry, lines: [Line]) -> (Pot, Text) {
-  var pot = 0, origins = List<Text>(), counts = List.filled(food_count, 0)
+// Takes each item from where the plan says that it is.
+fn Cook.gather(edit self, entry: Entry, lines: [Line]) -> Bowl {
+  var bowl = Bowl {}, counts = List.filled(food_count, 0)
   for item in entry.items {
-    (what, source) = item.cut_text(" (batch ")
+    (what, source) = item.cut_text(" (")
     (amount, some(name)) = what.cut_last(' ') else panic("an item has an amount and a name")
     food = number_in(name)
     count = @scoops_in(food, amount)
     counts[food] += count
+    bowl.foods.push(food)
 
-    if source is some(number) {
-      edit batch = @batches[number_in(number) - 1]
+    if @jars.find_where(jar => item == "{amount} {label(jar)}") is some(at) {
+      @take_from_jar(at, count, edit bowl)
+    } else if source is some(words) {
+      edit batch = @batches[number_in(words.trim_prefix("batch ")) - 1]
       expect batch.food == food and batch.left >= count
       batch.left -= count
-      pot |= batch.pot
-      origins.push(batch.origin)
+      bowl.add(batch.pot, batch.origin, batch.made_with, batch.use_by)
     } else {
-      expect @pantry[food] >= count
+      expect @pantry[food] >= count and @next_jar(food) is none
       @pantry[food] -= count
-      pot |= @world.pot_of(food)
-      origins.push(name)
+      bowl.pot |= @world.pot_of(food)
+      bowl.origins.push(name)
     }
   }
 
@@ -141,7 +177,29 @@ fn Cook.gather(edit self, entry: Entry, lines: [Line]) -> (Pot, Text) {
   }
 
   expect @readings(lines).has((counts, entry.notes))
-  (pot, origins.join(" "))
+  bowl
+}
+
+fn Cook.take_from_jar(edit self, at: Int, count: Int, edit bowl: Bowl) {
+  jar = copy @jars[at]
+  expect jar.count >= count and (jar.is_leftover() or @next_jar(jar.food) == at)
+  @jars[at].count -= count
+
+  inside = jar.made_with.map(food => "f{food}").join(" ")
+  origin = if jar.is_leftover() { "f{jar.food}[{inside}]" } else { "f{jar.food}" }
+  bowl.add(@world.pot_in(jar), origin, jar.made_with, jar.use_by)
+}
+
+// The jar of an ingredient that has to be used first.
+fn Cook.next_jar(self, food: Int) -> Int? {
+  @jars.find_where(jar => jar.food == food and jar.count > 0 and @world.is_in_date(jar))
+}
+
+fn Bowl.add(edit self, pot: Pot, origin: Str, made_with: [Int], use_by: Int) {
+  @pot |= pot
+  @origins.push(origin)
+  @foods.extend(made_with)
+  @use_by = min(@use_by, use_by)
 }
 
 // For each way to take one alternative of every line, its count of each food, and its notes.
@@ -165,25 +223,58 @@ fn Cook.readings(self, lines: [Line]) -> List<(List<Int>, List<Text>)> {
 
 fn Cook.picked(self) -> List<Text> {
   var rows = List<Text>()
-  for food, left in @pantry {
-    used = @world.stock[food] - left
-    if used > 0 {
-      rows.push("{@shown(food, used)} f{food} leaves {@shown(food, left)}")
+  before = shelved(@world.jars)
+  for food in 0..food_count {
+    for at, jar in @jars {
+      used = before[at].count - jar.count
+      if jar.food == food and used > 0 {
+        rows.push("{@shown(food, used)} {label(jar)} leaves {@shown(food, jar.count)}")
+      }
+    }
+
+    if @pantry.get(food) is some(left) and left < @world.stock[food] {
+      rows.push("{@shown(food, @world.stock[food] - left)} f{food} leaves {@shown(food, left)}")
     }
   }
 
   rows
 }
 
+fn Cook.thrown_away(self) -> List<Text> {
+  spoiled = shelved(@world.jars).filter(jar => not @world.is_in_date(jar))
+  spoiled.map(jar => "{@shown(jar.food, jar.count)} {label(jar)}")
+}
+
 fn Cook.leftovers(self) -> List<Text> {
   var rows = List<Text>()
   for at, batch in @batches {
     if batch.left > 0 {
-      rows.push("{@shown(batch.food, batch.left)} f{batch.food} (batch {at + 1})")
+      use_by = if @world.today is none { "" } else { ", use by {date(batch.use_by)}" }
+      rows.push("{@shown(batch.food, batch.left)} f{batch.food} (batch {at + 1}){use_by}")
     }
   }
 
   rows
+}
+
+// The day, with only the food that remains and is in date.
+pub fn Cook.evening(self) -> World {
+  var jars = @jars.filter(jar => @world.is_in_date(jar))
+  for at, batch in @batches {
+    Batch { food, left, use_by, made_with, .. } = batch
+    jars.push(Jar {
+      food,
+      count: left,
+      use_by,
+      batch: at + 1,
+      cooked_on: @world.today else 0,
+      made_with,
+    })
+  }
+
+  jars.retain(jar => jar.count > 0)
+  for edit jar in jars { jar.made_with = Set.of(jar.made_with).keys().sorted() }
+  World { ..@world, stock: @pantry, jars: jars.sorted_by(jar => (jar.food, jar.use_by)) }
 }
 
 fn Cook.shown(self, food: Int, count: Int) -> Text {

@@ -5,6 +5,12 @@ import ./worlds { Line, Pot, World, ingredient_count }
 // `pot` is all that has been gathered for the dish in hand.
 pub data State { stock: List<Int>, leftovers: List<(Int, Pot)> = [], pot: Pot = 0 }
 
+pub fn State.new(world: World) -> State {
+  scoops =
+    world.usable_leftovers().flat_map(jar => List.filled(jar.count, (jar.food, world.pot_in(jar))))
+  State { stock: world.usable_stock(), leftovers: scoops.sorted() }
+}
+
 fn after_unit(world: World, state: State, food: Int, diner: Int) -> List<State> {
   var states = List<State>()
   if food < ingredient_count {
@@ -55,7 +61,7 @@ fn after_line(world: World, before: [State], line: Line, diner: Int) -> List<Sta
 // The orders that can't be met in any way that also meets those that were covered before them.
 // Those in `given_up` don't count as covered, even if they could have been.
 pub fn uncovered(world: World, given_up: [Int] = []) -> List<Int> {
-  var states: List<State> = [State { stock: world.stock }], missed = List<Int>()
+  var states: List<State> = [State.new(world)], missed = List<Int>()
   for order, meal in world.meals {
     next = after_line(world, states, meal.line, meal.diner).map(state => State { ..state, pot: 0 })
     if next.is_empty() {

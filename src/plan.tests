@@ -122,7 +122,7 @@ fn expect_exact(made: Plan) {
 
   stock = made.draft.stock
   expect not stock.draws.any(draw => draw.into is :batch(lot) and lot >= stock.lots.size)
-  for batch in made.day.foods.size..stock.lots.size {
+  for batch in made.day.first_batch()..stock.lots.size {
     :recipe(recipe) = made.day.foods[stock.lots[batch].food].kind else panic("it has no recipe")
     expect stock.lots[batch].size == recipe.makes and stock.left[batch] < recipe.makes
     expect_made_as_written(made, :batch(batch), recipe.needs)
@@ -426,8 +426,7 @@ fn eaters(made: Plan, into: Destination) -> List<Int> {
 fn expect_nothing_withheld(world: World, made: Plan) {
   missed = made.uncovered.map(miss => Int(miss.order))
   done = cook.follow(world, report.write(made), missed)
-  leftovers = done.batches.flat_map(batch => List.filled(batch.left, (batch.food, batch.pot)))
-  spare = model.State { stock: done.pantry, leftovers }
+  spare = model.State.new(done.evening())
 
   needs = world.recipes.flat_map(dish => dish.lines) + world.meals.map(meal => meal.line)
   for decision in made.draft.decisions {
@@ -701,4 +700,44 @@ test "a large day's leftovers are saved for those who can have nothing else" {
   orders = ["Ada: soup or rice"; 150].join(", ") + ", Ada: soup".repeat(150)
   expect day_after(["150 soup: egg"], soup, "150 rice", orders)
     == List<Text>.filled(150, "rice") + List<Text>.filled(150, "soup[egg]")
+}
+
+// The models agree on which meals a day with dates and leftovers covers, and on how.
+fn expect_like_models(world: World, made: Plan) {
+  expect_honest(world, made)
+  expect_nothing_withheld(world, made)
+  if not admits_doubt(made) { expect_preferred(world, made) }
+}
+
+test "a day with dates and leftovers is planned as the models would, or says so" (seed: u64) {
+  set_time_limit(120s)
+  world = World.dated(seed)
+  expect_like_models(
+    world,
+    make_within(book_of(world.source()), each(small_limits(seed), Limits.new(1))),
+  )
+}
+
+test "300 fixed days with dates and leftovers are all planned as the models would" {
+  set_time_limit(120s)
+  var with_leftovers = 0
+  for seed in u64(0)..300 {
+    world = World.dated(seed)
+    made = make(book_of(world.source()))
+    expect made.uncovered.all(miss => miss.is_certain) and not admits_doubt(made)
+    expect_like_models(world, made)
+    if made.draft.stock.draws.any(draw => not made.day.made_with(draw.lot).is_empty()) {
+      with_leftovers += 1
+    }
+  }
+
+  expect with_leftovers >= 100
+}
+
+test "a large day with dates and leftovers has no certain miss, and withholds nothing" (seed: u64) {
+  set_time_limit(120s)
+  world = coverable(World.dated(seed)).repeated(15)
+  made = make(book_of(world.source()))
+  expect not made.uncovered.any(miss => miss.is_certain)
+  expect_nothing_withheld(world, made)
 }

@@ -37,7 +37,9 @@ pub fn preferred(world: World, meals: [Meal]) -> List<Int>? {
     todo.extend([Step.serve(meal.diner), Step.choose(meal.line)])
   }
 
-  var ways: List<Way> = [Way { stock: world.stock, todo }]
+  batches = world.usable_leftovers()
+    .map(jar => Batch { food: jar.food, left: jar.count, pot: world.pot_in(jar) })
+  var ways: List<Way> = [Way { stock: world.usable_stock(), batches, todo }]
   while ways.pop() is some(way) {
     step = way.todo.first() else return way.taken
     if tried.size == max_choices { return none }
@@ -69,7 +71,7 @@ fn after_step(world: World, take way: Way, step: Step) -> List<Way> {
   }
 }
 
-// Leftovers come first, starting with the oldest, and then a new batch.
+// Leftovers come first, the pantry's and then today's oldest, and then a new batch.
 fn after_part(world: World, way: Way, food: Int, count: Int, oldest: Int) -> List<Way> {
   if count == 0 { return [way] }
   if not worlds.suits(world.pot_of(food), way.diner) { return [] }

@@ -50,7 +50,7 @@ fn expect_followed(world: World) {
   expect done.meals == made.draft.served.sorted().map(order => sources(day, stock, :meal(order)))
 
   var planned = List<(Text, Int)>()
-  for batch in day.foods.size..stock.lots.size {
+  for batch in day.first_batch()..stock.lots.size {
     name = day.foods[stock.lots[batch].food].name
     planned.push(("{name}({sources(day, stock, :batch(batch))})", stock.left[batch]))
   }
@@ -62,6 +62,11 @@ fn expect_followed(world: World) {
 test "a cook can follow the printed plan of a varied day" (seed: u64) {
   set_time_limit(120s)
   expect_followed(World.varied(seed))
+}
+
+test "a cook can follow the printed plan of a day with dates and leftovers" (seed: u64) {
+  set_time_limit(120s)
+  expect_followed(World.dated(seed))
 }
 
 // Most of its ingredients have others inside them, and often share those.

@@ -1,5 +1,6 @@
 // Random days, as plain numbers that the models can read, and as the text that a cook would write.
 import random { Rng }
+import time { Date }
 
 // Foods are numbered, with the ingredients first.
 pub const ingredient_count = 5
@@ -8,8 +9,25 @@ pub const food_count = 8
 // Each alternative is up to two foods, with how many scoops of each.
 pub type Line = List<List<(Int, Int)>>
 
-pub data Dish { makes: Int, lines: List<Line> }
+pub data Dish { makes: Int, lines: List<Line>, keeps: Int = 0 }
 pub data Meal { diner: Int, line: Line }
+
+// A pantry line with a date. Only a leftover has a batch number, a day and foods. Days are
+// numbered.
+pub data Jar {
+  food: Int,
+  count: Int,
+  use_by: Int,
+  batch: Int = 0,
+  cooked_on: Int = 0,
+  made_with: List<Int> = [],
+}
+
+pub fn Jar.is_leftover(self) -> Bool { @food >= ingredient_count }
+
+pub fn date(day: Int) -> Date {
+  Date { year: 2028, month: 2, day: 27 }.plus_days(day) else panic("the days are few")
+}
 
 // What one scoop of a food is, in thousandths of an item, a gram or a millilitre.
 pub table Scoop | size: Int | unit: Str {
@@ -28,6 +46,8 @@ pub data World {
   scoops: List<Scoop> = List.filled(food_count, Scoop.item),
   excludes: List<List<Int>> = [],  // For each diner.
   meals: List<Meal> = [],
+  today: Int? = none,
+  jars: List<Jar> = [],
 }
 
 fn random_line(edit rng: Rng, low: Int, high: Int) -> Line {
@@ -89,6 +109,49 @@ pub fn World.varied(seed: u64) -> World {
   world
 }
 
+// Adds dates, and leftovers that may have been made with anything at all.
+pub fn World.dated(seed: u64) -> World {
+  var rng = random.new(seed +% 3), world = World { ..World.varied(seed), today: 0 }
+  for edit dish in world.recipes { dish.keeps = rng.below(4) }
+  for food, edit count in world.stock {
+    while count > 0 and rng.below(3) > 0 {
+      world.jars.push(Jar { food, count: 1, use_by: rng.below(5) - 1 })
+      count -= 1
+    }
+  }
+
+  for batch in 1..=rng.below(5) {
+    world.jars.push(Jar {
+      food: ingredient_count + rng.below(world.recipes.size),
+      count: 1 + rng.below(3),
+      use_by: rng.below(4) - 1,
+      batch,
+      cooked_on: -1 - rng.below(2),
+      made_with: List.filled_by(1 + rng.below(2), _ => rng.below(food_count)),
+    })
+  }
+
+  rng.shuffle(edit world.jars)
+  world
+}
+
+pub fn World.is_in_date(self, jar: Jar) -> Bool { jar.use_by >= (@today else 0) }
+
+// How much there is of each ingredient that may be used today.
+pub fn World.usable_stock(self) -> List<Int> {
+  var stock = @stock
+  for jar in @jars {
+    if @is_in_date(jar) and not jar.is_leftover() { stock[jar.food] += jar.count }
+  }
+
+  stock
+}
+
+// In the sequence that they're offered.
+pub fn World.usable_leftovers(self) -> List<Jar> {
+  @jars.filter(jar => @is_in_date(jar) and jar.is_leftover()).sorted_by(jar => jar.use_by)
+}
+
 // `nothing` is usually the last resort, but it may come anywhere.
 fn allow_nothing(edit rng: Rng, edit line: Line) {
   line.insert(if rng.below(4) == 0 { rng.below(line.size) } else { line.size }, [])
@@ -97,7 +160,8 @@ fn allow_nothing(edit rng: Rng, edit line: Line) {
 // Has the pantry and the orders of several such days. If one can be covered, so can this.
 pub fn World.repeated(self, times: Size) -> World {
   meals = List.filled(times, @meals).flat_map(round => round)
-  World { ..self, stock: @stock.map(count => count * times), meals }
+  jars = @jars.map(jar => Jar { ..jar, count: jar.count * times })
+  World { ..self, stock: @stock.map(count => count * times), meals, jars }
 }
 
 fn decimal(thousandths: Int) -> Text { "{thousandths / 1000}.{(thousandths % 1000).zero_pad(3)}" }
@@ -131,6 +195,13 @@ pub fn listed(items: [Text], separator: Str) -> Text {
   if items.is_empty() { "nothing" } else { items.join(separator) }
 }
 
+// Its pantry line, after the amount.
+pub fn Jar.text(self) -> Text {
+  use_by = "use by {date(@use_by)}"
+  if not @is_leftover() { return "f{@food}, {use_by}" }
+  "f{@food}, batch {@batch} of {date(@cooked_on)}, {use_by}, made with {list_text(@made_with)}"
+}
+
 pub fn World.source(self) -> Text {
   var text = ""
   for food, count in @stock {
@@ -144,8 +215,14 @@ pub fn World.source(self) -> Text {
 
   for at, dish in @recipes {
     food = ingredient_count + at
-    text += "recipe f{food} makes {@amount_text(food, dish.makes)}\n"
+    keeps = if dish.keeps > 0 { ", keeps {dish.keeps} days" } else { "" }
+    text += "recipe f{food} makes {@amount_text(food, dish.makes)}{keeps}\n"
     for line in dish.lines { text += "  {@line_text(line)}\n" }
+  }
+
+  if @today is some(today) { text += "today {date(today)}\n" }
+  for jar in @jars {
+    text += "pantry\n  {@amount_text(jar.food, jar.count)} {jar.text()}\n"
   }
 
   for diner, foods in @excludes { text += "diner d{diner} excludes {list_text(foods)}\n" }
@@ -171,5 +248,15 @@ pub fn World.pot_of(self, food: Int) -> Pot {
 
   if food >= ingredient_count { return pot }
   for inner in @contents[food] else return unfit_for_all { pot |= @pot_of(inner) }
+  pot
+}
+
+pub fn World.pot_in(self, jar: Jar) -> Pot {
+  var pot = 0
+  for food in jar.made_with + [jar.food] {
+    has_no_lines = @recipes.get(food - ingredient_count) is some(dish) and dish.lines.is_empty()
+    pot |= if has_no_lines { unfit_for_all } else { @pot_of(food) }
+  }
+
   pot
 }
