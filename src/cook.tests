@@ -277,6 +277,21 @@ pub fn Cook.evening(self) -> World {
   World { ..@world, stock: @pantry, jars: jars.sorted_by(jar => (jar.food, jar.use_by)) }
 }
 
+// What the cook would write down for tomorrow.
+pub fn Cook.stocktake(self) -> Text {
+  var text = "pantry\n"
+  jars = @evening().jars
+  for food in 0..food_count {
+    for jar in jars.filter(each => each.food == food) {
+      text += "  {@shown(food, jar.count)} {jar.text()}\n"
+    }
+
+    if @pantry.get(food) is some(left) and left > 0 { text += "  {@shown(food, left)} f{food}\n" }
+  }
+
+  text
+}
+
 fn Cook.shown(self, food: Int, count: Int) -> Text {
   scoop = @world.scoops[food]
   amount = count * scoop.size

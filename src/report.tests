@@ -1,7 +1,7 @@
 import random
 import ./cook
 import ./helpers { book_of, sources }
-import ./worlds { World }
+import ./worlds { Jar, World, ingredient_count }
 
 test "each uncovered meal comes with its reasons" {
   day = book_of("""
@@ -184,4 +184,57 @@ test "any amount of a food with an awkward name reads back the same" (amount: Th
   records = "today 2027-01-12\n" + each("", "plain {name}\n")
   day = book_of("{records}pantry\n  {written}{each("", ", use by 2027-01-12")}")
   expect book_of(records + pantry(plan.make(day))) == day
+}
+
+// Each morning has the pantry that the program wrote, a few donations, and new recipes and diners.
+// The cook keeps her own track of every jar, and of all that went into it. Returns how many
+// batches were cooked with a leftover in them.
+fn expect_week_followed(seed: u64) -> Int {
+  var rng = random.new(seed +% 4), evening = World.dated(seed), reused = 0
+  var carried = "pantry\n"
+  evening.stock = List.filled(ingredient_count, 0)
+  evening.jars.clear()
+  for today in 0..7 {
+    other = World.dated(seed +% u64(today))
+    donated = other.jars
+      .filter(jar => not jar.is_leftover())
+      .map(jar => Jar { ..jar, use_by: jar.use_by + today })
+    recipes = if rng.below(3) == 0 { other.recipes } else { evening.recipes }
+    excludes = other.excludes.map(
+      foods => foods.filter(food => evening.contents.get(food) is not some(none))
+    )
+    morning = World {
+      ..evening,
+      today,
+      recipes,
+      excludes,
+      meals: other.meals,
+      stock: other.stock.map(count => count + 3),
+      jars: donated,
+    }
+
+    made = plan.make(book_of(carried + morning.source()))
+
+    stock = List.filled_by(ingredient_count, food => evening.stock[food] + morning.stock[food])
+    world = World { ..morning, stock, jars: evening.jars + donated }
+    done = cook.follow(world, write(made), missed: made.uncovered.map(miss => Int(miss.order)))
+    carried = pantry(made)
+    expect carried == done.stocktake()
+    evening = done.evening()
+    reused += done.batches.count(batch => batch.origin.contains("["))
+  }
+
+  reused
+}
+
+test "over a week, no food is lost, invented, past its date or served to one who excludes it" (
+  seed: u64,
+) {
+  set_time_limit(120s)
+  _ = expect_week_followed(seed)
+}
+
+test "those weeks often cook one day's leftovers into another's batches" {
+  set_time_limit(120s)
+  expect List.filled_by(50, seed => expect_week_followed(u64(seed))).sum() >= 25
 }
