@@ -105,8 +105,8 @@ pub fn use_by(day: Book, stock: Ledger) -> List<Date?> {
       invariant has_changed or none_outlasts(stock.draws[..at], found)
 
       :batch(batch) = draw.into else continue
-      inner = found[draw.lot] else continue
-      if found[batch] is some(outer) and outer <= inner { continue }
+      (outer, some(inner)) = (found[batch], found[draw.lot]) else continue
+      if outer is some(date) and date <= inner { continue }
       found[batch] = inner
       has_changed = true
     }

@@ -51,9 +51,15 @@ fn served_foods(day: Book, stock: Ledger, diner: DinerId) -> BitSet {
   lots = served_lots(day, stock, diner)
   var outer = BitSet.new()
   for id, lot in stock.lots {
+    invariant every done in 0..id {
+      if lots.has(done) {
+        outer.has(stock.lots[done].food) and every part in day.made_with(done) { outer.has(part) }
+      }
+    }
+
     if not lots.has(id) { continue }
     outer.add(lot.food)
-    for part in day.made_with(id) { outer.add(part) }
+    outer.add_all(BitSet.of(day.made_with(id)))
   }
 
   foods = with_contents(day.foods, outer)

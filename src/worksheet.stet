@@ -73,8 +73,8 @@ pub data Remains { thrown_away: List<LotId> = [], carried: List<LotId> = [] }
 pub fn remains(made: Plan) -> Remains {
   // Nothing is lost or invented. All of each lot is used, thrown away or carried.
   claim every id, lot in made.draft.stock.lots {
-    times = result.thrown_away.count(each => each == id) + result.carried.count(each => each == id)
-    lot.size == ledger.drawn(made.draft.stock.draws, id) + times * made.draft.stock.left[id]
+    rest = lot.size - ledger.drawn(made.draft.stock.draws, id)
+    rest == made.draft.stock.left[id] and times_listed(result, id) == if rest == 0 { 0 } else { 1 }
   }
 
   // Food is thrown away just when it's past its date.
@@ -83,11 +83,19 @@ pub fn remains(made: Plan) -> Remains {
 
   var found = Remains {}
   for lot, amount in made.draft.stock.left {
+    invariant every other, rest in made.draft.stock.left {
+      times_listed(found, other) == if other >= lot or rest == 0 { 0 } else { 1 }
+    }
+
     if amount == 0 { continue }
     if made.day.is_out_of_date(lot) { found.thrown_away.push(lot) } else { found.carried.push(lot) }
   }
 
   found
+}
+
+spec fn times_listed(found: Remains, lot: Int) -> Int {
+  found.thrown_away.count(each => each == lot) + found.carried.count(each => each == lot)
 }
 
 // For each lot, every ingredient and recipe that went in, through all batches and leftovers.
