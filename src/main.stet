@@ -18,7 +18,7 @@ data Options {
 
 type Files = List<cli.File> where it.size > 0
 
-Options is cli.Cli { files as "FILE" }
+Options is cli.Cli { files as "FILE", carry as "--carry FILE" }
 
 // Donations and orders add up, so a file that was read twice would double them.
 data Repeat { first: Text, again: Text }

@@ -39,3 +39,31 @@ grep -q 'excluded: peanut, in f1, in f2' plan
 printf 'ingredient nuts contains peanut\ndiner Cy excludes nuts\norders\n Cy: f10000\n' >> day
 expect_plan 1 'Covered 2 of 3 meals.'
 grep -qx '  Cy excludes nuts, and is served some of its contents: peanut' plan
+
+# What's left of the outermost batch is carried with the 5,000 foods in it, and is still kept from Bo.
+sed 's/f10000 makes 2$/f10000 makes 3, keeps 1 day/; s/makes 2$/makes 1, keeps 1 day/' day > monday
+echo 'today 2027-01-11' >> monday
+"$PROGRAM" --carry after monday > plan || [ $? = 1 ]
+[ "$(grep '^  1 f10000,' after | grep -o ' f[0-9]*' | wc -l)" = 5001 ]
+{ grep -vx ' 2 f5000' monday | sed 's/^today .*/today 2027-01-12/'; grep -v '^  1 f5000$' after; } > day
+expect_plan 1 'Covered 1 of 3 meals.'
+grep -q 'excluded: peanut, in f1, in f2' plan
+
+# 400 leftovers and leeks of 5,000 dates feed 600 diners. A day with no orders then carries the
+# rest over unchanged.
+printf 'today 2027-01-12\nplain leek, milk\nrecipe soup makes 3, keeps 2 days\n 7 leek\n' > records
+awk 'BEGIN {
+  for (i = 1; i <= 5000; i++) print "pantry\n 1 leek, use by " 2000 + i "-01-12"
+  for (i = 1; i <= 400; i++) {
+    print " 1 soup, batch " i " of 2027-01-11, use by 2027-01-12, made with " (i % 4 ? "milk" : "leek")
+  }
+  for (i = 1; i <= 600; i++) print "diner d" i " excludes milk\norders\n d" i ": soup"
+}' > day
+"$PROGRAM" --carry after records day > plan
+[ "$(grep -c '^  1  leek (use by .*)$' plan)" = 26 ]
+[ "$(grep -c '^  1 leek' after)" = $((5000 - 26 - 167 * 7)) ]
+[ "$(grep -c 'made with milk$' after)" = 300 ]
+grep -qx '  1 soup, batch 167 of 2027-01-12, use by 2027-01-14, made with leek' after
+grep -v 'of 2027-01-12' after > older
+"$PROGRAM" --carry again records older > plan
+cmp older again
