@@ -10,8 +10,8 @@ cooking order, who is served from which batch, a picking list and the leftovers.
     tmp/anotherway examples/kitchen.txt examples/friday.txt
 
 That prints [examples/friday.plan](examples/friday.plan). The exit code is 0 if every meal is
-covered, 1 if some aren't, 2 for a mistake in the input, and 3 if the plan couldn't be printed. No
-file is changed.
+covered, 1 if some aren't, 2 for a mistake in the input, and 3 if the plan couldn't be printed or
+tomorrow's pantry couldn't be written. No file is changed, except the one that `--carry` names.
 
 ## The language
 These can be split among files however you like, and only the sequence of the orders matters.
@@ -65,6 +65,42 @@ stay on the shelf, because nothing says what's in them.
   never dropped, unless its order allows `nothing`. An order that gets `nothing` counts as covered,
   and is listed under GIVEN NOTHING as well as under MEALS.
 
+## Dates and leftovers
+
+    today 2027-01-12
+    recipe soup makes 3 portions, keeps 2 days
+      400 g leek
+    pantry
+      500 g leek, use by 2027-01-20
+      2 soup, batch 3 of 2027-01-11, use by 2027-01-13, made with carrot, leek, oil, stock
+
+Any date needs one `today` line, in any of the files.
+
+- **Food may be used on its date.** After that it's listed under OUT OF DATE, to be thrown away.
+- **An ingredient's earliest date is used first,** and undated stock last, by the batches in cooking
+  order and then the meals by priority.
+- **A batch's date** is today plus `keeps`, which is 0 if it's left out, or the earliest date of
+  anything in the batch, if that's sooner.
+- **A leftover,** like the last line, needs a recipe and all three clauses, in that order. It was
+  cooked before today, and no other line has the same batch of the same day. Leftovers are offered
+  before today's batches, earliest use-by first.
+- **A leftover holds its own name and its `made with` foods,** with their contents as they're
+  recorded today, whatever its recipe now says. But a recipe with no lines is still served to nobody.
+
+**If you write a leftover by hand, list everything that went into it.** A recipe in `made with`
+stands only for its name. `made with stock` says nothing of the carrot in that stock, so it would be
+served to someone who excludes carrot. Write `made with carrot, stock`.
+
+## Tomorrow's pantry
+
+    tmp/anotherway --carry after-mon.txt kitchen.txt mon.txt
+    tmp/anotherway --carry after-tue.txt kitchen.txt after-mon.txt tue.txt
+
+`--carry` needs `today`. It prints the plan as usual, and then writes all that remains and isn't yet
+out of date, including what's left of today's batches. Give that file to the next day's run, with
+only the new donations in that day's own pantry. It's written even if meals are missed, but never
+after a mistake, and replaces any old file whole or not at all. It can't be one of the input files.
+
 ## Check before cooking
 After `ingredient nuts contains peanut, walnut`, a diner who excludes nuts can still be served
 peanuts, since your files can't say whether "nuts" is a group or a product. The plan's first section
@@ -95,17 +131,24 @@ The proofs and checks begin once your files have been read, and end before the p
 text. They cover every plan that's printed, but don't show that a run always ends with one.
 
 **Proved**
-- Stock never goes negative. A plan uses no more of an ingredient than the pantry has, and no more
-  of a batch than it makes. What's left and what's used add up to what there was.
-- Every batch is one whole batch of a recipe.
+- Stock never goes negative. A plan uses no more of a leftover, or of an ingredient of any one date,
+  than the pantry has, and no more of a batch than it makes. What's left and what's used add up to
+  what there was.
+- Whatever is left is either thrown away or carried, just once, and it's thrown away only if it's
+  past its date. Writing that down, and reading it back, is only tested.
+- A batch's date is the earliest of its own and those of all that went into it. That its own is
+  today plus `keeps` is only tested.
+- The foods that a batch is carried with leave nothing out. All that's in it, through any batches
+  and leftovers, is the dish itself, one of those foods or among their contents.
+- Each of today's batches is one whole batch of a recipe.
 - When the search abandons an alternative, it returns exactly what that had reserved, and removes
   the batches that it had started. The next alternative starts from the stock as it was when that
   choice came up. If a substitute is swapped for spare food at the end, its return is only tested.
 - For a diner and an ingredient that they exclude, every food that's both among its contents and in
   one of their meals is found, at any depth. That each gets its warning, and that no other food
   does, is only tested.
-- The picking list has each food that's taken from the pantry once, with just the amount that's
-  taken and the amount that's left.
+- The picking list has each leftover, and each date of an ingredient, that's taken from the pantry
+  once, with just the amount that's taken and the amount that's left.
 - The cooking order has each batch once, after every batch that goes into it. That relies on the
   checks below.
 
@@ -114,16 +157,18 @@ text. They cover every plan that's printed, but don't show that a run always end
 The checks are separate from the search, and are proved never to pass a plan that breaks one of
 these rules. If one failed, the program would stop without printing a plan.
 - No meal contains anything that its diner excludes, or anything unrecorded, at any depth of
-  batches or contents. A recipe with no lines counts as unrecorded.
+  batches, leftovers or contents. A recipe with no lines counts as unrecorded.
+- No meal or batch takes anything from the pantry that's past its date.
 - Each order is either covered or listed as not covered, and just once.
 - A covered meal gets exactly one of its order's alternatives, and a batch gets exactly one for each
   line of its recipe. No batch is empty, and a meal is empty only if its order allows `nothing`.
 - Nothing is held for a meal that isn't covered, some of every batch is used, and no dish is taken
-  ready-made from the pantry.
+  ready-made from the pantry, unless it's a leftover that says what it was made with.
 
 **Only tested**
 
-The random days have weights, volumes, optional lines and diners with several orders.
+The random days have weights, volumes, optional lines and diners with several orders. Some have
+dates and leftovers too.
 - Reading your files, and the reasons that are given for a missed meal.
 - That the search's plans pass the checks.
 - That earlier orders come first, and that a meal is covered whenever it can be, or else is marked
@@ -143,3 +188,8 @@ The random days have weights, volumes, optional lines and diners with several or
   random days as a cook would, by their batch numbers, amounts and substitutions, and compares what
   it used with the picking list and the leftovers. It also works out who should be listed under
   CHECK BEFORE COOKING, NOT COVERED and GIVEN NOTHING.
+- That the earliest dates are used first, and that food stays safe and accounted for from day to
+  day. That cook also follows random weeks, in which the recipes and exclusions change, and each
+  morning begins with the file from the night before. Every file must match her own stocktake.
+- That tomorrow's pantry is written whole or not at all, on a simulated disk that fails or loses
+  power, and never after a mistake or over an input.
