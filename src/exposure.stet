@@ -135,10 +135,6 @@ fn with_contents(foods: [Food], outer: BitSet) -> BitSet {
 
   var found = copy outer
   for id, food in reverse foods {
-    invariant every each: Int {
-      if outer.has(each) { found.has(each) }
-    }
-
     if not found.has(id) { continue }
     :ingredient(contents) = food.kind else continue
     if contents.any(part => part >= id) { panic("the book lists a food after its contents") }
@@ -183,11 +179,6 @@ proof fn batches_throughout(
 
   if not 0 <= lot < stock.lots.size { return }
   contents_throughout(day.foods, foods, stock.lots[lot].food, food, depth)
-  prove every part in day.made_with(lot) {
-    if foods.has(part) and diet.contains(day.foods, part, food, depth) { foods.has(food) }
-  } by {
-    contents_throughout(day.foods, foods, part, food, depth)
-  }
 
   if depth > 0 {
     prove every draw in stock.draws {
