@@ -1,12 +1,9 @@
 # Notes
 
 ## Open questions for the owner
-- **Should a leftover be served if its recipe, or a recipe that it was made with, now has no
-  lines?** A leftover is judged "whatever its recipe now says", but rule 2 says that such a recipe is
-  unrecorded. For now rule 2 wins: the leftover goes to nobody, and is carried until its date.
-- **Should tomorrow's pantry spell out what the ingredients contained?** It doesn't, as asked. So if
-  `butter contains milk` is changed overnight to `plain butter`, or to a recipe, yesterday's soup no
-  longer counts as having milk in it. Rule 11 relies on those records staying true.
+- **Should an extra be held back if it would cause a warning?** Someone who excludes `nuts` may be
+  given a spare portion with peanuts in it, which they never ordered. For now it's treated as a meal
+  is: it goes out, and CHECK BEFORE COOKING says so.
 
 ## Settled by the owner
 - **An ingredient with no recorded contents goes to nobody,** even a diner who excludes nothing.
@@ -27,10 +24,14 @@
 - **The plan says when a more preferred one may have been missed, with up to ten orders.** Larger
   days are a best effort, and never say so.
 - **Leftovers come before a more preferred batch,** to waste less.
+- **A recipe with no lines is unrecorded in a leftover too.** If it's the leftover's own recipe, or
+  one that it was made with, the leftover goes to nobody, and is carried until its date.
+- **A leftover's ingredients follow today's records.** Tomorrow's pantry doesn't spell out their
+  contents, so rule 11 relies on a product getting a new name when its contents change.
 
 ## Rules that must always hold
-1. No meal contains anything that its diner excludes, however deeply it's nested, and whoever the
-   batch was first cooked for.
+1. No meal or extra contains anything that its diner excludes, however deeply it's nested, and
+   whoever the batch was first cooked for.
 2. Nobody is served an ingredient with no recorded contents, or anything that has one inside it. A
    recipe with no lines has no recorded contents.
 3. Stock never goes negative: the plan takes no more than the pantry has, or than a batch makes.
@@ -41,14 +42,16 @@
 7. With up to ten orders, no later order's preference beats an earlier one's, unless the plan says
    that it may have.
 8. Every order that gets no food is listed under NOT COVERED or GIVEN NOTHING, just once.
-9. If a diner is served any of the contents of an ingredient that they exclude, the plan says so at
-   the top.
-10. No meal has anything in it that's past its date, however many days and batches it has passed
-    through.
+9. If a diner is served any of the contents of an ingredient that they exclude, in a meal or an
+   extra, the plan says so at the top.
+10. No meal or extra has anything in it that's past its date, however many days and batches it has
+    passed through.
 11. Food that's carried over never reaches a diner who excludes anything that went into it.
 12. Nothing is lost or invented overnight. All food is used, thrown away or carried, and the file
     reads back as exactly what remained.
 13. Tomorrow's pantry is written whole or not at all, never after a mistake, and never over an input.
+14. Extras never change a batch, a meal, which orders are covered or given nothing, or the exit code.
+15. Nothing that would keep until tomorrow goes out as an extra, and nobody gets two.
 
 ## Other rules
 - Names ignore case and extra spaces, but not plurals. Keywords are in lower case.
@@ -92,3 +95,7 @@
 - The plan is printed before tomorrow's pantry is written. If it can't be printed, nothing is written.
 - In tomorrow's pantry, a counted food whose name begins with a unit is written with `portions`, as
   in `2 portions L eggs`, so that it isn't read back as litres.
+- A diner takes the first spare portion that suits them, even if it's the only one that a later diner
+  could have had.
+- A food that's named twice in `extras` keeps its first place. A recipe with no lines may be named
+  there, but goes to nobody.
