@@ -14,6 +14,8 @@ pub data Book {
   orders: List<Order>,
   today: Date? = none,
   dated: List<Item> = [],  // The pantry's dated food, earliest first and then as it was read.
+  // The foods that may go out as extras, in the order that they're offered.
+  extras: List<FoodId> = [],
 }
 
 // Only a leftover has an origin.

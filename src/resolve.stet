@@ -15,6 +15,7 @@ type Builder {
   totals: Map<FoodId, Int> = Map(),  // Of all dates, since the search pools them.
   dated_positions: Map<(FoodId, Date), Size> = Map(),
   batches_at: Map<(Int, Date), Place> = Map(),
+  extras_at: Place? = none,
 }
 
 pub fn to_book(statements: [Statement]) -> Book {
@@ -45,6 +46,11 @@ pub fn to_book(statements: [Statement]) -> Book {
     if statement is :order(diner, meal) { builder.add_order(diner, meal) }
   }
 
+  // Even an order may be the first to say how a food is measured.
+  for statement in statements {
+    if statement is :extras(names, place) { builder.add_extras(names, place) }
+  }
+
   builder.built.dated.sort_by(item => item.use_by)
   builder.built
 }
@@ -71,7 +77,7 @@ fn mentions(statement: Statement) -> (Name?, List<Name>) {
     :stock(part) | :dated_stock(part, _) => (none, [part.food])
     :leftover(leftover) => (none, [leftover.part.food] + leftover.made_with)
     :order(_, meal) => (none, foods_in(meal))
-    :diner(_, _) | :today(_, _) => (none, [])
+    :diner(_, _) | :today(_, _) | :extras(_, _) => (none, [])
   }
 }
 
@@ -115,6 +121,10 @@ fn Builder.new(names: [Name], today: Date?) -> Builder {
 }
 
 fn Builder.food(self, name: Name) -> edit Food { @built.foods[@food_ids[name.key]] }
+
+fn Builder.is_defined(self, name: Name) -> Bool {
+  @food_ids.has(name.key) and @food(name).kind is not :unrecorded
+}
 
 fn Builder.add_recipe(edit self, name: Name, makes: Quantity, keeps: Int, lines: [Alternatives]) {
   batch = @part(name, makes)
@@ -183,7 +193,7 @@ fn Builder.add_diner(edit self, name: Name, excluded: [Name]) {
   var excludes = List<FoodId>()
   for food in excluded {
     // A misspelled exclusion would match nothing, and so protect nobody.
-    if not @food_ids.has(food.key) or @food(food).kind is :unrecorded {
+    if not @is_defined(food) {
       fail food.mistake("is excluded but isn't recorded: check its spelling, or list it as plain")
     }
 
@@ -198,6 +208,33 @@ fn Builder.add_order(edit self, name: Name, alternatives: Alternatives) {
   diner = @diner_ids.get(name.key) else fail name.mistake("has an order but no diner line")
   meal = @add_need(alternatives)
   @built.orders.push(Order { diner, meal })
+}
+
+fn Builder.add_extras(edit self, names: [Name], place: Place) {
+  if @extras_at is some(first) {
+    fail Mistake { place, message: "extras are already given at {first}" }
+  }
+
+  if @built.today is none {
+    fail Mistake { place, message: "extras need a line such as \"today 2027-01-12\"" }
+  }
+
+  @extras_at = place
+  for name in names {
+    if not @is_defined(name) {
+      fail name.mistake("is an extra but isn't recorded: check its spelling, or say what's in it")
+    }
+
+    id = @food_ids[name.key]
+    measure = @built.foods[id].measure
+    if measure is not :count {
+      fail name.mistake(
+        "can't be an extra, since it's measured {measure.phrase} at {@measured_at[id]}"
+      )
+    }
+
+    @built.extras.push_unique(id)
+  }
 }
 
 fn Builder.add_need(edit self, written: Alternatives) -> NeedId {

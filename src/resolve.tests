@@ -104,3 +104,35 @@ test "a leftover has a recipe, was cooked before today, and is listed once" {
   expect complaint(soup + soup.replace("1 soup", "2 {name}") + recipes + today)
     == "day:4: \"{name}\" is batch 1 of 2027-01-11, which is already listed at day:2"
 }
+
+test "`extras` may come anywhere, keeps its order, and changes nothing else in the book" {
+  rest = "today 2027-01-12\nplain pear, leek\nrecipe soup makes 2\n  1 g leek\nrecipe pie makes 1\n"
+  line = "extras Soup, pie, PEAR, soup\n"
+  day = book_of(each(line + rest, rest + line))
+  expect day.extras.map(food => day.foods[food].name) == ["soup", "pie", "pear"]
+  expect Book { ..day, extras: [] } == book_of(rest)
+}
+
+test "there's one `extras` line at most, and it needs `today`" {
+  expect complaint("plain banana\nextras banana")
+    == `day:2: extras need a line such as "today 2027-01-12"`
+  expect complaint("today 2027-01-12\nplain fig, pear\nextras fig\nextras " + each("fig", "pear"))
+    == "day:4: extras are already given at day:3"
+}
+
+test "an extra has to be defined, and not just mentioned" {
+  mention = each("", "pantry\n  1 fig", "ingredient bar contains fig")
+  expect complaint("today 2027-01-12\nextras pear, fig\nplain pear\n{mention}")
+    .starts_with(`day:2: "fig" is an extra but isn't recorded`)
+}
+
+test "an extra has to be counted, whichever line measures it" {
+  (unit, measure) = each(("g", "weight"), ("l", "volume"))
+  lines = each(
+    "plain carrot\n\nrecipe stock makes 2 {unit}\n  300 g carrot",
+    "plain stock\npantry\n  2 {unit} stock",
+    "plain stock\norders\n  Ada: 2 {unit} stock\ndiner Ada excludes nothing",
+  )
+  expect complaint("today 2027-01-12\nextras stock\n{lines}")
+    == "day:2: \"stock\" can't be an extra, since it's measured by {measure} at day:5"
+}

@@ -31,6 +31,7 @@ pub type Statement =
   | ingredient(name: Name, contents: List<Name>)
   | recipe(name: Name, makes: Quantity, keeps: Int, needs: List<Alternatives>)
   | today(Date, Place)
+  | extras(List<Name>, Place)
   | stock(Part)
   | dated_stock(Part, use_by: Date)
   | leftover(Leftover)
@@ -86,6 +87,7 @@ fn parse_heading(line: Phrase, edit statements: List<Statement>) -> Block {
   (keyword, rest) = line.first_word()
   match keyword {
     "today" => statements.push(:today(rest.date(), line.place))
+    "extras" => statements.push(:extras(rest.names(), line.place))
     "plain" => for name in rest.names() { statements.push(:ingredient(name, [])) }
     "ingredient" => {
       (name, contents) = rest.around("contains", example: "ingredient butter contains milk, salt")
@@ -101,7 +103,8 @@ fn parse_heading(line: Phrase, edit statements: List<Statement>) -> Block {
       return :recipe
     }
     else => fail line.mistake(
-      "expected plain, ingredient, recipe, diner, today, pantry or orders, or else an indented line"
+      "expected plain, ingredient, recipe, diner, today, extras, pantry or orders, "
+        + "or else an indented line"
     )
   }
 

@@ -19,6 +19,7 @@ fn outline(source: Str) -> Text {
         "leftover {outline_part(old_batch.part)}({keys(old_batch.made_with)}) "
           + "{old_batch.batch} {old_batch.cooked_on} to {old_batch.use_by}"
       :today(date, _) => "today {date}"
+      :extras(names, _) => "extras {keys(names)}"
       :diner(name, excludes) => "diner {name.key}({keys(excludes)})"
       :order(diner, meal) => "order {diner.key}({outline_need(meal)})"
     })
@@ -167,4 +168,11 @@ test "a leftover's number, dates and foods are checked" {
     ("leek", "leek,"),
   )
   expect complaint(line.replace(good, bad)).starts_with("day:2: ")
+}
+
+test "`extras` has a list of names, all on its own line" {
+  expect outline("extras Leek soup,banana") == "extras leek soup/banana"
+  expect complaint(each("extras", "extras soup,")) == "day:1: a name is missing"
+  expect complaint("pantry\nextras soup\n  banana")
+    == "day:3: an indented line belongs under recipe, pantry or orders"
 }
