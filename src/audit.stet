@@ -30,13 +30,11 @@ spec fn suits(day: Book, stock: Ledger, lot: Int, excludes: [FoodId]) -> Bool {
 
 spec fn is_safe_for(day: Book, stock: Ledger, diner: Int, excludes: [FoodId]) -> Bool {
   every draw in stock.draws {
-    if draw.into is :meal(order) and order < day.orders.size and day.orders[order].diner == diner {
-      suits(day, stock, draw.lot, excludes)
-    }
+    if ledger.is_serving(day, draw, diner) { suits(day, stock, draw.lot, excludes) }
   }
 }
 
-// No meal contains anything that's unrecorded, or that its diner excludes.
+// No meal or extra contains anything that's unrecorded, or that its diner excludes.
 pub spec fn is_safe(day: Book, stock: Ledger) -> Bool {
   every id, diner in day.diners { is_safe_for(day, stock, id, diner.excludes) }
 }
@@ -73,7 +71,12 @@ fn passes_for(day: Book, stock: Ledger, diner: DinerId) -> Bool {
   }
 
   for draw in stock.draws {
-    is_theirs = draw.into is :meal(order) and day.orders[order].diner == diner
+    is_theirs = match draw.into {
+      :meal(order) => day.orders[order].diner == diner
+      :extra(given) => given == diner
+      :batch(_) => false
+    }
+
     if is_theirs and not clean[draw.lot] { return false }
   }
 

@@ -70,3 +70,27 @@ test "what a leftover was made with is found, whatever its recipe now says" {
   expect stock.reserve(Draw { lot: day.foods.size, amount: 1, need: 0, into: :batch(pie) })
   expect passes(day, stock) == is_suitable
 }
+
+test "an extra is judged by the exclusions of the diner who's given it" {
+  (diner, is_suitable) = each((0, false), (1, true))
+  day = book_of("""
+    plain milk
+    ingredient bun contains milk
+    pantry
+      1 bun
+    diner Ada excludes milk
+    diner Bo excludes nothing
+    orders
+      Bo: bun
+      Ada: nothing
+    """)
+  var stock = Ledger.new(day)
+  expect stock.reserve(Draw {
+    lot: food_id(day, "bun"),
+    amount: 1,
+    need: none,
+    into: :extra(diner),
+  })
+
+  expect passes(day, stock) == is_suitable
+}

@@ -25,14 +25,17 @@ spec fn is_full_meal(day: Book, draft: Draft, order: OrderId) -> Bool {
     and (has_food(draft.stock, :meal(order)) or any parts in meal.alternatives { parts.size == 0 })
 }
 
-// A batch has all of its recipe's lines, isn't cooked from nothing, and isn't cooked for nobody.
+// A batch has all of its recipe's lines, isn't cooked from nothing, and isn't cooked for nobody, or
+// just for extras.
 spec fn is_full_batch(day: Book, draft: Draft, batch: LotId) -> Bool {
   draft.stock.lots.get(batch) is some(lot)
     and lot.food < day.foods.size
     and day.foods[lot.food].kind is :recipe(recipe)
     and is_as_written(day, draft, :batch(batch), recipe.needs)
     and has_food(draft.stock, :batch(batch))
-    and ledger.drawn(draft.stock.draws, batch) > 0
+    and any draw in draft.stock.draws {
+      draw.lot == batch and draw.amount > 0 and draw.into is not :extra(_)
+    }
 }
 
 spec fn has_food(stock: Ledger, into: Destination) -> Bool {
@@ -81,7 +84,8 @@ spec fn supplied(stock: Ledger, draw: Draw, food: FoodId) -> Int {
 }
 
 // A dish only comes from the pantry if it says what it was made with. A draw goes to a covered
-// meal, or to a batch of a food that's later in the book, so no batch is made from itself.
+// meal, to a diner who has an order, or to a batch of a food that's later in the book, so no batch
+// is made from itself.
 spec fn has_a_place(day: Book, draft: Draft, draw: Draw) -> Bool {
   lots = draft.stock.lots
   if draw.lot >= lots.size { return false }
@@ -94,6 +98,7 @@ spec fn has_a_place(day: Book, draft: Draft, draw: Draw) -> Bool {
 
   match draw.into {
     :meal(order) => draft.served.has(order)
+    :extra(diner) => any order in day.orders { order.diner == diner }
     :batch(batch) =>
       day.first_batch() <= batch < lots.size and lots[draw.lot].food < lots[batch].food
   }
@@ -151,7 +156,9 @@ fn Checker.passes_batch(self, batch: LotId) -> Bool {
   :recipe(recipe) = @day.foods[lot.food].kind else return false
   @follows(:batch(batch), recipe.needs)
     and @is_fed(:batch(batch))
-    and @draft.stock.left[batch] < lot.size
+    and @draft.stock.draws.any(
+      draw => draw.lot == batch and draw.amount > 0 and draw.into is not :extra(_)
+    )
 }
 
 fn Checker.passes_draw(self, draw: Draw) -> Bool {
@@ -164,6 +171,7 @@ fn Checker.passes_draw(self, draw: Draw) -> Bool {
   if is_ready_made and @day.made_with(draw.lot).is_empty() { return false }
   match draw.into {
     :meal(order) => @draft.served.has(order)
+    :extra(diner) => @day.orders.any(order => order.diner == diner)
     :batch(batch) =>
       @day.first_batch() <= batch < lots.size and lots[draw.lot].food < lots[batch].food
   }

@@ -131,3 +131,34 @@ test "a dish can't come from the pantry, where nobody knows what went into it" {
   sketch.draws = [Draw { lot: ready_made, amount: 1000, need: 0, into: :meal(0) }]
   expect not sketch.is_passed()
 }
+
+test "an extra only goes to a diner who has an order" {
+  (diner, has_order) = each((0, true), (1, false))
+  var sketch = Sketch { ..Sketch.good(), day: book_of(source + "\ndiner Bo excludes nothing") }
+  sketch.draws.push(Draw { lot: soup, amount: 1000, need: none, into: :extra(diner) })
+  expect sketch.is_passed() == has_order
+}
+
+test "an extra doesn't stand in for a meal" {
+  var sketch = Sketch.good()
+  sketch.draws[0].into = :extra(0)
+  expect not sketch.is_passed()
+}
+
+test "a batch that's cooked just for an extra is refused" {
+  var sketch = Sketch.good()
+  second = soup + 1
+  sketch.batches.push("soup")
+  for draw in copy sketch.draws[1..] { sketch.draws.push(Draw { ..draw, into: :batch(second) }) }
+  for decision in copy sketch.decisions[1..] {
+    sketch.decisions.push(Decision { ..decision, into: :batch(second) })
+  }
+
+  sketch.draws.push(Draw { lot: second, amount: 1000, need: none, into: :extra(0) })
+  expect not sketch.is_passed()
+
+  // It's enough that half of the meal comes from it.
+  sketch.draws[0].amount = 500
+  sketch.draws.push(Draw { ..sketch.draws[0], lot: second })
+  expect sketch.is_passed()
+}

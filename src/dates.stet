@@ -63,6 +63,7 @@ fn turn(stock: Ledger, into: Destination) -> (Size, Size) {
   match into {
     :batch(batch) => (stock.lots[batch].food, batch)
     :meal(order) => (stock.lots.size, order)
+    :extra(_) => panic("extras are handed out after the dates are dealt")
   }
 }
 
@@ -76,7 +77,7 @@ pub spec fn has_expired(day: Book, lot: Int) -> Bool {
     and today > item.use_by
 }
 
-// Nothing that's past its date goes into a meal or a batch.
+// Nothing that's past its date goes into a meal, a batch or an extra.
 pub spec fn is_fresh(day: Book, stock: Ledger) -> Bool {
   every draw in stock.draws { not has_expired(day, draw.lot) }
 }

@@ -9,7 +9,7 @@ import ./ledger { Draw, Ledger }
 pub fn served_contents(day: Book, stock: Ledger, diner: DinerId, excluded: FoodId) -> List<FoodId> {
   require excluded < day.foods.size
 
-  // No food is overlooked, however deep it is in the ingredient or in a meal.
+  // No food is overlooked, however deep it is in the ingredient, or in a meal or an extra.
   claim every food in 0..day.foods.size {
     if is_among_contents(day.foods, excluded, food) and is_served(day, stock, diner, food) {
       result.has(food)
@@ -34,13 +34,9 @@ spec fn is_among_contents(foods: [Food], outer: Int, food: Int) -> Bool {
 
 spec fn is_served(day: Book, stock: Ledger, diner: Int, food: Int) -> Bool {
   any draw in stock.draws {
-    is_serving(day, draw, diner)
+    ledger.is_serving(day, draw, diner)
       and any depth: Int { audit.has_inside(day, stock, draw.lot, food, depth) }
   }
-}
-
-spec fn is_serving(day: Book, draw: Draw, diner: Int) -> Bool {
-  draw.into is :meal(order) and order < day.orders.size and day.orders[order].diner == diner
 }
 
 fn served_foods(day: Book, stock: Ledger, diner: DinerId) -> BitSet {
@@ -85,7 +81,7 @@ spec fn has_all_sources(draws: [Draw], lots: BitSet) -> Bool {
 
 fn served_lots(day: Book, stock: Ledger, diner: DinerId) -> BitSet {
   claim every draw in stock.draws {
-    if is_serving(day, draw, diner) { result.has(draw.lot) }
+    if ledger.is_serving(day, draw, diner) { result.has(draw.lot) }
   }
 
   claim has_all_sources(stock.draws, result)
@@ -98,6 +94,7 @@ fn served_lots(day: Book, stock: Ledger, diner: DinerId) -> BitSet {
 
       is_theirs = match draw.into {
         :meal(order) => day.orders[order].diner == diner
+        :extra(given) => given == diner
         :batch(batch) => lots.has(batch)
       }
 

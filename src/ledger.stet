@@ -1,5 +1,5 @@
 // The stock, and every reservation that has been made against it.
-import ./book { Book, FoodId, NeedId, OrderId }
+import ./book { Book, DinerId, FoodId, NeedId, OrderId }
 import ./quantity { Amount }
 
 pub type LotId = Size
@@ -8,10 +8,20 @@ pub type LotId = Size
 // before it.
 pub data Lot { food: FoodId, size: Amount, since: Size }
 
-pub type Destination = meal(OrderId) | batch(LotId)
+pub type Destination = meal(OrderId) | batch(LotId) | extra(DinerId)
 
-// `need` is the meal, or the line of the batch's recipe, that it was reserved for.
-pub data Draw { lot: LotId, amount: Amount, need: NeedId, into: Destination }
+// `need` is the meal, or the line of the batch's recipe, that it was reserved for. An extra has
+// none.
+pub data Draw { lot: LotId, amount: Amount, need: NeedId?, into: Destination }
+
+// The draw is handed to this diner, in a meal or as an extra.
+pub spec fn is_serving(day: Book, draw: Draw, diner: Int) -> Bool {
+  match draw.into {
+    :meal(order) => order < day.orders.size and day.orders[order].diner == diner
+    :extra(given) => given == diner
+    :batch(_) => false
+  }
+}
 
 pub type Ledger {
   pub readonly lots: List<Lot>,

@@ -415,6 +415,7 @@ test "nobody gets nothing while their dish is left over" {
 fn eaters(made: Plan, into: Destination) -> List<Int> {
   match into {
     :meal(order) => [made.day.orders[order].diner]
+    :extra(diner) => [diner]
     :batch(batch) => made.draft.stock.draws
       .filter(draw => draw.lot == batch)
       .flat_map(draw => eaters(made, draw.into))
