@@ -52,7 +52,7 @@ fn diets_of(day: Book, reach: [BitSet]) -> (List<Diet>, List<DietId>) {
   (diets, ids)
 }
 
-fn forbidden_foods(day: Book, excludes: [FoodId]) -> BitSet {
+pub fn forbidden_foods(day: Book, excludes: [FoodId]) -> BitSet {
   var forbidden = BitSet.new()
   for food, is_allowed in diet.allowed_foods(day.foods, excludes) {
     if not is_allowed { forbidden.add(food) }

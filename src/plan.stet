@@ -3,6 +3,7 @@ import ./audit
 import ./book { Book, OrderId }
 import ./completeness
 import ./dates
+import ./extras
 import ./kitchen { Kitchen }
 import ./ranking { Ranking }
 import ./search { Blame, Draft, Outcome, Stall, Strategy }
@@ -76,10 +77,11 @@ fn make_within(day: Book, limits: Limits) -> Plan {
 
   is_priority_in_doubt = day.orders.size <= max_strict_orders and not planner.enforce_priority()
 
-  draft = Draft { ..planner.draft, stock: dates.deal(day, planner.draft.stock) }
+  settled = dates.deal(day, planner.draft.stock)
+  draft = Draft { ..planner.draft, stock: extras.hand_out(day, settled) }
   uncovered = planner.missed
   if not dates.passes(day, draft.stock) { panic("the search never uses what's out of date") }
-  if not audit.passes(day, draft.stock) { panic("the search never serves an unsuitable meal") }
+  if not audit.passes(day, draft.stock) { panic("nobody is served an unsuitable meal or extra") }
   if not completeness.passes(day, draft, uncovered.map(miss => miss.order)) {
     panic("the search makes each meal and batch in full, and nothing else")
   }

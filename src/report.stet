@@ -34,6 +34,7 @@ pub fn write(made: Plan) -> Text {
     + section("OUT OF DATE, throw away", report.out_of_date())
     + section("BATCHES, in cooking order", report.batches())
     + section("MEALS, each only from the batch that's named", report.meals())
+    + section("EXTRAS, to eat today", report.extras())
     + section("PICKING LIST", report.picking_list())
     + section("LEFTOVERS", report.leftovers())
     + section("NO RECORDED CONTENTS, so used in no meal", report.unrecorded())
@@ -139,13 +140,24 @@ fn Report.batches(self) -> Text {
 fn Report.meals(self) -> Text {
   var rows = List<List<Text>>()
   for order in @plan.draft.served.sorted() {
-    servings = @draws_into(:meal(order)).map(draw => "{@drawn_amount(draw)} {@source(draw.lot)}")
+    servings = @draws_into(:meal(order)).map(draw => @serving(draw))
     rows.push([@day.diners[@day.orders[order].diner].name, joined(servings)])
     for note in @substitutions(:meal(order)) { rows.push(["", "* {note}"]) }
   }
 
   unicode.format_table(rows, [])
 }
+
+fn Report.extras(self) -> Text {
+  var rows = List<List<Text>>()
+  for draw in @plan.draft.stock.draws {
+    if draw.into is :extra(diner) { rows.push([@day.diners[diner].name, @serving(draw)]) }
+  }
+
+  unicode.format_table(rows, [])
+}
+
+fn Report.serving(self, draw: Draw) -> Text { "{@drawn_amount(draw)} {@source(draw.lot)}" }
 
 fn Report.picking_list(self) -> Text {
   var rows = List<List<Text>>()

@@ -33,7 +33,7 @@ pub fn cooking_order(made: Plan) -> List<LotId> {
 pub data Pick { lot: LotId, amount: Amount, leaves: Amount }
 
 pub fn picks(made: Plan) -> List<Pick> {
-  // Each is just what the batches and meals take from the pantry, and leaves the rest.
+  // Each is just what the batches, meals and extras take from the pantry, and leaves the rest.
   claim every pick in result { is_right(made, pick) }
 
   // All that they take is listed, and once.
