@@ -1,5 +1,5 @@
 // A cook who has only the printed plan and the day's own records, and does just what the plan says.
-// Nothing here uses the program's code.
+// She works out the extras for herself. Nothing here uses the program's code.
 import ./worlds { Jar, Line, Pot, World, date, food_count, ingredient_count }
 
 // `origin` names the food, with what went into it in brackets.
@@ -10,7 +10,8 @@ pub data Cook {
   pantry: List<Int>,
   jars: List<Jar>,
   batches: List<Batch> = [],
-  meals: List<Text> = [],  // The origins of each meal that was served.
+  meals: List<Text> = [],   // The origins of each meal that was served.
+  extras: List<Text> = [],  // The line for each extra that was given.
 }
 
 // All that has been gathered for a batch or a meal, and the earliest of its dates.
@@ -39,12 +40,18 @@ pub fn follow(world: World, printed: Str, missed: [Int]) -> Cook {
     }
   }
 
+  hungry = eaten.keys().filter(diner => eaten[diner].is_empty())
+  for diner in hungry + eaten.keys().filter(diner => not hungry.has(diner)) {
+    if cook.give_extra(diner) is some(origin) { eaten[diner] += origin }
+  }
+
   expect meals.size == cook.meals.size
   expect printed.starts_with("Covered {meals.size} of {world.meals.size} meal")
   expect section(printed, "CHECK BEFORE COOKING") == warnings(world, eaten)
   expect entries(section(printed, "NOT COVERED")).map(entry => entry.heading) == apologies
   expect section(printed, "GIVEN NOTHING") == empty_plates
   expect section(printed, "OUT OF DATE").map(line => squeezed(line)) == cook.thrown_away()
+  expect section(printed, "EXTRAS").map(line => squeezed(line)) == cook.extras
   expect section(printed, "PICKING LIST").map(line => squeezed(line)) == cook.picked()
   expect section(printed, "LEFTOVERS").map(line => squeezed(line)) == cook.leftovers()
   cook
@@ -72,7 +79,7 @@ fn label(jar: Jar) -> Text {
   "f{jar.food} (use by {date(jar.use_by)})"
 }
 
-// `eaten` has the origins of all of each diner's meals.
+// `eaten` has the origins of all of each diner's meals, and of their extra.
 fn warnings(world: World, eaten: Map<Int, Text>) -> List<Text> {
   ingredients = List.filled_by(ingredient_count, food => food)
   var lines = List<Text>()
@@ -143,6 +150,33 @@ fn Cook.serve(edit self, entry: Entry, meal: worlds.Meal) {
   expect worlds.suits(bowl.pot, meal.diner)
   expect bowl.use_by >= (@world.today else 0)
   @meals.push(bowl.origins.join(" "))
+}
+
+// Returns the origin of the diner's extra, if there's one for them.
+fn Cook.give_extra(edit self, diner: Int) -> Text? {
+  for food in @world.extras {
+    portion = 1000 / @world.scoops[food].size
+    source = @find_spare(food, portion, diner) else continue
+    item = "1 {source}"
+    @extras.push("d{diner} {item}")
+    return @gather(Entry { heading: "", items: [item] }, [[[(food, portion)]]]).origins.join(" ")
+  }
+
+  none
+}
+
+fn Cook.find_spare(self, food: Int, portion: Int, diner: Int) -> Text? {
+  for jar in @jars {
+    is_spare = jar.food == food and jar.count >= portion and jar.use_by == @world.today
+    if is_spare and worlds.suits(@world.pot_in(jar), diner) { return label(jar) }
+  }
+
+  for at, batch in @batches {
+    is_spare = batch.food == food and batch.left >= portion and batch.use_by == @world.today
+    if is_spare and worlds.suits(batch.pot, diner) { return "f{food} (batch {at + 1})" }
+  }
+
+  none
 }
 
 // Takes each item from where the plan says that it is.

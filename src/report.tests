@@ -70,8 +70,10 @@ test "a cook can follow the printed plan of a day with dates and leftovers" (see
 }
 
 // Most of its ingredients have others inside them, and often share those.
-fn nested_world(seed: u64) -> World {
-  var rng = random.new(seed +% 1), world = World.varied(seed)
+fn nested_world(seed: u64) -> World { nested(World.varied(seed), seed) }
+
+fn nested(take world: World, seed: u64) -> World {
+  var rng = random.new(seed +% 1)
   for food in 1..worlds.ingredient_count {
     world.contents[food] = List.filled_by(rng.below(3), _ => rng.below(food))
   }
@@ -88,6 +90,52 @@ test "those days often have warnings and empty plates" {
   plans = List.filled_by(100, seed => write(plan.make(book_of(nested_world(u64(seed)).source()))))
   expect plans.count(printed => printed.contains("CHECK BEFORE COOKING")) >= 20
   expect plans.count(printed => printed.contains("GIVEN NOTHING")) >= 20
+}
+
+fn generous_world(seed: u64) -> World {
+  world = World.plentiful(seed)
+  (if seed % 2 == 0 { nested(world, seed) } else { world }).with_extras(seed)
+}
+
+test "the extras are just those that the cook would give" (seed: u64) {
+  set_time_limit(120s)
+  expect_followed(generous_world(seed))
+}
+
+// The sections that extras have no part in.
+fn settled_sections(printed: Str) -> List<Text> {
+  others = ["CHECK BEFORE COOKING", "EXTRAS", "PICKING LIST", "LEFTOVERS"]
+  sections = printed.split_text("\n\n").map(each => "{each.trim_end()}")
+  sections.filter(each => not others.any(title => each.starts_with(title)))
+}
+
+test "extras change no batch or meal, or who is covered or given nothing" (seed: u64) {
+  set_time_limit(120s)
+  world = generous_world(seed)
+  made = plan.make(book_of(world.source()))
+  plain = plan.make(book_of(World { ..world, extras: [] }.source()))
+  expect settled_sections(write(made)) == settled_sections(write(plain))
+  expect made.uncovered == plain.uncovered
+}
+
+test "those days often have extras of each kind, and extras that add a warning" {
+  set_time_limit(120s)
+  var given = List<Text>(), warned = 0
+  for seed in 0..200 {
+    world = generous_world(u64(seed))
+    printed = write(plan.make(book_of(world.source())))
+    plain = write(plan.make(book_of(World { ..world, extras: [] }.source())))
+    given.extend(
+      printed.split_text("\n\n").filter(each => each.starts_with("EXTRAS")).map(each => "{each}")
+    )
+    if printed.count("is served some") > plain.count("is served some") { warned += 1 }
+  }
+
+  for kind in ["(use by ", " of 2028-", "(batch 1)"] {
+    expect given.count(each => each.contains(kind)) >= 20
+  }
+
+  expect warned >= 5
 }
 
 test "alternatives that differ only in their amounts are told apart" {
@@ -189,8 +237,9 @@ test "any amount of a food with an awkward name reads back the same" (amount: Th
 // Each morning has the pantry that the program wrote, a few donations, and new recipes and diners.
 // The cook keeps her own track of every jar, and of all that went into it. Returns how many
 // batches were cooked with a leftover in them.
-fn expect_week_followed(seed: u64) -> Int {
-  var rng = random.new(seed +% 4), evening = World.dated(seed), reused = 0
+fn expect_week_followed(seed: u64, has_extras: Bool = false) -> Int {
+  var rng = random.new(seed +% 4), reused = 0
+  var evening = if has_extras { World.plentiful(seed).with_extras(seed) } else { World.dated(seed) }
   var carried = "pantry\n"
   evening.stock = List.filled(ingredient_count, 0)
   evening.jars.clear()
@@ -232,6 +281,11 @@ test "over a week, no food is lost, invented, past its date or served to one who
 ) {
   set_time_limit(120s)
   _ = expect_week_followed(seed)
+}
+
+test "that holds too in a week with extras" (seed: u64) {
+  set_time_limit(120s)
+  _ = expect_week_followed(seed, has_extras: true)
 }
 
 test "those weeks often cook one day's leftovers into another's batches" {

@@ -48,6 +48,7 @@ pub data World {
   meals: List<Meal> = [],
   today: Int? = none,
   jars: List<Jar> = [],
+  extras: List<Int> = [],
 }
 
 fn random_line(edit rng: Rng, low: Int, high: Int) -> Line {
@@ -133,6 +134,36 @@ pub fn World.dated(seed: u64) -> World {
 
   rng.shuffle(edit world.jars)
   world
+}
+
+// Most of its foods are counted, some in halves, and more is spare on its last day.
+pub fn World.plentiful(seed: u64) -> World {
+  var rng = random.new(seed +% 5), world = World.dated(seed)
+  for edit scoop in world.scoops {
+    if rng.below(5) > 0 {
+      scoop = if rng.below(3) == 0 { :half } else { :item }
+    }
+  }
+
+  for edit dish in world.recipes {
+    dish.makes += rng.below(5)
+    if rng.below(2) == 0 { dish.keeps = 0 }
+  }
+
+  for edit jar in world.jars { jar.count += rng.below(3) }
+  world
+}
+
+// Names most of the foods that could be extras, in any order.
+pub fn World.with_extras(self, seed: u64) -> World {
+  var rng = random.new(seed +% 6), extras = List<Int>()
+  for food, scoop in @scoops {
+    is_defined = @contents.get(food) is not some(none)
+    if is_defined and scoop.unit.is_empty() and rng.below(4) > 0 { extras.push(food) }
+  }
+
+  rng.shuffle(edit extras)
+  World { ..self, extras }
 }
 
 pub fn World.is_in_date(self, jar: Jar) -> Bool { jar.use_by >= (@today else 0) }
@@ -221,6 +252,7 @@ pub fn World.source(self) -> Text {
   }
 
   if @today is some(today) { text += "today {date(today)}\n" }
+  if not @extras.is_empty() { text += "extras {list_text(@extras)}\n" }
   for jar in @jars {
     text += "pantry\n  {@amount_text(jar.food, jar.count)} {jar.text()}\n"
   }
