@@ -7,19 +7,55 @@ import ./ledger { Draw, Ledger, LotId }
 import ./quantity
 import ./worksheet
 
+pub spec fn nobody_gets_two(stock: Ledger) -> Bool {
+  every diner: DinerId { stock.draws.count(draw => draw.into == :extra(diner)) <= 1 }
+}
+
+// The lot is of a named food, and wouldn't keep until tomorrow.
+spec fn is_on_offer(day: Book, stock: Ledger, lot: LotId) -> Bool {
+  lot < stock.lots.size
+    and day.extras.has(stock.lots[lot].food)
+    and day.today is some(today)
+    and dates.use_by(day, stock)[lot] == today
+}
+
 // Adds a draw for each extra, in turn.
 pub fn hand_out(day: Book, settled: Ledger) -> Ledger {
+  require settled.draws.all(draw => draw.into is not :extra(_))
+
+  // Nothing is cooked, and every batch and meal keeps just what it had.
+  claim result.lots == settled.lots and result.grew_from(settled)
+  claim every draw in result.draws[settled.draws.size..] { draw.into is :extra(_) }
+
+  // Each extra is one whole portion, from one lot.
+  claim every draw in result.draws {
+    if draw.into is :extra(_) { draw.amount == 1000 and is_on_offer(day, settled, draw.lot) }
+  }
+
+  claim nobody_gets_two(result)
+
   var stock = copy settled
   if day.extras.is_empty() { return stock }
 
   spare = spare_lots(day, settled)
   made_with = worksheet.made_with(day, settled)
   amount = quantity.one.amount
-  for diner in turns(day, settled) {
+  diners = turns(day, settled)
+  for at, diner in diners {
+    invariant every other: DinerId {
+      stock.draws.count(draw => draw.into == :extra(other))
+        <= diners[..at].count(each => each == other)
+    }
+
     forbidden = kitchen.forbidden_foods(day, day.diners[diner].excludes)
-    for lot in spare {
-      if forbidden.has(stock.lots[lot].food) or forbidden.has_any(made_with[lot]) { continue }
-      if stock.reserve(Draw { lot, amount, need: none, into: :extra(diner) }) { break }
+    lot = spare.first_where(each => {
+      stock.left[each] >= amount
+        and not forbidden.has(stock.lots[each].food)
+        and not forbidden.has_any(made_with[each])
+    }) else continue
+
+    if not stock.reserve(Draw { lot, amount, need: none, into: :extra(diner) }) {
+      panic("a whole portion was left")
     }
   }
 
@@ -29,6 +65,8 @@ pub fn hand_out(day: Book, settled: Ledger) -> Ledger {
 // In the sequence that they're offered. A food's lots of one date are already the pantry's as they
 // were read, and then today's batches by number.
 fn spare_lots(day: Book, stock: Ledger) -> List<LotId> {
+  claim every lot in result { is_on_offer(day, stock, lot) }
+
   today = day.today else panic("extras are refused without `today`")
   use_by = dates.use_by(day, stock)
   var spare = List<LotId>()
@@ -43,6 +81,8 @@ fn spare_lots(day: Book, stock: Ledger) -> List<LotId> {
 
 // Those who get no food come first, and each group goes by their first orders.
 fn turns(day: Book, stock: Ledger) -> List<DinerId> {
+  claim every diner: DinerId { result.count(each => each == diner) <= 1 }
+
   var fed = Set<DinerId>()
   for draw in stock.draws {
     if draw.into is :meal(order) { fed.add(day.orders[order].diner) }

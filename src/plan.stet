@@ -53,6 +53,7 @@ pub type Plan {
   claim dates.is_fresh(@day, @draft.stock)
   claim @draft.stock.is_stocked_from(@day)
   claim @draft.stock.is_within_pantry(@day)
+  claim extras.nobody_gets_two(@draft.stock)
   claim completeness.is_complete(@day, @draft, @uncovered.map(miss => miss.order))
 
 // Takes the orders as a priority list. Making room for one may change earlier meals, but never
