@@ -67,3 +67,23 @@ grep -qx '  1 soup, batch 167 of 2027-01-12, use by 2027-01-14, made with leek' 
 grep -v 'of 2027-01-12' after > older
 "$PROGRAM" --carry again records older > plan
 cmp older again
+
+# 2,000 diners pass over 1,500 leftovers that have milk in them, and are given the other 500 and then
+# 1,200 bananas. The 1,000 who get no meal go first, and the bananas that would keep stay behind.
+awk 'BEGIN {
+  print "extras soup, banana\nplain apple, banana"
+  print "pantry\n 1000 apple\n 1200 banana, use by 2027-01-12\n 900 banana, use by 2027-01-13"
+  for (i = 1; i <= 2000; i++) {
+    print " 1 soup, batch " i " of 2027-01-11, use by 2027-01-12, made with " (i % 4 ? "milk" : "leek")
+  }
+  for (i = 1; i <= 2000; i++) {
+    print "diner d" i " excludes milk\norders\n d" i ": " (i % 2 ? "apple" : "nothing")
+  }
+}' > day
+"$PROGRAM" --carry after records day > plan
+sed -n '/^EXTRAS/,/^$/p' plan | tr -s ' ' > given
+[ "$(grep -c ' 1 soup ' given) $(grep -c ' 1 banana ' given)" = '500 1200' ]
+[ "$(sed -n 2p given)" = ' d2 1 soup (batch 4 of 2027-01-11)' ]
+[ "$(sed -n 1701p given)" = ' d1399 1 banana (use by 2027-01-12)' ]
+[ "$(grep -c 'made with milk$' after)" = 1500 ]
+[ "$(grep -v 'made with milk$' after)" = "$(printf 'pantry\n  900 banana, use by 2027-01-13')" ]
