@@ -4,7 +4,7 @@ Plans a day's cooking from whatever is in the pantry. You write recipes that cal
 with substitutes in order of preference. It works through the orders, keeps each diner's exclusions
 out of their meal, and backs up when a choice leaves someone short. It prints what to check before
 cooking, the meals that it couldn't cover and why, the orders that are given nothing, the batches in
-cooking order, who is served from which batch, a picking list and the leftovers.
+cooking order, who is served from which batch, any extras, a picking list and the leftovers.
 
     stet build -o tmp/anotherway
     tmp/anotherway examples/kitchen.txt examples/friday.txt
@@ -91,6 +91,31 @@ Any date needs one `today` line, in any of the files.
 stands only for its name. `made with stock` says nothing of the carrot in that stock, so it would be
 served to someone who excludes carrot. Write `made with carrot, stock`.
 
+**When a product's contents change, give it a new name.** Keep the old name's line for as long as a
+leftover was made with it. If you only rewrote `ingredient butter contains milk` as `plain butter`,
+yesterday's soup would no longer count as having milk in it.
+
+## Extras
+
+    extras soup, banana
+
+This names the foods that may go out as extras, so that they aren't thrown away tomorrow. There can
+be one such line, and it needs `today`. Each food needs a `plain`, `ingredient` or `recipe` line, and
+can't be measured by weight or volume.
+
+- **What's spare** is whatever remains of those foods once the meals are settled, if today is its
+  use-by date. It may be in the pantry or in today's batches.
+- **An extra is one whole portion,** from a single batch or line of the picking list.
+- **Diners who have an order take turns.** Those whose orders get no food at all go first, and then
+  the rest, each group by their first orders.
+- **Each gets the first spare portion that suits them,** and no more. Exclusions, unrecorded foods
+  and warnings apply just as they do to a meal. Foods are offered in the line's order. Within a food,
+  the pantry's comes first, as read, and then today's batches by number.
+- **An extra is a gift.** It covers no order, and nothing is cooked for it.
+
+They're listed in turn under EXTRAS. The picking list, the leftovers and tomorrow's pantry count them
+as taken.
+
 ## Tomorrow's pantry
 
     tmp/anotherway --carry after-mon.txt kitchen.txt mon.txt
@@ -110,9 +135,9 @@ is then:
       Ada excludes nuts, and is served some of its contents: peanut
 
 There's a line for each diner and excluded ingredient. It names each food that's both inside that
-ingredient and in one of the diner's meals, at any depth. It may be harmless, as when someone who
-excludes butter is served salt. If it isn't, add those foods to the diner's exclusions and run it
-again. A warning changes neither the meals nor the exit code.
+ingredient and in one of the diner's meals or their extra, at any depth. It may be harmless, as when
+someone who excludes butter is served salt. If it isn't, add those foods to the diner's exclusions
+and run it again. A warning changes neither the meals nor the exit code.
 
 ## When the search gives up
 When a day runs short, there can be too many combinations to try, and a meal may be missed that
@@ -145,8 +170,11 @@ text. They cover every plan that's printed, but don't show that a run always end
   the batches that it had started. The next alternative starts from the stock as it was when that
   choice came up. If a substitute is swapped for spare food at the end, its return is only tested.
 - For a diner and an ingredient that they exclude, every food that's both among its contents and in
-  one of their meals is found, at any depth. That each gets its warning, and that no other food
-  does, is only tested.
+  one of their meals or their extra is found, at any depth. That each gets its warning, and that no
+  other food does, is only tested.
+- Handing out extras cooks nothing, and leaves every batch and meal with just what it had. Each extra
+  is one whole portion of a food in the `extras` line, with today as its date, and nobody gets two.
+  Who gets which, and that any go out at all, is only tested.
 - The picking list has each leftover, and each date of an ingredient, that's taken from the pantry
   once, with just the amount that's taken and the amount that's left.
 - The cooking order has each batch once, after every batch that goes into it. That relies on the
@@ -156,19 +184,21 @@ text. They cover every plan that's printed, but don't show that a run always end
 
 The checks are separate from the search, and are proved never to pass a plan that breaks one of
 these rules. If one failed, the program would stop without printing a plan.
-- No meal contains anything that its diner excludes, or anything unrecorded, at any depth of
+- No meal or extra contains anything that its diner excludes, or anything unrecorded, at any depth of
   batches, leftovers or contents. A recipe with no lines counts as unrecorded.
-- No meal or batch takes anything from the pantry that's past its date.
+- No meal, batch or extra takes anything from the pantry that's past its date.
 - Each order is either covered or listed as not covered, and just once.
 - A covered meal gets exactly one of its order's alternatives, and a batch gets exactly one for each
   line of its recipe. No batch is empty, and a meal is empty only if its order allows `nothing`.
-- Nothing is held for a meal that isn't covered, some of every batch is used, and no dish is taken
-  ready-made from the pantry, unless it's a leftover that says what it was made with.
+- Nothing is held for a meal that isn't covered, some of every batch goes into a meal or another
+  batch, and no dish is taken ready-made from the pantry, unless it's a leftover that says what it
+  was made with.
+- Only a diner who has an order gets an extra.
 
 **Only tested**
 
 The random days have weights, volumes, optional lines and diners with several orders. Some have
-dates and leftovers too.
+dates, leftovers and extras too.
 - Reading your files, and the reasons that are given for a missed meal.
 - That the search's plans pass the checks.
 - That earlier orders come first, and that a meal is covered whenever it can be, or else is marked
@@ -191,5 +221,8 @@ dates and leftovers too.
 - That the earliest dates are used first, and that food stays safe and accounted for from day to
   day. That cook also follows random weeks, in which the recipes and exclusions change, and each
   morning begins with the file from the night before. Every file must match her own stocktake.
+- That the right diners get the right extras. That cook works them out for herself, on random days
+  and weeks. Those days are also planned without their `extras` line, and must have the same
+  batches, meals, missed orders and empty plates.
 - That tomorrow's pantry is written whole or not at all, on a simulated disk that fails or loses
   power, and never after a mistake or over an input.
