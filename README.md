@@ -153,7 +153,9 @@ of that, the plan's second line is "A more preferred plan may have been missed."
 
 ## What you can rely on
 The proofs and checks begin once your files have been read, and end before the plan is turned into
-text. They cover every plan that's printed, but don't show that a run always ends with one.
+text. They cover every plan that's printed, but don't show that a run always ends with one. They take
+your records on trust, so they know nothing of a food that's missing from a `contains` or `made with`
+list.
 
 **Proved**
 - Stock never goes negative. A plan uses no more of a leftover, or of an ingredient of any one date,
@@ -161,22 +163,22 @@ text. They cover every plan that's printed, but don't show that a run always end
   what there was.
 - Whatever is left is either thrown away or carried, just once, and it's thrown away only if it's
   past its date. Writing that down, and reading it back, is only tested.
-- A batch's date is the earliest of its own and those of all that went into it. That its own is
-  today plus `keeps` is only tested.
-- The foods that a batch is carried with leave nothing out. All that's in it, through any batches
-  and leftovers, is the dish itself, one of those foods or among their contents.
+- A batch's date is the earliest of its own and those of all that went into it. Finding the dates to
+  start from is only tested: each pantry line's `use by`, and today plus `keeps`.
+- A carried batch's `made with` list leaves nothing out. Everything that went into the batch, at any
+  depth, is in that list or among the contents of something that is.
 - Each of today's batches is one whole batch of a recipe.
 - When the search abandons an alternative, it returns exactly what that had reserved, and removes
   the batches that it had started. The next alternative starts from the stock as it was when that
   choice came up. If a substitute is swapped for spare food at the end, its return is only tested.
-- For a diner and an ingredient that they exclude, every food that's both among its contents and in
-  one of their meals or their extra is found, at any depth. That each gets its warning, and that no
-  other food does, is only tested.
+- If a diner's meal or extra has any of the contents of an ingredient that they exclude, at any
+  depth, those foods are found. That CHECK BEFORE COOKING then lists them, and no others, is only
+  tested.
 - Handing out extras cooks nothing, and leaves every batch and meal with just what it had. Each extra
-  is one whole portion of a food in the `extras` line, with today as its date, and nobody gets two.
-  Who gets which, and that any go out at all, is only tested.
-- The picking list has each leftover, and each date of an ingredient, that's taken from the pantry
-  once, with just the amount that's taken and the amount that's left.
+  is one whole portion of a food in the `extras` line, and nobody gets two. Its date, found as above,
+  is today. Who gets which, and that any go out at all, is only tested.
+- The picking list has everything that's taken from the pantry, with the right amounts taken and
+  left. It has one line for each leftover, and one for each date of an ingredient.
 - The cooking order has each batch once, after every batch that goes into it. That relies on the
   checks below.
 
@@ -190,9 +192,9 @@ these rules. If one failed, the program would stop without printing a plan.
 - Each order is either covered or listed as not covered, and just once.
 - A covered meal gets exactly one of its order's alternatives, and a batch gets exactly one for each
   line of its recipe. No batch is empty, and a meal is empty only if its order allows `nothing`.
-- Nothing is held for a meal that isn't covered, some of every batch goes into a meal or another
-  batch, and no dish is taken ready-made from the pantry, unless it's a leftover that says what it
-  was made with.
+- Nothing is held for a meal that isn't covered, and some of every batch goes into a meal or another
+  batch.
+- A food that has a recipe only comes from the pantry as a leftover that says what it was made with.
 - Only a diner who has an order gets an extra.
 
 **Only tested**
@@ -207,7 +209,9 @@ dates, leftovers and extras too.
   Large ones that are known to be coverable must have no unmarked miss.
 - That preferences are followed. Random days of up to ten orders must match a second model, or say
   that a more preferred plan may have been missed, at the usual effort and with the search cut short.
-  That model stops after a few seconds, which leaves about one day in 100,000 unjudged.
+  That model stops after a few seconds, which leaves about one day in 100,000 unjudged. These tests
+  miss a known bug: a batch may be cooked while suitable leftovers go unused. See
+  [REVIEWS.md](REVIEWS.md).
 - That a substitute which is swapped for spare food returns exactly what it had reserved, to the
   pantry or the batch that it came from. Each alternative of a random day is taken back in turn, and
   the stock is compared with a model's.
