@@ -929,3 +929,57 @@ test "extras are refused without `today`" with scenarios {
   stderr = `anotherway: day:2: extras need a line such as "today 2027-01-12"`
   expect_run(day, CommandResult { exit_code: 2, stderr: "{stderr}\n" })
 }
+
+const pie_recipe = "recipe pie makes 2\n  leek\n"
+
+const pie_plan = """
+  Covered 1 of 1 meal.
+
+  BATCHES, in cooking order
+    Batch 1: pie, makes 2
+      1  leek
+
+  MEALS, each only from the batch that's named
+    Ada  1 pie (batch 1)
+
+  PICKING LIST
+    1  leek  leaves 1
+
+  LEFTOVERS
+    1  pie (batch 1), use by 2027-01-12
+
+  """
+
+const after_pie = """
+  pantry
+    1 apple
+    1 leek
+    1 pie, batch 1 of 2027-01-12, use by 2027-01-12, made with leek
+
+  """
+
+fn with_pie_day(scene: fn()) {
+  with_tool(() => {
+    write_file("recipes.txt", pie_recipe)
+    write_file("kitchen.txt", "plain apple, leek\ndiner Ada excludes nothing\n")
+    write_file(
+      "mon.txt",
+      "today 2027-01-12\npantry\n  2 leek\n  1 apple\norders\n  Ada: pie or apple\n",
+    )
+    scene()
+  })
+}
+
+test "forgetting the new pantry's name doesn't lose the recipes" with scenarios {
+  with_pie_day(() => {
+    stderr = "anotherway: --carry recipes.txt would replace a file that isn't a pantry\n"
+    expect run_command("--carry recipes.txt kitchen.txt mon.txt")
+      == CommandResult { exit_code: 2, stderr }
+    expect read_file("recipes.txt") == pie_recipe
+
+    write_file("after.txt", "# From last week\n\npantry\n  3 apple\n")
+    expect run_command("--carry after.txt recipes.txt kitchen.txt mon.txt")
+      == CommandResult { stdout: pie_plan }
+    expect read_file("after.txt") == after_pie
+  })
+}
