@@ -1,7 +1,8 @@
 // These tests run the real main on a simulated machine.
 import tasks
 import server/scenarios {
-  CommandResult, check_all_or_nothing, read_file, run_command, start_command, write_file,
+  CommandResult, check_all_or_nothing, read_file, read_file_bytes, run_command, start_command,
+  write_file,
 }
 
 const kitchen: [u8] = embed "../examples/kitchen.txt"
@@ -981,5 +982,55 @@ test "forgetting the new pantry's name doesn't lose the recipes" with scenarios 
     expect run_command("--carry after.txt recipes.txt kitchen.txt mon.txt")
       == CommandResult { stdout: pie_plan }
     expect read_file("after.txt") == after_pie
+  })
+}
+
+table OldLine      | text: Str                 | is_heading: Bool | fits_pantry: Bool {
+  heading          | "pantry"                  | true             | true
+  spaced_heading   | "pantry \t"               | true             | true
+  food             | "  3 apple"               | false            | true
+  misspelled       | "\tthree apples, # or so" | false            | true
+  indented_heading | "  pantry"                | false            | true
+  blank            | ""                        | false            | true
+  comment          | "# recipe pie makes 2"    | false            | true
+  recipe           | "recipe pie makes 2"      | false            | false
+  orders           | "orders"                  | false            | false
+  today            | "today 2027-01-11"        | false            | false
+  unindented_food  | "3 apple"                 | false            | false
+  longer_heading   | "pantry list"             | false            | false
+  capital_heading  | "Pantry"                  | false            | false
+}
+
+// The file named `after` is refused with no plan, and is left as it was.
+fn expect_kept(contents: [u8]) {
+  result = run_command("--carry after recipes.txt kitchen.txt mon.txt")
+  expect result.exit_code == 2 and result.stdout == "" and result.stderr.contains("--carry after ")
+  expect read_file_bytes("after") == copy contents
+}
+
+test "an old file is replaced if it's a pantry, and is otherwise kept" (
+  above: OldLine?,
+  middle: OldLine?,
+  below: List<OldLine>,
+) with scenarios {
+  lines = [above, middle].filter_map(line => line) + below.first_items(2)
+  text = each("", "\u{feff}") + lines.map(line => line.text).join(each("\n", "\r\n"))
+  with_pie_day(() => {
+    write_file("after", text)
+    if lines.any(line => line.is_heading) and lines.all(line => line.fits_pantry) {
+      expect run_command("--carry after recipes.txt kitchen.txt mon.txt")
+        == CommandResult { stdout: pie_plan }
+      expect read_file("after") == after_pie
+    } else {
+      expect_kept(text)
+    }
+  })
+}
+
+test "a file that's empty, or isn't text, is kept" with scenarios {
+  contents: List<u8> = each([], concat(["pantry\n  1 caf", [0xe9]]))
+  with_pie_day(() => {
+    write_file("after", contents)
+    expect_kept(contents)
   })
 }

@@ -58,8 +58,33 @@ for unwritable in folder nowhere/after pantry/after loop; do
   expect_text out 'Covered 0 of 1 meal.'
 done
 
-# It's written though the meal is missed, and replaces a longer file.
-cp orders folder/after
+# A file that isn't a pantry is kept, by whatever name, even if the plan is being printed to it.
+cp orders kept
+ln -s kept shortcut
+for name in kept shortcut /dev/stdin; do
+  expect_exit 2 "$PROGRAM" --carry "$name" pantry orders today < kept
+  expect_text err "--carry $name would replace a file that isn't a pantry"
+  cmp orders kept
+done
+expect_exit 2 "$PROGRAM" --carry out pantry orders today
+[ ! -s out ]
+
+# This one is a pantry until the plan is added to it.
+code=0
+"$PROGRAM" --carry another pantry orders today >> another 2> err || code=$?
+[ "$code" = 3 ]
+expect_text another 'Covered 0 of 1 meal.'
+
+# A device is written to, and a named pipe is refused without being read.
+expect_exit 1 "$PROGRAM" --carry /dev/null pantry orders today
+expect_exit 1 "$PROGRAM" --carry /dev/stdout pantry orders today
+expect_text out 'Covered 0 of 1 meal.'
+expect_text out '  1 egg'
+mkfifo pipe
+expect_exit 3 "$PROGRAM" --carry pipe pantry orders today
+
+# It's written though the meal is missed, and replaces a longer pantry.
+printf '# By hand\npantry\n  12 egg\n' > folder/after
 expect_exit 1 "$PROGRAM" --carry folder/after pantry orders today
 printf 'pantry\n  1 egg\n' | cmp - folder/after
 [ "$(ls -A folder)" = after ]
