@@ -49,7 +49,8 @@
 11. Food that's carried over never reaches a diner who excludes anything that went into it.
 12. Nothing is lost or invented overnight. All food is used, thrown away or carried, and the file
     reads back as exactly what remained.
-13. Tomorrow's pantry is written whole or not at all, never after a mistake, and never over an input.
+13. Tomorrow's pantry is written whole or not at all, never after a mistake, and never over an input
+    or a file that isn't a pantry.
 14. Extras never change a batch, a meal, which orders are covered or given nothing, or the exit code.
 15. Nothing that would keep until tomorrow goes out as an extra, and nobody gets two.
 
@@ -93,6 +94,10 @@
 - A batch that would keep beyond 9999-12-31, the last date that can be written, has that date.
 - An unrecorded food is listed under NO RECORDED CONTENTS even if it's only in what's thrown away.
 - The plan is printed before tomorrow's pantry is written. If it can't be printed, nothing is written.
+- `--carry` counts a file as a pantry even if it has several `pantry` lines, or mistakes under them.
+  If the file stops being a pantry during the run, it's left alone, and the exit code is 3.
+- `--carry /dev/stdout` and `/dev/stderr` count as devices even if they're redirected to a file, which
+  is added to.
 - In tomorrow's pantry, a counted food whose name begins with a unit is written with `portions`, as
   in `2 portions L eggs`, so that it isn't read back as litres.
 - A diner takes the first spare portion that suits them, even if it's the only one that a later diner

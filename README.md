@@ -126,6 +126,11 @@ out of date, including what's left of today's batches. Give that file to the nex
 only the new donations in that day's own pantry. It's written even if meals are missed, but never
 after a mistake, and replaces any old file whole or not at all. It can't be one of the input files.
 
+An existing file is replaced only if it's a pantry: it has a `pantry` line, and every other line is
+indented, blank or a comment. Any other file, even an empty or unreadable one, is a mistake, and is
+left as it was. **A pantry that you wrote by hand can still be replaced,** so take care not to name
+the day's donations there.
+
 ## Check before cooking
 After `ingredient nuts contains peanut, walnut`, a diner who excludes nuts can still be served
 peanuts, since your files can't say whether "nuts" is a group or a product. The plan's first section
@@ -181,6 +186,8 @@ list.
   left. It has one line for each leftover, and one for each date of an ingredient.
 - The cooking order has each batch once, after every batch that goes into it. That relies on the
   checks below.
+- No file is changed except by saving it, and only just after it has passed the test of what
+  `--carry` may replace. That this test passes no file but a pantry is only tested.
 
 **Checked on every run**
 
@@ -229,4 +236,4 @@ dates, leftovers and extras too.
   and weeks. Those days are also planned without their `extras` line, and must have the same
   batches, meals, missed orders and empty plates.
 - That tomorrow's pantry is written whole or not at all, on a simulated disk that fails or loses
-  power, and never after a mistake or over an input.
+  power, and never after a mistake, over an input or over a file that isn't a pantry.

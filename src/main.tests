@@ -1,8 +1,9 @@
 // These tests run the real main on a simulated machine.
+import file_details
 import tasks
 import server/scenarios {
-  CommandResult, check_all_or_nothing, read_file, read_file_bytes, run_command, start_command,
-  write_file,
+  CommandResult, check_all_or_nothing, main_host, read_file, read_file_bytes, run_command,
+  start_command, write_file,
 }
 
 const kitchen: [u8] = embed "../examples/kitchen.txt"
@@ -613,10 +614,10 @@ test "the pantry is carried from Monday to Thursday" with scenarios {
 
 test "tomorrow's pantry isn't written after a mistake, or without `today`" with scenarios {
   with_week(() => {
-    write_file("after", "as it was")
+    write_file("after", after_monday)
     result = run_command("--carry after " + each("kitchen", "kitchen mon tue", "kitchen mon x"))
     expect result.exit_code == 2 and result.stdout == ""
-    expect read_file("after") == "as it was"
+    expect read_file("after") == after_monday
   })
 }
 
@@ -1032,5 +1033,23 @@ test "a file that's empty, or isn't text, is kept" with scenarios {
   with_pie_day(() => {
     write_file("after", contents)
     expect_kept(contents)
+  })
+}
+
+test "a pantry that can't be read is kept" with scenarios {
+  with_pie_day(() => {
+    write_file("after", after_monday)
+    main_host().run_function(() => file_details.chmod("after", 0o200) catch e { panic("{e}") })
+    expect_kept(after_monday)
+  })
+}
+
+test "a file that can't be looked up is kept, and that's reported after the plan" with scenarios {
+  with_pie_day(() => {
+    main_host().edit_disk(disk => disk.denied.push("recipes.txt"))
+    write_file("copy.txt", pie_recipe)
+    result = run_command("--carry recipes.txt copy.txt kitchen.txt mon.txt")
+    expect result.exit_code == 3 and result.stdout == pie_plan
+    expect read_file("recipes.txt") == pie_recipe
   })
 }

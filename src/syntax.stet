@@ -48,7 +48,7 @@ pub fn parse(file: Str, source: Str) -> List<Statement> {
   var statements = List<Statement>(), block = Block.closed
   for index, raw in source.trim_prefix("\u{feff}").lines() {
     line = tidy_line(raw, Place { file, line: index + 1 }) else continue
-    if raw.chars.first() is some(first) and first.is_space() {
+    if is_indented(raw) {
       parse_indented(line, block, edit statements)
     } else {
       block = parse_heading(line, edit statements)
@@ -57,6 +57,16 @@ pub fn parse(file: Str, source: Str) -> List<Statement> {
 
   statements
 }
+
+// The text has a `pantry` line and no other heading. What's under it may have mistakes.
+pub fn is_pantry(source: Str) -> Bool {
+  headings = source.trim_prefix("\u{feff}")
+    .lines()
+    .filter(raw => not (raw.is_empty() or is_indented(raw) or raw.starts_with("#")))
+  not headings.is_empty() and headings.all(raw => unicode.trim(raw) == "pantry")
+}
+
+fn is_indented(raw: Str) -> Bool { raw.chars.first() is some(first) and first.is_space() }
 
 // Returns none for a blank line or a comment.
 fn tidy_line(raw: Str, place: Place) -> Phrase? {
