@@ -1053,3 +1053,40 @@ test "a file that can't be looked up is kept, and that's reported after the plan
     expect read_file("recipes.txt") == pie_recipe
   })
 }
+
+test "a spare peanut bar passes over a diner who excludes nuts" with scenarios {
+  day = """
+    today 2027-01-12
+    extras bar, banana
+    plain apple, banana, peanut
+    ingredient nuts contains peanut
+    ingredient bar contains peanut
+    diner Ada excludes nuts
+    diner Bo excludes nothing
+    pantry
+      2 apple
+      1 bar, use by 2027-01-12
+      1 banana, use by 2027-01-12
+    orders
+      Ada: apple
+      Bo: apple
+    """
+  stdout = """
+    Covered 2 of 2 meals.
+
+    MEALS, each only from the batch that's named
+      Ada  1 apple
+      Bo   1 apple
+
+    EXTRAS, to eat today
+      Ada  1 banana (use by 2027-01-12)
+      Bo   1 bar (use by 2027-01-12)
+
+    PICKING LIST
+      2  apple                       leaves 0
+      1  banana (use by 2027-01-12)  leaves 0
+      1  bar (use by 2027-01-12)     leaves 0
+
+    """
+  expect_run(day, CommandResult { stdout })
+}
