@@ -99,7 +99,7 @@ fn warnings(world: World, eaten: Map<Int, Text>) -> List<Text> {
 }
 
 fn all_contents(world: World, food: Int) -> List<Int> {
-  inside = world.contents[food] else return []
+  some(some(inside)) = world.contents.get(food) else return []
   inside + inside.flat_map(inner => all_contents(world, inner))
 }
 
@@ -168,15 +168,26 @@ fn Cook.give_extra(edit self, diner: Int) -> Text? {
 fn Cook.find_spare(self, food: Int, portion: Int, diner: Int) -> Text? {
   for jar in @jars {
     is_spare = jar.food == food and jar.count >= portion and jar.use_by == @world.today
-    if is_spare and worlds.suits(@world.pot_in(jar), diner) { return label(jar) }
+    if is_spare and @suits_as_extra(@world.pot_in(jar), jar.made_with + [food], diner) {
+      return label(jar)
+    }
   }
 
   for at, batch in @batches {
     is_spare = batch.food == food and batch.left >= portion and batch.use_by == @world.today
-    if is_spare and worlds.suits(batch.pot, diner) { return "f{food} (batch {at + 1})" }
+    if is_spare and @suits_as_extra(batch.pot, batch.made_with, diner) {
+      return "f{food} (batch {at + 1})"
+    }
   }
 
   none
+}
+
+// It has nothing that the diner excludes, and none of the contents of what they exclude.
+fn Cook.suits_as_extra(self, pot: Pot, foods: [Int], diner: Int) -> Bool {
+  inside = foods + foods.flat_map(food => all_contents(@world, food))
+  risky = @world.excludes[diner].flat_map(food => all_contents(@world, food))
+  worlds.suits(pot, diner) and not inside.any(food => risky.has(food))
 }
 
 // Takes each item from where the plan says that it is.

@@ -24,7 +24,7 @@ pub fn served_contents(day: Book, stock: Ledger, diner: DinerId, excluded: FoodI
   found.list()
 }
 
-spec fn is_among_contents(foods: [Food], outer: Int, food: Int) -> Bool {
+pub spec fn is_among_contents(foods: [Food], outer: Int, food: Int) -> Bool {
   foods.get(outer) is some(ingredient)
     and ingredient.kind is :ingredient(contents)
     and any part in contents {

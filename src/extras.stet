@@ -1,7 +1,9 @@
 // Hands out spare portions on their last day. The meals are settled by then, so an extra can only
 // take what nobody was going to eat.
+import ./audit
 import ./book { Book, DinerId }
 import ./dates
+import ./exposure
 import ./kitchen
 import ./ledger { Draw, Ledger, LotId }
 import ./quantity
@@ -19,6 +21,18 @@ spec fn is_on_offer(day: Book, stock: Ledger, lot: LotId) -> Bool {
     and dates.use_by(day, stock)[lot] == today
 }
 
+// The lot has none of the contents of an ingredient that the diner excludes, at any depth of either.
+spec fn needs_no_warning(day: Book, stock: Ledger, lot: LotId, diner: DinerId) -> Bool {
+  diner < day.diners.size and every excluded in day.diners[diner].excludes {
+    every food: Int {
+      every depth: Int {
+        not (exposure.is_among_contents(day.foods, excluded, food)
+          and audit.has_inside(day, stock, lot, food, depth))
+      }
+    }
+  }
+}
+
 // Adds a draw for each extra, in turn.
 pub fn hand_out(day: Book, settled: Ledger) -> Ledger {
   require settled.draws.all(draw => draw.into is not :extra(_))
@@ -33,6 +47,11 @@ pub fn hand_out(day: Book, settled: Ledger) -> Ledger {
   }
 
   claim nobody_gets_two(result)
+
+  // No extra gives its diner anything to be warned of.
+  claim every draw in result.draws {
+    if draw.into is :extra(diner) { needs_no_warning(day, settled, draw.lot, diner) }
+  }
 
   var stock = copy settled
   if day.extras.is_empty() { return stock }

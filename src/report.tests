@@ -104,12 +104,12 @@ test "the extras are just those that the cook would give" (seed: u64) {
 
 // The sections that extras have no part in.
 fn settled_sections(printed: Str) -> List<Text> {
-  others = ["CHECK BEFORE COOKING", "EXTRAS", "PICKING LIST", "LEFTOVERS"]
+  others = ["EXTRAS", "PICKING LIST", "LEFTOVERS"]
   sections = printed.split_text("\n\n").map(each => "{each.trim_end()}")
   sections.filter(each => not others.any(title => each.starts_with(title)))
 }
 
-test "extras change no batch or meal, or who is covered or given nothing" (seed: u64) {
+test "extras change no batch, meal or warning, or who is covered or given nothing" (seed: u64) {
   set_time_limit(120s)
   world = generous_world(seed)
   made = plan.make(book_of(world.source()))
@@ -118,24 +118,26 @@ test "extras change no batch or meal, or who is covered or given nothing" (seed:
   expect made.uncovered == plain.uncovered
 }
 
-test "those days often have extras of each kind, and extras that add a warning" {
+test "those days often have extras of each kind, and extras for diners with contents to avoid" {
   set_time_limit(120s)
-  var given = List<Text>(), warned = 0
+  var given = List<Text>(), guarded = 0
   for seed in 0..200 {
     world = generous_world(u64(seed))
     printed = write(plan.make(book_of(world.source())))
-    plain = write(plan.make(book_of(World { ..world, extras: [] }.source())))
-    given.extend(
-      printed.split_text("\n\n").filter(each => each.starts_with("EXTRAS")).map(each => "{each}")
-    )
-    if printed.count("is served some") > plain.count("is served some") { warned += 1 }
+    extras =
+      printed.split_text("\n\n").first_where(each => each.starts_with("EXTRAS")) else continue
+    given.push(extras)
+    for diner, foods in world.excludes {
+      has_contents = foods.any(food => world.contents.get(food) is some(some([_, ..])))
+      if has_contents and extras.contains("d{diner} ") { guarded += 1 }
+    }
   }
 
   for kind in ["(use by ", " of 2028-", "(batch 1)"] {
     expect given.count(each => each.contains(kind)) >= 20
   }
 
-  expect warned >= 5
+  expect guarded >= 5
 }
 
 test "alternatives that differ only in their amounts are told apart" {
