@@ -1,9 +1,7 @@
 # Notes
 
 ## Open questions for the owner
-- **Should an extra be held back if it would cause a warning?** Someone who excludes `nuts` may be
-  given a spare portion with peanuts in it, which they never ordered. For now it's treated as a meal
-  is: it goes out, and CHECK BEFORE COOKING says so.
+None.
 
 ## Settled by the owner
 - **An ingredient with no recorded contents goes to nobody,** even a diner who excludes nothing.
@@ -42,8 +40,8 @@
 7. With up to ten orders, no later order's preference beats an earlier one's, unless the plan says
    that it may have.
 8. Every order that gets no food is listed under NOT COVERED or GIVEN NOTHING, just once.
-9. If a diner is served any of the contents of an ingredient that they exclude, in a meal or an
-   extra, the plan says so at the top.
+9. If a diner is served any of the contents of an ingredient that they exclude, the plan says
+   so at the top. That's only ever in a meal: extras never add anything to CHECK BEFORE COOKING.
 10. No meal or extra has anything in it that's past its date, however many days and batches it has
     passed through.
 11. Food that's carried over never reaches a diner who excludes anything that went into it.

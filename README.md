@@ -108,9 +108,11 @@ can't be measured by weight or volume.
 - **An extra is one whole portion,** from a single batch or line of the picking list.
 - **Diners who have an order take turns.** Those whose orders get no food at all go first, and then
   the rest, each group by their first orders.
-- **Each gets the first spare portion that suits them,** and no more. Exclusions, unrecorded foods
-  and warnings apply just as they do to a meal. Foods are offered in the line's order. Within a food,
-  the pantry's comes first, as read, and then today's batches by number.
+- **Each gets the first spare portion that suits them,** and no more. Exclusions and unrecorded
+  foods apply just as they do to a meal. Foods are offered in the line's order. Within a food, the
+  pantry's comes first, as read, and then today's batches by number.
+- **An extra never needs a warning.** It doesn't suit a diner if it has any of the contents of an
+  ingredient that they exclude, at any depth, even if their meal has the same.
 - **An extra is a gift.** It covers no order, and nothing is cooked for it.
 
 They're listed in turn under EXTRAS. The picking list, the leftovers and tomorrow's pantry count them
@@ -140,9 +142,9 @@ is then:
       Ada excludes nuts, and is served some of its contents: peanut
 
 There's a line for each diner and excluded ingredient. It names each food that's both inside that
-ingredient and in one of the diner's meals or their extra, at any depth. It may be harmless, as when
-someone who excludes butter is served salt. If it isn't, add those foods to the diner's exclusions
-and run it again. A warning changes neither the meals nor the exit code.
+ingredient and in one of the diner's meals, at any depth. It may be harmless, as when someone who
+excludes butter is served salt. If it isn't, add those foods to the diner's exclusions and run it
+again. A warning changes neither the meals nor the exit code.
 
 ## When the search gives up
 When a day runs short, there can be too many combinations to try, and a meal may be missed that
@@ -176,9 +178,9 @@ list.
 - When the search abandons an alternative, it returns exactly what that had reserved, and removes
   the batches that it had started. The next alternative starts from the stock as it was when that
   choice came up. If a substitute is swapped for spare food at the end, its return is only tested.
-- If a diner's meal or extra has any of the contents of an ingredient that they exclude, at any
-  depth, those foods are found. That CHECK BEFORE COOKING then lists them, and no others, is only
-  tested.
+- If a diner's meal has any of the contents of an ingredient that they exclude, at any depth, those
+  foods are found. That CHECK BEFORE COOKING then lists them, and no others, is only tested.
+- No extra has any of the contents of an ingredient that its diner excludes, at any depth.
 - Handing out extras cooks nothing, and leaves every batch and meal with just what it had. Each extra
   is one whole portion of a food in the `extras` line, and nobody gets two. Its date, found as above,
   is today. Who gets which, and that any go out at all, is only tested.
@@ -234,6 +236,6 @@ dates, leftovers and extras too.
   morning begins with the file from the night before. Every file must match her own stocktake.
 - That the right diners get the right extras. That cook works them out for herself, on random days
   and weeks. Those days are also planned without their `extras` line, and must have the same
-  batches, meals, missed orders and empty plates.
+  batches, meals, warnings, missed orders and empty plates.
 - That tomorrow's pantry is written whole or not at all, on a simulated disk that fails or loses
   power, and never after a mistake, over an input or over a file that isn't a pantry.

@@ -16,12 +16,20 @@ pub fn served_contents(day: Book, stock: Ledger, diner: DinerId, excluded: FoodI
     }
   }
 
-  :ingredient(contents) = day.foods[excluded].kind else return []
-  if contents.is_empty() { return [] }
+  var found = contents_of(day.foods, excluded)
+  if found.is_empty() { return [] }
 
-  var found = with_contents(day.foods, BitSet.of(contents))
   found.retain_all(served_foods(day, stock, diner))
   found.list()
+}
+
+pub fn contents_of(foods: [Food], outer: FoodId) -> BitSet {
+  claim every food: Int {
+    if is_among_contents(foods, outer, food) { result.has(food) }
+  }
+
+  :ingredient(contents) = foods[outer].kind else return BitSet.new()
+  with_contents(foods, BitSet.of(contents))
 }
 
 pub spec fn is_among_contents(foods: [Food], outer: Int, food: Int) -> Bool {
@@ -114,7 +122,8 @@ spec fn has_all_contents(foods: [Food], found: BitSet, first: Int) -> Bool {
   }
 }
 
-fn with_contents(foods: [Food], outer: BitSet) -> BitSet {
+// These foods, and all that they contain at any depth.
+pub fn with_contents(foods: [Food], outer: BitSet) -> BitSet {
   claim every id: Int {
     if outer.has(id) { result.has(id) }
   }

@@ -1,5 +1,6 @@
 // Hands out spare portions on their last day. The meals are settled by then, so an extra can only
 // take what nobody was going to eat.
+import bitset { BitSet }
 import ./audit
 import ./book { Book, DinerId }
 import ./dates
@@ -21,7 +22,8 @@ spec fn is_on_offer(day: Book, stock: Ledger, lot: LotId) -> Bool {
     and dates.use_by(day, stock)[lot] == today
 }
 
-// The lot has none of the contents of an ingredient that the diner excludes, at any depth of either.
+// The lot has none of the contents of an ingredient that the diner excludes, at any depth of
+// either.
 spec fn needs_no_warning(day: Book, stock: Ledger, lot: LotId, diner: DinerId) -> Bool {
   diner < day.diners.size and every excluded in day.diners[diner].excludes {
     every food: Int {
@@ -57,7 +59,7 @@ pub fn hand_out(day: Book, settled: Ledger) -> Ledger {
   if day.extras.is_empty() { return stock }
 
   spare = spare_lots(day, settled)
-  made_with = worksheet.made_with(day, settled)
+  inside = foods_inside(day, settled, spare)
   amount = quantity.one.amount
   diners = turns(day, settled)
   for at, diner in diners {
@@ -66,15 +68,14 @@ pub fn hand_out(day: Book, settled: Ledger) -> Ledger {
         <= diners[..at].count(each => each == other)
     }
 
-    forbidden = kitchen.forbidden_foods(day, day.diners[diner].excludes)
-    lot = spare.first_where(each => {
-      stock.left[each] >= amount
-        and not forbidden.has(stock.lots[each].food)
-        and not forbidden.has_any(made_with[each])
-    }) else continue
+    avoided = avoided_foods(day, diner)
+    for position, lot in spare {
+      if stock.left[lot] < amount or inside[position].has_any(avoided) { continue }
+      if not stock.reserve(Draw { lot, amount, need: none, into: :extra(diner) }) {
+        panic("a whole portion was left")
+      }
 
-    if not stock.reserve(Draw { lot, amount, need: none, into: :extra(diner) }) {
-      panic("a whole portion was left")
+      break
     }
   }
 
@@ -96,6 +97,40 @@ fn spare_lots(day: Book, stock: Ledger) -> List<LotId> {
   }
 
   spare
+}
+
+// For each of these lots, all that's in it at any depth.
+fn foods_inside(day: Book, stock: Ledger, lots: [LotId]) -> List<BitSet> {
+  claim result.size == lots.size
+  claim every at, lot in lots {
+    every food: Int {
+      every depth: Int {
+        if audit.has_inside(day, stock, lot, food, depth) { result[at].has(food) }
+      }
+    }
+  }
+
+  made_with = worksheet.made_with(day, stock)
+  lots.map(lot => {
+    var outer = copy made_with[lot]
+    outer.add(stock.lots[lot].food)
+    exposure.with_contents(day.foods, outer)
+  })
+}
+
+// Nobody is owed an extra, so what would only be warned of in a meal is kept out of one too.
+fn avoided_foods(day: Book, diner: DinerId) -> BitSet {
+  require diner < day.diners.size
+  claim every excluded in day.diners[diner].excludes {
+    every food: Int {
+      if exposure.is_among_contents(day.foods, excluded, food) { result.has(food) }
+    }
+  }
+
+  excludes = day.diners[diner].excludes
+  var avoided = kitchen.forbidden_foods(day, excludes)
+  for excluded in excludes { avoided.add_all(exposure.contents_of(day.foods, excluded)) }
+  avoided
 }
 
 // Those who get no food come first, and each group goes by their first orders.

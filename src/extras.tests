@@ -58,7 +58,30 @@ test "nobody is given an extra with anything unrecorded in it" {
   expect given(source) == []
 }
 
-test "an extra is warned of as a meal is, and isn't carried to tomorrow" {
+test "an extra has none of an excluded ingredient's contents, even if the diner's meal has" {
+  source = """
+    extras cake, soup, bar, pear
+    plain walnut, pear
+    ingredient tree nuts contains walnut
+    ingredient nuts contains tree nuts
+    ingredient paste contains walnut
+    ingredient bar contains paste
+    recipe cake makes 2
+      1 bar
+    recipe soup makes 1
+      1 pear
+    diner Ada excludes nuts
+    pantry
+      2 bar, use by 2027-01-12
+      1 pear, use by 2027-01-12
+      1 soup, batch 1 of 2027-01-11, use by 2027-01-12, made with paste
+    orders
+      Ada: cake
+    """
+  expect given(source) == ["Ada 1 pear (use by 2027-01-12)"]
+}
+
+test "an extra isn't carried to tomorrow, but one that's held back is" {
   made = plan.make(book_of("""
     today 2027-01-12
     extras bar
@@ -66,13 +89,14 @@ test "an extra is warned of as a meal is, and isn't carried to tomorrow" {
     ingredient nuts contains peanut
     ingredient bar contains peanut
     diner Ada excludes nuts
+    diner Bo excludes nothing
     pantry
       3 bar, use by 2027-01-12
     orders
       Ada: nothing
-      Ada: nothing
+      Bo: nothing
+      Bo: nothing
     """))
-  expect report.write(made)
-    .contains("Ada excludes nuts, and is served some of its contents: peanut")
+  expect not report.write(made).contains("CHECK BEFORE COOKING")
   expect report.pantry(made) == "pantry\n  2 bar, use by 2027-01-12\n"
 }
