@@ -3,7 +3,19 @@
 import ./worlds { Jar, Line, Pot, World, date, food_count, ingredient_count }
 
 // `origin` names the food, with what went into it in brackets.
-pub data Batch { food: Int, left: Int, pot: Pot, origin: Text, use_by: Int, made_with: List<Int> }
+pub data Batch {
+  food: Int,
+  left: Int,
+  pot: Pot,
+  origin: Text,
+  use_by: Int,
+  made_with: List<Int>,
+  helpings: List<Helping>,
+}
+
+// Some of a dish that was taken. `place` is a position among the jars and then the batches, and
+// `number` tells it from others that came from there.
+pub data Helping { food: Int, place: Int, number: Int }
 
 pub data Cook {
   world: World,
@@ -12,10 +24,17 @@ pub data Cook {
   batches: List<Batch> = [],
   meals: List<Text> = [],   // The origins of each meal that was served.
   extras: List<Text> = [],  // The line for each extra that was given.
+  eaters: Map<Helping, List<Int>> = Map(),
 }
 
 // All that has been gathered for a batch or a meal, and the earliest of its dates.
-data Bowl { pot: Pot = 0, origins: List<Text> = [], foods: List<Int> = [], use_by: Int = 1000 }
+data Bowl {
+  pot: Pot = 0,
+  origins: List<Text> = [],
+  foods: List<Int> = [],
+  use_by: Int = 1000,
+  helpings: List<Helping> = [],  // At any depth.
+}
 
 // A batch or a meal as it's printed. Each item is like "2 l f5 (batch 1)".
 data Entry { heading: Text, items: List<Text> = [], notes: List<Text> = [] }
@@ -39,6 +58,8 @@ pub fn follow(world: World, printed: Str, missed: [Int]) -> Cook {
       origins += plate
     }
   }
+
+  cook.expect_nothing_passed_over()
 
   hungry = eaten.keys().filter(diner => eaten[diner].is_empty())
   for diner in hungry + eaten.keys().filter(diner => not hungry.has(diner)) {
@@ -140,6 +161,7 @@ fn Cook.make_batch(edit self, entry: Entry) {
     origin: "f{food}({bowl.origins.join(" ")})",
     use_by: min(bowl.use_by, (@world.today else 0) + dish.keeps),
     made_with: bowl.foods,
+    helpings: bowl.helpings,
   })
 }
 
@@ -150,6 +172,41 @@ fn Cook.serve(edit self, entry: Entry, meal: worlds.Meal) {
   expect worlds.suits(bowl.pot, meal.diner)
   expect bowl.use_by >= (@world.today else 0)
   @meals.push(bowl.origins.join(" "))
+  for helping in bowl.helpings { @eaters[helping].push_unique(meal.diner) }
+}
+
+// What remains of a dish and is in date, in the sequence that it's offered.
+data Remainder { place: Int, count: Int, pot: Pot }
+
+fn Cook.remainders(self, food: Int) -> List<Remainder> {
+  var found = List<Remainder>()
+  for place, jar in @jars {
+    if jar.food == food and @world.is_in_date(jar) {
+      found.push(Remainder { place, count: jar.count, pot: @world.pot_in(jar) })
+    }
+  }
+
+  for at, batch in @batches {
+    if batch.food == food {
+      found.push(Remainder { place: @jars.size + at, count: batch.left, pot: batch.pot })
+    }
+  }
+
+  found.filter(each => each.count > 0)
+}
+
+// No dish was taken while some remains that's offered earlier, and suits all who ate it.
+fn Cook.expect_nothing_passed_over(self) {
+  for helping, diners in @eaters {
+    earlier = @remainders(helping.food).filter(each => each.place < helping.place)
+    expect earlier.filter(each => diners.all(diner => worlds.suits(each.pot, diner))) == []
+  }
+}
+
+fn Cook.note_helping(edit self, food: Int, place: Int, edit bowl: Bowl) {
+  helping = Helping { food, place, number: @eaters.size }
+  @eaters[helping] = []
+  bowl.helpings.push(helping)
 }
 
 // Returns the origin of the diner's extra, if there's one for them.
@@ -204,10 +261,13 @@ fn Cook.gather(edit self, entry: Entry, lines: [Line]) -> Bowl {
     if @jars.find_where(jar => item == "{amount} {label(jar)}") is some(at) {
       @take_from_jar(at, count, edit bowl)
     } else if source is some(words) {
-      edit batch = @batches[number_in(words.trim_prefix("batch ")) - 1]
+      at = number_in(words.trim_prefix("batch ")) - 1
+      @note_helping(food, @jars.size + at, edit bowl)
+      edit batch = @batches[at]
       expect batch.food == food and batch.left >= count
       batch.left -= count
       bowl.add(batch.pot, batch.origin, batch.made_with, batch.use_by)
+      bowl.helpings.extend(batch.helpings)
     } else {
       expect @pantry[food] >= count and @next_jar(food) is none
       @pantry[food] -= count
@@ -229,6 +289,7 @@ fn Cook.take_from_jar(edit self, at: Int, count: Int, edit bowl: Bowl) {
   jar = copy @jars[at]
   expect jar.count >= count and (jar.is_leftover() or @next_jar(jar.food) == at)
   @jars[at].count -= count
+  if jar.is_leftover() { @note_helping(jar.food, at, edit bowl) }
 
   inside = jar.made_with.map(food => "f{food}").join(" ")
   origin = if jar.is_leftover() { "f{jar.food}[{inside}]" } else { "f{jar.food}" }
@@ -346,8 +407,8 @@ fn Cook.shown(self, food: Int, count: Int) -> Text {
 }
 
 fn Cook.scoops_in(self, food: Int, amount: Str) -> Int {
-  [1, 2].first_where(count => @shown(food, count) == amount)
-    else panic("a drawn line only calls for one or two scoops")
+  [1, 2, 3, 4].first_where(count => @shown(food, count) == amount)
+    else panic("a drawn line calls for four scoops at most")
 }
 
 fn Cook.label(self, line: Line, parts: [(Int, Int)]) -> Text {

@@ -742,3 +742,23 @@ test "a large day with dates and leftovers has no certain miss, and withholds no
   expect not made.uncovered.any(miss => miss.is_certain)
   expect_nothing_withheld(world, made)
 }
+
+// The cook sees that no leftover is passed over. The food that this saves has to be used, too.
+fn expect_no_waste(seed: u64) {
+  world = World.contested(seed)
+  large = world.repeated(3)
+  for limits in [small_limits(seed), Limits.new(1)] {
+    expect_like_models(world, make_within(book_of(world.source()), limits))
+    expect_nothing_withheld(large, make_within(book_of(large.source()), limits))
+  }
+}
+
+test "at any size or effort, no leftover is passed over" (seed: u64) {
+  set_time_limit(120s)
+  expect_no_waste(seed)
+}
+
+test "no leftover is passed over on 300 fixed days when they're in demand" {
+  set_time_limit(120s)
+  for seed in u64(0)..300 { expect_no_waste(seed) }
+}

@@ -154,6 +154,48 @@ pub fn World.plentiful(seed: u64) -> World {
   world
 }
 
+// Diners who each exclude one ingredient or none want large helpings of the same few dishes, so a
+// leftover often has to be shared with someone who can eat no other batch.
+pub fn World.contested(seed: u64) -> World {
+  var rng = random.new(seed +% 7), world = World { today: 0 }
+  for food in 0..ingredient_count {
+    world.stock.push(if food < 2 { 2 + rng.below(4) } else { rng.below(3) })
+    world.contents.push(List<Int>())
+  }
+
+  for food in ingredient_count..food_count {
+    var line: Line = [[(rng.below(2), 1)]]
+    if rng.below(2) == 0 {
+      line.insert(rng.below(2), [(rng.below(ingredient_count), 1)])
+    }
+
+    var lines: List<Line> = [line]
+    if food > ingredient_count and rng.below(2) == 0 {
+      lines.push([[(food - 1, 1 + rng.below(3))]])
+    }
+
+    world.recipes.push(Dish { makes: 2 + rng.below(3), lines })
+  }
+
+  for batch in 1..=1 + rng.below(3) {
+    (food, count) = (ingredient_count + rng.below(2), 2 + rng.below(3))
+    made_with: List<Int> = [1 + rng.below(ingredient_count - 1)]
+    world.jars.push(Jar { food, count, use_by: rng.below(2), batch, cooked_on: -1, made_with })
+  }
+
+  for diner in 0..5 {
+    is_choosy = rng.below(5) < diner
+    world.excludes.push(if is_choosy { [rng.below(3) / 2] } else { [] })
+    dish = ingredient_count + rng.below(3) * rng.below(2)
+    var line: Line = [[(dish, if is_choosy { 1 } else { 2 + rng.below(3) })]]
+    if rng.below(3) == 0 { line.insert(rng.below(2), [(rng.below(2), 1)]) }
+    if rng.below(4) == 0 { line.push([]) }
+    world.meals.push(Meal { diner, line })
+  }
+
+  world
+}
+
 // Names most of the foods that could be extras, in any order.
 pub fn World.with_extras(self, seed: u64) -> World {
   var rng = random.new(seed +% 6), extras = List<Int>()
