@@ -51,6 +51,8 @@ None.
     or a file that isn't a pantry.
 14. Extras never change a batch, a meal, which orders are covered or given nothing, or the exit code.
 15. Nothing that would keep until tomorrow goes out as an extra, and nobody gets two.
+16. On a day of any size and at any effort, no meal or batch draws on a dish while some of that dish
+    remains that's offered earlier and suits everyone who would eat it.
 
 ## Other rules
 - Names ignore case and extra spaces, but not plurals. Keywords are in lower case.
@@ -74,6 +76,8 @@ None.
 - Suitable leftovers are used before another batch is started, even if a new one could have a more
   preferred ingredient. Those in the pantry come first, by use-by date and then as read, and then
   today's, oldest first. That counts as one of the order's preferences.
+- A helping that has to leave some of a leftover for a later diner gets only what the later orders
+  don't take. Within a dish, what remains goes to meals by priority, and then to batches.
 - An order that ends in `or nothing` is optional, and counts as covered even if it gets nothing. It's
   then under MEALS and, by priority, under GIVEN NOTHING, even if `nothing` was its first choice.
 - A missed meal's reasons are the obstacles that the search met first. Removing those may reveal

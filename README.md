@@ -60,7 +60,9 @@ stay on the shelf, because nothing says what's in them.
   needed together, and `or nothing` makes a line optional.
 - **Amounts** are above 0, with up to three decimal places, in `g`, `kg`, `ml`, `l`, `tsp` (5 ml) or
   `tbsp` (15 ml). A number alone, or with `portions`, is a count, and a bare name means one.
-- **Batches** are whole. What's left of one goes to any other dish or diner that it suits.
+- **Batches** are whole. What's left of one goes to any other dish or diner that it suits. Nobody
+  draws on a batch while some of an earlier one remains that suits all who would eat it, and a batch
+  that nobody then needs isn't cooked.
 - **Orders** are in priority order. An earlier meal may be changed to cover a later one, but it's
   never dropped, unless its order allows `nothing`. An order that gets `nothing` counts as covered,
   and is listed under GIVEN NOTHING as well as under MEALS.
@@ -83,7 +85,7 @@ Any date needs one `today` line, in any of the files.
   anything in the batch, if that's sooner.
 - **A leftover,** like the last line, needs a recipe and all three clauses, in that order. It was
   cooked before today, and no other line has the same batch of the same day. Leftovers are offered
-  before today's batches, earliest use-by first.
+  before today's batches, earliest use-by first and then as read.
 - **A leftover holds its own name and its `made with` foods,** with their contents as they're
   recorded today, whatever its recipe now says. But a recipe with no lines is still served to nobody.
 
@@ -218,9 +220,10 @@ dates, leftovers and extras too.
   Large ones that are known to be coverable must have no unmarked miss.
 - That preferences are followed. Random days of up to ten orders must match a second model, or say
   that a more preferred plan may have been missed, at the usual effort and with the search cut short.
-  That model stops after a few seconds, which leaves about one day in 100,000 unjudged. These tests
-  miss a known bug: a batch may be cooked while suitable leftovers go unused. See
-  [REVIEWS.md](REVIEWS.md).
+  That model stops after a few seconds, which leaves about one day in 100,000 unjudged. Where a
+  helping can't have all that it wants of a batch, the model accepts the plan's smaller share.
+- That no suitable leftover is passed over for a later batch. That's checked from the printed plans
+  of random days, small and large, at the usual effort and with the search cut short.
 - That a substitute which is swapped for spare food returns exactly what it had reserved, to the
   pantry or the batch that it came from. Each alternative of a random day is taken back in turn, and
   the stock is compared with a model's.

@@ -5,6 +5,7 @@ import ./completeness
 import ./dates
 import ./extras
 import ./kitchen { Kitchen }
+import ./leftovers
 import ./ranking { Ranking }
 import ./search { Blame, Draft, Outcome, Stall, Strategy }
 import ./upgrade
@@ -69,14 +70,11 @@ fn make_within(day: Book, limits: Limits) -> Plan {
 
   kitchen = Kitchen.new(dates.pooled(day))
   var planner = Planner.new(kitchen, limits)
-  for order in 0..day.orders.size { planner.admit(order) }
-  if planner.has_restarted { planner.restore_preferences() }
-  planner.review_misses()
-
-  // An upgrade frees its substitute, which a missed meal or another upgrade may be able to use.
-  while planner.has_restarted and planner.hand_out_spare_food() { planner.review_misses() }
+  planner.take_orders()
+  planner.use_spare_food()
 
   is_priority_in_doubt = day.orders.size <= max_strict_orders and not planner.enforce_priority()
+  if is_priority_in_doubt { planner.use_spare_food() }
 
   settled = dates.deal(day, planner.draft.stock)
   draft = Draft { ..planner.draft, stock: extras.hand_out(day, settled) }
@@ -96,12 +94,19 @@ type Planner {
   ranking: Ranking,
   draft: Draft,
   missed: List<Miss> = [],
-  has_restarted: Bool = false,  // The draft comes from a restart, which sets preferences aside.
+  has_restarted: Bool = false,  // A restart sets preferences aside.
+  is_makeshift: Bool = false,   // The draft may not be the first that a plain search would find.
 }
   claim @draft.stock.is_stocked_from(@kitchen.day)
 
 fn Planner.new(kitchen: Kitchen, limits: Limits) -> Planner {
   Planner { kitchen, limits, ranking: Ranking.new(kitchen), draft: Draft.new(kitchen.day) }
+}
+
+fn Planner.take_orders(edit self) {
+  for order in 0..@kitchen.day.orders.size { @admit(order) }
+  if @has_restarted { @restore_preferences() }
+  @review_misses()
 }
 
 fn Planner.admit(edit self, order: OrderId) {
@@ -144,6 +149,7 @@ fn Planner.restart(edit self, take sequence: List<OrderId>, take stall: Stall) -
     if outcome is :found(_) {
       @ranking = thrifty
       @has_restarted = true
+      @is_makeshift = true
     }
 
     :gave_up(next_stall) = outcome else return outcome
@@ -185,6 +191,20 @@ fn Planner.replan(self, sequence: [OrderId], take settled: List<Size>) -> Draft?
   if outcome is :found(draft) { draft } else { none }
 }
 
+// An upgrade frees its substitute, and using a leftover may free a batch's food. A missed meal or
+// another upgrade may be able to use that.
+fn Planner.use_spare_food(edit self) {
+  while (@is_makeshift and @hand_out_spare_food()) or @use_leftovers() { @review_misses() }
+}
+
+// Returns true if any had been passed over.
+fn Planner.use_leftovers(edit self) -> Bool {
+  @draft = leftovers.use_first(@kitchen, @draft) else return false
+  while leftovers.use_first(@kitchen, @draft) is some(better) { @draft = better }
+  @is_makeshift = true
+  true
+}
+
 // Replanning may give up, and leave someone with a substitute though what they wanted is spare.
 // Meals get first pick of it, by priority, and then the batches' lines. Returns true if any did.
 fn Planner.hand_out_spare_food(edit self) -> Bool {
@@ -211,15 +231,22 @@ fn Planner.try_upgrade(edit self, at: Size, strategy: Strategy) -> Bool {
 }
 
 // The most preferred plan is the first that's found with the orders in sequence and no food being
-// spared. Returns true if the draft is sure to be that one.
+// spared. If that passes over a leftover, the helping takes it, and all that follows is decided
+// again. Returns true if the draft is sure to be that plan.
 fn Planner.enforce_priority(edit self) -> Bool {
   @ranking = Ranking.new(@kitchen)
-  while @has_restarted or not @draft.served.is_sorted() {
-    strategy = Strategy { ranking: @ranking, patience: @limits.strict_patience }
+  loop {
+    settled: List<Size> = if @is_makeshift or not @draft.served.is_sorted() {
+      []
+    } else {
+      leftovers.with_larger_share(@kitchen, @draft) else break
+    }
+
+    strategy = Strategy { ranking: @ranking, patience: @limits.strict_patience, settled }
     outcome = search.extend(@kitchen, Draft.new(@kitchen.day), @draft.served.sorted(), strategy)
     :found(best) = outcome else return false
     @draft = best
-    @has_restarted = false
+    @is_makeshift = false
 
     // Other food is left now, so this may cover a missed order, out of its turn.
     @review_misses()

@@ -203,17 +203,24 @@ test "this small day has a recipe whose lines are all optional, and is covered i
   expect make(book_of(World.varied(17756).source())).uncovered.is_empty()
 }
 
-fn best_alternatives(world: World, made: Plan) -> List<Int>? {
-  preference_model.preferred(world, made.draft.served.sorted().map(order => world.meals[order]))
+fn best_alternatives(world: World, draft: Draft) -> List<Int>? {
+  var shares = List<Int>()
+  for decision in draft.decisions {
+    if decision.fork is :share(share) and share.most > 0 {
+      shares.push(share.amount(decision.branch))
+    }
+  }
+
+  preference_model.preferred(world, draft.served.sorted().map(order => world.meals[order]), shares)
 }
 
-fn alternatives_taken(made: Plan) -> List<Int> {
-  alternatives = made.draft.decisions.filter(decision => decision.fork is :alternative(_))
+fn alternatives_taken(draft: Draft) -> List<Int> {
+  alternatives = draft.decisions.filter(decision => decision.fork is :alternative(_))
   alternatives.map(decision => Int(decision.branch))
 }
 
-fn expect_preferred(world: World, made: Plan) {
-  if best_alternatives(world, made) is some(best) { expect alternatives_taken(made) == best }
+fn expect_preferred(world: World, draft: Draft) {
+  if best_alternatives(world, draft) is some(best) { expect alternatives_taken(draft) == best }
 }
 
 test "the model judges days with very many ways to make a meal" {
@@ -221,7 +228,7 @@ test "the model judges days with very many ways to make a meal" {
   seed: u64 = each(12657376103805210901, 4402)
   world = World.varied(seed)
   made = make(book_of(world.source()), ample_effort)
-  expect best_alternatives(world, made) == alternatives_taken(made)
+  expect best_alternatives(world, made.draft) == alternatives_taken(made.draft)
   expect_preferences_restored(seed)
 }
 
@@ -229,14 +236,14 @@ test "the model judges each of a thousand varied days" {
   set_time_limit(120s)
   for seed in u64(0)..1000 {
     world = World.varied(seed)
-    expect best_alternatives(world, make(book_of(world.source()))) is not none
+    expect best_alternatives(world, make(book_of(world.source())).draft) is not none
   }
 }
 
 test "a varied day takes the alternatives that the model prefers" (seed: u64) {
   set_time_limit(120s)
   world = World.varied(seed)
-  expect_preferred(world, make(book_of(world.source()), ample_effort))
+  expect_preferred(world, make(book_of(world.source()), ample_effort).draft)
 }
 
 // The day, without the orders that it can't cover.
@@ -261,7 +268,13 @@ fn expect_preferences_restored(seed: u64) {
 
   made = make_within(book_of(world.source()), limits)
   expect made.uncovered.is_empty()
-  expect_preferred(world, made)
+
+  // If a leftover was passed over, a large day's preferences are only exact until that's mended.
+  kitchen = Kitchen.new(made.day)
+  var planner = Planner.new(kitchen, limits)
+  planner.take_orders()
+  is_mended = leftovers.use_first(kitchen, planner.draft) is not none
+  expect_preferred(world, if is_mended { planner.draft } else { made.draft })
 }
 
 test "a restarted day gets all of its preferences back" (seed: u64) {
@@ -593,7 +606,7 @@ test "however soon the search gives up, a small day is the one that's preferred,
   set_time_limit(120s)
   world = world_with_orders(seed, count)
   made = make_within(book_of(world.source()), each(small_limits(seed), Limits.new(1)))
-  if not admits_doubt(made) { expect_preferred(world, made) }
+  if not admits_doubt(made) { expect_preferred(world, made.draft) }
 }
 
 test "a day of ten orders is strict or says that it may not be, and a day of eleven is neither" {
@@ -632,7 +645,7 @@ test "an order that's covered late, after it was given up on, gets its place bac
   world = world_with_orders(seed, 10)
   made = make_within(book_of(world.source()), small_limits(seed))
   expect made.draft.served.is_sorted()
-  expect best_alternatives(world, made) == alternatives_taken(made)
+  expect best_alternatives(world, made.draft) == alternatives_taken(made.draft)
 }
 
 test "the 1,000 large test days lose no more than 120 meals in all" {
@@ -707,7 +720,7 @@ test "a large day's leftovers are saved for those who can have nothing else" {
 fn expect_like_models(world: World, made: Plan) {
   expect_honest(world, made)
   expect_nothing_withheld(world, made)
-  if not admits_doubt(made) { expect_preferred(world, made) }
+  if not admits_doubt(made) { expect_preferred(world, made.draft) }
 }
 
 test "a day with dates and leftovers is planned as the models would, or says so" (seed: u64) {
@@ -761,4 +774,28 @@ test "at any size or effort, no leftover is passed over" (seed: u64) {
 test "no leftover is passed over on 300 fixed days when they're in demand" {
   set_time_limit(120s)
   for seed in u64(0)..300 { expect_no_waste(seed) }
+}
+
+const thick_soup = "plain fig\nrecipe soup makes 2\n  leek + milk"
+
+test "a helping takes only the part of a leftover that would have remained" {
+  orders = "Ada: 3 soup, Bo: soup, Bo: soup or nothing" + each("", ", Ada: fig".repeat(8))
+  expect day_after(["3 soup: oil"], thick_soup, "2 leek, 2 milk, 8 fig", orders)[..3]
+    == ["soup[oil] soup(leek milk)", "soup[oil]", "soup[oil]"]
+}
+
+test "on a small day, a needless batch's food goes to the earlier order that prefers it" {
+  orders = "Ada: 3 soup, Bo: soup, Cy: leek + rice or nothing, Bo: rice or fig"
+  expect day_after(["3 soup: oil"], thick_soup, "2 leek, 2 milk, rice, fig", orders)
+    == ["soup[oil] soup(leek milk)", "soup[oil]", "leek rice", "fig"]
+}
+
+test "a batch takes what remains of a leftover only if that suits all who eat the batch" {
+  recipes = thick_soup + "\nrecipe pie makes 2\n  3 soup"
+  others = each("", ", Ada: fig".repeat(8))
+  pantry = "2 leek, 2 milk, 8 fig"
+  expect day_after(["3 soup: egg"], recipes, pantry, "Ada: pie, Bo: soup, Ada: pie{others}")[0]
+    == "pie(soup[egg] soup(leek milk))"
+  expect day_after(["3 soup: egg"], recipes, pantry, "Ada: pie, Bo: soup, Cy: pie{others}")[0]
+    == "pie(soup(leek milk) soup(leek milk))"
 }

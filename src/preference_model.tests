@@ -1,5 +1,9 @@
 // A slow model of which plan is preferred. It tries every way to make the meals, best first, and
 // takes the first that works. It never jumps over a choice.
+//
+// A helping that can't have all that it wants of a batch gets what the others leave, and the test
+// cook checks that. So here any smaller share is as good as another, and the plan's own is tried
+// first.
 import ./model
 import ./worlds { Line, Meal, Pot, World, ingredient_count }
 
@@ -18,6 +22,7 @@ data Way {
   pot: Pot = 0,  // All that has been gathered for the dish in hand.
   todo: List<Step>,
   taken: List<Int> = [],
+  shares: List<Int>,  // The amounts that the plan goes on to take from batches, with the next last.
 }
 
 // What can still be made doesn't depend on which batch a scoop of leftovers is in.
@@ -31,7 +36,7 @@ const max_choices = 250_000
 
 // The position of each alternative that's taken, from the first meal down, or none if the day is
 // too hard to judge.
-pub fn preferred(world: World, meals: [Meal]) -> List<Int>? {
+pub fn preferred(world: World, meals: [Meal], shares: [Int]) -> List<Int>? {
   var todo = List<Step>(), tried = Set<(model.State, List<Step>)>()
   for meal in meals {
     todo.extend([Step.serve(meal.diner), Step.choose(meal.line)])
@@ -39,7 +44,9 @@ pub fn preferred(world: World, meals: [Meal]) -> List<Int>? {
 
   batches = world.usable_leftovers()
     .map(jar => Batch { food: jar.food, left: jar.count, pot: world.pot_in(jar) })
-  var ways: List<Way> = [Way { stock: world.usable_stock(), batches, todo }]
+  var ways: List<Way> = [
+    Way { stock: world.usable_stock(), batches, todo, shares: shares.reversed() },
+  ]
   while ways.pop() is some(way) {
     step = way.todo.first() else return way.taken
     if tried.size == max_choices { return none }
@@ -93,13 +100,16 @@ fn after_part(world: World, way: Way, food: Int, count: Int, oldest: Int) -> Lis
   [Way { ..way, pot: 0, todo: lines + [Step.cook(food, count, way.pot)] + way.todo }]
 }
 
-// As much as possible of a batch is best, and failing that, as little as possible.
+// As much as possible of a batch is best.
 fn after_share(world: World, way: Way, at: Int, count: Int, least: Int) -> List<Way> {
   batch = way.batches[at]
   most = min(count, batch.left)
+  planned = way.shares.last().map(amount => amount / world.scoops[batch.food].size)
+  smaller = List.filled_by(most - least, more => least + more).sorted_by(each => each != planned)
   var ways = List<Way>()
-  for share in [most] + List.filled_by(most - least, more => least + more) {
+  for share in [most] + smaller {
     var next = way
+    _ = next.shares.pop()
     next.batches[at].left -= share
     if share > 0 { next.pot |= batch.pot }
     ways.append(after_part(world, next, batch.food, count - share, oldest: at + 1))

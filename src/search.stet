@@ -51,8 +51,13 @@ fn Share.branch_count(self) -> Int { (@most - @least) / @grain + 1 }
 
 // As much as possible is tried first. Taking less saves some for a later diner, who might be unable
 // to eat any other batch.
-fn Share.amount(self, branch: Size) -> Amount {
+pub fn Share.amount(self, branch: Size) -> Amount {
   if branch == 0 { @most } else { @least + (branch - 1) * @grain }
+}
+
+// The branch that takes this much more than another does, or as much as there is.
+pub fn Share.branch_with_more(self, branch: Size, more: Amount) -> Size {
+  if more < @most - @amount(branch) { branch + more / @grain } else { 0 }
 }
 
 // The foods that caused a dead end. It would still be one if all other foods were unlimited, and

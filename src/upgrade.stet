@@ -40,8 +40,16 @@ pub fn attempt(kitchen: Kitchen, draft: Draft, position: Size, strategy: Strateg
 fn take_back(day: Book, draft: Draft, need: NeedId, into: Destination) -> (Draft, Destination) {
   claim result.0.stock.is_stocked_from(day)
 
+  (freed, new_ids) = with_draws(day, draft, without_parts(draft.stock.draws, need, into))
+  (freed, renumbered(into, new_ids) else panic("whoever ate it still does"))
+}
+
+// The draft with these draws in place of its own, and without the batches that nobody then uses.
+// This also returns the new ids of the lots that are still used.
+pub fn with_draws(day: Book, draft: Draft, draws: [Draw]) -> (Draft, Map<LotId, LotId>) {
+  claim result.0.stock.is_stocked_from(day)
+
   lots = draft.stock.lots
-  draws = without_parts(draft.stock.draws, need, into)
   eaten = eaten_lots(lots, draws)
 
   var stock = Ledger.new(day), new_ids = Map<LotId, LotId>()
@@ -57,7 +65,7 @@ fn take_back(day: Book, draft: Draft, need: NeedId, into: Destination) -> (Draft
   for draw in draws {
     kept = renumbered(draw.into, new_ids) else continue
     if not stock.reserve(Draw { ..draw, lot: new_ids[draw.lot], into: kept }) {
-      panic("no more is drawn than was before")
+      panic("no more is drawn than a lot has")
     }
   }
 
@@ -65,14 +73,14 @@ fn take_back(day: Book, draft: Draft, need: NeedId, into: Destination) -> (Draft
   alternatives = draft.decisions.filter(each => each.fork is :alternative(_))
   decisions = alternatives.filter_map(each => renumbered(each.into, new_ids)
     .map(kept => Decision { ..each, into: kept }))
-  freed = Draft {
+  redrawn = Draft {
     stock,
     served: copy draft.served,
     decisions,
     made_from: contents_of_batches(day, stock),
   }
 
-  (freed, renumbered(into, new_ids) else panic("whoever ate it still does"))
+  (redrawn, new_ids)
 }
 
 fn renumbered(into: Destination, new_ids: Map<LotId, LotId>) -> Destination? {
@@ -101,7 +109,7 @@ fn eaten_lots(lots: [Lot], draws: [Draw]) -> BitSet {
 }
 
 // Forbids the foods that can't be given to somebody who eats any of what goes in here.
-fn request_for(kitchen: Kitchen, stock: Ledger, need: NeedId, into: Destination) -> Request {
+pub fn request_for(kitchen: Kitchen, stock: Ledger, need: NeedId, into: Destination) -> Request {
   var reached = Set.of([into])
   for draw in in_cooking_order(stock.lots, stock.draws) {
     if reached.has(:batch(draw.lot)) { reached.add(draw.into) }
