@@ -1254,3 +1254,69 @@ test "on a day of eleven orders, nothing is cooked while a leftover would do" wi
     """
   expect_run(day, CommandResult { stdout })
 }
+
+// There's too little for the club's soup, and too many ways to try.
+fn hall_day(apples: Int, club: Str, others: Size) -> Text {
+  """
+    plain egg, bread, milk, oil, apple
+    recipe sandwich makes 1
+      egg
+      2 bread
+    recipe soup makes 2
+      milk or oil
+    diner Hall excludes nothing
+    diner Club excludes nothing
+    diner Ed excludes nothing
+    pantry
+      200 egg
+      400 bread
+      14 milk
+      15 oil
+      {apples} apple
+    orders
+      Hall: 200 sandwich
+      Club: {club}
+
+    """
+    + "  Ed: apple\n".repeat(others)
+}
+
+// Its batches and meals, down to the hall's.
+fn sandwiches() -> Text {
+  batches =
+    List.filled_by(200, at => "  Batch {at + 1}: sandwich, makes 1\n    1  egg\n    2  bread\n")
+  servings = List.filled_by(200, at => "1 sandwich (batch {at + 1})")
+  "\nBATCHES, in cooking order\n{batches.join("")}"
+    + "\nMEALS, each only from the batch that's named\n  Hall  {servings.join(" + ")}\n"
+}
+
+test "an order gets the substitute that's on the shelf, though its first choice was given up on"
+    with scenarios {
+  stdout = "Covered 11 of 11 meals.\n{sandwiches()}"
+    + "  Club  60 apple\n        * apple instead of soup\n"
+    + "  Ed    1 apple\n".repeat(9)
+    + "\nPICKING LIST\n   69  apple  leaves 31\n  400  bread  leaves 0\n  200  egg    leaves 0\n"
+  club = "60 soup or 60 apple" + each(" or nothing", "")
+  expect_run(hall_day(apples: 100, club, others: 9), CommandResult { stdout })
+}
+
+test "an optional order is given nothing, though its first choice was given up on" with scenarios {
+  stdout = "Covered 11 of 11 meals.\n"
+    + "\nGIVEN NOTHING, as the order allows\n  Club: soup or apple or nothing\n{sandwiches()}"
+    + "  Club  nothing\n        * nothing instead of soup\n"
+    + "  Ed    1 apple\n".repeat(9)
+    + "\nPICKING LIST\n    9  apple  leaves 0\n  400  bread  leaves 0\n  200  egg    leaves 0\n"
+  day = hall_day(apples: 9, club: "60 soup or 60 apple or nothing", others: 9)
+  expect_run(day, CommandResult { stdout })
+}
+
+test "with up to ten orders, giving up on a first choice is admitted" with scenarios {
+  with_tool(() => {
+    write_file("day", hall_day(apples: 100, club: "60 soup or 60 apple", others: 8))
+    result = run_command("day")
+    expect result.exit_code == 0 and result.stdout.contains("  Club  60 apple\n")
+    expect result.stdout.starts_with(
+      "Covered 10 of 10 meals.\nA more preferred plan may have been missed.\n"
+    )
+  })
+}
