@@ -6,6 +6,7 @@ import ./search { Decision, Draft }
 
 pub spec fn is_complete(day: Book, draft: Draft, missed: [OrderId]) -> Bool {
   lists_each_order_once(day, draft.served + missed)
+    and (every order in missed { not allows_nothing(day, order) })
     and (every order in draft.served { is_full_meal(day, draft, order) })
     and (every batch in day.first_batch()..draft.stock.lots.size {
       is_full_batch(day, draft, batch)
@@ -21,8 +22,13 @@ spec fn lists_each_order_once(day: Book, orders: [OrderId]) -> Bool {
 spec fn is_full_meal(day: Book, draft: Draft, order: OrderId) -> Bool {
   order < day.orders.size
     and is_as_written(day, draft, :meal(order), [day.orders[order].meal])
+    and (has_food(draft.stock, :meal(order)) or allows_nothing(day, order))
+}
+
+spec fn allows_nothing(day: Book, order: OrderId) -> Bool {
+  order < day.orders.size
     and day.needs.get(day.orders[order].meal) is some(meal)
-    and (has_food(draft.stock, :meal(order)) or any parts in meal.alternatives { parts.size == 0 })
+    and any parts in meal.alternatives { parts.size == 0 }
 }
 
 // A batch has all of its recipe's lines, isn't cooked from nothing, and isn't cooked for nobody, or

@@ -12,7 +12,7 @@ const source = """
   diner Ada excludes nothing
   orders
     Ada: soup
-    Ada: rice or nothing
+    Ada: rice
   """
 
 // A plan that's written by hand. Each test spoils a good one in just one way.
@@ -90,13 +90,23 @@ test "a batch that's cooked from nothing is refused" {
 }
 
 test "a covered meal with no food is refused, unless it took the order's `nothing`" {
-  var sketch = Sketch { ..Sketch.good(), served: [0, 1], missed: [] }
+  var sketch = Sketch {
+    ..Sketch.good(),
+    day: book_of("{source} or nothing"),
+    served: [0, 1],
+    missed: [],
+  }
+
   expect not sketch.is_passed()
   fork = search.Fork.alternative(sketch.day.orders[1].meal)
   sketch.decisions.push(Decision { fork, into: :meal(1), branch: 0 })
   expect not sketch.is_passed()
   sketch.decisions[3].branch = 1
   expect sketch.is_passed()
+}
+
+test "an order that allows `nothing` can't be missed" {
+  expect not Sketch { ..Sketch.good(), day: book_of("{source} or nothing") }.is_passed()
 }
 
 test "each order is either covered or missed, and just once" {

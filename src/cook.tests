@@ -60,6 +60,7 @@ pub fn follow(world: World, printed: Str, missed: [Int]) -> Cook {
   }
 
   cook.expect_nothing_passed_over()
+  for order in missed { cook.expect_nothing_ready(world.meals[order]) }
 
   hungry = eaten.keys().filter(diner => eaten[diner].is_empty())
   for diner in hungry + eaten.keys().filter(diner => not hungry.has(diner)) {
@@ -175,7 +176,7 @@ fn Cook.serve(edit self, entry: Entry, meal: worlds.Meal) {
   for helping in bowl.helpings { @eaters[helping].push_unique(meal.diner) }
 }
 
-// What remains of a dish and is in date, in the sequence that it's offered.
+// What remains of a food's jars and batches and is in date, in the sequence that it's offered.
 data Remainder { place: Int, count: Int, pot: Pot }
 
 fn Cook.remainders(self, food: Int) -> List<Remainder> {
@@ -201,6 +202,20 @@ fn Cook.expect_nothing_passed_over(self) {
     earlier = @remainders(helping.food).filter(each => each.place < helping.place)
     expect earlier.filter(each => diners.all(diner => worlds.suits(each.pot, diner))) == []
   }
+}
+
+// None of the order's choices could be served from what remains, without cooking.
+fn Cook.expect_nothing_ready(self, meal: worlds.Meal) {
+  ready = meal.line.filter(parts => parts.all(((food, _)) => {
+    parts.sum(((other, count)) => if other == food { count } else { 0 })
+      <= @spare_count(food, meal.diner)
+  }))
+  expect ready == []
+}
+
+fn Cook.spare_count(self, food: Int, diner: Int) -> Int {
+  undated = if worlds.suits(@world.pot_of(food), diner) { @pantry.get(food) else 0 } else { 0 }
+  undated + @remainders(food).filter(each => worlds.suits(each.pot, diner)).sum(each => each.count)
 }
 
 fn Cook.note_helping(edit self, food: Int, place: Int, edit bowl: Bowl) {

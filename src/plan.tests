@@ -799,3 +799,12 @@ test "a batch takes what remains of a leftover only if that suits all who eat th
   expect day_after(["3 soup: egg"], recipes, pantry, "Ada: pie, Bo: soup, Cy: pie{others}")[0]
     == "pie(soup(leek milk) soup(leek milk))"
 }
+
+test "however soon the search gives up, the cook has nothing ready for a missed order" {
+  set_time_limit(120s)
+  times: Size = each(1, 3)
+  for seed in u64(0)..300 {
+    world = World.plentiful(seed).repeated(times)
+    expect_nothing_withheld(world, make_within(book_of(world.source()), small_limits(seed)))
+  }
+}
