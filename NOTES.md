@@ -53,6 +53,8 @@ None.
 15. Nothing that would keep until tomorrow goes out as an extra, and nobody gets two.
 16. On a day of any size and at any effort, no meal or batch draws on a dish while some of that dish
     remains that's offered earlier and suits everyone who would eat it.
+17. No order is missed while one of its choices suits the diner, is spare and needs no cooking. So no
+    order that allows `nothing` is NOT COVERED.
 
 ## Other rules
 - Names ignore case and extra spaces, but not plurals. Keywords are in lower case.
@@ -71,6 +73,8 @@ None.
 - With up to ten orders, the second line is `A more preferred plan may have been missed.` if the
   search gave up on the preferences, or gave up on an order that comes before a covered one. It
   doesn't change the exit code.
+- If the search gives up on an order, it takes a choice that needs no cooking in its own turn, ahead
+  of later orders. What's left of today's batches needs none. That's giving up on a preference.
 - Nobody gets a substitute, or `nothing`, if the food that remains at the end could make what they
   preferred. When there's a choice, that food goes to meals before it goes to a batch's lines.
 - Suitable leftovers are used before another batch is started, even if a new one could have a more

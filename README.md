@@ -156,6 +156,9 @@ doesn't always find a way. Of 1,000 large, tight test days that could be covered
 such a miss. They lost 50 meals in all, and the worst lost 23 of its 60. On test days with too
 little food, 150 orders took a second or two, 500 took up to 10 seconds and 2,000 about a minute.
 
+No order is missed while one of its choices suits the diner, is spare and needs no cooking, even if
+the search gave up on an earlier choice. So an order that allows `nothing` is always covered.
+
 With up to ten orders, preferences go strictly by priority. If the search gives up before it's sure
 of that, the plan's second line is "A more preferred plan may have been missed.", and a higher
 `--effort` may settle it. Larger days are a best effort, and never have that line.
@@ -200,7 +203,8 @@ these rules. If one failed, the program would stop without printing a plan.
 - No meal or extra contains anything that its diner excludes, or anything unrecorded, at any depth of
   batches, leftovers or contents. A recipe with no lines counts as unrecorded.
 - No meal, batch or extra takes anything from the pantry that's past its date.
-- Each order is either covered or listed as not covered, and just once.
+- Each order is either covered or listed as not covered, and just once. One that allows `nothing` is
+  covered.
 - A covered meal gets exactly one of its order's alternatives, and a batch gets exactly one for each
   line of its recipe. No batch is empty, and a meal is empty only if its order allows `nothing`.
 - Nothing is held for a meal that isn't covered, and some of every batch goes into a meal or another
@@ -218,6 +222,8 @@ dates, leftovers and extras too.
   "not every way was tried". A plan that covered nothing would meet every proof and check. Small
   random days are compared with a model that tries everything, and again with the search cut short.
   Large ones that are known to be coverable must have no unmarked miss.
+- That no order is missed while one of its choices is suitable, spare and needs no cooking. That's
+  checked from the printed plans of random days, also with the search cut short.
 - That preferences are followed. Random days of up to ten orders must match a second model, or say
   that a more preferred plan may have been missed, at the usual effort and with the search cut short.
   That model stops after a few seconds, which leaves about one day in 100,000 unjudged. Where a

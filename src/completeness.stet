@@ -131,7 +131,12 @@ pub fn passes(day: Book, draft: Draft, missed: [OrderId]) -> Bool {
   }
 
   draft.served.all(order => checker.passes_meal(order))
+    and not missed.any(order => is_optional(day, order))
     and draft.stock.draws.all(draw => checker.passes_draw(draw))
+}
+
+fn is_optional(day: Book, order: OrderId) -> Bool {
+  day.needs[day.orders[order].meal].alternatives.any(parts => parts.is_empty())
 }
 
 type Checker {
@@ -151,8 +156,7 @@ fn Checker.passes_meal(self, order: OrderId) -> Bool {
   claim if result { is_full_meal(@day, @draft, order) }
 
   meal = @day.orders[order].meal
-  is_optional = @day.needs[meal].alternatives.any(parts => parts.is_empty())
-  @follows(:meal(order), [meal]) and (is_optional or @is_fed(:meal(order)))
+  @follows(:meal(order), [meal]) and (is_optional(@day, order) or @is_fed(:meal(order)))
 }
 
 fn Checker.passes_batch(self, batch: LotId) -> Bool {

@@ -210,6 +210,7 @@ fn Cook.expect_nothing_ready(self, meal: worlds.Meal) {
     parts.sum(((other, count)) => if other == food { count } else { 0 })
       <= @spare_count(food, meal.diner)
   }))
+
   expect ready == []
 }
 

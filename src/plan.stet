@@ -117,8 +117,22 @@ fn Planner.admit(edit self, order: OrderId) {
   match @find_room(order) {
     :found(larger) => @draft = larger
     :no_way(_) => @missed.push(Miss { order, is_certain: true })
-    :gave_up(_) => @missed.push(Miss { order, is_certain: false })
+    :gave_up(_) => if not @serve_ready(order) { @missed.push(Miss { order, is_certain: false }) }
   }
+}
+
+// A search that gives up on cooking one choice never reaches the next. This looks for one that's
+// spare and needs no cooking, which is too little work to give up on.
+fn Planner.serve_ready(edit self, order: OrderId) -> Bool {
+  strategy = Strategy { ranking: @ranking, patience: Int.max_value(), may_cook: false }
+  :found(larger) = search.extend(@kitchen, @draft, [order], strategy) else return false
+
+  // Otherwise each search that makes room for a later order would give up at the same place.
+  taken = larger.decisions[@draft.decisions.size].branch
+  @ranking.put_off_cooking(@kitchen.day, @kitchen.day.orders[order].meal, taken)
+  @draft = larger
+  @is_makeshift = true
+  true
 }
 
 fn Planner.find_room(edit self, order: OrderId) -> Outcome {
@@ -234,7 +248,6 @@ fn Planner.try_upgrade(edit self, at: Size, strategy: Strategy) -> Bool {
 // spared. If that passes over a leftover, the helping takes it, and all that follows is decided
 // again. Returns true if the draft is sure to be that plan.
 fn Planner.enforce_priority(edit self) -> Bool {
-  @ranking = Ranking.new(@kitchen)
   loop {
     settled: List<Size> = if @is_makeshift or not @draft.served.is_sorted() {
       []
@@ -242,6 +255,7 @@ fn Planner.enforce_priority(edit self) -> Bool {
       leftovers.with_larger_share(@kitchen, @draft) else break
     }
 
+    @ranking = Ranking.new(@kitchen)
     strategy = Strategy { ranking: @ranking, patience: @limits.strict_patience, settled }
     outcome = search.extend(@kitchen, Draft.new(@kitchen.day), @draft.served.sorted(), strategy)
     :found(best) = outcome else return false
@@ -273,7 +287,11 @@ fn Planner.review_misses(edit self) {
     }
   }
 
-  @missed = uncovered
+  // This comes last, since an order that was just covered may have left some of a new batch.
+  @missed.clear()
+  for miss in uncovered {
+    if miss.is_certain or not @serve_ready(miss.order) { @missed.push(miss) }
+  }
 }
 
 fn Planner.try_alone(self, order: OrderId) -> Outcome { @extend(Draft.new(@kitchen.day), [order]) }

@@ -808,3 +808,39 @@ test "however soon the search gives up, the cook has nothing ready for a missed 
     expect_nothing_withheld(world, make_within(book_of(world.source()), small_limits(seed)))
   }
 }
+
+// The search gives up on Ada's soup, and her sandwiches take longer than a restart allows.
+fn after_hard_order(choices: Str, later: Str) -> List<Text> {
+  recipes = """
+    plain apple, pear
+    recipe sandwich makes 1
+      egg
+      egg
+    recipe soup makes 2
+      milk or oil
+    recipe pie makes 2
+      leek
+    """
+  pantry = "400 egg, 14 milk, 15 oil, leek, apple, pear, rice, butter"
+  orders = "Ada: 200 sandwich, Ada: 60 soup or {choices}, {later}"
+  copy day_of(recipes, pantry, orders)[1..]
+}
+
+test "an order whose first choice was given up on keeps its priority" {
+  expect after_hard_order("apple", "Bo: apple") == ["apple", ""]
+  expect after_hard_order("apple or nothing", "Bo: apple or pear") == ["apple", "pear"]
+}
+
+test "an order whose first choice was given up on still makes room for later ones" {
+  expect after_hard_order("apple or pear", "Bo: apple") == ["pear", "apple"]
+  expect after_hard_order("apple or 59 soup or nothing", "Bo: apple") == ["", "apple"]
+  expect after_hard_order("apple", "Cy: rice or butter, Bo: rice") == ["apple", "butter", "rice"]
+}
+
+test "an order whose first choice was given up on may have its second one cooked" {
+  expect after_hard_order("pie or nothing", "Bo: apple") == ["pie(leek)", "apple"]
+}
+
+test "an order that was given up on gets what's left of a later order's batch" {
+  expect after_hard_order("pie", "Bo: pie") == ["pie(leek)", "pie(leek)"]
+}

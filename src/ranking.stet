@@ -1,11 +1,12 @@
 // The sequence in which a search tries each need's alternatives.
 import bitset { BitSet }
-import ./book { Book, FoodId, Need, NeedId, Part }
+import ./book { Book, FoodId, NeedId, Part }
 import ./kitchen { DietId, Kitchen }
 
 pub type Ranking {
-  scarcity: List<Int>,      // How many times each food, or one in it, has stalled a search.
+  scarcity: List<Int>,  // How many times each food, or one in it, has stalled a search.
   prices: List<List<F64>>,  // For each diet, since a cheap way is no use to those who can't eat it.
+  put_off: Map<NeedId, BitSet> = Map(),  // The alternatives that are tried last.
 }
 
 // Nothing is scarce yet, so the alternatives that suit a diner and are in stock come in the cook's
@@ -32,19 +33,33 @@ pub fn Ranking.spare(edit self, kitchen: Kitchen, foods: BitSet) {
   @reprice(kitchen, affected)
 }
 
+// Puts last each alternative that might need cooking, other than this one.
+pub fn Ranking.put_off_cooking(edit self, day: Book, need: NeedId, kept: Size) {
+  var others = BitSet.new()
+  for at, parts in day.needs[need].alternatives {
+    if at != kept and parts.any(part => day.foods[part.food].kind is :recipe(_)) { others.add(at) }
+  }
+
+  @put_off[need] = others
+}
+
 // The first alternative to try, or the one after `tried`. Ties stay as they were written.
-pub fn Ranking.next_cheapest(self, diet: DietId, need: Need, tried: Size?) -> Size {
-  prices = @prices[diet]
-  passed = tried.map(at => (cost(need.alternatives[at], prices), at))
+pub fn Ranking.next_cheapest(self, day: Book, diet: DietId, need: NeedId, tried: Size?) -> Size {
+  passed = tried.map(at => @place(day, diet, need, at))
   var best: (F64, Size)? = none
-  for at, parts in need.alternatives {
-    place = (cost(parts, prices), Size(at))
+  for at in 0..day.needs[need].alternatives.size {
+    place = @place(day, diet, need, at)
     if passed is some(last) and place <= last { continue }
     if best is some(cheapest) and cheapest < place { continue }
     best = place
   }
 
   (best else panic("a search stops after the last alternative")).1
+}
+
+fn Ranking.place(self, day: Book, diet: DietId, need: NeedId, at: Size) -> (F64, Size) {
+  if @put_off.get(need) is some(last) and last.has(at) { return (F64.infinity(), at) }
+  (cost(day.needs[need].alternatives[at], @prices[diet]), at)
 }
 
 // What a diet forbids, or has no use for, keeps its infinite price.

@@ -80,6 +80,7 @@ pub data Strategy {
   ranking: read Ranking,
   patience: Int,  // How many steps in a row may be taken without reaching a further request.
   settled: List<Size> = [],  // The branches that the first choices have to take.
+  may_cook: Bool = true,
 }
 
 // Finds the first way, by the strategy's ranking, to add all of these orders to a draft.
@@ -231,8 +232,10 @@ fn Search.supply(
 
   if @draft.find_leftovers(part.food, first_lot) is some(batch) {
     @choose_share(batch, part.amount, need, into, is_fresh: false)
-  } else {
+  } else if @strategy.may_cook {
     @start_batch(recipe, part, need, into)
+  } else {
+    return Blame { short: BitSet.of([part.food]) }
   }
 
   none
@@ -395,7 +398,7 @@ fn Search.reach_of(self, batch: LotId) -> read BitSet {
 
 fn Search.next_branch(self, fork: Fork, tried: Size?) -> Size {
   :alternative(need) = fork else return if tried is some(last) { last + 1 } else { 0 }
-  @strategy.ranking.next_cheapest(@requests[@begun - 1].diet, @kitchen.day.needs[need], tried)
+  @strategy.ranking.next_cheapest(@kitchen.day, @requests[@begun - 1].diet, need, tried)
 }
 
 fn Search.branch_count(self, fork: Fork) -> Int {
