@@ -87,3 +87,28 @@ sed -n '/^EXTRAS/,/^$/p' plan | tr -s ' ' > given
 [ "$(sed -n 1701p given)" = ' d1399 1 banana (use by 2027-01-12)' ]
 [ "$(grep -c 'made with milk$' after)" = 1500 ]
 [ "$(grep -v 'made with milk$' after)" = "$(printf 'pantry\n  900 banana, use by 2027-01-13')" ]
+
+# A helping of 4,000 takes all but one portion of a leftover, so 1,999 of its 2,000 batches aren't
+# cooked, and their leeks go to other orders.
+awk 'BEGIN {
+  print "today 2027-01-12\nplain leek, milk\nrecipe soup makes 2\n leek + milk"
+  print "pantry\n 2000 leek\n 2000 milk"
+  print " 4000 soup, batch 1 of 2027-01-11, use by 2027-01-12, made with leek"
+  print "diner Ada excludes nothing\ndiner Bo excludes milk\norders\n Ada: 4000 soup\n Bo: soup"
+  for (i = 1; i <= 1999; i++) print " Bo: leek or nothing"
+}' > day
+expect_plan 0 'Covered 2,001 of 2,001 meals.'
+[ "$(grep -c '^  Batch ' plan) $(grep -c '^  Bo  *1 leek$' plan)" = '1 1999' ]
+
+# The search gives up on each of 100 orders of soup. The first 50 get the apples.
+awk 'BEGIN {
+  print "plain egg, milk, oil, apple\nrecipe sandwich makes 1\n egg\n egg"
+  print "recipe soup makes 2\n milk or oil\npantry\n 400 egg\n 14 milk\n 15 oil\n 3000 apple"
+  print "diner Hall excludes nothing\norders\n Hall: 200 sandwich"
+  for (i = 1; i <= 100; i++) {
+    print "diner d" i " excludes nothing\norders\n d" i ": 60 soup or 60 apple or nothing"
+  }
+}' > day
+expect_plan 0 'Covered 101 of 101 meals.'
+[ "$(grep -c ' 60 apple$' plan)" = 50 ]
+grep -q '^  d50  *60 apple$' plan
