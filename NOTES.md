@@ -1,7 +1,9 @@
 # Notes
 
 ## Open questions for the owner
-None.
+- **Should a later diner's choice come before a large helping's share of a leftover?** Ada orders
+  three soup, and has to leave one of yesterday's three for Bo. If Cy then orders one, he has the
+  second, and Ada the third. For now she gets only what the later orders don't take.
 
 ## Settled by the owner
 - **An ingredient with no recorded contents goes to nobody,** even a diner who excludes nothing.
@@ -80,8 +82,8 @@ None.
 - Suitable leftovers are used before another batch is started, even if a new one could have a more
   preferred ingredient. Those in the pantry come first, by use-by date and then as read, and then
   today's, oldest first. That counts as one of the order's preferences.
-- A helping that has to leave some of a leftover for a later diner gets only what the later orders
-  don't take. Within a dish, what remains goes to meals by priority, and then to batches.
+- What remains of a leftover once the meals are settled goes to meals by priority, and then to
+  batches.
 - An order that ends in `or nothing` is optional, and counts as covered even if it gets nothing. It's
   then under MEALS and, by priority, under GIVEN NOTHING, even if `nothing` was its first choice.
 - A missed meal's reasons are the obstacles that the search met first. Removing those may reveal

@@ -164,7 +164,7 @@ of that, the plan's second line is "A more preferred plan may have been missed."
 `--effort` may settle it. Larger days are a best effort, and never have that line.
 
 ## What you can rely on
-The proofs and checks begin once your files have been read, and end before the plan is turned into
+The proofs and checks of a plan begin once your files have been read, and end before it's turned into
 text. They cover every plan that's printed, but don't show that a run always ends with one. They take
 your records on trust, so they know nothing of a food that's missing from a `contains` or `made with`
 list.
@@ -182,7 +182,8 @@ list.
 - Each of today's batches is one whole batch of a recipe.
 - When the search abandons an alternative, it returns exactly what that had reserved, and removes
   the batches that it had started. The next alternative starts from the stock as it was when that
-  choice came up. If a substitute is swapped for spare food at the end, its return is only tested.
+  choice came up. If a substitute is swapped for spare food at the end, or a needless batch is
+  dropped, its return is only tested.
 - If a diner's meal has any of the contents of an ingredient that they exclude, at any depth, those
   foods are found. That CHECK BEFORE COOKING then lists them, and no others, is only tested.
 - No extra has any of the contents of an ingredient that its diner excludes, at any depth.
@@ -193,8 +194,8 @@ list.
   left. It has one line for each leftover, and one for each date of an ingredient.
 - The cooking order has each batch once, after every batch that goes into it. That relies on the
   checks below.
-- No file is changed except by saving it, and only just after it has passed the test of what
-  `--carry` may replace. That this test passes no file but a pantry is only tested.
+- No file is written until it has been looked at, and judged to be one that `--carry` may replace.
+  Telling a pantry from another file is only tested.
 
 **Checked on every run**
 

@@ -1,4 +1,6 @@
 # Reviews
+These describe the program as it was. Of the bugs, only the one about the sequence of the files is
+still open. The owner has settled what `--carry` may replace, and that an extra never needs a warning.
 
 ## 2027-01-08, a second look
 This looked at days on which the search gives up, at orders of many portions, and at files. The code
