@@ -10,7 +10,7 @@ const kitchen: [u8] = embed "../examples/kitchen.txt"
 const friday: [u8] = embed "../examples/friday.txt"
 const friday_plan: [u8] = embed "../examples/friday.plan"
 
-fn with_tool(scene: fn()) {
+pub fn with_tool(scene: fn()) {
   scenarios.run(main, autostart: false, files: [("kitchen", kitchen), ("friday", friday)], scene)
 }
 
@@ -79,7 +79,7 @@ test "a pantry that's named twice isn't counted twice" with scenarios {
   })
 }
 
-fn expect_run(day: Str, expected: CommandResult) {
+pub fn expect_run(day: Str, expected: CommandResult) {
   with_tool(() => {
     write_file("day", day)
     expect run_command("day") == expected
@@ -1318,5 +1318,128 @@ test "with up to ten orders, giving up on a first choice is admitted" with scena
     expect result.stdout.starts_with(
       "Covered 10 of 10 meals.\nA more preferred plan may have been missed.\n"
     )
+  })
+}
+
+test "a number at the start of a name is read as an amount, unless another comes first"
+    with scenarios {
+  day = """
+    plain beans, lentils
+    recipe bean soup makes 4
+      beans
+    recipe 3 bean soup makes 4
+      beans + lentils
+    diner Ada excludes nothing
+    pantry
+      2 beans
+      2 lentils
+    orders
+      Ada: 3 bean soup
+      Ada: 1 3 bean soup
+    """
+  stdout = """
+    Covered 2 of 2 meals.
+
+    BATCHES, in cooking order
+      Batch 1: bean soup, makes 4
+        1  beans
+      Batch 2: 3 bean soup, makes 4
+        1  beans
+        1  lentils
+
+    MEALS, each only from the batch that's named
+      Ada  3 bean soup (batch 1)
+      Ada  1 3 bean soup (batch 2)
+
+    PICKING LIST
+      2  beans    leaves 0
+      1  lentils  leaves 1
+
+    LEFTOVERS
+      1  bean soup (batch 1)
+      3  3 bean soup (batch 2)
+
+    """
+  expect_run(day, CommandResult { stdout })
+}
+
+test "a missed meal has the reasons of each alternative, deep in its recipes" with scenarios {
+  day = """
+    plain milk, flour, oil, apple
+    ingredient butter contains milk
+    ingredient shortbread contains butter, flour
+    ingredient biscuit contains glaze
+    recipe base makes 2
+      shortbread or biscuit or 3 flour + oil
+    recipe tart makes 4
+      base
+      apple
+    diner Ada excludes milk
+    pantry
+      1 shortbread
+      1 biscuit
+      2 flour
+      1 oil
+      1 apple
+    orders
+      Ada: tart
+    """
+  stdout = """
+    Covered 0 of 1 meal.
+
+    NOT COVERED
+      Ada: tart
+        excluded: milk, in butter, in shortbread
+        no recorded contents: glaze, in biscuit
+        not enough: flour
+
+    NO RECORDED CONTENTS, so used in no meal
+      glaze
+
+    """
+  expect_run(day, CommandResult { exit_code: 1, stdout })
+}
+
+test "units convert, names ignore case and spaces, and `or` may start a line" with scenarios {
+  day = """
+    # Names ignore case and extra spaces.
+    plain olive oil, vinegar, lemon juice
+    recipe Dressing makes 0.1 l
+      5 tbsp Olive   Oil
+      5 tsp vinegar
+        or 4 tsp lemon juice + 1 tsp olive oil
+    diner Ada excludes nothing
+    pantry
+      1 l olive oil
+      0.5 l OLIVE OIL
+      24.5 ml vinegar
+      20 ml lemon juice
+    orders
+      ADA: 1.5 tbsp dressing
+    """
+  stdout = """
+    Covered 1 of 1 meal.
+
+    BATCHES, in cooking order
+      Batch 1: Dressing, makes 100 ml
+        75 ml  olive oil
+        20 ml  lemon juice
+         5 ml  olive oil
+        * lemon juice + olive oil instead of vinegar
+
+    MEALS, each only from the batch that's named
+      Ada  22.5 ml Dressing (batch 1)
+
+    PICKING LIST
+      20 ml  lemon juice  leaves 0 ml
+      80 ml  olive oil    leaves 1.42 l
+
+    LEFTOVERS
+      77.5 ml  Dressing (batch 1)
+
+    """
+  with_tool(() => {
+    write_file("day", day)
+    expect run_command("--effort 2 day") == CommandResult { stdout }
   })
 }
