@@ -1,5 +1,9 @@
 // Sees that no leftover is passed over. A search that saves some of a batch for a later diner can't
 // know how much they'll need, so what remains of it is only known once the meals are settled.
+//
+// There are two remedies. `use_first` moves the helpings and decides nothing again, so it works on
+// any draft and never gives up. But the food that it frees may not go by priority, so a small day's
+// strict search uses `branches_to_use_first`, and decides again all that follows.
 import bitset { BitSet }
 import ./book { FoodId, NeedId }
 import ./kitchen { Kitchen }
@@ -13,6 +17,15 @@ data Helping { food: FoodId, need: NeedId?, into: Destination }
 // Moves each helping to the first lots that have some left and suit all who eat it, and drops the
 // batches that nobody then needs. Returns none if no helping can be moved.
 pub fn use_first(kitchen: Kitchen, draft: Draft) -> Draft? {
+  claim if result is some(better) { better.stock.is_stocked_from(kitchen.day) }
+
+  var mended = try move_helpings(kitchen, draft)
+  while move_helpings(kitchen, mended) is some(better) { mended = better }
+  mended
+}
+
+// One round of `use_first`. A batch that it drops may free a leftover for the next.
+fn move_helpings(kitchen: Kitchen, draft: Draft) -> Draft? {
   claim if result is some(better) { better.stock.is_stocked_from(kitchen.day) }
 
   var shelf = Shelf.new(draft), moved = Map<Helping, List<Draw>>()
@@ -45,7 +58,7 @@ pub fn use_first(kitchen: Kitchen, draft: Draft) -> Draft? {
 
 // Finds the first share that saved more of a batch than anyone took, and returns the branches that
 // take the rest too. The draft has to be just as a search left it.
-pub fn with_larger_share(kitchen: Kitchen, draft: Draft) -> List<Size>? {
+pub fn branches_to_use_first(kitchen: Kitchen, draft: Draft) -> List<Size>? {
   for at, decision in draft.decisions {
     :share(share) = decision.fork else continue
     left = draft.stock.left[share.batch]

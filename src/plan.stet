@@ -1,4 +1,5 @@
-// Decides which orders are covered, and how.
+// Decides which orders are covered, and how. `make_within` has the steps of a whole plan, and
+// `Planner.settle_meals` has the stages that choose the meals.
 import ./audit
 import ./book { Book, OrderId }
 import ./completeness
@@ -70,14 +71,13 @@ fn make_within(day: Book, limits: Limits) -> Plan {
 
   kitchen = Kitchen.new(dates.pooled(day))
   var planner = Planner.new(kitchen, limits)
-  planner.take_orders()
-  planner.use_spare_food()
+  priority = planner.settle_meals()
 
-  is_priority_in_doubt = day.orders.size <= max_strict_orders and not planner.enforce_priority()
-  if is_priority_in_doubt { planner.use_spare_food() }
+  // Dates and extras never decide a meal, so they come afterwards.
+  dated = dates.deal(day, planner.draft.stock)
+  draft = Draft { ..planner.draft, stock: extras.hand_out(day, dated) }
 
-  settled = dates.deal(day, planner.draft.stock)
-  draft = Draft { ..planner.draft, stock: extras.hand_out(day, settled) }
+  // The planner isn't trusted. These checks are what the claims on a Plan rest on.
   uncovered = planner.missed
   if not dates.passes(day, draft.stock) { panic("the search never uses what's out of date") }
   if not audit.passes(day, draft.stock) { panic("nobody is served an unsuitable meal or extra") }
@@ -85,8 +85,21 @@ fn make_within(day: Book, limits: Limits) -> Plan {
     panic("the search makes each meal and batch in full, and nothing else")
   }
 
-  Plan { day, draft, uncovered, is_priority_in_doubt }
+  Plan { day, draft, uncovered, is_priority_in_doubt: priority is :in_doubt }
 }
+
+// Whether preferences go strictly by priority.
+type Priority = strict | in_doubt | best_effort
+
+// A plain search takes the choices as they're written, and so finds the most preferred way to make
+// its orders. A detour gets further than that could, but may leave a preference unmet.
+type Detour =
+  | restart         // The day was started again, with some foods being spared.
+  | ready_choice    // An order took a choice that needs no cooking.
+  | moved_helpings  // Helpings were moved to the leftovers that they had passed over.
+
+// How the strict search ended. If it's unsure, it has the detours behind the draft that it left.
+type Verdict = sure | unsure(List<Detour>)
 
 type Planner {
   kitchen: read Kitchen,
@@ -94,8 +107,6 @@ type Planner {
   ranking: Ranking,
   draft: Draft,
   missed: List<Miss> = [],
-  has_restarted: Bool = false,  // A restart sets preferences aside.
-  is_makeshift: Bool = false,   // The draft may not be the first that a plain search would find.
 }
   claim @draft.stock.is_stocked_from(@kitchen.day)
 
@@ -103,39 +114,58 @@ fn Planner.new(kitchen: Kitchen, limits: Limits) -> Planner {
   Planner { kitchen, limits, ranking: Ranking.new(kitchen), draft: Draft.new(kitchen.day) }
 }
 
-fn Planner.take_orders(edit self) {
-  for order in 0..@kitchen.day.orders.size { @admit(order) }
-  if @has_restarted { @restore_preferences() }
-  @review_misses()
+// Each stage returns the detours that it took, since those decide what the later ones have to mend.
+fn Planner.settle_meals(edit self) -> Priority {
+  // 1. Covering a meal matters more than any preference, so that comes first, by any means.
+  var detours = @take_orders()
+
+  // 2. A restart spares foods all through the day, which saves more of them than was needed.
+  if detours.has(:restart) { @restore_preferences() }
+
+  // 3. The meals have changed since each miss, so there may now be room for it.
+  detours += @retry_misses()
+
+  // 4. Only now is it known what remains, and so whether anyone could have had it.
+  detours = @use_spare_food(detours)
+
+  // 5. Those stages mend one choice at a time. A small day can afford to search for the best plan.
+  if @kitchen.day.orders.size > max_strict_orders { return :best_effort }
+  :unsure(remaining) = @enforce_priority(detours) else return :strict
+
+  // 6. That search may have stopped with a new draft, which stage 4 hasn't seen.
+  _ = @use_spare_food(remaining)
+  :in_doubt
 }
 
-fn Planner.admit(edit self, order: OrderId) {
+// Stage 1 covers each order in its turn, or lists it as missed.
+fn Planner.take_orders(edit self) -> List<Detour> {
+  var detours = List<Detour>()
+  for order in 0..@kitchen.day.orders.size {
+    if @admit(order) is some(detour) { detours.push(detour) }
+  }
+
+  detours
+}
+
+fn Planner.admit(edit self, order: OrderId) -> Detour? {
   if @missed.first_where(miss => @kitchen.day.are_alike(miss.order, order)) is some(earlier) {
-    return @missed.push(Miss { ..earlier, order })
+    @missed.push(Miss { ..earlier, order })
+    return none
   }
 
-  match @find_room(order) {
-    :found(larger) => @draft = larger
-    :no_way(_) => @missed.push(Miss { order, is_certain: true })
-    :gave_up(_) => if not @serve_ready(order) { @missed.push(Miss { order, is_certain: false }) }
+  var outcome = @find_room(order), detour: Detour? = none
+  if outcome is :gave_up(stall) {
+    outcome = @restart(@draft.served + [order], stall)
+    detour = :restart
   }
-}
 
-// A search that gives up on cooking one choice never reaches the next. This looks for one that's
-// spare and needs no cooking, which is too little work to give up on.
-fn Planner.serve_ready(edit self, order: OrderId) -> Bool {
-  strategy = Strategy { ranking: @ranking, patience: Int.max_value(), may_cook: false }
-  :found(larger) = search.extend(@kitchen, @draft, [order], strategy) else return false
-
-  // Otherwise each search that makes room for a later order would give up at the same place.
-  taken = larger.decisions[@draft.decisions.size].branch
-  @ranking.put_off_cooking(@kitchen.day, @kitchen.day.orders[order].meal, taken)
+  :found(larger) = outcome else return @fall_back(Miss { order, is_certain: outcome is :no_way(_) })
   @draft = larger
-  @is_makeshift = true
-  true
+  detour
 }
 
-fn Planner.find_room(edit self, order: OrderId) -> Outcome {
+// Adds the order to the draft as it is, or else makes the earlier meals again along with it.
+fn Planner.find_room(self, order: OrderId) -> Outcome {
   added = @extend(@draft, [order])
   if added is :found(_) { return added }
 
@@ -143,9 +173,7 @@ fn Planner.find_room(edit self, order: OrderId) -> Outcome {
   alone = @try_alone(order)
   if alone is :no_way(_) { return alone }
 
-  sequence = @draft.served + [order]
-  together = @extend(Draft.new(@kitchen.day), sequence)
-  if together is :gave_up(stall) { @restart(sequence, stall) } else { together }
+  @extend(Draft.new(@kitchen.day), @draft.served + [order])
 }
 
 // On a large day, backing up one choice at a time never reaches the early ones. So this starts
@@ -160,12 +188,7 @@ fn Planner.restart(edit self, take sequence: List<OrderId>, take stall: Stall) -
 
     strategy = Strategy { ranking: thrifty, patience: @limits.restart_patience }
     outcome = search.extend(@kitchen, Draft.new(@kitchen.day), sequence, strategy)
-    if outcome is :found(_) {
-      @ranking = thrifty
-      @has_restarted = true
-      @is_makeshift = true
-    }
-
+    if outcome is :found(_) { @ranking = thrifty }
     :gave_up(next_stall) = outcome else return outcome
     stall = next_stall
   }
@@ -173,8 +196,28 @@ fn Planner.restart(edit self, take sequence: List<OrderId>, take stall: Stall) -
   :gave_up(stall)
 }
 
-// Sparing a food everywhere saves more of it than was needed. This gives each decision in turn the
-// most preferred alternative that still lets the rest of the day be finished.
+// Where an order goes when no search has covered it. One that gave up on cooking a choice never
+// reached the next, so the order is only listed as missed if no other choice is ready.
+fn Planner.fall_back(edit self, miss: Miss) -> Detour? {
+  if not miss.is_certain and @serve_ready(miss.order) { return :ready_choice }
+  @missed.push(miss)
+  none
+}
+
+// Looks for a choice that's spare and needs no cooking, which is too little work to give up on.
+fn Planner.serve_ready(edit self, order: OrderId) -> Bool {
+  strategy = Strategy { ranking: @ranking, patience: Int.max_value(), may_cook: false }
+  :found(larger) = search.extend(@kitchen, @draft, [order], strategy) else return false
+
+  // Otherwise each search that makes room for a later order would give up at the same place.
+  taken = larger.decisions[@draft.decisions.size].branch
+  @ranking.put_off_cooking(@kitchen.day, @kitchen.day.orders[order].meal, taken)
+  @draft = larger
+  true
+}
+
+// Stage 2 gives each decision in turn the most preferred alternative that still lets the rest of
+// the day be finished.
 fn Planner.restore_preferences(edit self) {
   // Earlier orders get first pick, unless the day only works with someone moved ahead of them.
   if @replan(@draft.served.sorted(), settled: []) is some(in_order) { @draft = in_order }
@@ -205,23 +248,56 @@ fn Planner.replan(self, sequence: [OrderId], take settled: List<Size>) -> Draft?
   if outcome is :found(draft) { draft } else { none }
 }
 
-// An upgrade frees its substitute, and using a leftover may free a batch's food. A missed meal or
-// another upgrade may be able to use that.
-fn Planner.use_spare_food(edit self) {
-  while (@is_makeshift and @hand_out_spare_food()) or @use_leftovers() { @review_misses() }
+// Stage 3 covers each missed order that there's now room for, and leaves the others with their
+// reasons. The later stages repeat it whenever they change what's spare.
+fn Planner.retry_misses(edit self) -> List<Detour> {
+  var still_missed = List<Miss>()
+  for miss in replace(edit @missed, []) {
+    if @retry(miss) is some(again) { still_missed.push(again) }
+  }
+
+  // This comes last, since an order that was just covered may have left some of a new batch.
+  var detours = List<Detour>()
+  for miss in still_missed {
+    if @fall_back(miss) is some(detour) { detours.push(detour) }
+  }
+
+  detours
 }
 
-// Returns true if any had been passed over.
-fn Planner.use_leftovers(edit self) -> Bool {
-  @draft = leftovers.use_first(@kitchen, @draft) else return false
-  while leftovers.use_first(@kitchen, @draft) is some(better) { @draft = better }
-  @is_makeshift = true
-  true
+// Covers the order from what's left, and returns none. Otherwise it returns the miss, with why the
+// whole pantry can't make it, or else why what's left can't.
+fn Planner.retry(edit self, miss: Miss) -> Miss? {
+  if @try_alone(miss.order) is :no_way(blame) { return Miss { ..miss, blame } }
+
+  match @extend(@draft, [miss.order]) {
+    :found(larger) => @draft = larger
+    :no_way(blame) => return Miss { ..miss, blame }
+    :gave_up(_) => return miss
+  }
+
+  none
 }
 
-// Replanning may give up, and leave someone with a substitute though what they wanted is spare.
-// Meals get first pick of it, by priority, and then the batches' lines. Returns true if any did.
-fn Planner.hand_out_spare_food(edit self) -> Bool {
+// Stage 4 goes on until nothing that remains is wanted. An upgrade frees its substitute, and using
+// a leftover may free a batch's food, which a missed meal or another upgrade may be able to use.
+// It returns the earlier detours and its own.
+fn Planner.use_spare_food(edit self, take detours: List<Detour>) -> List<Detour> {
+  loop {
+    // Only a detour can leave someone with a substitute while what they wanted is spare.
+    has_upgraded = if detours.is_empty() { false } else { @upgrade_substitutes() }
+    if not has_upgraded {
+      @draft = leftovers.use_first(@kitchen, @draft) else return detours
+      detours.push(:moved_helpings)
+    }
+
+    detours += @retry_misses()
+  }
+}
+
+// Swaps each substitute for what was preferred, if that's spare. Meals get first pick, by priority,
+// and then the batches' lines. Returns true if any was swapped.
+fn Planner.upgrade_substitutes(edit self) -> Bool {
   strategy = Strategy { ranking: Ranking.new(@kitchen), patience: @limits.upgrade_patience }
   var has_changed = false
   for order in @draft.served.sorted() {
@@ -244,54 +320,33 @@ fn Planner.try_upgrade(edit self, at: Size, strategy: Strategy) -> Bool {
   true
 }
 
-// The most preferred plan is the first that's found with the orders in sequence and no food being
-// spared. If that passes over a leftover, the helping takes it, and all that follows is decided
-// again. Returns true if the draft is sure to be that plan.
-fn Planner.enforce_priority(edit self) -> Bool {
-  loop {
-    settled: List<Size> = if @is_makeshift or not @draft.served.is_sorted() {
-      []
-    } else {
-      leftovers.with_larger_share(@kitchen, @draft) else break
-    }
-
+// Stage 5 searches with the orders in sequence and no food being spared, until the draft is sure to
+// be the most preferred plan.
+fn Planner.enforce_priority(edit self, take detours: List<Detour>) -> Verdict {
+  while @next_strict_start(detours) is some(settled) {
     @ranking = Ranking.new(@kitchen)
     strategy = Strategy { ranking: @ranking, patience: @limits.strict_patience, settled }
     outcome = search.extend(@kitchen, Draft.new(@kitchen.day), @draft.served.sorted(), strategy)
-    :found(best) = outcome else return false
-    @draft = best
-    @is_makeshift = false
+    :found(best) = outcome else return :unsure(detours)
 
-    // Other food is left now, so this may cover a missed order, out of its turn.
-    @review_misses()
+    // The old draft's detours go with it. Other food is left now, so a missed order may be covered,
+    // out of its turn.
+    @draft = best
+    detours = @retry_misses()
   }
 
   // An order that was given up on may have had a better claim to a later one's food.
-  @missed.all(miss => miss.is_certain or @draft.served.all(order => order < miss.order))
+  is_fair = @missed.all(miss => miss.is_certain or @draft.served.all(order => order < miss.order))
+  if is_fair { :sure } else { :unsure(detours) }
 }
 
-// Finds why the whole pantry can't make each missed order, or else why what's left of it can't.
-fn Planner.review_misses(edit self) {
-  var uncovered = List<Miss>()
-  for miss in @missed {
-    if @try_alone(miss.order) is :no_way(blame) {
-      uncovered.push(Miss { ..miss, blame })
-      continue
-    }
+// The branches that the next strict search has to begin with, or none if no search could do better.
+fn Planner.next_strict_start(self, detours: [Detour]) -> List<Size>? {
+  if not detours.is_empty() or not @draft.served.is_sorted() { return List<Size>() }
 
-    match @extend(@draft, [miss.order]) {
-      // A later change made room that its own search didn't find.
-      :found(larger) => @draft = larger
-      :no_way(blame) => uncovered.push(Miss { ..miss, blame })
-      :gave_up(_) => uncovered.push(miss)
-    }
-  }
-
-  // This comes last, since an order that was just covered may have left some of a new batch.
-  @missed.clear()
-  for miss in uncovered {
-    if miss.is_certain or not @serve_ready(miss.order) { @missed.push(miss) }
-  }
+  // The search's draft replaced the one that stage 4 had mended. Moving its helpings would be
+  // another detour, so it's sent back to take any leftover that it passed over.
+  leftovers.branches_to_use_first(@kitchen, @draft)
 }
 
 fn Planner.try_alone(self, order: OrderId) -> Outcome { @extend(Draft.new(@kitchen.day), [order]) }

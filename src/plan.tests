@@ -184,8 +184,7 @@ test "small limits often lead to a restart that works, and to both kinds of miss
   for seed in u64(0)..200 {
     kitchen = Kitchen.new(book_of(World.varied(seed).source()))
     var planner = Planner.new(kitchen, small_limits(seed))
-    for order in 0..kitchen.day.orders.size { planner.admit(order) }
-    if planner.has_restarted { rescued += 1 }
+    if planner.take_orders().has(:restart) { rescued += 1 }
     if planner.missed.any(miss => miss.is_certain) { certain += 1 }
     if planner.missed.any(miss => not miss.is_certain) { uncertain += 1 }
   }
@@ -272,7 +271,8 @@ fn expect_preferences_restored(seed: u64) {
   // If a leftover was passed over, a large day's preferences are only exact until that's mended.
   kitchen = Kitchen.new(made.day)
   var planner = Planner.new(kitchen, limits)
-  planner.take_orders()
+  if planner.take_orders().has(:restart) { planner.restore_preferences() }
+  _ = planner.retry_misses()
   is_mended = leftovers.use_first(kitchen, planner.draft) is not none
   expect_preferred(world, if is_mended { planner.draft } else { made.draft })
 }
@@ -361,8 +361,7 @@ test "these large days need a restart at the usual effort, and are then covered 
   day = book_of(large_world(each(2, 5, 7, 10, 17, 20, 27, 29)).source())
   kitchen = Kitchen.new(day)
   var planner = Planner.new(kitchen, Limits.new(1))
-  for order in 0..day.orders.size { planner.admit(order) }
-  expect planner.has_restarted
+  expect planner.take_orders().has(:restart)
   expect make(day).uncovered.is_empty()
 }
 
