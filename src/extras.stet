@@ -7,8 +7,8 @@ import ./dates
 import ./exposure
 import ./kitchen
 import ./ledger { Draw, Ledger, LotId }
+import ./made_with
 import ./quantity
-import ./worksheet
 
 pub spec fn nobody_gets_two(stock: Ledger) -> Bool {
   every diner: DinerId { stock.draws.count(draw => draw.into == :extra(diner)) <= 1 }
@@ -110,9 +110,9 @@ fn foods_inside(day: Book, stock: Ledger, lots: [LotId]) -> List<BitSet> {
     }
   }
 
-  made_with = worksheet.made_with(day, stock)
+  sources = made_with.of_all_lots(day, stock)
   lots.map(lot => {
-    var outer = copy made_with[lot]
+    var outer = copy sources[lot]
     outer.add(stock.lots[lot].food)
     exposure.with_contents(day.foods, outer)
   })

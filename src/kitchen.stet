@@ -2,6 +2,7 @@
 import bitset { BitSet }
 import ./book { Book, FoodId }
 import ./diet
+import ./made_with
 import ./quantity { Amount }
 
 pub type DietId = Size
@@ -63,13 +64,10 @@ pub fn forbidden_foods(day: Book, excludes: [FoodId]) -> BitSet {
 
 fn leftovers_of(day: Book) -> List<List<Leftover>> {
   var leftovers = List.filled(day.foods.size, List<Leftover>())
-  for item in day.dated {
-    if item.amount > 0 and item.origin is some(origin) {
-      leftovers[item.food].push(Leftover {
-        amount: item.amount,
-        made_with: BitSet.of(origin.made_with),
-      })
-    }
+  for at, item in day.dated {
+    if item.amount == 0 or item.origin is none { continue }
+    foods = made_with.of_leftover(day, day.foods.size + at)
+    leftovers[item.food].push(Leftover { amount: item.amount, made_with: foods })
   }
 
   leftovers

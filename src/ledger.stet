@@ -14,6 +14,11 @@ pub type Destination = meal(OrderId) | batch(LotId) | extra(DinerId)
 // none.
 pub data Draw { lot: LotId, amount: Amount, need: NeedId?, into: Destination }
 
+// All that goes into a batch comes before anything that's taken out of it.
+pub fn in_cooking_order(lots: [Lot], draws: [Draw]) -> List<Draw> {
+  draws.sorted_by(draw => lots[draw.lot].food)
+}
+
 // The draw is handed to this diner, in a meal or as an extra.
 pub spec fn is_serving(day: Book, draw: Draw, diner: Int) -> Bool {
   match draw.into {

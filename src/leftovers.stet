@@ -65,7 +65,7 @@ pub fn branches_to_use_first(kitchen: Kitchen, draft: Draft) -> List<Size>? {
     if decision.branch == 0 or left == 0 { continue }
 
     request = upgrade.request_for(kitchen, draft.stock, share.need, decision.into)
-    if draft.made_from[share.batch].has_any(request.forbidden) { continue }
+    if draft.made_with[share.batch].has_any(request.forbidden) { continue }
 
     earlier = draft.decisions[..at].map(each => each.branch)
     return earlier + [share.branch_with_more(decision.branch, left)]
@@ -114,7 +114,7 @@ fn Shelf.new(draft: Draft) -> Shelf {
 }
 
 fn Shelf.first_suitable(self, dish: FoodId, avoided: BitSet) -> LotId? {
-  @lots[dish].first_where(lot => @left[lot] > 0 and not @draft.made_from[lot].has_any(avoided))
+  @lots[dish].first_where(lot => @left[lot] > 0 and not @draft.made_with[lot].has_any(avoided))
 }
 
 // Returns each draw, and takes as much again from the first suitable lots.

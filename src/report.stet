@@ -7,6 +7,7 @@ import ./dates
 import ./diet
 import ./exposure
 import ./ledger { Destination, Draw, LotId }
+import ./made_with
 import ./plan { Plan }
 import ./quantity { Amount, Unit }
 import ./worksheet { Pick }
@@ -45,9 +46,9 @@ pub fn pantry(made: Plan) -> Text {
   require made.day.today is not none
 
   report = Report.new(made)
-  made_with = worksheet.made_with(made.day, made.draft.stock)
+  sources = made_with.of_all_lots(made.day, made.draft.stock)
   lots = worksheet.remains(made).carried.sorted_by(lot => report.shelf_place(lot))
-  "pantry\n" + lots.map(lot => "  {report.pantry_line(lot, made_with[lot])}\n").join("")
+  "pantry\n" + lots.map(lot => "  {report.pantry_line(lot, sources[lot])}\n").join("")
 }
 
 fn Report.new(made: Plan) -> Report {

@@ -6,6 +6,7 @@ import bitset { BitSet }
 import ./book { Book, FoodId, NeedId, OrderId, Part, Recipe }
 import ./kitchen { DietId, Kitchen }
 import ./ledger { Destination, Draw, Ledger, LotId, Mark }
+import ./made_with { MadeWith }
 import ./quantity { Amount }
 import ./ranking { Ranking }
 
@@ -14,22 +15,11 @@ pub data Draft {
   stock: Ledger,
   served: List<OrderId> = [],  // In the sequence that they were evaluated.
   decisions: List<Decision> = [],
-  made_from: Map<LotId, BitSet> = Map(),  // All the foods that went into each batch, at any depth.
+  made_with: MadeWith = Map(),
 }
 
 pub fn Draft.new(day: Book) -> Draft {
-  Draft { stock: Ledger.new(day), made_from: contents_of_leftovers(day) }
-}
-
-// A leftover in the pantry is a batch that's already cooked. Its lot comes before today's, so it's
-// offered first.
-pub fn contents_of_leftovers(day: Book) -> Map<LotId, BitSet> {
-  var made_from = Map<LotId, BitSet>()
-  for at, item in day.dated {
-    if item.origin is some(origin) { made_from[day.foods.size + at] = BitSet.of(origin.made_with) }
-  }
-
-  made_from
+  Draft { stock: Ledger.new(day), made_with: made_with.of_leftovers(day) }
 }
 
 pub data Decision { fork: Fork, into: Destination, branch: Size }
@@ -241,6 +231,7 @@ fn Search.supply(
   none
 }
 
+// The pantry's leftovers have their lots before today's batches, so they're offered first.
 fn Draft.find_leftovers(self, food: FoodId, first_lot: LotId) -> LotId? {
   for lot in first_lot..@stock.lots.size {
     if @stock.left[lot] > 0 and @stock.lots[lot].food == food { return lot }
@@ -266,25 +257,14 @@ fn Search.finish_batch(
   need: NeedId,
   into: Destination,
 ) -> Blame? {
-  foods = @draft.foods_in(batch)
+  foods = made_with.of_batch(@draft.stock, @draft.made_with, batch)
   if foods.is_empty() {
     return Blame { short: BitSet.of([@draft.stock.lots[batch].food]) }
   }
 
-  @draft.made_from[batch] = foods
+  @draft.made_with[batch] = foods
   @choose_share(batch, wanted, need, into, is_fresh: true)
   none
-}
-
-fn Draft.foods_in(self, batch: LotId) -> BitSet {
-  var foods = BitSet.new()
-  for draw in @stock.draws[@stock.lots[batch].since..] {
-    if draw.into != :batch(batch) { continue }
-    foods.add(@stock.lots[draw.lot].food)
-    if @made_from.get(draw.lot) is some(inner) { foods.add_all(inner) }
-  }
-
-  foods
 }
 
 fn Search.choose_share(
@@ -295,7 +275,7 @@ fn Search.choose_share(
   into: Destination,
   is_fresh: Bool,
 ) {
-  var refused = @draft.made_from[batch]
+  var refused = @draft.made_with[batch]
   refused.retain_all(@forbidden(@begun))
 
   // The only share of an unsuitable batch is none of it. That still goes on the stack, so that a

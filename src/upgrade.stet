@@ -4,6 +4,7 @@ import bitset { BitSet }
 import ./book { Book, NeedId }
 import ./kitchen { DietId, Kitchen }
 import ./ledger { Destination, Draw, Ledger, Lot, LotId }
+import ./made_with
 import ./search { Decision, Draft, Request, Strategy }
 
 // Gives the decision at this position the best alternative that it can have, if that's a change.
@@ -28,7 +29,7 @@ pub fn attempt(kitchen: Kitchen, draft: Draft, position: Size, strategy: Strateg
     var better = found
     at = freed.decisions.find(Decision { ..decision, into }) else panic("it was kept")
     better.decisions[at] = better.decisions.remove(freed.decisions.size)
-    better.made_from = contents_of_batches(kitchen.day, better.stock)
+    better.made_with = made_with.of_batches(kitchen.day, better.stock)
     return better
   }
 
@@ -77,7 +78,7 @@ pub fn with_draws(day: Book, draft: Draft, draws: [Draw]) -> (Draft, Map<LotId, 
     stock,
     served: copy draft.served,
     decisions,
-    made_from: contents_of_batches(day, stock),
+    made_with: made_with.of_batches(day, stock),
   }
 
   (redrawn, new_ids)
@@ -92,15 +93,10 @@ fn without_parts(draws: [Draw], need: NeedId, into: Destination) -> List<Draw> {
   draws.filter(draw => draw.need != need or draw.into != into)
 }
 
-// All that goes into a batch comes before anything that's taken out of it.
-fn in_cooking_order(lots: [Lot], draws: [Draw]) -> List<Draw> {
-  draws.sorted_by(draw => lots[draw.lot].food)
-}
-
 // The lots that end up in a meal.
 fn eaten_lots(lots: [Lot], draws: [Draw]) -> BitSet {
   var eaten = BitSet.new()
-  for draw in reverse in_cooking_order(lots, draws) {
+  for draw in reverse ledger.in_cooking_order(lots, draws) {
     if draw.into is :batch(batch) and not eaten.has(batch) { continue }
     eaten.add(draw.lot)
   }
@@ -111,7 +107,7 @@ fn eaten_lots(lots: [Lot], draws: [Draw]) -> BitSet {
 // Forbids the foods that can't be given to somebody who eats any of what goes in here.
 pub fn request_for(kitchen: Kitchen, stock: Ledger, need: NeedId, into: Destination) -> Request {
   var reached = Set.of([into])
-  for draw in in_cooking_order(stock.lots, stock.draws) {
+  for draw in ledger.in_cooking_order(stock.lots, stock.draws) {
     if reached.has(:batch(draw.lot)) { reached.add(draw.into) }
   }
 
@@ -122,16 +118,4 @@ pub fn request_for(kitchen: Kitchen, stock: Ledger, need: NeedId, into: Destinat
 
   for diet in diets { forbidden.add_all(kitchen.diets[diet].forbidden) }
   Request { need, into, forbidden, diet: diets[0] }
-}
-
-fn contents_of_batches(day: Book, stock: Ledger) -> Map<LotId, BitSet> {
-  var made_from = search.contents_of_leftovers(day)
-  for draw in in_cooking_order(stock.lots, stock.draws) {
-    :batch(batch) = draw.into else continue
-    var foods = BitSet.of([stock.lots[draw.lot].food])
-    if made_from.get(draw.lot) is some(inner) { foods.add_all(inner) }
-    made_from.get_or_insert(batch, BitSet.new()).add_all(foods)
-  }
-
-  made_from
 }

@@ -1,7 +1,5 @@
 // The numbers that the cook works from, before they're turned into text.
-import bitset { BitSet }
 import ./audit
-import ./book { Book }
 import ./dates
 import ./diet
 import ./ledger { Draw, Ledger, LotId }
@@ -96,82 +94,4 @@ pub fn remains(made: Plan) -> Remains {
 
 spec fn times_listed(found: Remains, lot: Int) -> Int {
   found.thrown_away.count(each => each == lot) + found.carried.count(each => each == lot)
-}
-
-// For each lot, every ingredient and recipe that went in, through all batches and leftovers.
-pub fn made_with(day: Book, stock: Ledger) -> List<BitSet> {
-  claim result.size == stock.lots.size
-
-  // All that's in a lot, at any depth, is in its own food or in one of these.
-  claim every lot in 0..stock.lots.size {
-    every food: Int {
-      every depth: Int {
-        if audit.has_inside(day, stock, lot, food, depth) {
-          is_named(day, stock, result, lot, food)
-        }
-      }
-    }
-  } by {
-    named_throughout(day, stock, result, lot, food, depth)
-  }
-
-  var found = List.filled_by(stock.lots.size, lot => BitSet.of(day.made_with(lot)))
-  loop {
-    var has_changed = false
-    for at, draw in stock.draws {
-      invariant has_changed or names_sources(stock, stock.draws[..at], found)
-
-      :batch(batch) = draw.into else continue
-      var inner = copy found[draw.lot]
-      inner.add(stock.lots[draw.lot].food)
-      if found[batch].has_all(inner) { continue }
-      found[batch].add_all(inner)
-      has_changed = true
-    }
-
-    if not has_changed { return found }
-  }
-}
-
-spec fn is_named(day: Book, stock: Ledger, found: [BitSet], lot: Int, food: Int) -> Bool {
-  any outer: Int {
-    (outer == stock.lots[lot].food or found[lot].has(outer))
-      and any depth: Int { diet.contains(day.foods, outer, food, depth) }
-  }
-}
-
-// Each batch names every lot that went into it, and all that those name.
-spec fn names_sources(stock: Ledger, draws: [Draw], found: [BitSet]) -> Bool {
-  every draw in draws {
-    if draw.into is :batch(batch) and batch < found.size {
-      found[batch].has(stock.lots[draw.lot].food) and found[batch].has_all(found[draw.lot])
-    }
-  }
-}
-
-proof fn named_throughout(
-  day: Book,
-  stock: Ledger,
-  found: [BitSet],
-  lot: Int,
-  food: Int,
-  depth: Int,
-) {
-  require 0 <= lot < found.size == stock.lots.size and names_sources(stock, stock.draws, found)
-  require every id in 0..found.size {
-    every part in day.made_with(id) { found[id].has(part) }
-  }
-
-  claim if audit.has_inside(day, stock, lot, food, depth) { is_named(day, stock, found, lot, food) }
-  decreases depth
-
-  if depth > 0 {
-    prove every draw in stock.draws {
-      if audit.has_inside(day, stock, draw.lot, food, depth - 1) {
-        is_named(day, stock, found, draw.lot, food)
-      }
-    } by {
-      named_throughout(day, stock, found, draw.lot, food, depth - 1)
-    }
-  }
 }
