@@ -98,7 +98,7 @@ test "a covered meal with no food is refused, unless it took the order's `nothin
   }
 
   expect not sketch.is_passed()
-  fork = search.Fork.alternative(sketch.day.orders[1].meal)
+  fork = draft.Fork.alternative(sketch.day.orders[1].meal)
   sketch.decisions.push(Decision { fork, into: :meal(1), branch: 0 })
   expect not sketch.is_passed()
   sketch.decisions[3].branch = 1

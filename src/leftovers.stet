@@ -6,10 +6,10 @@
 // strict search uses `branches_to_use_first`, and decides again all that follows.
 import bitset { BitSet }
 import ./book { FoodId, NeedId }
+import ./draft { Draft }
 import ./kitchen { Kitchen }
 import ./ledger { Destination, Draw, LotId }
-import ./search { Draft }
-import ./upgrade
+import ./search { Request }
 
 // All that a meal, or one line of a batch, has of one food.
 data Helping { food: FoodId, need: NeedId?, into: Destination }
@@ -53,7 +53,7 @@ fn move_helpings(kitchen: Kitchen, draft: Draft) -> Draft? {
   }
 
   if moved.is_empty() { return none }
-  upgrade.with_draws(kitchen.day, draft, replaced(draft, moved)).0
+  draft.rebuilt(kitchen.day, replaced(draft, moved)).0
 }
 
 // Finds the first share that saved more of a batch than anyone took, and returns the branches that
@@ -64,7 +64,7 @@ pub fn branches_to_use_first(kitchen: Kitchen, draft: Draft) -> List<Size>? {
     left = draft.stock.left[share.batch]
     if decision.branch == 0 or left == 0 { continue }
 
-    request = upgrade.request_for(kitchen, draft.stock, share.need, decision.into)
+    request = Request.for_eaters(kitchen, draft.stock, share.need, decision.into)
     if draft.made_with[share.batch].has_any(request.forbidden) { continue }
 
     earlier = draft.decisions[..at].map(each => each.branch)

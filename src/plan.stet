@@ -4,11 +4,12 @@ import ./audit
 import ./book { Book, OrderId }
 import ./completeness
 import ./dates
+import ./draft { Draft }
 import ./extras
 import ./kitchen { Kitchen }
 import ./leftovers
 import ./ranking { Ranking }
-import ./search { Blame, Draft, Outcome, Stall, Strategy }
+import ./search { Blame, Outcome, Stall, Strategy }
 import ./upgrade
 
 // Multiplies the work that's done for an order before giving up on it.

@@ -4,51 +4,12 @@
 // why the choices are on a stack of their own, and not on the call stack.
 import bitset { BitSet }
 import ./book { Book, FoodId, NeedId, OrderId, Part, Recipe }
+import ./draft { Decision, Draft, Fork, Share }
 import ./kitchen { DietId, Kitchen }
 import ./ledger { Destination, Draw, Ledger, LotId, Mark }
-import ./made_with { MadeWith }
+import ./made_with
 import ./quantity { Amount }
 import ./ranking { Ranking }
-
-// A plan for some of the orders.
-pub data Draft {
-  stock: Ledger,
-  served: List<OrderId> = [],  // In the sequence that they were evaluated.
-  decisions: List<Decision> = [],
-  made_with: MadeWith = Map(),
-}
-
-pub fn Draft.new(day: Book) -> Draft {
-  Draft { stock: Ledger.new(day), made_with: made_with.of_leftovers(day) }
-}
-
-pub data Decision { fork: Fork, into: Destination, branch: Size }
-
-pub type Fork =
-  | alternative(NeedId)  // Which alternative to take. The branch is its position as written.
-  | share(Share)         // How much to take from a batch.
-
-pub data Share {
-  need: NeedId,
-  batch: LotId,
-  wanted: Amount,
-  least: Amount,
-  most: Amount,
-  grain: Amount,
-}
-
-fn Share.branch_count(self) -> Int { (@most - @least) / @grain + 1 }
-
-// As much as possible is tried first. Taking less saves some for a later diner, who might be unable
-// to eat any other batch.
-pub fn Share.amount(self, branch: Size) -> Amount {
-  if branch == 0 { @most } else { @least + (branch - 1) * @grain }
-}
-
-// The branch that takes this much more than another does, or as much as there is.
-pub fn Share.branch_with_more(self, branch: Size, more: Amount) -> Size {
-  if more < @most - @amount(branch) { branch + more / @grain } else { 0 }
-}
 
 // The foods that caused a dead end. It would still be one if all other foods were unlimited, and
 // suited everybody.
@@ -96,6 +57,27 @@ pub data Request { need: NeedId, into: Destination, forbidden: BitSet, diet: Die
 fn Request.for_meal(kitchen: Kitchen, id: OrderId) -> Request {
   (need, diet) = (kitchen.day.orders[id].meal, kitchen.diet_ids[id])
   Request { need, into: :meal(id), forbidden: kitchen.diets[diet].forbidden, diet }
+}
+
+// Forbids the foods that can't be given to somebody who eats any of what goes in here.
+pub fn Request.for_eaters(
+  kitchen: Kitchen,
+  stock: Ledger,
+  need: NeedId,
+  into: Destination,
+) -> Request {
+  var reached = Set.of([into])
+  for draw in ledger.in_cooking_order(stock.lots, stock.draws) {
+    if reached.has(:batch(draw.lot)) { reached.add(draw.into) }
+  }
+
+  var diets = List<DietId>(), forbidden = BitSet.new()
+  for place in reached {
+    if place is :meal(order) { diets.push(kitchen.diet_ids[order]) }
+  }
+
+  for diet in diets { forbidden.add_all(kitchen.diets[diet].forbidden) }
+  Request { need, into, forbidden, diet: diets[0] }
 }
 
 pub fn meet_all(
@@ -226,15 +208,6 @@ fn Search.supply(
     @start_batch(recipe, part, need, into)
   } else {
     return Blame { short: BitSet.of([part.food]) }
-  }
-
-  none
-}
-
-// The pantry's leftovers have their lots before today's batches, so they're offered first.
-fn Draft.find_leftovers(self, food: FoodId, first_lot: LotId) -> LotId? {
-  for lot in first_lot..@stock.lots.size {
-    if @stock.left[lot] > 0 and @stock.lots[lot].food == food { return lot }
   }
 
   none

@@ -1,6 +1,8 @@
+import bitset { BitSet }
 import random
 import ./completeness
 import ./helpers { book_of, sources }
+import ./ledger { Ledger, LotId }
 import ./ranking { Ranking }
 import ./worlds { World }
 
