@@ -1,4 +1,4 @@
-import ./helpers { book_of, food_id }
+import ./helpers { book_of, food_id, stock_of }
 
 // Audits a pie for Ada, whose pastry was made with this fat.
 fn passes_with(fat: Str, excludes: Str) -> Bool {
@@ -24,7 +24,7 @@ fn passes_with(fat: Str, excludes: Str) -> Bool {
   pastry = stock.add_batch(food_id(day, "pastry"), 1)
   expect stock.reserve(Draw { lot: pie, amount: 1, need: 0, into: :meal(0) })
   expect stock.reserve(Draw { lot: pastry, amount: 1, need: 0, into: :batch(pie) })
-  expect stock.reserve(Draw { lot: food_id(day, fat), amount: 1, need: 0, into: :batch(pastry) })
+  expect stock.reserve(Draw { lot: stock_of(day, fat), amount: 1, need: 0, into: :batch(pastry) })
   passes(day, stock)
 }
 
@@ -67,7 +67,7 @@ test "what a leftover was made with is found, whatever its recipe now says" {
   var stock = Ledger.new(day)
   pie = stock.add_batch(food_id(day, "pie"), 1)
   expect stock.reserve(Draw { lot: pie, amount: 1, need: 0, into: :meal(0) })
-  expect stock.reserve(Draw { lot: day.foods.size, amount: 1, need: 0, into: :batch(pie) })
+  expect stock.reserve(Draw { lot: day.dated_lot(0), amount: 1, need: 0, into: :batch(pie) })
   expect passes(day, stock) == is_suitable
 }
 
@@ -86,7 +86,7 @@ test "an extra is judged by the exclusions of the diner who's given it" {
     """)
   var stock = Ledger.new(day)
   expect stock.reserve(Draw {
-    lot: food_id(day, "bun"),
+    lot: stock_of(day, "bun"),
     amount: 1,
     need: none,
     into: :extra(diner),

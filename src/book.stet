@@ -7,6 +7,10 @@ pub type NeedId = Size
 pub type DinerId = Size
 pub type OrderId = Size
 
+// A lot is something to draw on. First comes each food's undated stock, then the dated items, and
+// then today's batches.
+pub type LotId = Size
+
 pub data Book {
   foods: List<Food>,  // Each comes after all that it contains or calls for.
   needs: List<Need>,
@@ -25,21 +29,25 @@ pub data Item { food: FoodId, amount: Amount, use_by: Date, origin: Origin? = no
 // anywhere in the book.
 pub data Origin { batch: Int, cooked_on: Date, made_with: List<FoodId> }
 
-// The pantry's lots are each food's undated stock, and then the dated items. Today's batches are
-// numbered on from here.
-pub fn Book.first_batch(self) -> Size { @foods.size + @dated.size }
+pub fn Book.undated_lot(self, food: FoodId) -> LotId { food }
 
-pub fn Book.item_at(self, lot: Size) -> read Item? { @dated.get(lot - @foods.size) }
+// The lot of the item that's at this position in `dated`.
+pub fn Book.dated_lot(self, at: Size) -> LotId { @foods.size + at }
+
+pub fn Book.first_batch(self) -> LotId { @foods.size + @dated.size }
+
+// This is none unless the lot is a dated item.
+pub fn Book.item_at(self, lot: LotId) -> read Item? { @dated.get(lot - @foods.size) }
 
 // This is empty unless the lot is a leftover in the pantry.
-pub fn Book.made_with(self, lot: Size) -> [FoodId] {
+pub fn Book.made_with(self, lot: LotId) -> [FoodId] {
   item = @item_at(lot) else return []
   origin = item.origin else return []
   origin.made_with
 }
 
 // Food may be used on its date.
-pub fn Book.is_out_of_date(self, lot: Size) -> Bool {
+pub fn Book.is_out_of_date(self, lot: LotId) -> Bool {
   @item_at(lot) is some(item) and @today is some(today) and item.use_by < today
 }
 

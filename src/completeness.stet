@@ -1,8 +1,8 @@
 // Checks that a finished plan makes its meals and batches as the cook wrote them, and holds
 // nothing else. The search's decisions only say which alternatives to compare the ledger with.
-import ./book { Book, FoodId, NeedId, OrderId, Part }
+import ./book { Book, FoodId, LotId, NeedId, OrderId, Part }
 import ./draft { Decision, Draft }
-import ./ledger { Destination, Draw, Ledger, LotId }
+import ./ledger { Destination, Draw, Ledger }
 
 pub spec fn is_complete(day: Book, draft: Draft, missed: [OrderId]) -> Bool {
   lists_each_order_once(day, draft.served + missed)

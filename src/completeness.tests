@@ -1,4 +1,4 @@
-import ./helpers { book_of, food_id }
+import ./helpers { book_of, food_id, stock_of }
 
 const source = """
   plain leek, oil, rice
@@ -32,8 +32,8 @@ fn Sketch.good() -> Sketch {
   day = book_of(source)
   draws: List<Draw> = [
     Draw { lot: soup, amount: 1000, need: 0, into: :meal(0) },
-    Draw { lot: food_id(day, "leek"), amount: 1000, need: 0, into: :batch(soup) },
-    Draw { lot: food_id(day, "oil"), amount: 1000, need: 0, into: :batch(soup) },
+    Draw { lot: stock_of(day, "leek"), amount: 1000, need: 0, into: :batch(soup) },
+    Draw { lot: stock_of(day, "oil"), amount: 1000, need: 0, into: :batch(soup) },
   ]
   decisions: List<Decision> = [
     Decision { fork: :alternative(day.orders[0].meal), into: :meal(0), branch: 0 },
@@ -120,7 +120,7 @@ test "each order is either covered or missed, and just once" {
 test "nothing may be held for a missed meal, or for a batch that isn't cooked" {
   var sketch = Sketch.good()
   into: Destination = each(:meal(1), :meal(2), :batch(soup - 1), :batch(soup + 1))
-  sketch.draws.push(Draw { lot: food_id(sketch.day, "rice"), amount: 1000, need: 0, into })
+  sketch.draws.push(Draw { lot: stock_of(sketch.day, "rice"), amount: 1000, need: 0, into })
   expect not sketch.is_passed()
 }
 
@@ -136,8 +136,8 @@ test "a batch has to be of a recipe" {
 
 test "a dish can't come from the pantry, where nobody knows what went into it" {
   var sketch = Sketch { ..Sketch.good(), batches: [] }
-  ready_made = food_id(sketch.day, "soup")
-  sketch.day.foods[ready_made].stock = 1000
+  sketch.day.foods[food_id(sketch.day, "soup")].stock = 1000
+  ready_made = stock_of(sketch.day, "soup")
   sketch.draws = [Draw { lot: ready_made, amount: 1000, need: 0, into: :meal(0) }]
   expect not sketch.is_passed()
 }

@@ -1,8 +1,8 @@
 // Use-by dates. An ingredient's dates never decide a meal, so the search sees all of it as one lot,
 // and the dates are dealt out afterwards.
 import time { Date }
-import ./book { Book }
-import ./ledger { Destination, Draw, Ledger, LotId }
+import ./book { Book, LotId }
+import ./ledger { Destination, Draw, Ledger }
 
 // The day as the search sees it. Every lot keeps its id, but what's out of date is empty, and the
 // rest of an ingredient is all in its undated lot. Leftovers stay apart, since each has its own
@@ -10,7 +10,7 @@ import ./ledger { Destination, Draw, Ledger, LotId }
 pub fn pooled(day: Book) -> Book {
   var usable = copy day
   for at, item in day.dated {
-    if day.is_out_of_date(day.foods.size + at) {
+    if day.is_out_of_date(day.dated_lot(at)) {
       usable.dated[at].amount = 0
     } else if item.origin is none {
       usable.foods[item.food].stock += item.amount
@@ -31,7 +31,7 @@ pub fn deal(day: Book, planned: Ledger) -> Ledger {
     _ = stock.add_batch(lot.food, recipe.makes)
   }
 
-  var shelves = dated_lots(day)
+  var shelves = pooled_lots(day)
   for draw in planned.draws.sorted_by(each => turn(planned, each.into)) {
     var wanted = draw.amount
     while wanted > 0 and edit shelves.get(draw.lot) is some(shelf) and shelf.last() is some(lot) {
@@ -47,12 +47,14 @@ pub fn deal(day: Book, planned: Ledger) -> Ledger {
   stock
 }
 
-// For each food, the lots that were pooled with its undated stock, with the earliest last.
-fn dated_lots(day: Book) -> List<List<LotId>> {
-  var shelves = List.filled(day.foods.size, List<LotId>())
+// For each undated lot, the dated ones that were pooled with it, with the earliest last.
+fn pooled_lots(day: Book) -> Map<LotId, List<LotId>> {
+  var shelves = Map<LotId, List<LotId>>()
   for at, item in reverse day.dated {
-    lot = day.foods.size + at
-    if item.origin is none and not day.is_out_of_date(lot) { shelves[item.food].push(lot) }
+    lot = day.dated_lot(at)
+    if item.origin is none and not day.is_out_of_date(lot) {
+      shelves.get_or_insert(day.undated_lot(item.food), []).push(lot)
+    }
   }
 
   shelves

@@ -69,7 +69,7 @@ test "the check refuses food that's past its date, but not food on its last day"
   (use_by, is_usable) = each(("2027-01-11", false), ("2027-01-12", true))
   day = book_of("today 2027-01-12\npantry\n  1 leek, use by {use_by}")
   var stock = Ledger.new(day)
-  expect stock.reserve(Draw { lot: 1, amount: 1, need: 0, into: :meal(0) })
+  expect stock.reserve(Draw { lot: day.dated_lot(0), amount: 1, need: 0, into: :meal(0) })
   expect passes(day, stock) == is_usable
 }
 

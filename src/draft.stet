@@ -1,7 +1,7 @@
 // A plan in the making: what has been reserved, and the decisions that led to it.
 import bitset { BitSet }
-import ./book { Book, FoodId, NeedId, OrderId }
-import ./ledger { Destination, Draw, Ledger, Lot, LotId }
+import ./book { Book, FoodId, LotId, NeedId, OrderId }
+import ./ledger { Destination, Draw, Ledger, Lot }
 import ./made_with { MadeWith }
 import ./quantity { Amount }
 

@@ -2,11 +2,11 @@
 // take what nobody was going to eat.
 import bitset { BitSet }
 import ./audit
-import ./book { Book, DinerId }
+import ./book { Book, DinerId, LotId }
 import ./dates
 import ./exposure
 import ./kitchen
-import ./ledger { Draw, Ledger, LotId }
+import ./ledger { Draw, Ledger }
 import ./made_with
 import ./quantity
 

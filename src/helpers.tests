@@ -1,4 +1,4 @@
-import ./book { Book, FoodId }
+import ./book { Book, FoodId, LotId }
 import ./ledger { Destination, Ledger }
 import ./resolve
 import ./syntax
@@ -8,6 +8,9 @@ pub fn book_of(source: Str) -> Book { resolve.to_book(syntax.parse("day", source
 pub fn food_id(day: Book, name: Str) -> FoodId {
   day.foods.find_where(food => food.name == name) else panic("the test names one of its foods")
 }
+
+// The lot of the food's undated stock.
+pub fn stock_of(day: Book, name: Str) -> LotId { day.undated_lot(food_id(day, name)) }
 
 // The foods that went in, with what went into each batch in brackets. They're square for a
 // leftover.

@@ -66,7 +66,7 @@ fn leftovers_of(day: Book) -> List<List<Leftover>> {
   var leftovers = List.filled(day.foods.size, List<Leftover>())
   for at, item in day.dated {
     if item.amount == 0 or item.origin is none { continue }
-    foods = made_with.of_leftover(day, day.foods.size + at)
+    foods = made_with.of_leftover(day, day.dated_lot(at))
     leftovers[item.food].push(Leftover { amount: item.amount, made_with: foods })
   }
 

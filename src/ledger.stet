@@ -1,8 +1,6 @@
 // The stock, and every reservation that has been made against it.
-import ./book { Book, DinerId, FoodId, NeedId, OrderId }
+import ./book { Book, DinerId, FoodId, LotId, NeedId, OrderId }
 import ./quantity { Amount }
-
-pub type LotId = Size
 
 // A food's undated stock, a dated item or one of today's batches. `since` counts the draws made
 // before it.
@@ -48,10 +46,16 @@ pub spec fn drawn(draws: [Draw], lot: Int) -> Int {
   draws.sum(draw => if draw.lot == lot { draw.amount } else { 0 })
 }
 
+// The claims number the lots for themselves. If they used the book's methods, as the code does, one
+// slip would change both.
+spec fn lot_of_food(food: Int) -> Int { food }
+spec fn lot_of_item(day: Book, at: Int) -> Int { day.foods.size + at }
+spec fn pantry_lot_count(day: Book) -> Int { day.foods.size + day.dated.size }
+
 // The first lots are just what the pantry has, and every other lot is one whole batch.
 pub spec fn Ledger.is_stocked_from(self, day: Book) -> Bool {
   foods = day.foods
-  foods.size + day.dated.size <= @lots.size and every id, lot in @lots {
+  pantry_lot_count(day) <= @lots.size and every id, lot in @lots {
     if id < foods.size {
       lot.food == id and lot.size == foods[id].stock
     } else if day.dated.get(id - foods.size) is some(item) {
@@ -64,17 +68,16 @@ pub spec fn Ledger.is_stocked_from(self, day: Book) -> Bool {
 
 // No more is used than the cook said there is, of any date, and all else that's used is a recipe.
 pub spec fn Ledger.is_within_pantry(self, day: Book) -> Bool {
-  (every id, food in day.foods { drawn(@draws, id) <= food.stock })
-    and (every at, item in day.dated { drawn(@draws, day.foods.size + at) <= item.amount })
+  (every id, food in day.foods { drawn(@draws, lot_of_food(id)) <= food.stock })
+    and (every at, item in day.dated { drawn(@draws, lot_of_item(day, at)) <= item.amount })
     and every draw in @draws {
-      draw.lot < day.foods.size + day.dated.size
+      draw.lot < pantry_lot_count(day)
         or (day.foods.get(@lots[draw.lot].food) is some(food) and food.kind is :recipe(_))
     }
 }
 
-// An ingredient's FoodId is also the id of its undated lot.
 pub fn Ledger.new(day: Book) -> Ledger {
-  claim result.draws.is_empty() and result.lots.size == day.foods.size + day.dated.size
+  claim result.draws.is_empty() and result.lots.size == pantry_lot_count(day)
   claim result.is_stocked_from(day)
 
   undated =

@@ -5,10 +5,10 @@
 // any draft and never gives up. But the food that it frees may not go by priority, so a small day's
 // strict search uses `branches_to_use_first`, and decides again all that follows.
 import bitset { BitSet }
-import ./book { FoodId, NeedId }
+import ./book { FoodId, LotId, NeedId }
 import ./draft { Draft }
 import ./kitchen { Kitchen }
-import ./ledger { Destination, Draw, LotId }
+import ./ledger { Destination, Draw }
 import ./search { Request }
 
 // All that a meal, or one line of a batch, has of one food.

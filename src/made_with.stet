@@ -4,9 +4,9 @@
 // The checks in audit.stet and exposure.stet work this out for themselves, and have to stay apart.
 import bitset { BitSet }
 import ./audit
-import ./book { Book }
+import ./book { Book, LotId }
 import ./diet
-import ./ledger { Draw, Ledger, LotId }
+import ./ledger { Draw, Ledger }
 
 // What the planner keeps for a draft. It has each leftover and each finished batch.
 pub type MadeWith = Map<LotId, BitSet>
@@ -18,7 +18,7 @@ pub fn of_leftover(day: Book, lot: LotId) -> BitSet { BitSet.of(day.made_with(lo
 pub fn of_leftovers(day: Book) -> MadeWith {
   var known = MadeWith()
   for at, item in day.dated {
-    lot = day.foods.size + at
+    lot = day.dated_lot(at)
     if item.origin is not none { known[lot] = of_leftover(day, lot) }
   }
 

@@ -2,11 +2,11 @@
 import bitset { BitSet }
 import time { Date }
 import unicode
-import ./book { Book, Diner, FoodId, Need, OrderId, Part }
+import ./book { Book, Diner, FoodId, LotId, Need, OrderId, Part }
 import ./dates
 import ./diet
 import ./exposure
-import ./ledger { Destination, Draw, LotId }
+import ./ledger { Destination, Draw }
 import ./made_with
 import ./plan { Plan }
 import ./quantity { Amount, Unit }

@@ -3,10 +3,10 @@
 // A choice stays open after its meal is made, so that a later diner's shortage can undo it. That's
 // why the choices are on a stack of their own, and not on the call stack.
 import bitset { BitSet }
-import ./book { Book, FoodId, NeedId, OrderId, Part, Recipe }
+import ./book { Book, FoodId, LotId, NeedId, OrderId, Part, Recipe }
 import ./draft { Decision, Draft, Fork, Share }
 import ./kitchen { DietId, Kitchen }
-import ./ledger { Destination, Draw, Ledger, LotId, Mark }
+import ./ledger { Destination, Draw, Ledger, Mark }
 import ./made_with
 import ./quantity { Amount }
 import ./ranking { Ranking }
@@ -195,9 +195,9 @@ fn Search.supply(
   if @forbidden(@begun).has(part.food) { return Blame { refused: BitSet.of([part.food]) } }
 
   :recipe(recipe) = @kitchen.day.foods[part.food].kind else {
-    if @draft.stock.reserve(Draw { lot: part.food, amount: part.amount, need, into }) {
-      return none
-    }
+    // The day is pooled, so all of an ingredient is in this lot.
+    lot = @kitchen.day.undated_lot(part.food)
+    if @draft.stock.reserve(Draw { lot, amount: part.amount, need, into }) { return none }
 
     return Blame { short: BitSet.of([part.food]) }
   }

@@ -4,7 +4,7 @@ import bitset { BitSet }
 import ./book { Book, NeedId }
 import ./draft { Decision, Draft, renumbered }
 import ./kitchen { DietId, Kitchen }
-import ./ledger { Destination, Draw, Ledger, Lot, LotId }
+import ./ledger { Destination, Draw, Ledger, Lot }
 import ./made_with
 import ./search { Request, Strategy }
 

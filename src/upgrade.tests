@@ -1,8 +1,9 @@
 import bitset { BitSet }
 import random
+import ./book { LotId }
 import ./completeness
 import ./helpers { book_of, sources }
-import ./ledger { Ledger, LotId }
+import ./ledger { Ledger }
 import ./ranking { Ranking }
 import ./worlds { World }
 
@@ -114,7 +115,7 @@ fn after_returning(day: Book, stock: Ledger, returned: [Int]) -> (List<(Size, In
     if returned.has(at) or (draw.into is :batch(batch) and gone.has(batch)) {
       left[draw.lot] += draw.amount
       is_whole = left[draw.lot] == stock.lots[draw.lot].size
-      if draw.lot >= day.foods.size and is_whole { gone.push(draw.lot) }
+      if draw.lot >= day.first_batch() and is_whole { gone.push(draw.lot) }
     } else {
       kept.insert(0, draw)
     }

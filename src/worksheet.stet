@@ -2,9 +2,10 @@
 import ./audit
 import ./dates
 import ./diet
-import ./ledger { Draw, Ledger, LotId }
+import ./ledger { Draw, Ledger }
 import ./plan { Plan }
 import ./quantity { Amount }
+import ./book { LotId }
 
 // The book lists each recipe after those that it calls for, which makes that a cooking order.
 pub fn cooking_order(made: Plan) -> List<LotId> {
