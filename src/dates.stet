@@ -1,7 +1,7 @@
 // Use-by dates. An ingredient's dates never decide a meal, so the search sees all of it as one lot,
 // and the dates are dealt out afterwards.
 import time { Date }
-import ./book { Book, LotId }
+import ./book { Book, FoodId, LotId, OrderId }
 import ./ledger { Destination, Draw, Ledger }
 
 // The day as the search sees it. Every lot keeps its id, but what's out of date is empty, and the
@@ -32,7 +32,7 @@ pub fn deal(day: Book, planned: Ledger) -> Ledger {
   }
 
   var shelves = pooled_lots(day)
-  for draw in planned.draws.sorted_by(each => turn(planned, each.into)) {
+  for draw in planned.draws.sorted_by(each => dealing_turn(planned, each.into)) {
     var wanted = draw.amount
     while wanted > 0 and edit shelves.get(draw.lot) is some(shelf) and shelf.last() is some(lot) {
       amount = min(wanted, stock.left[lot])
@@ -60,11 +60,15 @@ fn pooled_lots(day: Book) -> Map<LotId, List<LotId>> {
   shelves
 }
 
-// The batches in cooking order, and then the meals by priority.
-fn turn(stock: Ledger, into: Destination) -> (Size, Size) {
+// Who gets the earliest dates: the batches in cooking order, and then the meals by priority.
+data DealingTurn { is_meal: Bool, dish: FoodId = 0, batch: LotId = 0, order: OrderId = 0 }
+
+DealingTurn is Ordered
+
+fn dealing_turn(stock: Ledger, into: Destination) -> DealingTurn {
   match into {
-    :batch(batch) => (stock.lots[batch].food, batch)
-    :meal(order) => (stock.lots.size, order)
+    :batch(batch) => DealingTurn { is_meal: false, dish: stock.lots[batch].food, batch }
+    :meal(order) => DealingTurn { is_meal: true, order }
     :extra(_) => panic("extras are handed out after the dates are dealt")
   }
 }

@@ -14,6 +14,9 @@ pub spec fn nobody_gets_two(stock: Ledger) -> Bool {
   every diner: DinerId { stock.draws.count(draw => draw.into == :extra(diner)) <= 1 }
 }
 
+// Amounts are in thousandths. This doesn't use `quantity.one`, since the code does.
+spec fn is_one_portion(amount: Int) -> Bool { amount == 1000 }
+
 // The lot is of a named food, and wouldn't keep until tomorrow.
 spec fn is_on_offer(day: Book, stock: Ledger, lot: LotId) -> Bool {
   lot < stock.lots.size
@@ -45,7 +48,9 @@ pub fn hand_out(day: Book, settled: Ledger) -> Ledger {
 
   // Each extra is one whole portion, from one lot.
   claim every draw in result.draws {
-    if draw.into is :extra(_) { draw.amount == 1000 and is_on_offer(day, settled, draw.lot) }
+    if draw.into is :extra(_) {
+      is_one_portion(draw.amount) and is_on_offer(day, settled, draw.lot)
+    }
   }
 
   claim nobody_gets_two(result)

@@ -5,7 +5,7 @@
 // any draft and never gives up. But the food that it frees may not go by priority, so a small day's
 // strict search uses `branches_to_use_first`, and decides again all that follows.
 import bitset { BitSet }
-import ./book { FoodId, LotId, NeedId }
+import ./book { FoodId, LotId, NeedId, OrderId }
 import ./draft { Draft }
 import ./kitchen { Kitchen }
 import ./ledger { Destination, Draw }
@@ -35,9 +35,8 @@ fn move_helpings(kitchen: Kitchen, draft: Draft) -> Draft? {
   }
 
   helpings = draft.stock.draws.group_by(draw => helping_of(draft, draw))
-  for helping in helpings.keys().sorted_by(each => turn(each)) {
-    if kitchen.day.foods[helping.food].kind is not :recipe(_) { continue }
-
+  of_dishes = helpings.keys().filter(each => kitchen.day.foods[each.food].kind is :recipe(_))
+  for helping in outermost_first(of_dishes) {
     // If nobody eats this batch any more, what it had is free the next time round.
     avoided = copy forbidden.get(helping.into) else continue
     var draws = copy helpings[helping]
@@ -78,12 +77,23 @@ fn helping_of(draft: Draft, draw: Draw) -> Helping {
   Helping { food: draft.stock.lots[draw.lot].food, need: draw.need, into: draw.into }
 }
 
-// A dish comes before what goes into it, so that all who eat a batch are known by its lines' turn.
-// Within a dish, meals get first pick, by priority.
-fn turn(helping: Helping) -> (Int, Bool, Int) {
-  match helping.into {
-    :meal(order) => (-helping.food, false, order)
-    :batch(batch) => (-helping.food, true, batch)
+// A dish comes before what goes into it, so that all who eat a batch are known by the time that its
+// lines are reached. That's the reverse of the book's sequence.
+fn outermost_first(helpings: [Helping]) -> List<Helping> {
+  by_dish = helpings.sorted_by(each => picking_turn(each.into)).group_by(each => each.food)
+  by_dish.keys().sorted().reversed().flat_map(dish => by_dish[dish])
+}
+
+// Who gets first pick of a dish's leftovers: the meals by priority, and then the batches, oldest
+// first.
+data PickingTurn { is_batch: Bool, order: OrderId = 0, batch: LotId = 0 }
+
+PickingTurn is Ordered
+
+fn picking_turn(into: Destination) -> PickingTurn {
+  match into {
+    :meal(order) => PickingTurn { is_batch: false, order }
+    :batch(batch) => PickingTurn { is_batch: true, batch }
     :extra(_) => panic("extras are handed out after the meals are settled")
   }
 }
