@@ -35,8 +35,9 @@ fn move_helpings(kitchen: Kitchen, draft: Draft) -> Draft? {
   }
 
   helpings = draft.stock.draws.group_by(draw => helping_of(draft, draw))
-  of_dishes = helpings.keys().filter(each => kitchen.day.foods[each.food].kind is :recipe(_))
-  for helping in outermost_first(of_dishes) {
+  var of_dishes = helpings.keys().filter(each => kitchen.day.foods[each.food].kind is :recipe(_))
+  of_dishes.sort_with(picks_before)
+  for helping in of_dishes {
     // If nobody eats this batch any more, what it had is free the next time round.
     avoided = copy forbidden.get(helping.into) else continue
     var draws = copy helpings[helping]
@@ -79,9 +80,9 @@ fn helping_of(draft: Draft, draw: Draw) -> Helping {
 
 // A dish comes before what goes into it, so that all who eat a batch are known by the time that its
 // lines are reached. That's the reverse of the book's sequence.
-fn outermost_first(helpings: [Helping]) -> List<Helping> {
-  by_dish = helpings.sorted_by(each => picking_turn(each.into)).group_by(each => each.food)
-  by_dish.keys().sorted().reversed().flat_map(dish => by_dish[dish])
+fn picks_before(first: Helping, second: Helping) -> Bool {
+  if first.food != second.food { return first.food > second.food }
+  picking_turn(first.into) < picking_turn(second.into)
 }
 
 // Who gets first pick of a dish's leftovers: the meals by priority, and then the batches, oldest

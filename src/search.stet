@@ -3,7 +3,7 @@
 // A choice stays open after its meal is made, so that a later diner's shortage can undo it. That's
 // why the choices are on a stack of their own, and not on the call stack.
 import bitset { BitSet }
-import ./book { Book, FoodId, LotId, NeedId, OrderId, Part, Recipe }
+import ./book { LotId, NeedId, OrderId, Part, Recipe }
 import ./draft { Decision, Draft, Fork, Share }
 import ./kitchen { DietId, Kitchen }
 import ./ledger { Destination, Draw, Ledger, Mark }

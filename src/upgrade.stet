@@ -1,10 +1,9 @@
 // Changes one meal, or one line of a batch, to a more preferred alternative. It uses only food
 // that's spare, so the rest of the day needn't be planned again.
-import bitset { BitSet }
 import ./book { Book, NeedId }
 import ./draft { Decision, Draft, renumbered }
-import ./kitchen { DietId, Kitchen }
-import ./ledger { Destination, Draw, Ledger, Lot }
+import ./kitchen { Kitchen }
+import ./ledger { Destination, Draw }
 import ./made_with
 import ./search { Request, Strategy }
 

@@ -2,7 +2,7 @@
 import ./audit
 import ./dates
 import ./diet
-import ./ledger { Draw, Ledger }
+import ./ledger
 import ./plan { Plan }
 import ./quantity { Amount }
 import ./book { LotId }
