@@ -1,5 +1,6 @@
 // A cook who has only the printed plan and the day's own records, and does just what the plan says.
 // She works out the extras for herself. Nothing here uses the program's code.
+import ./printout { section, squeezed }
 import ./worlds { Jar, Line, Pot, World, date, food_count, ingredient_count }
 
 // `origin` names the food, with what went into it in brackets.
@@ -72,10 +73,10 @@ pub fn follow(world: World, printed: Str, missed: [Int]) -> Cook {
   expect section(printed, "CHECK BEFORE COOKING") == warnings(world, eaten)
   expect entries(section(printed, "NOT COVERED")).map(entry => entry.heading) == apologies
   expect section(printed, "GIVEN NOTHING") == empty_plates
-  expect section(printed, "OUT OF DATE").map(line => squeezed(line)) == cook.thrown_away()
-  expect section(printed, "EXTRAS").map(line => squeezed(line)) == cook.extras
-  expect section(printed, "PICKING LIST").map(line => squeezed(line)) == cook.picked()
-  expect section(printed, "LEFTOVERS").map(line => squeezed(line)) == cook.leftovers()
+  expect printout.rows(printed, "OUT OF DATE") == cook.thrown_away()
+  expect printout.rows(printed, "EXTRAS") == cook.extras
+  expect printout.rows(printed, "PICKING LIST") == cook.picked()
+  expect printout.rows(printed, "LEFTOVERS") == cook.leftovers()
   cook
 }
 
@@ -124,13 +125,6 @@ fn all_contents(world: World, food: Int) -> List<Int> {
   some(some(inside)) = world.contents.get(food) else return []
   inside + inside.flat_map(inner => all_contents(world, inner))
 }
-
-fn section(printed: Str, title: Str) -> List<Text> {
-  found = printed.split_text("\n\n").first_where(each => each.starts_with(title)) else return []
-  found.lines()[1..].map(line => "{line[2..]}")
-}
-
-fn squeezed(line: Str) -> Text { line.words().list().join(" ") }
 
 fn entries(lines: [Text]) -> List<Entry> {
   var found = List<Entry>()

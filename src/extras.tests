@@ -1,12 +1,12 @@
 import ./helpers { book_of }
 import ./plan
+import ./printout
 import ./report
 
 // The lines under EXTRAS.
 fn given(source: Str) -> List<Text> {
   printed = report.write(plan.make(book_of("today 2027-01-12\n{source}")))
-  (_, some(rest)) = printed.cut_text("EXTRAS, to eat today\n") else return []
-  rest.cut_text("\n\n").0.lines().map(line => line.words().list().join(" "))
+  printout.rows(printed, "EXTRAS, to eat today")
 }
 
 test "each diner gets the first portion that suits them, by all that went into it" {

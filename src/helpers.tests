@@ -1,9 +1,28 @@
+// What the tests of several modules share.
 import ./book { Book, FoodId, LotId }
 import ./ledger { Destination, Ledger }
+import ./plan { Plan }
 import ./resolve
-import ./syntax
+import ./syntax { Mistake }
 
 pub fn book_of(source: Str) -> Book { resolve.to_book(syntax.parse("day", source)) }
+
+// The first mistake in making a book of the text, or "accepted".
+pub fn book_complaint(source: Str) -> Text {
+  complaint(() => { _ = book_of(source) })
+}
+
+// The same for the syntax alone, so that a later mistake can't stand in for one that was missed.
+pub fn parse_complaint(source: Str) -> Text {
+  complaint(() => { _ = syntax.parse("day", source) })
+}
+
+fn complaint(read_text: fn() fails Mistake) -> Text {
+  read_text() catch mistake { return "{mistake.place}: {mistake.message}" }
+  "accepted"
+}
+
+pub fn missed_orders(made: Plan) -> List<Int> { made.uncovered.map(miss => Int(miss.order)) }
 
 pub fn food_id(day: Book, name: Str) -> FoodId {
   day.foods.find_where(food => food.name == name) else panic("the test names one of its foods")

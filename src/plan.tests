@@ -1,7 +1,7 @@
 import random
 import ./book { FoodId, NeedId }
 import ./cook
-import ./helpers { book_of, sources }
+import ./helpers { book_of, missed_orders, sources }
 import ./ledger { Destination }
 import ./model
 import ./preference_model
@@ -133,7 +133,7 @@ test "a small day covers just the orders that the model can" (seed: u64) {
   set_time_limit(120s)
   world = World.new(seed)
   made = make(book_of(world.source()))
-  expect made.uncovered.map(miss => Int(miss.order)) == model.uncovered(world)
+  expect missed_orders(made) == model.uncovered(world)
   expect_exact(made)
 }
 
@@ -144,14 +144,14 @@ test "with ample effort, a varied day misses just what the model does, and is ce
   set_time_limit(120s)
   world = World.varied(seed)
   made = make(book_of(world.source()), ample_effort)
-  expect made.uncovered.map(miss => Int(miss.order)) == model.uncovered(world)
+  expect missed_orders(made) == model.uncovered(world)
   expect made.uncovered.all(miss => miss.is_certain)
   expect_exact(made)
 }
 
 // A miss is only called certain if no way of making the earlier meals leaves room for it.
 fn expect_honest(world: World, made: Plan) {
-  missed = made.uncovered.map(miss => Int(miss.order))
+  missed = missed_orders(made)
   impossible = model.uncovered(world, given_up: missed)
   expect made.uncovered.all(miss => not miss.is_certain or impossible.has(miss.order))
   expect impossible.all(order => missed.has(order))
@@ -365,10 +365,13 @@ test "these large days need a restart at the usual effort, and are then covered 
   expect make(day).uncovered.is_empty()
 }
 
+// A leek makes twice as much broth as pie.
+const pie = "recipe pie makes 4\n  1 leek\n  1 butter or 1 oil\n"
+const broth = "recipe broth makes 8\n  1 leek"
+
 test "a large day is moved to the dish that goes further" {
-  recipes = "recipe pie makes 4\n  1 leek\n  1 butter or 1 oil\nrecipe broth makes 8\n  1 leek"
   orders = ["Ada: pie or broth"; 80].join(", ")
-  expect day_of(recipes, "10 leek, 5 butter, 5 oil", orders) == List.filled(80, "broth(leek)")
+  expect day_of(pie + broth, "10 leek, 5 butter, 5 oil", orders) == List.filled(80, "broth(leek)")
 }
 
 test "diners who are scattered through a large day get the one batch that suits them" {
@@ -385,15 +388,13 @@ test "when a large day runs out, it's the last orders that go without" {
 }
 
 test "no more diners are moved from their first choice than have to be" {
-  recipes = "recipe pie makes 4\n  1 leek\n  1 butter or 1 oil\nrecipe broth makes 8\n  1 leek"
   orders = ["Ada: pie or broth"; 80].join(", ")
-  expect day_of(recipes, "12 leek, 5 butter, 5 oil", orders)
+  expect day_of(pie + broth, "12 leek, 5 butter, 5 oil", orders)
     == List<Text>.filled(16, "pie(leek butter)") + List<Text>.filled(64, "broth(leek)")
 }
 
 test "a diner who was moved to a third choice gets their first one back, and not their second" {
-  recipes = "recipe pie makes 4\n  1 leek\n  1 butter or 1 oil\n"
-    + "recipe flan makes 4\n  1 leek\nrecipe broth makes 8\n  1 leek"
+  recipes = pie + "recipe flan makes 4\n  1 leek\n" + broth
   orders = ["Ada: pie or flan or broth"; 80].join(", ")
   expect day_of(recipes, "12 leek, 5 butter, 5 oil", orders)
     == List<Text>.filled(16, "pie(leek butter)") + List<Text>.filled(64, "broth(leek)")
@@ -437,7 +438,7 @@ fn eaters(made: Plan, into: Destination) -> List<Int> {
 // Once the cook has followed the plan, what remains can't make anything that a meal or a batch
 // would rather have had.
 fn expect_nothing_withheld(world: World, made: Plan) {
-  missed = made.uncovered.map(miss => Int(miss.order))
+  missed = missed_orders(made)
   done = cook.follow(world, report.write(made), missed)
   spare = model.State.new(done.evening())
 
@@ -703,9 +704,8 @@ test "a leftover isn't served while its recipe, or one that's in it, has no line
 }
 
 test "a few leftovers don't stop a large day from moving to the dish that goes further" {
-  recipes = "recipe pie makes 4\n  1 leek\n  1 butter or 1 oil\nrecipe broth makes 8\n  1 leek"
   orders = ["Ada: pie or broth"; 82].join(", ")
-  expect day_after(["2 pie: egg"], recipes, "10 leek, 5 butter, 5 oil", orders)
+  expect day_after(["2 pie: egg"], pie + broth, "10 leek, 5 butter, 5 oil", orders)
     == List<Text>.filled(2, "pie[egg]") + List<Text>.filled(80, "broth(leek)")
 }
 

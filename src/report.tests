@@ -1,6 +1,7 @@
 import random
 import ./cook
-import ./helpers { book_of, sources }
+import ./helpers { book_of, missed_orders, sources }
+import ./printout
 import ./worlds { Jar, World, ingredient_count }
 
 test "each uncovered meal comes with its reasons" {
@@ -46,7 +47,7 @@ test "each uncovered meal comes with its reasons" {
 fn expect_followed(world: World) {
   made = plan.make(book_of(world.source()))
   (day, stock) = (made.day, made.draft.stock)
-  done = cook.follow(world, write(made), missed: made.uncovered.map(miss => Int(miss.order)))
+  done = cook.follow(world, write(made), missed: missed_orders(made))
   expect done.meals == made.draft.served.sorted().map(order => sources(day, stock, :meal(order)))
 
   var planned = List<(Text, Int)>()
@@ -105,8 +106,7 @@ test "the extras are just those that the cook would give" (seed: u64) {
 // The sections that extras have no part in.
 fn settled_sections(printed: Str) -> List<Text> {
   others = ["EXTRAS", "PICKING LIST", "LEFTOVERS"]
-  sections = printed.split_text("\n\n").map(each => "{each.trim_end()}")
-  sections.filter(each => not others.any(title => each.starts_with(title)))
+  printout.sections(printed).filter(each => not others.any(title => each.starts_with(title)))
 }
 
 test "extras change no batch, meal or warning, or who is covered or given nothing" (seed: u64) {
@@ -124,8 +124,7 @@ test "those days often have extras of each kind, and extras for diners with cont
   for seed in 0..200 {
     world = generous_world(u64(seed))
     printed = write(plan.make(book_of(world.source())))
-    extras =
-      printed.split_text("\n\n").first_where(each => each.starts_with("EXTRAS")) else continue
+    extras = printout.section(printed, "EXTRAS").join("\n")
     given.push(extras)
     for diner, foods in world.excludes {
       has_contents = foods.any(food => world.contents.get(food) is some(some([_, ..])))
@@ -268,7 +267,7 @@ fn expect_week_followed(seed: u64, has_extras: Bool = false) -> Int {
 
     stock = List.filled_by(ingredient_count, food => evening.stock[food] + morning.stock[food])
     world = World { ..morning, stock, jars: evening.jars + donated }
-    done = cook.follow(world, write(made), missed: made.uncovered.map(miss => Int(miss.order)))
+    done = cook.follow(world, write(made), missed: missed_orders(made))
     carried = pantry(made)
     expect carried == done.stocktake()
     evening = done.evening()

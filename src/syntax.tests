@@ -1,3 +1,5 @@
+import ./helpers { parse_complaint }
+
 fn outline_part(part: Part) -> Text {
   "<{quantity.show(part.quantity.amount, part.quantity.measure)}>{part.food.key}"
 }
@@ -24,11 +26,6 @@ fn outline(source: Str) -> Text {
       :order(diner, meal) => "order {diner.key}({outline_need(meal)})"
     })
     .join("; ")
-}
-
-fn complaint(source: Str) -> Text {
-  _ = parse("day", source) catch mistake { return "{mistake.place}: {mistake.message}" }
-  "accepted"
 }
 
 test "ingredients and diners" {
@@ -60,33 +57,37 @@ test "text from a word processor is read" {
 }
 
 test "part of a list of contents or exclusions is never silently dropped" {
-  expect complaint("ingredient icing contains red #40, peanuts")
+  expect parse_complaint("ingredient icing contains red #40, peanuts")
     == "day:1: a # can only start a comment on a line of its own"
-  expect complaint("diner Ada excludes milk\n  peanuts")
+  expect parse_complaint("diner Ada excludes milk\n  peanuts")
     == "day:2: an indented line belongs under recipe, pantry or orders"
-  expect complaint("diner Ada excludes milk,") == "day:1: a name is missing"
-  expect complaint("diner Ada excludes nothing, milk") == `day:1: "nothing" can't be part of a name`
-  expect complaint(each("diner Ada", "diner Ada excludes"))
+  expect parse_complaint("diner Ada excludes milk,") == "day:1: a name is missing"
+  expect parse_complaint("diner Ada excludes nothing, milk")
+    == `day:1: "nothing" can't be part of a name`
+  expect parse_complaint(each("diner Ada", "diner Ada excludes"))
     == `day:1: expected a line such as "diner Ada excludes nothing"`
-  expect complaint("ingredient jam contains").starts_with("day:1: expected a line such as")
-  expect complaint("# old Mac\rplain leek") == "day:1: this line has a control character in it"
+  expect parse_complaint("ingredient jam contains").starts_with("day:1: expected a line such as")
+  expect parse_complaint("# old Mac\rplain leek")
+    == "day:1: this line has a control character in it"
 }
 
 test "other mistakes name their line" {
-  expect complaint("pantry\n2 leek").starts_with("day:2: expected plain, ingredient")
-  expect complaint("pantry\n  500g leek").starts_with(`day:2: "500g" isn't a usable amount`)
-  expect complaint("pantry\n  2 kg") == "day:2: a name is missing"
-  expect complaint("recipe soup makes 6 bowls") == `day:1: "bowls" isn't a unit`
-  expect complaint("recipe soup makes 6\n  1 leek or") == `day:2: "or" can't be part of a name`
-  expect complaint("recipe soup makes 6\n  or 1 leek")
+  expect parse_complaint("pantry\n2 leek").starts_with("day:2: expected plain, ingredient")
+  expect parse_complaint("pantry\n  500g leek").starts_with(`day:2: "500g" isn't a usable amount`)
+  expect parse_complaint("pantry\n  2 kg") == "day:2: a name is missing"
+  expect parse_complaint("recipe soup makes 6 bowls") == `day:1: "bowls" isn't a unit`
+  expect parse_complaint("recipe soup makes 6\n  1 leek or")
+    == `day:2: "or" can't be part of a name`
+  expect parse_complaint("recipe soup makes 6\n  or 1 leek")
     == `day:2: there's no line above for this "or" to continue`
-  expect complaint("orders\n  Ada soup") == `day:2: expected an order such as "Ada: soup or stew"`
+  expect parse_complaint("orders\n  Ada soup")
+    == `day:2: expected an order such as "Ada: soup or stew"`
 }
 
 test "a heading that's mistyped or indented isn't read as food" {
-  expect complaint("plain gravy contains salt, stock cube")
+  expect parse_complaint("plain gravy contains salt, stock cube")
     == `day:1: "contains" can't be part of a name`
-  expect complaint("pantry\n  1 leek\n  recipe soup makes 4\n    3 leek")
+  expect parse_complaint("pantry\n  1 leek\n  recipe soup makes 4\n    3 leek")
     == `day:3: "makes" can't be part of a name`
 }
 
@@ -103,8 +104,8 @@ test "wherever a name may stand, a heading is refused, with or without its first
     "orders\n  ?: x",
     "orders\n  x: y + ?",
   )
-  expect complaint(place.replace("?", "a b")) == "accepted"
-  expect complaint(place.replace("?", each(heading, try rest))) != "accepted"
+  expect parse_complaint(place.replace("?", "a b")) == "accepted"
+  expect parse_complaint(place.replace("?", each(heading, try rest))) != "accepted"
 }
 
 test "today, and a pantry line's date" {
@@ -114,14 +115,16 @@ test "today, and a pantry line's date" {
 
 test "a date has to be real, and written in full" {
   date = each("2027-02-29", "2027-13-01", "2027-04-31", "2027-1-5", "12/01/2027", "2027-01-12 noon")
-  expect complaint(each("\ntoday {date}", "pantry\n  1 leek, use by {date}"))
+  expect parse_complaint(each("\ntoday {date}", "pantry\n  1 leek, use by {date}"))
     == "day:2: \"{date}\" isn't a real date, written like 2027-01-20"
 }
 
 test "a pantry line's clauses are never silently dropped" {
   clauses = each("", "use by", "best before 2027-01-20", "use by 2027-01-20, use by 2027-01-19")
-  expect complaint("pantry\n  1 leek, {clauses}").starts_with("day:2: expected a line such as")
-  expect complaint("pantry\n  1,000 g leek").starts_with(`day:2: "1,000" isn't a usable amount`)
+  expect parse_complaint("pantry\n  1 leek, {clauses}")
+    .starts_with("day:2: expected a line such as")
+  expect parse_complaint("pantry\n  1,000 g leek")
+    .starts_with(`day:2: "1,000" isn't a usable amount`)
 }
 
 test "`keeps` takes a whole number of days, and is 0 if it's left out" {
@@ -133,10 +136,10 @@ test "`keeps` takes a whole number of days, and is 0 if it's left out" {
 
 test "any other `keeps` is a mistake" {
   number = each("1.5", "-1", "two", "9".repeat(20))
-  expect complaint("recipe soup makes 3, keeps {number} days")
+  expect parse_complaint("recipe soup makes 3, keeps {number} days")
     == "day:1: \"{number}\" isn't a usable whole number"
   clause = each("", "keeps 2", "keeps 2 weeks", "2 days", "keeps 2 days, keeps 1 day")
-  expect complaint("recipe soup makes 3, {clause}").starts_with("day:1: ")
+  expect parse_complaint("recipe soup makes 3, {clause}").starts_with("day:1: ")
 }
 
 test "a leftover has all three clauses, in order" {
@@ -155,7 +158,8 @@ test "a leftover has all three clauses, in order" {
     "{batch}, {use_by}, made with",
     "batch 3, {use_by}, {foods}",
   )
-  expect complaint("pantry\n  2 soup, {clauses}").starts_with("day:2: expected a line such as")
+  expect parse_complaint("pantry\n  2 soup, {clauses}")
+    .starts_with("day:2: expected a line such as")
 }
 
 test "a leftover's number, dates and foods are checked" {
@@ -167,12 +171,12 @@ test "a leftover's number, dates and foods are checked" {
     ("leek", "nothing"),
     ("leek", "leek,"),
   )
-  expect complaint(line.replace(good, bad)).starts_with("day:2: ")
+  expect parse_complaint(line.replace(good, bad)).starts_with("day:2: ")
 }
 
 test "`extras` has a list of names, all on its own line" {
   expect outline("extras Leek soup,banana") == "extras leek soup/banana"
-  expect complaint(each("extras", "extras soup,")) == "day:1: a name is missing"
-  expect complaint("pantry\nextras soup\n  banana")
+  expect parse_complaint(each("extras", "extras soup,")) == "day:1: a name is missing"
+  expect parse_complaint("pantry\nextras soup\n  banana")
     == "day:3: an indented line belongs under recipe, pantry or orders"
 }
