@@ -1,5 +1,10 @@
 // A slow model of which orders a small day can cover. It never backtracks. It keeps every state
 // that the kitchen could be in, and hands food out one scoop at a time.
+//
+// A rare seed has so many states that this is very slow, or runs out of memory. For 117974, a
+// varied or a dated day takes about 20 s and up to 1 GB in an optimized build, and tests aren't
+// optimized. So if a test with a random seed times out, time this model by itself before you
+// suspect the search.
 import ./worlds { Line, Pot, World, ingredient_count }
 
 // `pot` is all that has been gathered for the dish in hand.
@@ -73,6 +78,16 @@ pub fn uncovered(world: World, given_up: [Int] = []) -> List<Int> {
 
   missed
 }
+
+// The day, without the orders that it can't cover.
+pub fn coverable(take world: World) -> World {
+  impossible = uncovered(world)
+  for order in reverse impossible { _ = world.meals.remove(order) }
+  world
+}
+
+// Up to 105 orders, all of which can be covered. The stock is often only just enough.
+pub fn enlarged(world: World) -> World { coverable(world).repeated(15) }
 
 // One alternative can be made from this food alone, in a way that suits all of these diners.
 pub fn can_make(world: World, spare: State, parts: List<(Int, Int)>, diners: [Int]) -> Bool {

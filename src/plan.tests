@@ -1,4 +1,3 @@
-import random
 import ./book { FoodId, NeedId }
 import ./cook
 import ./helpers { book_of, missed_orders, sources }
@@ -6,7 +5,7 @@ import ./ledger { Destination }
 import ./model
 import ./preference_model
 import ./report
-import ./worlds { World }
+import ./worlds { Stream, World }
 
 const regulars = """
   plain milk, oil, leek, rice, egg
@@ -160,7 +159,7 @@ fn expect_honest(world: World, made: Plan) {
 
 // Limits that are this small make a small day stall, restart and give up, as a large one does.
 fn small_limits(seed: u64) -> Limits {
-  var rng = random.new(seed +% 1)
+  var rng = Stream.limits.rng(seed)
   Limits {
     ..Limits.new(1),
     patience: 1 + rng.below(30),
@@ -245,17 +244,10 @@ test "a varied day takes the alternatives that the model prefers" (seed: u64) {
   expect_preferred(world, make(book_of(world.source()), ample_effort).draft)
 }
 
-// The day, without the orders that it can't cover.
-fn coverable(take world: World) -> World {
-  impossible = model.uncovered(world)
-  for order in reverse impossible { _ = world.meals.remove(order) }
-  world
-}
-
 // The first search stalls early, but the restarts and the replanning have ample patience. Meals
 // that can't be covered are left out, since a restart can take a minute to rule one out.
 fn expect_preferences_restored(seed: u64) {
-  world = coverable(World.varied(seed))
+  world = model.coverable(World.varied(seed))
   ample = Limits.new(ample_effort).patience
   limits = Limits {
     ..small_limits(seed),
@@ -329,12 +321,9 @@ test "a search that gives up says so, and more effort takes it further" {
   expect make(day, effort: 2).uncovered.is_empty()
 }
 
-// Up to 105 orders, all of which can be covered. The stock is often only just enough.
-fn large_world(seed: u64) -> World { coverable(World.varied(seed)).repeated(15) }
-
 // Plans a large day. It has no certain miss, and its plan can be followed and withholds nothing.
 fn checked_large_plan(seed: u64) -> Plan {
-  world = large_world(seed)
+  world = model.enlarged(World.varied(seed))
   made = make(book_of(world.source()))
   expect not made.uncovered.any(miss => miss.is_certain)
   expect_nothing_withheld(world, made)
@@ -358,7 +347,8 @@ test "meals are printed as they were ordered, even if a diner was moved ahead" {
 
 test "these large days need a restart at the usual effort, and are then covered in full" {
   set_time_limit(120s)
-  day = book_of(large_world(each(2, 5, 7, 10, 17, 20, 27, 29)).source())
+  world = model.enlarged(World.varied(each(2, 5, 7, 10, 17, 20, 27, 29)))
+  day = book_of(world.source())
   kitchen = Kitchen.new(day)
   var planner = Planner.new(kitchen, Limits.new(1))
   expect planner.take_orders().has(:restart)
@@ -485,20 +475,10 @@ test "a donation of tofu covers ten more diners who can eat it" {
 
 test "donating a food that every diner excludes changes nothing in a large day's plan" (seed: u64) {
   set_time_limit(120s)
-  var rng = random.new(seed +% 2), world = World.varied(seed)
-  excluded = rng.below(worlds.ingredient_count)
-  world.contents[excluded] = []
-  world.stock[excluded] = 0
-  for edit foods in world.excludes { foods.push(excluded) }
-
-  // It's a last resort for every line, so any dish would look free if it could be used.
-  for edit dish in world.recipes {
-    for edit line in dish.lines { line.push([(excluded, 1)]) }
-  }
-
-  world = coverable(world).repeated(15)
+  (small, shunned) = World.shunning(seed)
+  var world = model.enlarged(small)
   before = report.write(make(book_of(world.source())))
-  world.stock[excluded] = 1000
+  world.stock[shunned] = 1000
   expect report.write(make(book_of(world.source()))) == before
 }
 
@@ -590,13 +570,6 @@ fn admits_doubt(made: Plan) -> Bool {
   report.write(made).lines()[1] == "A more preferred plan may have been missed."
 }
 
-// A varied day with just this many orders, and a day's pantry for every five.
-fn world_with_orders(seed: u64, count: Size) -> World {
-  var world = World.varied(seed).repeated(count.ceil_div(5))
-  world.meals.truncate(count)
-  world
-}
-
 type FewOrders = Int where 1 <= it <= 10
 
 test "however soon the search gives up, a small day is the one that's preferred, or says so" (
@@ -604,7 +577,7 @@ test "however soon the search gives up, a small day is the one that's preferred,
   count: FewOrders,
 ) {
   set_time_limit(120s)
-  world = world_with_orders(seed, count)
+  world = World.of_size(seed, count)
   made = make_within(book_of(world.source()), each(small_limits(seed), Limits.new(1)))
   if not admits_doubt(made) { expect_preferred(world, made.draft) }
 }
@@ -633,16 +606,16 @@ test "at the usual effort, priority is seldom in doubt" {
   set_time_limit(120s)
   var doubted = List<u64>()
   for seed in u64(0)..200 {
-    if admits_doubt(make(book_of(world_with_orders(seed, 10).source()))) { doubted.push(seed) }
+    if admits_doubt(make(book_of(World.of_size(seed, 10).source()))) { doubted.push(seed) }
   }
 
   expect doubted == [190]
-  expect not admits_doubt(make(book_of(world_with_orders(190, 10).source()), effort: 100))
+  expect not admits_doubt(make(book_of(World.of_size(190, 10).source()), effort: 100))
 }
 
 test "an order that's covered late, after it was given up on, gets its place back" {
   seed: u64 = each(382, 516, 889, 1480)
-  world = world_with_orders(seed, 10)
+  world = World.of_size(seed, 10)
   made = make_within(book_of(world.source()), small_limits(seed))
   expect made.draft.served.is_sorted()
   expect best_alternatives(world, made.draft) == alternatives_taken(made.draft)
@@ -652,7 +625,7 @@ test "the 1,000 large test days lose no more than 120 meals in all" {
   set_time_limit(600s)
   var lost = 0
   for seed in u64(0)..1000 {
-    lost += make(book_of(large_world(seed).source())).uncovered.size
+    lost += make(book_of(model.enlarged(World.varied(seed)).source())).uncovered.size
   }
 
   expect lost <= 120
@@ -749,7 +722,7 @@ test "300 fixed days with dates and leftovers are all planned as the models woul
 
 test "a large day with dates and leftovers has no certain miss, and withholds nothing" (seed: u64) {
   set_time_limit(120s)
-  world = coverable(World.dated(seed)).repeated(15)
+  world = model.enlarged(World.dated(seed))
   made = make(book_of(world.source()))
   expect not made.uncovered.any(miss => miss.is_certain)
   expect_nothing_withheld(world, made)

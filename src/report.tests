@@ -1,8 +1,7 @@
-import random
 import ./cook
 import ./helpers { book_of, missed_orders, sources }
 import ./printout
-import ./worlds { Jar, World, ingredient_count }
+import ./worlds { Week, World, ingredient_count }
 
 test "each uncovered meal comes with its reasons" {
   day = book_of("""
@@ -70,37 +69,20 @@ test "a cook can follow the printed plan of a day with dates and leftovers" (see
   expect_followed(World.dated(seed))
 }
 
-// Most of its ingredients have others inside them, and often share those.
-fn nested_world(seed: u64) -> World { nested(World.varied(seed), seed) }
-
-fn nested(take world: World, seed: u64) -> World {
-  var rng = random.new(seed +% 1)
-  for food in 1..worlds.ingredient_count {
-    world.contents[food] = List.filled_by(rng.below(3), _ => rng.below(food))
-  }
-
-  world
-}
-
 test "the cook is warned of just the excluded contents that are served" (seed: u64) {
   set_time_limit(120s)
-  expect_followed(nested_world(seed))
+  expect_followed(World.nested(seed))
 }
 
 test "those days often have warnings and empty plates" {
-  plans = List.filled_by(100, seed => write(plan.make(book_of(nested_world(u64(seed)).source()))))
+  plans = List.filled_by(100, seed => write(plan.make(book_of(World.nested(u64(seed)).source()))))
   expect plans.count(printed => printed.contains("CHECK BEFORE COOKING")) >= 20
   expect plans.count(printed => printed.contains("GIVEN NOTHING")) >= 20
 }
 
-fn generous_world(seed: u64) -> World {
-  world = World.plentiful(seed)
-  (if seed % 2 == 0 { nested(world, seed) } else { world }).with_extras(seed)
-}
-
 test "the extras are just those that the cook would give" (seed: u64) {
   set_time_limit(120s)
-  expect_followed(generous_world(seed))
+  expect_followed(World.generous(seed))
 }
 
 // The sections that extras have no part in.
@@ -111,7 +93,7 @@ fn settled_sections(printed: Str) -> List<Text> {
 
 test "extras change no batch, meal or warning, or who is covered or given nothing" (seed: u64) {
   set_time_limit(120s)
-  world = generous_world(seed)
+  world = World.generous(seed)
   made = plan.make(book_of(world.source()))
   plain = plan.make(book_of(World { ..world, extras: [] }.source()))
   expect settled_sections(write(made)) == settled_sections(write(plain))
@@ -122,7 +104,7 @@ test "those days often have extras of each kind, and extras for diners with cont
   set_time_limit(120s)
   var given = List<Text>(), guarded = 0
   for seed in 0..200 {
-    world = generous_world(u64(seed))
+    world = World.generous(u64(seed))
     printed = write(plan.make(book_of(world.source())))
     extras = printout.section(printed, "EXTRAS").join("\n")
     given.push(extras)
@@ -235,38 +217,17 @@ test "any amount of a food with an awkward name reads back the same" (amount: Th
   expect book_of(records + pantry(plan.make(day))) == day
 }
 
-// Each morning has the pantry that the program wrote, a few donations, and new recipes and diners.
-// The cook keeps her own track of every jar, and of all that went into it. Returns how many
-// batches were cooked with a leftover in them.
+// Each morning has the pantry that the program wrote. The cook keeps her own track of every jar,
+// and of all that went into it. Returns how many batches were cooked with a leftover in them.
 fn expect_week_followed(seed: u64, has_extras: Bool = false) -> Int {
-  var rng = random.new(seed +% 4), reused = 0
-  var evening = if has_extras { World.plentiful(seed).with_extras(seed) } else { World.dated(seed) }
-  var carried = "pantry\n"
-  evening.stock = List.filled(ingredient_count, 0)
-  evening.jars.clear()
+  var week = Week(seed), carried = "pantry\n", reused = 0
+  var evening = week.eve(has_extras)
   for today in 0..7 {
-    other = World.dated(seed +% u64(today))
-    donated = other.jars
-      .filter(jar => not jar.is_leftover())
-      .map(jar => Jar { ..jar, use_by: jar.use_by + today })
-    recipes = if rng.below(3) == 0 { other.recipes } else { evening.recipes }
-    excludes = other.excludes.map(
-      foods => foods.filter(food => evening.contents.get(food) is not some(none))
-    )
-    morning = World {
-      ..evening,
-      today,
-      recipes,
-      excludes,
-      meals: other.meals,
-      stock: other.stock.map(count => count + 3),
-      jars: donated,
-    }
-
+    morning = week.morning(today, evening)
     made = plan.make(book_of(carried + morning.source()))
 
     stock = List.filled_by(ingredient_count, food => evening.stock[food] + morning.stock[food])
-    world = World { ..morning, stock, jars: evening.jars + donated }
+    world = World { ..morning, stock, jars: evening.jars + morning.jars }
     done = cook.follow(world, write(made), missed: missed_orders(made))
     carried = pantry(made)
     expect carried == done.stocktake()

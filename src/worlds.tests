@@ -1,4 +1,7 @@
 // Random days, as plain numbers that the models can read, and as the text that a cook would write.
+//
+// Many tests name a day by its seed. Any change to what's drawn here, or to the sequence that it's
+// drawn in, gives those tests other days, which may no longer show what they were chosen for.
 import random { Rng }
 import time { Date }
 
@@ -51,6 +54,36 @@ pub data World {
   extras: List<Int> = [],
 }
 
+// What a seed's random numbers are for.
+pub type Stream =
+  | basics
+  | variety
+  | limits
+  | nesting
+  | shunned_food
+  | dates
+  | week
+  | plenty
+  | extras
+  | contest
+
+// A test has one seed, but makes several choices with it. Each starts from a different number, so
+// that a day's dates, say, don't echo its stock. The offsets mean nothing more. The two that are
+// alike are never used for the same day.
+pub fn Stream.rng(self, seed: u64) -> Rng {
+  random.new(match self {
+    :basics => seed
+    :variety => ~seed
+    :limits | :nesting => seed +% 1
+    :shunned_food => seed +% 2
+    :dates => seed +% 3
+    :week => seed +% 4
+    :plenty => seed +% 5
+    :extras => seed +% 6
+    :contest => seed +% 7
+  })
+}
+
 fn random_line(edit rng: Rng, low: Int, high: Int) -> Line {
   List.filled_by(1 + rng.below(3), _ => {
     part_count = if rng.below(5) == 0 { 2 } else { 1 }
@@ -60,7 +93,7 @@ fn random_line(edit rng: Rng, low: Int, high: Int) -> Line {
 
 // Five diners with an order each. Everything is counted, and nothing is optional.
 pub fn World.new(seed: u64) -> World {
-  var rng = random.new(seed), world = World {}
+  var rng = Stream.basics.rng(seed), world = World {}
   for food in 0..ingredient_count {
     world.stock.push(rng.below(5))
     inside: List<Int> = if food > 0 and rng.below(4) == 0 { [rng.below(food)] } else { [] }
@@ -88,7 +121,7 @@ fn World.order(edit self, edit rng: Rng, diner: Int) {
 
 // Adds weights and volumes, second orders, `or nothing`, and now and then a recipe with no lines.
 pub fn World.varied(seed: u64) -> World {
-  var rng = random.new(~seed), world = World.new(seed)
+  var rng = Stream.variety.rng(seed), world = World.new(seed)
   for edit scoop in world.scoops { scoop = Scoop.all[rng.below(Scoop.all.size)] }
   for _ in 0..rng.below(3) {
     diner = rng.below(world.excludes.size)
@@ -112,7 +145,7 @@ pub fn World.varied(seed: u64) -> World {
 
 // Adds dates, and leftovers that may have been made with anything at all.
 pub fn World.dated(seed: u64) -> World {
-  var rng = random.new(seed +% 3), world = World { ..World.varied(seed), today: 0 }
+  var rng = Stream.dates.rng(seed), world = World { ..World.varied(seed), today: 0 }
   for edit dish in world.recipes { dish.keeps = rng.below(4) }
   for food, edit count in world.stock {
     while count > 0 and rng.below(3) > 0 {
@@ -138,7 +171,7 @@ pub fn World.dated(seed: u64) -> World {
 
 // Most of its foods are counted, some in halves, and more is spare on its last day.
 pub fn World.plentiful(seed: u64) -> World {
-  var rng = random.new(seed +% 5), world = World.dated(seed)
+  var rng = Stream.plenty.rng(seed), world = World.dated(seed)
   for edit scoop in world.scoops {
     if rng.below(5) > 0 {
       scoop = if rng.below(3) == 0 { :half } else { :item }
@@ -157,7 +190,7 @@ pub fn World.plentiful(seed: u64) -> World {
 // Diners who each exclude one ingredient or none want large helpings of the same few dishes, so a
 // leftover often has to be shared with someone who can eat no other batch.
 pub fn World.contested(seed: u64) -> World {
-  var rng = random.new(seed +% 7), world = World { today: 0 }
+  var rng = Stream.contest.rng(seed), world = World { today: 0 }
   for food in 0..ingredient_count {
     world.stock.push(if food < 2 { 2 + rng.below(4) } else { rng.below(3) })
     world.contents.push(List<Int>())
@@ -198,7 +231,7 @@ pub fn World.contested(seed: u64) -> World {
 
 // Names most of the foods that could be extras, in any order.
 pub fn World.with_extras(self, seed: u64) -> World {
-  var rng = random.new(seed +% 6), extras = List<Int>()
+  var rng = Stream.extras.rng(seed), extras = List<Int>()
   for food, scoop in @scoops {
     is_defined = @contents.get(food) is not some(none)
     if is_defined and scoop.unit.is_empty() and rng.below(4) > 0 { extras.push(food) }
@@ -206,6 +239,79 @@ pub fn World.with_extras(self, seed: u64) -> World {
 
   rng.shuffle(edit extras)
   World { ..self, extras }
+}
+
+// Most of its ingredients have others inside them, and often share those.
+pub fn World.with_nesting(self, seed: u64) -> World {
+  var rng = Stream.nesting.rng(seed), world = self
+  for food in 1..ingredient_count {
+    world.contents[food] = List.filled_by(rng.below(3), _ => rng.below(food))
+  }
+
+  world
+}
+
+pub fn World.nested(seed: u64) -> World { World.varied(seed).with_nesting(seed) }
+
+// A plentiful day with extras. Every other one is nested, so that diners have contents to avoid.
+pub fn World.generous(seed: u64) -> World {
+  world = World.plentiful(seed)
+  (if seed % 2 == 0 { world.with_nesting(seed) } else { world }).with_extras(seed)
+}
+
+// A varied day with just this many orders, and a day's pantry for every five.
+pub fn World.of_size(seed: u64, orders: Size) -> World {
+  var world = World.varied(seed).repeated(orders.ceil_div(5))
+  world.meals.truncate(orders)
+  world
+}
+
+// A varied day, and an ingredient that every diner excludes and the pantry has none of.
+pub fn World.shunning(seed: u64) -> (World, Int) {
+  var rng = Stream.shunned_food.rng(seed), world = World.varied(seed)
+  shunned = rng.below(ingredient_count)
+  world.contents[shunned] = []
+  world.stock[shunned] = 0
+  for edit foods in world.excludes { foods.push(shunned) }
+
+  // It's a last resort for every line, so any dish would look free if it could be used.
+  for edit dish in world.recipes {
+    for edit line in dish.lines { line.push([(shunned, 1)]) }
+  }
+
+  (world, shunned)
+}
+
+// A run of days in one kitchen. Each has a few donations, new diners, and sometimes new recipes.
+pub type Week { seed: u64, rng: Rng }
+
+pub fn Week.new(seed: u64) -> Week { Week { seed, rng: Stream.week.rng(seed) } }
+
+// The kitchen on the night before it begins, when the pantry is empty.
+pub fn Week.eve(self, has_extras: Bool) -> World {
+  world = if has_extras { World.plentiful(@seed).with_extras(@seed) } else { World.dated(@seed) }
+  World { ..world, stock: List.filled(ingredient_count, 0), jars: [] }
+}
+
+// The day's own records, whose pantry has only its donations. They're borrowed from another seed's
+// day, which is a different one each morning.
+pub fn Week.morning(edit self, today: Int, evening: World) -> World {
+  other = World.dated(@seed +% u64(today))
+  donated = other.jars
+    .filter(jar => not jar.is_leftover())
+    .map(jar => Jar { ..jar, use_by: jar.use_by + today })
+  recipes = if @rng.below(3) == 0 { other.recipes } else { evening.recipes }
+  excludes =
+    other.excludes.map(foods => foods.filter(food => evening.contents.get(food) is not some(none)))
+  World {
+    ..evening,
+    today,
+    recipes,
+    excludes,
+    meals: other.meals,
+    stock: other.stock.map(count => count + 3),
+    jars: donated,
+  }
 }
 
 pub fn World.is_in_date(self, jar: Jar) -> Bool { jar.use_by >= (@today else 0) }
