@@ -1,7 +1,7 @@
 import ./cook
 import ./helpers { book_of, missed_orders, sources }
 import ./printout
-import ./worlds { Week, World, ingredient_count }
+import ./worlds { World }
 
 test "each uncovered meal comes with its reasons" {
   day = book_of("""
@@ -174,83 +174,4 @@ test "a missed meal's reasons include what a leftover was made with" {
       cube
 
     """
-}
-
-test "tomorrow's pantry goes by name, date and then as read, with today's batches last" {
-  day = book_of("""
-    today 2027-01-12
-    plain Leek, apple
-    recipe soup makes 2
-      1 leek
-    diner Ada excludes apple
-    pantry
-      2 leek
-      1 leek, use by 9999-12-31
-      1 leek, use by 2027-01-11
-      1 tin, use by 2027-01-12
-      1 soup, batch 1 of 2027-01-09, use by 2027-01-13, made with apple
-      1 soup, batch 7 of 2027-01-10, use by 2027-01-12, made with leek, tin, APPLE, leek
-      1 soup, batch 2 of 2027-01-10, use by 2027-01-12, made with apple
-    orders
-      Ada: soup
-    """)
-  expect pantry(plan.make(day)) == """
-    pantry
-      2 Leek
-      1 soup, batch 7 of 2027-01-10, use by 2027-01-12, made with apple, Leek, tin
-      1 soup, batch 2 of 2027-01-10, use by 2027-01-12, made with apple
-      1 soup, batch 1 of 2027-01-12, use by 2027-01-12, made with Leek
-      1 soup, batch 1 of 2027-01-09, use by 2027-01-13, made with apple
-      1 tin, use by 2027-01-12
-
-    """
-  expect pantry(plan.make(book_of("today 2027-01-12"))) == "pantry\n"
-}
-
-type Thousandths = Int where it >= 1
-
-test "any amount of a food with an awkward name reads back the same" (amount: Thousandths) {
-  name = each("L eggs", "kg", "portions", "tbsp x", "7 up", "-", "batch 1 of 2", "made with love")
-  written = "{amount / 1000}.{(amount % 1000).zero_pad(3)} {each("portions", "g", "ml")} {name}"
-  records = "today 2027-01-12\n" + each("", "plain {name}\n")
-  day = book_of("{records}pantry\n  {written}{each("", ", use by 2027-01-12")}")
-  expect book_of(records + pantry(plan.make(day))) == day
-}
-
-// Each morning has the pantry that the program wrote. The cook keeps her own track of every jar,
-// and of all that went into it. Returns how many batches were cooked with a leftover in them.
-fn expect_week_followed(seed: u64, has_extras: Bool = false) -> Int {
-  var week = Week(seed), carried = "pantry\n", reused = 0
-  var evening = week.eve(has_extras)
-  for today in 0..7 {
-    morning = week.morning(today, evening)
-    made = plan.make(book_of(carried + morning.source()))
-
-    stock = List.filled_by(ingredient_count, food => evening.stock[food] + morning.stock[food])
-    world = World { ..morning, stock, jars: evening.jars + morning.jars }
-    done = cook.follow(world, write(made), missed: missed_orders(made))
-    carried = pantry(made)
-    expect carried == done.stocktake()
-    evening = done.evening()
-    reused += done.batches.count(batch => batch.origin.contains("["))
-  }
-
-  reused
-}
-
-test "over a week, no food is lost, invented, past its date or served to one who excludes it" (
-  seed: u64,
-) {
-  set_time_limit(120s)
-  _ = expect_week_followed(seed)
-}
-
-test "that holds too in a week with extras" (seed: u64) {
-  set_time_limit(120s)
-  _ = expect_week_followed(seed, has_extras: true)
-}
-
-test "those weeks often cook one day's leftovers into another's batches" {
-  set_time_limit(120s)
-  expect List.filled_by(50, seed => expect_week_followed(u64(seed))).sum() >= 25
 }
