@@ -1,6 +1,5 @@
 import ./cook
 import ./helpers { book_of, missed_orders, sources }
-import ./printout
 import ./worlds { World }
 
 test "each uncovered meal comes with its reasons" {
@@ -43,7 +42,7 @@ test "each uncovered meal comes with its reasons" {
 }
 
 // Following the printed plan makes the very meals and batches that were checked.
-fn expect_followed(world: World) {
+pub fn expect_followed(world: World) {
   made = plan.make(book_of(world.source()))
   (day, stock) = (made.day, made.draft.stock)
   done = cook.follow(world, write(made), missed: missed_orders(made))
@@ -78,47 +77,6 @@ test "those days often have warnings and empty plates" {
   plans = List.filled_by(100, seed => write(plan.make(book_of(World.nested(u64(seed)).source()))))
   expect plans.count(printed => printed.contains("CHECK BEFORE COOKING")) >= 20
   expect plans.count(printed => printed.contains("GIVEN NOTHING")) >= 20
-}
-
-test "the extras are just those that the cook would give" (seed: u64) {
-  set_time_limit(120s)
-  expect_followed(World.generous(seed))
-}
-
-// The sections that extras have no part in.
-fn settled_sections(printed: Str) -> List<Text> {
-  others = ["EXTRAS", "PICKING LIST", "LEFTOVERS"]
-  printout.sections(printed).filter(each => not others.any(title => each.starts_with(title)))
-}
-
-test "extras change no batch, meal or warning, or who is covered or given nothing" (seed: u64) {
-  set_time_limit(120s)
-  world = World.generous(seed)
-  made = plan.make(book_of(world.source()))
-  plain = plan.make(book_of(World { ..world, extras: [] }.source()))
-  expect settled_sections(write(made)) == settled_sections(write(plain))
-  expect made.uncovered == plain.uncovered
-}
-
-test "those days often have extras of each kind, and extras for diners with contents to avoid" {
-  set_time_limit(120s)
-  var given = List<Text>(), guarded = 0
-  for seed in 0..200 {
-    world = World.generous(u64(seed))
-    printed = write(plan.make(book_of(world.source())))
-    extras = printout.section(printed, "EXTRAS").join("\n")
-    given.push(extras)
-    for diner, foods in world.excludes {
-      has_contents = foods.any(food => world.contents.get(food) is some(some([_, ..])))
-      if has_contents and extras.contains("d{diner} ") { guarded += 1 }
-    }
-  }
-
-  for kind in ["(use by ", " of 2028-", "(batch 1)"] {
-    expect given.count(each => each.contains(kind)) >= 20
-  }
-
-  expect guarded >= 5
 }
 
 test "alternatives that differ only in their amounts are told apart" {
