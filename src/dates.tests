@@ -1,4 +1,6 @@
+import server/scenarios { CommandResult }
 import ./helpers { book_of }
+import ./main { expect_run }
 import ./plan
 import ./report
 
@@ -107,4 +109,57 @@ test "a batch that would outlast the calendar has its last date" {
 
 test "without `today`, a batch has no date" {
   expect soup_left_over("", "3", "") == "1  soup (batch 2)"
+}
+
+test "a batch's date passes up through the dishes that it goes into, across a leap day"
+    with scenarios {
+  day = """
+    plain apple, milk
+    recipe custard makes 4, keeps 2 days
+      1 l milk
+    recipe trifle makes 3, keeps 5 days
+      1 custard
+      2 apple
+    recipe sundae makes 2
+      1 trifle
+    diner Ada excludes nothing
+    diner Bo excludes nothing
+    pantry
+      1 l milk
+      2 apple
+      1 apple, use by 2028-03-09
+      2 apple, use by 2028-03-09
+    orders
+      Ada: 2 apple
+      Bo: sundae
+    today 2028-02-28
+    """
+  stdout = """
+    Covered 2 of 2 meals.
+
+    BATCHES, in cooking order
+      Batch 1: custard, makes 4
+        1 l  milk
+      Batch 2: trifle, makes 3
+        1  custard (batch 1)
+        2  apple (use by 2028-03-09)
+      Batch 3: sundae, makes 2
+        1  trifle (batch 2)
+
+    MEALS, each only from the batch that's named
+      Ada  1 apple (use by 2028-03-09) + 1 apple
+      Bo   1 sundae (batch 3)
+
+    PICKING LIST
+        3  apple (use by 2028-03-09)  leaves 0
+        1  apple                      leaves 1
+      1 l  milk                       leaves 0 ml
+
+    LEFTOVERS
+      3  custard (batch 1), use by 2028-03-01
+      2  trifle (batch 2), use by 2028-03-01
+      1  sundae (batch 3), use by 2028-02-28
+
+    """
+  expect_run(day, CommandResult { stdout })
 }

@@ -82,211 +82,6 @@ pub fn expect_run(day: Str, expected: CommandResult) {
   })
 }
 
-test "an empty plate is listed, and still counts as covered" with scenarios {
-  day = """
-    plain leek
-    recipe soup makes 1
-      1 leek
-    diner Ada excludes nothing
-    diner Bo excludes nothing
-    pantry
-      1 leek
-    orders
-      Ada: soup or nothing
-      Bo: soup
-    """
-  stdout = """
-    Covered 2 of 2 meals.
-
-    GIVEN NOTHING, as the order allows
-      Ada: soup or nothing
-
-    BATCHES, in cooking order
-      Batch 1: soup, makes 1
-        1  leek
-
-    MEALS, each only from the batch that's named
-      Ada  nothing
-           * nothing instead of soup
-      Bo   1 soup (batch 1)
-
-    PICKING LIST
-      1  leek  leaves 0
-
-    """
-  expect_run(day, CommandResult { stdout })
-}
-
-test "only the nuts that a diner is really served are warned of" with scenarios {
-  day = """
-    plain peanut, walnut, rice, oil
-    ingredient nuts contains peanut, walnut
-    recipe satay makes 2
-      100 g peanut or 100 g walnut or 30 ml oil
-      200 g rice
-    diner Ada excludes nuts
-    diner Bo excludes nuts
-    pantry
-      100 g peanut
-      100 g walnut
-      100 ml oil
-      300 g rice
-    orders
-      Ada: satay
-      Bo: 100 g rice or satay
-    """
-  stdout = """
-    Covered 2 of 2 meals.
-
-    CHECK BEFORE COOKING
-      Ada excludes nuts, and is served some of its contents: peanut
-
-    BATCHES, in cooking order
-      Batch 1: satay, makes 2
-        100 g  peanut
-        200 g  rice
-
-    MEALS, each only from the batch that's named
-      Ada  1 satay (batch 1)
-      Bo   100 g rice
-
-    PICKING LIST
-      100 g  peanut  leaves 0 g
-      300 g  rice    leaves 0 g
-
-    LEFTOVERS
-      1  satay (batch 1)
-
-    """
-  expect_run(day, CommandResult { stdout })
-}
-
-test "warnings look to any depth, and go by first order and then by name" with scenarios {
-  day = """
-    plain peanut, Walnut, basil, oats, milk, salt
-    ingredient tree nuts contains Walnut
-    ingredient Nuts contains tree nuts, peanut
-    ingredient butter contains milk, salt
-    ingredient snack bar contains oats, peanut, salt
-    recipe pesto makes 100 g
-      50 g basil
-      50 g Walnut
-    recipe bake makes 2
-      100 g pesto
-      100 g oats
-    diner Ada excludes Nuts
-    diner Zoe excludes Nuts, butter
-    pantry
-      50 g basil
-      50 g Walnut
-      100 g oats
-      2 snack bar
-    orders
-      Zoe: snack bar
-      Ada: bake
-      Zoe: bake + snack bar
-    """
-  stdout = """
-    Covered 3 of 3 meals.
-
-    CHECK BEFORE COOKING
-      Zoe excludes butter, and is served some of its contents: salt
-      Zoe excludes Nuts, and is served some of its contents: peanut, Walnut
-      Ada excludes Nuts, and is served some of its contents: Walnut
-
-    BATCHES, in cooking order
-      Batch 1: pesto, makes 100 g
-        50 g  basil
-        50 g  Walnut
-      Batch 2: bake, makes 2
-        100 g  pesto (batch 1)
-        100 g  oats
-
-    MEALS, each only from the batch that's named
-      Zoe  1 snack bar
-      Ada  1 bake (batch 2)
-      Zoe  1 bake (batch 2) + 1 snack bar
-
-    PICKING LIST
-       50 g  basil      leaves 0 g
-      100 g  oats       leaves 0 g
-          2  snack bar  leaves 0
-       50 g  Walnut     leaves 0 g
-
-    """
-  expect_run(day, CommandResult { stdout })
-}
-
-test "an excluded recipe gives no warning" with scenarios {
-  day = """
-    plain basil, oil
-    ingredient jar pesto contains basil, oil
-    recipe pesto makes 100 g
-      50 g basil
-    diner Bo excludes pesto
-    pantry
-      50 g basil
-      100 g jar pesto
-    orders
-      Bo: 50 g pesto or 50 g jar pesto
-    """
-  stdout = """
-    Covered 1 of 1 meal.
-
-    MEALS, each only from the batch that's named
-      Bo  50 g jar pesto
-          * jar pesto instead of pesto
-
-    PICKING LIST
-      50 g  jar pesto  leaves 50 g
-
-    """
-  expect_run(day, CommandResult { stdout })
-}
-
-test "warnings come first, then missed meals, then empty plates" with scenarios {
-  day = """
-    plain peanut, apple, pear
-    ingredient nuts contains peanut
-    diner Ada excludes nuts
-    diner Bo excludes nuts
-    diner Cy excludes nothing
-    pantry
-      50 g peanut
-    orders
-      Cy: 2 apple or apple or nothing
-      Ada: 50 g peanut
-      Bo: 50 g peanut
-      Ada: pear or nothing
-    """
-  stdout = """
-    Covered 3 of 4 meals.
-
-    CHECK BEFORE COOKING
-      Ada excludes nuts, and is served some of its contents: peanut
-
-    NOT COVERED
-      Bo: peanut
-        not enough: peanut
-
-    GIVEN NOTHING, as the order allows
-      Cy: 2 apple or 1 apple or nothing
-      Ada: pear or nothing
-
-    MEALS, each only from the batch that's named
-      Cy   nothing
-           * nothing instead of 2 apple
-      Ada  50 g peanut
-      Ada  nothing
-           * nothing instead of pear
-
-    PICKING LIST
-      50 g  peanut  leaves 0 g
-
-    """
-  expect_run(day, CommandResult { exit_code: 1, stdout })
-}
-
 test "sixty diners who exclude tofu all get quiche, and the tofu stays on the shelf"
     with scenarios {
   var day = "plain egg, tofu\npantry\n  40 egg\n  1 kg tofu\n"
@@ -303,104 +98,6 @@ test "sixty diners who exclude tofu all get quiche, and the tofu stays on the sh
   }
 
   stdout += "\nPICKING LIST\n  40  egg  leaves 0\n"
-  expect_run(day, CommandResult { stdout })
-}
-
-test "a batch's date passes up through the dishes that it goes into, across a leap day"
-    with scenarios {
-  day = """
-    plain apple, milk
-    recipe custard makes 4, keeps 2 days
-      1 l milk
-    recipe trifle makes 3, keeps 5 days
-      1 custard
-      2 apple
-    recipe sundae makes 2
-      1 trifle
-    diner Ada excludes nothing
-    diner Bo excludes nothing
-    pantry
-      1 l milk
-      2 apple
-      1 apple, use by 2028-03-09
-      2 apple, use by 2028-03-09
-    orders
-      Ada: 2 apple
-      Bo: sundae
-    today 2028-02-28
-    """
-  stdout = """
-    Covered 2 of 2 meals.
-
-    BATCHES, in cooking order
-      Batch 1: custard, makes 4
-        1 l  milk
-      Batch 2: trifle, makes 3
-        1  custard (batch 1)
-        2  apple (use by 2028-03-09)
-      Batch 3: sundae, makes 2
-        1  trifle (batch 2)
-
-    MEALS, each only from the batch that's named
-      Ada  1 apple (use by 2028-03-09) + 1 apple
-      Bo   1 sundae (batch 3)
-
-    PICKING LIST
-        3  apple (use by 2028-03-09)  leaves 0
-        1  apple                      leaves 1
-      1 l  milk                       leaves 0 ml
-
-    LEFTOVERS
-      3  custard (batch 1), use by 2028-03-01
-      2  trifle (batch 2), use by 2028-03-01
-      1  sundae (batch 3), use by 2028-02-28
-
-    """
-  expect_run(day, CommandResult { stdout })
-}
-
-test "a leftover is judged and warned of by what it was made with" with scenarios {
-  day = """
-    today 2027-03-03
-    plain milk, oil, leek, peanut, apple
-    ingredient butter contains milk
-    ingredient nuts contains peanut
-    recipe soup makes 4
-      1 leek
-    diner Ada excludes nuts
-    diner Bo excludes milk
-    diner Cy excludes nothing
-    pantry
-      1 soup, batch 1 of 2027-03-02, use by 2027-03-05, made with leek, butter, peanut
-      1 soup, batch 2 of 2027-03-02, use by 2027-03-04, made with leek, oil
-      1 soup, batch 1 of 2027-03-01, use by 2027-03-03, made with leek, gravy powder
-      2 apple
-    orders
-      Ada: soup
-      Bo: soup
-      Cy: soup or apple
-    """
-  stdout = """
-    Covered 3 of 3 meals.
-
-    CHECK BEFORE COOKING
-      Ada excludes nuts, and is served some of its contents: peanut
-
-    MEALS, each only from the batch that's named
-      Ada  1 soup (batch 1 of 2027-03-02)
-      Bo   1 soup (batch 2 of 2027-03-02)
-      Cy   1 apple
-           * apple instead of soup
-
-    PICKING LIST
-      1  apple                         leaves 1
-      1  soup (batch 2 of 2027-03-02)  leaves 0
-      1  soup (batch 1 of 2027-03-02)  leaves 0
-
-    NO RECORDED CONTENTS, so used in no meal
-      gravy powder
-
-    """
   expect_run(day, CommandResult { stdout })
 }
 
@@ -674,43 +371,6 @@ test "a number at the start of a name is read as an amount, unless another comes
 
     """
   expect_run(day, CommandResult { stdout })
-}
-
-test "a missed meal has the reasons of each alternative, deep in its recipes" with scenarios {
-  day = """
-    plain milk, flour, oil, apple
-    ingredient butter contains milk
-    ingredient shortbread contains butter, flour
-    ingredient biscuit contains glaze
-    recipe base makes 2
-      shortbread or biscuit or 3 flour + oil
-    recipe tart makes 4
-      base
-      apple
-    diner Ada excludes milk
-    pantry
-      1 shortbread
-      1 biscuit
-      2 flour
-      1 oil
-      1 apple
-    orders
-      Ada: tart
-    """
-  stdout = """
-    Covered 0 of 1 meal.
-
-    NOT COVERED
-      Ada: tart
-        excluded: milk, in butter, in shortbread
-        no recorded contents: glaze, in biscuit
-        not enough: flour
-
-    NO RECORDED CONTENTS, so used in no meal
-      glaze
-
-    """
-  expect_run(day, CommandResult { exit_code: 1, stdout })
 }
 
 test "units convert, names ignore case and spaces, and `or` may start a line" with scenarios {

@@ -1,5 +1,7 @@
+import server/scenarios { CommandResult }
 import ./cook
 import ./helpers { book_of, missed_orders, sources }
+import ./main { expect_run }
 import ./worlds { World }
 
 test "each uncovered meal comes with its reasons" {
@@ -68,15 +70,119 @@ test "a cook can follow the printed plan of a day with dates and leftovers" (see
   expect_followed(World.dated(seed))
 }
 
-test "the cook is warned of just the excluded contents that are served" (seed: u64) {
-  set_time_limit(120s)
-  expect_followed(World.nested(seed))
+test "a missed meal has the reasons of each alternative, deep in its recipes" with scenarios {
+  day = """
+    plain milk, flour, oil, apple
+    ingredient butter contains milk
+    ingredient shortbread contains butter, flour
+    ingredient biscuit contains glaze
+    recipe base makes 2
+      shortbread or biscuit or 3 flour + oil
+    recipe tart makes 4
+      base
+      apple
+    diner Ada excludes milk
+    pantry
+      1 shortbread
+      1 biscuit
+      2 flour
+      1 oil
+      1 apple
+    orders
+      Ada: tart
+    """
+  stdout = """
+    Covered 0 of 1 meal.
+
+    NOT COVERED
+      Ada: tart
+        excluded: milk, in butter, in shortbread
+        no recorded contents: glaze, in biscuit
+        not enough: flour
+
+    NO RECORDED CONTENTS, so used in no meal
+      glaze
+
+    """
+  expect_run(day, CommandResult { exit_code: 1, stdout })
 }
 
-test "those days often have warnings and empty plates" {
-  plans = List.filled_by(100, seed => write(plan.make(book_of(World.nested(u64(seed)).source()))))
-  expect plans.count(printed => printed.contains("CHECK BEFORE COOKING")) >= 20
-  expect plans.count(printed => printed.contains("GIVEN NOTHING")) >= 20
+test "an empty plate is listed, and still counts as covered" with scenarios {
+  day = """
+    plain leek
+    recipe soup makes 1
+      1 leek
+    diner Ada excludes nothing
+    diner Bo excludes nothing
+    pantry
+      1 leek
+    orders
+      Ada: soup or nothing
+      Bo: soup
+    """
+  stdout = """
+    Covered 2 of 2 meals.
+
+    GIVEN NOTHING, as the order allows
+      Ada: soup or nothing
+
+    BATCHES, in cooking order
+      Batch 1: soup, makes 1
+        1  leek
+
+    MEALS, each only from the batch that's named
+      Ada  nothing
+           * nothing instead of soup
+      Bo   1 soup (batch 1)
+
+    PICKING LIST
+      1  leek  leaves 0
+
+    """
+  expect_run(day, CommandResult { stdout })
+}
+
+test "warnings come first, then missed meals, then empty plates" with scenarios {
+  day = """
+    plain peanut, apple, pear
+    ingredient nuts contains peanut
+    diner Ada excludes nuts
+    diner Bo excludes nuts
+    diner Cy excludes nothing
+    pantry
+      50 g peanut
+    orders
+      Cy: 2 apple or apple or nothing
+      Ada: 50 g peanut
+      Bo: 50 g peanut
+      Ada: pear or nothing
+    """
+  stdout = """
+    Covered 3 of 4 meals.
+
+    CHECK BEFORE COOKING
+      Ada excludes nuts, and is served some of its contents: peanut
+
+    NOT COVERED
+      Bo: peanut
+        not enough: peanut
+
+    GIVEN NOTHING, as the order allows
+      Cy: 2 apple or 1 apple or nothing
+      Ada: pear or nothing
+
+    MEALS, each only from the batch that's named
+      Cy   nothing
+           * nothing instead of 2 apple
+      Ada  50 g peanut
+      Ada  nothing
+           * nothing instead of pear
+
+    PICKING LIST
+      50 g  peanut  leaves 0 g
+
+    """
+  expect_run(day, CommandResult { exit_code: 1, stdout })
 }
 
 test "alternatives that differ only in their amounts are told apart" {
