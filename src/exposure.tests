@@ -1,8 +1,7 @@
 // Tests of the warnings under CHECK BEFORE COOKING.
 import server/scenarios { CommandResult }
-import ./helpers { book_of }
+import ./helpers { plan_of }
 import ./main { expect_run }
-import ./plan
 import ./report { expect_followed }
 import ./worlds { World }
 
@@ -184,8 +183,7 @@ test "the cook is warned of just the excluded contents that are served" (seed: u
 }
 
 test "nested days often have warnings and empty plates" {
-  plans =
-    List.filled_by(100, seed => report.write(plan.make(book_of(World.nested(u64(seed)).source()))))
+  plans = List.filled_by(100, seed => report.write(plan_of(World.nested(u64(seed)))))
   expect plans.count(printed => printed.contains("CHECK BEFORE COOKING")) >= 20
   expect plans.count(printed => printed.contains("GIVEN NOTHING")) >= 20
 }

@@ -1,5 +1,5 @@
 import server/scenarios { CommandResult }
-import ./helpers { book_of }
+import ./helpers { book_of, plan_of }
 import ./main { expect_run }
 import ./plan
 import ./printout
@@ -441,8 +441,8 @@ fn settled_sections(printed: Str) -> List<Text> {
 test "extras change no batch, meal or warning, or who is covered or given nothing" (seed: u64) {
   set_time_limit(120s)
   world = World.generous(seed)
-  made = plan.make(book_of(world.source()))
-  plain = plan.make(book_of(World { ..world, extras: [] }.source()))
+  made = plan_of(world)
+  plain = plan_of(World { ..world, extras: [] })
   expect settled_sections(report.write(made)) == settled_sections(report.write(plain))
   expect made.uncovered == plain.uncovered
 }
@@ -452,7 +452,7 @@ test "generous days often have extras of each kind, and for diners with contents
   var given = List<Text>(), guarded = 0
   for seed in 0..200 {
     world = World.generous(u64(seed))
-    printed = report.write(plan.make(book_of(world.source())))
+    printed = report.write(plan_of(world))
     extras = printout.section(printed, "EXTRAS").join("\n")
     given.push(extras)
     for diner, foods in world.excludes {

@@ -1,9 +1,10 @@
 // What the tests of several modules share.
 import ./book { Book, FoodId, LotId }
 import ./ledger { Destination, Ledger }
-import ./plan { Plan }
+import ./plan { Effort, Plan }
 import ./resolve
 import ./syntax { Mistake }
+import ./worlds { World }
 
 pub fn book_of(source: Str) -> Book { resolve.to_book(syntax.parse("day", source)) }
 
@@ -20,6 +21,10 @@ pub fn parse_complaint(source: Str) -> Text {
 fn complaint(read_text: fn() fails Mistake) -> Text {
   read_text() catch mistake { return "{mistake.place}: {mistake.message}" }
   "accepted"
+}
+
+pub fn plan_of(world: World, effort: Effort = 1) -> Plan {
+  plan.make(book_of(world.source()), effort)
 }
 
 pub fn missed_orders(made: Plan) -> List<Int> { made.uncovered.map(miss => Int(miss.order)) }

@@ -1,77 +1,15 @@
-import ./book { FoodId, NeedId }
-import ./cook
-import ./helpers { book_of, missed_orders }
-import ./ledger { Destination }
+import ./helpers { book_of, plan_of }
 import ./model
-import ./preference_model
+import ./plan_checks {
+  admits_doubt, alternatives_taken, best_alternatives, expect_honest, expect_like_models,
+  expect_nothing_withheld, expect_preferred,
+}
 import ./report
 import ./shorthand { broth, day_after, day_of, pie, regulars, soup }
 import ./worlds { Stream, World }
 
-// What went into a batch or a meal is exactly one alternative of each of these needs.
-fn expect_made_as_written(made: Plan, into: Destination, needs: [NeedId]) {
-  var decided = List<NeedId>(), owed = Map<FoodId, Int>()
-  for decision in made.draft.decisions.filter(each => each.into == into) {
-    :alternative(need) = decision.fork else continue
-    decided.push(need)
-    for part in made.day.needs[need].alternatives[decision.branch] {
-      owed.get_or_insert(part.food, 0) += part.amount
-    }
-  }
-
-  for draw in made.draft.stock.draws.filter(each => each.into == into) {
-    owed.get_or_insert(made.draft.stock.lots[draw.lot].food, 0) -= draw.amount
-  }
-
-  expect decided == needs and owed.all((_, amount) => amount == 0)
-}
-
-// Nothing is missing from a batch or a meal, and nothing is still held by an abandoned one.
-fn expect_exact(made: Plan) {
-  for id, order in made.day.orders {
-    is_covered = not made.uncovered.any(miss => miss.order == id)
-    expect made.draft.served.count(served => served == id) == if is_covered { 1 } else { 0 }
-    needs: List<NeedId> = if is_covered { [order.meal] } else { [] }
-    expect_made_as_written(made, :meal(id), needs)
-  }
-
-  stock = made.draft.stock
-  expect not stock.draws.any(draw => draw.into is :batch(lot) and lot >= stock.lots.size)
-  for batch in made.day.first_batch()..stock.lots.size {
-    :recipe(recipe) = made.day.foods[stock.lots[batch].food].kind else panic("it has no recipe")
-    expect stock.lots[batch].size == recipe.makes and stock.left[batch] < recipe.makes
-    expect_made_as_written(made, :batch(batch), recipe.needs)
-  }
-}
-
-test "a small day covers just the orders that the model can" (seed: u64) {
-  set_time_limit(120s)
-  world = World.new(seed)
-  made = make(book_of(world.source()))
-  expect missed_orders(made) == model.uncovered(world)
-  expect_exact(made)
-}
-
 // About one varied day in 3,000 needs more than the usual effort.
-const ample_effort: Effort = 1000
-
-test "with ample effort, a varied day misses just what the model does, and is certain" (seed: u64) {
-  set_time_limit(120s)
-  world = World.varied(seed)
-  made = make(book_of(world.source()), ample_effort)
-  expect missed_orders(made) == model.uncovered(world)
-  expect made.uncovered.all(miss => miss.is_certain)
-  expect_exact(made)
-}
-
-// A miss is only called certain if no way of making the earlier meals leaves room for it.
-fn expect_honest(world: World, made: Plan) {
-  missed = missed_orders(made)
-  impossible = model.uncovered(world, given_up: missed)
-  expect made.uncovered.all(miss => not miss.is_certain or impossible.has(miss.order))
-  expect impossible.all(order => missed.has(order))
-  expect_exact(made)
-}
+pub const ample_effort: Effort = 1000
 
 // Limits that are this small make a small day stall, restart and give up, as a large one does.
 fn small_limits(seed: u64) -> Limits {
@@ -86,12 +24,8 @@ fn small_limits(seed: u64) -> Limits {
   }
 }
 
-test "however soon the search gives up, a certain miss is one that the model can't cover" (
-  seed: u64,
-) {
-  set_time_limit(120s)
-  world = World.varied(seed)
-  expect_honest(world, make_within(book_of(world.source()), small_limits(seed)))
+pub fn hasty_plan_of(world: World, seed: u64) -> Plan {
+  make_within(book_of(world.source()), small_limits(seed))
 }
 
 test "small limits often lead to a restart that works, and to both kinds of miss" {
@@ -113,51 +47,13 @@ test "a small day that misses a meal for lack of effort says so" {
   expect not make(day, ample_effort).uncovered.any(miss => miss.order == 2)
 }
 
-test "this small day has a recipe whose lines are all optional, and is covered in full" {
-  expect make(book_of(World.varied(17756).source())).uncovered.is_empty()
-}
-
-fn best_alternatives(world: World, draft: Draft) -> List<Int>? {
-  var shares = List<Int>()
-  for decision in draft.decisions {
-    if decision.fork is :share(share) and share.most > 0 {
-      shares.push(share.amount(decision.branch))
-    }
-  }
-
-  preference_model.preferred(world, draft.served.sorted().map(order => world.meals[order]), shares)
-}
-
-fn alternatives_taken(draft: Draft) -> List<Int> {
-  alternatives = draft.decisions.filter(decision => decision.fork is :alternative(_))
-  alternatives.map(decision => Int(decision.branch))
-}
-
-fn expect_preferred(world: World, draft: Draft) {
-  if best_alternatives(world, draft) is some(best) { expect alternatives_taken(draft) == best }
-}
-
 test "the model judges days with very many ways to make a meal" {
   set_time_limit(120s)
   seed: u64 = each(12657376103805210901, 4402)
   world = World.varied(seed)
-  made = make(book_of(world.source()), ample_effort)
+  made = plan_of(world, ample_effort)
   expect best_alternatives(world, made.draft) == alternatives_taken(made.draft)
   expect_preferences_restored(seed)
-}
-
-test "the model judges each of a thousand varied days" {
-  set_time_limit(120s)
-  for seed in u64(0)..1000 {
-    world = World.varied(seed)
-    expect best_alternatives(world, make(book_of(world.source())).draft) is not none
-  }
-}
-
-test "a varied day takes the alternatives that the model prefers" (seed: u64) {
-  set_time_limit(120s)
-  world = World.varied(seed)
-  expect_preferred(world, make(book_of(world.source()), ample_effort).draft)
 }
 
 // The first search stalls early, but the restarts and the replanning have ample patience. Meals
@@ -193,7 +89,7 @@ test "a restarted day gets all of its preferences back" (seed: u64) {
 test "a day that would take minutes with ample effort is still planned at the usual effort" {
   seed: u64 = 15831410705909146327
   world = World.varied(seed)
-  expect_honest(world, make(book_of(world.source())))
+  expect_honest(world, plan_of(world))
   expect_preferences_restored(seed)
 }
 
@@ -208,7 +104,7 @@ test "leftovers are used before a batch is cooked in a more preferred way" {
 
 test "a meal that the whole pantry couldn't make is ruled out without changing the others" {
   // This day once kept the search busy for minutes.
-  made = make(book_of(World.new(763).source()))
+  made = plan_of(World.new(763))
   expect made.uncovered.map(miss => (miss.order, miss.is_certain)) == [(4, true)]
 }
 
@@ -222,7 +118,7 @@ test "a search that gives up says so, and more effort takes it further" {
 // Plans a large day. It has no certain miss, and its plan can be followed and withholds nothing.
 fn checked_large_plan(seed: u64) -> Plan {
   world = model.enlarged(World.varied(seed))
-  made = make(book_of(world.source()))
+  made = plan_of(world)
   expect not made.uncovered.any(miss => miss.is_certain)
   expect_nothing_withheld(world, made)
   made
@@ -302,39 +198,6 @@ test "nobody gets nothing while their dish is left over" {
     == ["soup(leek oil)", "pie(sauce(butter))", "pie(sauce(butter))", "soup(leek oil)"]
 }
 
-// The diners who eat any of what goes in here.
-fn eaters(made: Plan, into: Destination) -> List<Int> {
-  match into {
-    :meal(order) => [made.day.orders[order].diner]
-    :extra(diner) => [diner]
-    :batch(batch) => made.draft.stock.draws
-      .filter(draw => draw.lot == batch)
-      .flat_map(draw => eaters(made, draw.into))
-  }
-}
-
-// Once the cook has followed the plan, what remains can't make anything that a meal or a batch
-// would rather have had.
-fn expect_nothing_withheld(world: World, made: Plan) {
-  missed = missed_orders(made)
-  done = cook.follow(world, report.write(made), missed)
-  spare = model.State.new(done.evening())
-
-  needs = world.recipes.flat_map(dish => dish.lines) + world.meals.map(meal => meal.line)
-  for decision in made.draft.decisions {
-    :alternative(need) = decision.fork else continue
-    diners = eaters(made, decision.into)
-    preferred = needs[need][..decision.branch].filter(parts => not parts.is_empty())
-    expect preferred.filter(parts => model.can_make(world, spare, parts, diners)) == []
-  }
-}
-
-test "however soon the search gives up, nobody is denied food that's spare" (seed: u64) {
-  set_time_limit(120s)
-  world = World.varied(seed).repeated(3)
-  expect_nothing_withheld(world, make_within(book_of(world.source()), small_limits(seed)))
-}
-
 test "these large days have a recipe whose lines are all optional, and are covered in full" {
   set_time_limit(120s)
   expect checked_large_plan(each(18, 22, 300, 345)).uncovered.size == 0
@@ -365,9 +228,9 @@ test "donating a food that every diner excludes changes nothing in a large day's
   set_time_limit(120s)
   (small, shunned) = World.shunning(seed)
   var world = model.enlarged(small)
-  before = report.write(make(book_of(world.source())))
+  before = report.write(plan_of(world))
   world.stock[shunned] = 1000
-  expect report.write(make(book_of(world.source()))) == before
+  expect report.write(plan_of(world)) == before
 }
 
 const three_orders = """
@@ -454,22 +317,6 @@ test "the first of three orders doesn't give up its first choice for the last on
     """
 }
 
-fn admits_doubt(made: Plan) -> Bool {
-  report.write(made).lines()[1] == "A more preferred plan may have been missed."
-}
-
-type FewOrders = Int where 1 <= it <= 10
-
-test "however soon the search gives up, a small day is the one that's preferred, or says so" (
-  seed: u64,
-  count: FewOrders,
-) {
-  set_time_limit(120s)
-  world = World.of_size(seed, count)
-  made = make_within(book_of(world.source()), each(small_limits(seed), Limits.new(1)))
-  if not admits_doubt(made) { expect_preferred(world, made.draft) }
-}
-
 test "a day of ten orders is strict or says that it may not be, and a day of eleven is neither" {
   count = each(3, 10, 11)
   day = book_of(three_orders + "  Bo: fig\n".repeat(count - 3) + "plain fig\npantry\n  8 fig")
@@ -494,17 +341,17 @@ test "at the usual effort, priority is seldom in doubt" {
   set_time_limit(120s)
   var doubted = List<u64>()
   for seed in u64(0)..200 {
-    if admits_doubt(make(book_of(World.of_size(seed, 10).source()))) { doubted.push(seed) }
+    if admits_doubt(plan_of(World.of_size(seed, 10))) { doubted.push(seed) }
   }
 
   expect doubted == [190]
-  expect not admits_doubt(make(book_of(World.of_size(190, 10).source()), effort: 100))
+  expect not admits_doubt(plan_of(World.of_size(190, 10), effort: 100))
 }
 
 test "an order that's covered late, after it was given up on, gets its place back" {
   seed: u64 = each(382, 516, 889, 1480)
   world = World.of_size(seed, 10)
-  made = make_within(book_of(world.source()), small_limits(seed))
+  made = hasty_plan_of(world, seed)
   expect made.draft.served.is_sorted()
   expect best_alternatives(world, made.draft) == alternatives_taken(made.draft)
 }
@@ -513,7 +360,7 @@ test "the 1,000 large test days lose no more than 120 meals in all" {
   set_time_limit(600s)
   var lost = 0
   for seed in u64(0)..1000 {
-    lost += make(book_of(model.enlarged(World.varied(seed)).source())).uncovered.size
+    lost += plan_of(model.enlarged(World.varied(seed))).uncovered.size
   }
 
   expect lost <= 120
@@ -565,42 +412,10 @@ test "a large day's leftovers are saved for those who can have nothing else" {
     == List<Text>.filled(150, "rice") + List<Text>.filled(150, "soup[egg]")
 }
 
-// The models agree on which meals a day with dates and leftovers covers, and on how.
-fn expect_like_models(world: World, made: Plan) {
-  expect_honest(world, made)
-  expect_nothing_withheld(world, made)
-  if not admits_doubt(made) { expect_preferred(world, made.draft) }
-}
-
-test "a day with dates and leftovers is planned as the models would, or says so" (seed: u64) {
-  set_time_limit(120s)
-  world = World.dated(seed)
-  expect_like_models(
-    world,
-    make_within(book_of(world.source()), each(small_limits(seed), Limits.new(1))),
-  )
-}
-
-test "300 fixed days with dates and leftovers are all planned as the models would" {
-  set_time_limit(120s)
-  var with_leftovers = 0
-  for seed in u64(0)..300 {
-    world = World.dated(seed)
-    made = make(book_of(world.source()))
-    expect made.uncovered.all(miss => miss.is_certain) and not admits_doubt(made)
-    expect_like_models(world, made)
-    if made.draft.stock.draws.any(draw => not made.day.made_with(draw.lot).is_empty()) {
-      with_leftovers += 1
-    }
-  }
-
-  expect with_leftovers >= 100
-}
-
 test "a large day with dates and leftovers has no certain miss, and withholds nothing" (seed: u64) {
   set_time_limit(120s)
   world = model.enlarged(World.dated(seed))
-  made = make(book_of(world.source()))
+  made = plan_of(world)
   expect not made.uncovered.any(miss => miss.is_certain)
   expect_nothing_withheld(world, made)
 }
@@ -609,10 +424,10 @@ test "a large day with dates and leftovers has no certain miss, and withholds no
 fn expect_no_waste(seed: u64) {
   world = World.contested(seed)
   large = world.repeated(3)
-  for limits in [small_limits(seed), Limits.new(1)] {
-    expect_like_models(world, make_within(book_of(world.source()), limits))
-    expect_nothing_withheld(large, make_within(book_of(large.source()), limits))
-  }
+  expect_like_models(world, hasty_plan_of(world, seed))
+  expect_nothing_withheld(large, hasty_plan_of(large, seed))
+  expect_like_models(world, plan_of(world))
+  expect_nothing_withheld(large, plan_of(large))
 }
 
 test "at any size or effort, no leftover is passed over" (seed: u64) {
@@ -654,7 +469,7 @@ test "however soon the search gives up, the cook has nothing ready for a missed 
   times: Size = each(1, 3)
   for seed in u64(0)..300 {
     world = World.plentiful(seed).repeated(times)
-    expect_nothing_withheld(world, make_within(book_of(world.source()), small_limits(seed)))
+    expect_nothing_withheld(world, hasty_plan_of(world, seed))
   }
 }
 

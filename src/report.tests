@@ -1,6 +1,6 @@
 import server/scenarios { CommandResult }
 import ./cook
-import ./helpers { book_of, missed_orders, sources }
+import ./helpers { book_of, missed_orders, plan_of, sources }
 import ./main { expect_run }
 import ./worlds { World }
 
@@ -45,7 +45,7 @@ test "each uncovered meal comes with its reasons" {
 
 // Following the printed plan makes the very meals and batches that were checked.
 pub fn expect_followed(world: World) {
-  made = plan.make(book_of(world.source()))
+  made = plan_of(world)
   (day, stock) = (made.day, made.draft.stock)
   done = cook.follow(world, write(made), missed: missed_orders(made))
   expect done.meals == made.draft.served.sorted().map(order => sources(day, stock, :meal(order)))
