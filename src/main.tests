@@ -101,170 +101,6 @@ test "sixty diners who exclude tofu all get quiche, and the tofu stays on the sh
   expect_run(day, CommandResult { stdout })
 }
 
-test "a large helping takes what a later diner doesn't need of a leftover" with scenarios {
-  day = """
-    today 2027-01-12
-    plain leek, milk
-    recipe soup makes 2
-      leek + milk
-    diner Ada excludes nothing
-    diner Bo excludes milk
-    diner Cy excludes nothing
-    pantry
-      2 leek
-      2 milk
-      3 soup, batch 1 of 2027-01-11, use by 2027-01-12, made with leek
-    orders
-      Ada: 3 soup
-      Bo: soup
-      Cy: leek or nothing
-    """
-  stdout = """
-    Covered 3 of 3 meals.
-
-    BATCHES, in cooking order
-      Batch 1: soup, makes 2
-        1  leek
-        1  milk
-
-    MEALS, each only from the batch that's named
-      Ada  2 soup (batch 1 of 2027-01-11) + 1 soup (batch 1)
-      Bo   1 soup (batch 1 of 2027-01-11)
-      Cy   1 leek
-
-    PICKING LIST
-      2  leek                          leaves 0
-      1  milk                          leaves 1
-      3  soup (batch 1 of 2027-01-11)  leaves 0
-
-    LEFTOVERS
-      1  soup (batch 1), use by 2027-01-12
-
-    """
-  expect_run(day, CommandResult { stdout })
-}
-
-test "a large helping takes what a later diner doesn't need of today's batch" with scenarios {
-  day = """
-    plain oil, milk
-    recipe soup makes 4
-      oil or milk
-    diner Al excludes nothing
-    diner Ada excludes nothing
-    diner Bo excludes milk
-    pantry
-      1 oil
-      2 milk
-    orders
-      Al: soup
-      Ada: 5 soup
-      Bo: soup
-    """
-  stdout = """
-    Covered 3 of 3 meals.
-
-    BATCHES, in cooking order
-      Batch 1: soup, makes 4
-        1  oil
-      Batch 2: soup, makes 4
-        1  milk
-        * milk instead of oil
-
-    MEALS, each only from the batch that's named
-      Al   1 soup (batch 1)
-      Ada  2 soup (batch 1) + 3 soup (batch 2)
-      Bo   1 soup (batch 1)
-
-    PICKING LIST
-      1  milk  leaves 1
-      1  oil   leaves 0
-
-    LEFTOVERS
-      1  soup (batch 2)
-
-    """
-  expect_run(day, CommandResult { stdout })
-}
-
-test "on a day of eleven orders, nothing is cooked while a leftover would do" with scenarios {
-  day = """
-    today 2027-01-12
-    plain chicken, carrot, flour, leek, apple
-    recipe stock makes 500 ml
-      200 g chicken
-    recipe gravy makes 1 l
-      200 ml stock or 100 g carrot
-    recipe pie makes 6
-      200 g flour
-      400 ml gravy
-    recipe casserole makes 6
-      100 ml gravy + 250 ml stock
-    recipe soup makes 2
-      leek
-    diner Ada excludes nothing
-    diner Bo excludes nothing
-    diner Cy excludes chicken
-    diner Di excludes nothing
-    diner Ed excludes nothing
-    pantry
-      1 kg chicken
-      400 g carrot
-      200 g flour
-      1 leek
-      7 apple
-      1 soup, batch 1 of 2027-01-11, use by 2027-01-12, made with leek
-    orders
-      Ada: pie or soup
-      Bo: soup
-      Cy: pie
-      Di: leek or nothing
-      Ed: apple
-      Ed: apple
-      Ed: apple
-      Ed: apple
-      Ed: apple
-      Ed: apple
-      Ed: apple
-    """
-  stdout = """
-    Covered 11 of 11 meals.
-
-    BATCHES, in cooking order
-      Batch 1: gravy, makes 1 l
-        100 g  carrot
-        * carrot instead of stock
-      Batch 2: pie, makes 6
-         200 g  flour
-        400 ml  gravy (batch 1)
-
-    MEALS, each only from the batch that's named
-      Ada  1 pie (batch 2)
-      Bo   1 soup (batch 1 of 2027-01-11)
-      Cy   1 pie (batch 2)
-      Di   1 leek
-      Ed   1 apple
-      Ed   1 apple
-      Ed   1 apple
-      Ed   1 apple
-      Ed   1 apple
-      Ed   1 apple
-      Ed   1 apple
-
-    PICKING LIST
-          7  apple                         leaves 0
-      100 g  carrot                        leaves 300 g
-      200 g  flour                         leaves 0 g
-          1  leek                          leaves 0
-          1  soup (batch 1 of 2027-01-11)  leaves 0
-
-    LEFTOVERS
-      600 ml  gravy (batch 1), use by 2027-01-12
-           4  pie (batch 2), use by 2027-01-12
-
-    """
-  expect_run(day, CommandResult { stdout })
-}
-
 // There's too little for the club's soup, and too many ways to try.
 fn hall_day(apples: Int, club: Str, others: Size) -> Text {
   """

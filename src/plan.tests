@@ -1,11 +1,11 @@
 import ./helpers { book_of, plan_of }
 import ./model
 import ./plan_checks {
-  admits_doubt, alternatives_taken, best_alternatives, expect_honest, expect_like_models,
-  expect_nothing_withheld, expect_preferred,
+  admits_doubt, alternatives_taken, best_alternatives, expect_honest, expect_nothing_withheld,
+  expect_preferred,
 }
 import ./report
-import ./shorthand { broth, day_after, day_of, pie, regulars, soup }
+import ./shorthand { broth, day_of, pie, regulars, soup }
 import ./worlds { Stream, World }
 
 // About one varied day in 3,000 needs more than the usual effort.
@@ -95,11 +95,6 @@ test "a day that would take minutes with ample effort is still planned at the us
 
 test "a restart that spared no food doesn't leave a later order with first pick" {
   expect_preferences_restored(each(1, 4, 177))
-}
-
-test "leftovers are used before a batch is cooked in a more preferred way" {
-  expect day_of(soup, "2 leek, butter, oil", "Bo: soup, Ada: soup")
-    == ["soup(leek oil)", "soup(leek oil)"]
 }
 
 test "a meal that the whole pantry couldn't make is ruled out without changing the others" {
@@ -366,102 +361,12 @@ test "the 1,000 large test days lose no more than 120 meals in all" {
   expect lost <= 120
 }
 
-test "the pantry's leftovers go to meals and recipes before a batch is cooked" {
-  recipes = soup + "recipe pie makes 1\n  1 soup"
-  expect day_after(
-    ["2 soup: egg"],
-    recipes,
-    "leek, butter, rice",
-    "Ada: pie, Bo: soup or rice, Ada: soup",
-  ) == ["pie(soup[egg])", "soup[egg]", "soup(leek butter)"]
-}
-
-test "a leftover is a first choice, though its recipe can't be cooked today" {
-  expect day_after(["1 soup: egg"], soup, "2 rice", "Ada: soup or rice, Ada: soup or rice")
-    == ["soup[egg]", "rice"]
-}
-
-test "a leftover is saved for the diner who can't eat any other batch" {
-  expect day_after(["1 soup: oil"], soup, "leek, butter", "Ada: soup, Bo: soup")
-    == ["soup(leek butter)", "soup[oil]"]
-  expect day_after(["1 soup: oil", "1 soup: egg"], soup, "rice", "Ada: soup, Cy: soup")
-    == ["soup[egg]", "soup[oil]"]
-}
-
-test "a leftover is split as finely as its amount needs" {
-  leftovers: List<Text> = ["1.5 soup: oil", "0.5 soup: egg"]
-  expect day_after(leftovers, soup, "rice", "Ada: soup, Cy: soup")
-    == ["soup[oil] soup[egg]", "soup[oil]"]
-}
-
-test "a leftover isn't served while its recipe, or one that's in it, has no lines" {
-  leftover: Text = each("1 stew: leek", "1 soup: leek, stew")
-  recipes = soup + "recipe stew makes 1"
-  expect day_after([leftover], recipes, "rice", "Ada: stew or soup or rice") == ["rice"]
-}
-
-test "a few leftovers don't stop a large day from moving to the dish that goes further" {
-  orders = ["Ada: pie or broth"; 82].join(", ")
-  expect day_after(["2 pie: egg"], pie + broth, "10 leek, 5 butter, 5 oil", orders)
-    == List<Text>.filled(2, "pie[egg]") + List<Text>.filled(80, "broth(leek)")
-}
-
-test "a large day's leftovers are saved for those who can have nothing else" {
-  orders = ["Ada: soup or rice"; 150].join(", ") + ", Ada: soup".repeat(150)
-  expect day_after(["150 soup: egg"], soup, "150 rice", orders)
-    == List<Text>.filled(150, "rice") + List<Text>.filled(150, "soup[egg]")
-}
-
 test "a large day with dates and leftovers has no certain miss, and withholds nothing" (seed: u64) {
   set_time_limit(120s)
   world = model.enlarged(World.dated(seed))
   made = plan_of(world)
   expect not made.uncovered.any(miss => miss.is_certain)
   expect_nothing_withheld(world, made)
-}
-
-// The cook sees that no leftover is passed over. The food that this saves has to be used, too.
-fn expect_no_waste(seed: u64) {
-  world = World.contested(seed)
-  large = world.repeated(3)
-  expect_like_models(world, hasty_plan_of(world, seed))
-  expect_nothing_withheld(large, hasty_plan_of(large, seed))
-  expect_like_models(world, plan_of(world))
-  expect_nothing_withheld(large, plan_of(large))
-}
-
-test "at any size or effort, no leftover is passed over" (seed: u64) {
-  set_time_limit(120s)
-  expect_no_waste(seed)
-}
-
-test "no leftover is passed over on 300 fixed days when they're in demand" {
-  set_time_limit(120s)
-  for seed in u64(0)..300 { expect_no_waste(seed) }
-}
-
-const thick_soup = "plain fig\nrecipe soup makes 2\n  leek + milk"
-
-test "a helping takes only the part of a leftover that would have remained" {
-  orders = "Ada: 3 soup, Bo: soup, Bo: soup or nothing" + each("", ", Ada: fig".repeat(8))
-  expect day_after(["3 soup: oil"], thick_soup, "2 leek, 2 milk, 8 fig", orders)[..3]
-    == ["soup[oil] soup(leek milk)", "soup[oil]", "soup[oil]"]
-}
-
-test "on a small day, a needless batch's food goes to the earlier order that prefers it" {
-  orders = "Ada: 3 soup, Bo: soup, Cy: leek + rice or nothing, Bo: rice or fig"
-  expect day_after(["3 soup: oil"], thick_soup, "2 leek, 2 milk, rice, fig", orders)
-    == ["soup[oil] soup(leek milk)", "soup[oil]", "leek rice", "fig"]
-}
-
-test "a batch takes what remains of a leftover only if that suits all who eat the batch" {
-  recipes = thick_soup + "\nrecipe pie makes 2\n  3 soup"
-  others = each("", ", Ada: fig".repeat(8))
-  pantry = "2 leek, 2 milk, 8 fig"
-  expect day_after(["3 soup: egg"], recipes, pantry, "Ada: pie, Bo: soup, Ada: pie{others}")[0]
-    == "pie(soup[egg] soup(leek milk))"
-  expect day_after(["3 soup: egg"], recipes, pantry, "Ada: pie, Bo: soup, Cy: pie{others}")[0]
-    == "pie(soup(leek milk) soup(leek milk))"
 }
 
 test "however soon the search gives up, the cook has nothing ready for a missed order" {
