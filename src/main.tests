@@ -1,4 +1,5 @@
-// These tests run the real main on a simulated machine.
+// Tests of the command's arguments, input and exit codes. They run the real main on a simulated
+// machine, as other modules' tests do through `with_tool` and `expect_run`.
 import tasks
 import server/scenarios { CommandResult, run_command, start_command, write_file }
 
@@ -8,6 +9,13 @@ const friday_plan: [u8] = embed "../examples/friday.plan"
 
 pub fn with_tool(scene: fn()) {
   scenarios.run(main, autostart: false, files: [("kitchen", kitchen), ("friday", friday)], scene)
+}
+
+pub fn expect_run(day: Str, expected: CommandResult) {
+  with_tool(() => {
+    write_file("day", day)
+    expect run_command("day") == expected
+  })
 }
 
 test "the example's plan is printed, and its uncovered meal makes the exit code 1" with scenarios {
@@ -72,98 +80,6 @@ test "a pantry that's named twice isn't counted twice" with scenarios {
   with_tool(() => {
     stderr = "anotherway: friday is the same file as friday: give each file once\n"
     expect run_command("kitchen friday friday") == CommandResult { exit_code: 2, stderr }
-  })
-}
-
-pub fn expect_run(day: Str, expected: CommandResult) {
-  with_tool(() => {
-    write_file("day", day)
-    expect run_command("day") == expected
-  })
-}
-
-test "sixty diners who exclude tofu all get quiche, and the tofu stays on the shelf"
-    with scenarios {
-  var day = "plain egg, tofu\npantry\n  40 egg\n  1 kg tofu\n"
-    + "recipe scramble makes 1\n  2 egg or 100 g tofu\nrecipe quiche makes 6\n  4 egg\n"
-  var stdout = "Covered 60 of 60 meals.\n\nBATCHES, in cooking order\n"
-  for batch in 1..=10 { stdout += "  Batch {batch}: quiche, makes 6\n    4  egg\n" }
-
-  stdout += "\nMEALS, each only from the batch that's named\n"
-  for number in 1..=60 {
-    name = "D{number.zero_pad(2)}"
-    day += "diner {name} excludes tofu\norders\n  {name}: scramble or quiche\n"
-    stdout += "  {name}  1 quiche (batch {number.ceil_div(6)})\n"
-    stdout += "       * quiche instead of scramble\n"
-  }
-
-  stdout += "\nPICKING LIST\n  40  egg  leaves 0\n"
-  expect_run(day, CommandResult { stdout })
-}
-
-// There's too little for the club's soup, and too many ways to try.
-fn hall_day(apples: Int, club: Str, others: Size) -> Text {
-  """
-    plain egg, bread, milk, oil, apple
-    recipe sandwich makes 1
-      egg
-      2 bread
-    recipe soup makes 2
-      milk or oil
-    diner Hall excludes nothing
-    diner Club excludes nothing
-    diner Ed excludes nothing
-    pantry
-      200 egg
-      400 bread
-      14 milk
-      15 oil
-      {apples} apple
-    orders
-      Hall: 200 sandwich
-      Club: {club}
-
-    """
-    + "  Ed: apple\n".repeat(others)
-}
-
-// Its batches and meals, down to the hall's.
-fn sandwiches() -> Text {
-  batches =
-    List.filled_by(200, at => "  Batch {at + 1}: sandwich, makes 1\n    1  egg\n    2  bread\n")
-  servings = List.filled_by(200, at => "1 sandwich (batch {at + 1})")
-  "\nBATCHES, in cooking order\n{batches.join("")}"
-    + "\nMEALS, each only from the batch that's named\n  Hall  {servings.join(" + ")}\n"
-}
-
-test "an order gets the substitute that's on the shelf, though its first choice was given up on"
-    with scenarios {
-  stdout = "Covered 11 of 11 meals.\n{sandwiches()}"
-    + "  Club  60 apple\n        * apple instead of soup\n"
-    + "  Ed    1 apple\n".repeat(9)
-    + "\nPICKING LIST\n   69  apple  leaves 31\n  400  bread  leaves 0\n  200  egg    leaves 0\n"
-  club = "60 soup or 60 apple" + each(" or nothing", "")
-  expect_run(hall_day(apples: 100, club, others: 9), CommandResult { stdout })
-}
-
-test "an optional order is given nothing, though its first choice was given up on" with scenarios {
-  stdout = "Covered 11 of 11 meals.\n"
-    + "\nGIVEN NOTHING, as the order allows\n  Club: soup or apple or nothing\n{sandwiches()}"
-    + "  Club  nothing\n        * nothing instead of soup\n"
-    + "  Ed    1 apple\n".repeat(9)
-    + "\nPICKING LIST\n    9  apple  leaves 0\n  400  bread  leaves 0\n  200  egg    leaves 0\n"
-  day = hall_day(apples: 9, club: "60 soup or 60 apple or nothing", others: 9)
-  expect_run(day, CommandResult { stdout })
-}
-
-test "with up to ten orders, giving up on a first choice is admitted" with scenarios {
-  with_tool(() => {
-    write_file("day", hall_day(apples: 100, club: "60 soup or 60 apple", others: 8))
-    result = run_command("day")
-    expect result.exit_code == 0 and result.stdout.contains("  Club  60 apple\n")
-    expect result.stdout.starts_with(
-      "Covered 10 of 10 meals.\nA more preferred plan may have been missed.\n"
-    )
   })
 }
 

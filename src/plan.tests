@@ -1,11 +1,11 @@
+// Tests of the planner's stages, and the helpers that need to see inside it.
 import ./helpers { book_of, plan_of }
 import ./model
 import ./plan_checks {
-  admits_doubt, alternatives_taken, best_alternatives, expect_honest, expect_nothing_withheld,
-  expect_preferred,
+  admits_doubt, alternatives_taken, best_alternatives, expect_honest, expect_preferred,
 }
 import ./report
-import ./shorthand { broth, day_of, pie, regulars, soup }
+import ./shorthand { day_of, regulars }
 import ./worlds { Stream, World }
 
 // About one varied day in 3,000 needs more than the usual effort.
@@ -28,6 +28,13 @@ pub fn hasty_plan_of(world: World, seed: u64) -> Plan {
   make_within(book_of(world.source()), small_limits(seed))
 }
 
+// At the usual effort.
+pub fn needs_restart(world: World) -> Bool {
+  kitchen = Kitchen.new(book_of(world.source()))
+  var planner = Planner.new(kitchen, Limits.new(1))
+  planner.take_orders().has(:restart)
+}
+
 test "small limits often lead to a restart that works, and to both kinds of miss" {
   var rescued = 0, certain = 0, uncertain = 0
   for seed in u64(0)..200 {
@@ -39,12 +46,6 @@ test "small limits often lead to a restart that works, and to both kinds of miss
   }
 
   expect [rescued, certain, uncertain].filter(days => days < 10) == []
-}
-
-test "a small day that misses a meal for lack of effort says so" {
-  day = book_of(World.varied(18758).source())
-  expect make(day).uncovered.map(miss => (Int(miss.order), miss.is_certain)) == [(2, false)]
-  expect not make(day, ample_effort).uncovered.any(miss => miss.order == 2)
 }
 
 test "the model judges days with very many ways to make a meal" {
@@ -87,6 +88,7 @@ test "a restarted day gets all of its preferences back" (seed: u64) {
 }
 
 test "a day that would take minutes with ample effort is still planned at the usual effort" {
+  set_time_limit(120s)
   seed: u64 = 15831410705909146327
   world = World.varied(seed)
   expect_honest(world, plan_of(world))
@@ -101,78 +103,6 @@ test "a meal that the whole pantry couldn't make is ruled out without changing t
   // This day once kept the search busy for minutes.
   made = plan_of(World.new(763))
   expect made.uncovered.map(miss => (miss.order, miss.is_certain)) == [(4, true)]
-}
-
-test "a search that gives up says so, and more effort takes it further" {
-  drops = "recipe drop makes 1\n  1 oil\npantry\n  30000 oil\norders\n  Ada: 30000 drop"
-  day = book_of(regulars + drops)
-  expect make(day).uncovered == [Miss { order: 0, is_certain: false }]
-  expect make(day, effort: 2).uncovered.is_empty()
-}
-
-// Plans a large day. It has no certain miss, and its plan can be followed and withholds nothing.
-fn checked_large_plan(seed: u64) -> Plan {
-  world = model.enlarged(World.varied(seed))
-  made = plan_of(world)
-  expect not made.uncovered.any(miss => miss.is_certain)
-  expect_nothing_withheld(world, made)
-  made
-}
-
-test "a large day that can be covered has no certain miss" (seed: u64) {
-  set_time_limit(120s)
-  _ = checked_large_plan(seed)
-}
-
-test "an order that's like an uncertain miss is no more certain" {
-  drops =
-    "recipe drop makes 1\n  1 oil\npantry\n  60000 oil\norders" + "\n  Ada: 30000 drop".repeat(2)
-  expect make(book_of(regulars + drops)).uncovered.map(miss => miss.is_certain) == [false, false]
-}
-
-test "meals are printed as they were ordered, even if a diner was moved ahead" {
-  expect not checked_large_plan(each(5, 20)).draft.served.is_sorted()
-}
-
-test "these large days need a restart at the usual effort, and are then covered in full" {
-  set_time_limit(120s)
-  world = model.enlarged(World.varied(each(2, 5, 7, 10, 17, 20, 27, 29)))
-  day = book_of(world.source())
-  kitchen = Kitchen.new(day)
-  var planner = Planner.new(kitchen, Limits.new(1))
-  expect planner.take_orders().has(:restart)
-  expect make(day).uncovered.is_empty()
-}
-
-test "a large day is moved to the dish that goes further" {
-  orders = ["Ada: pie or broth"; 80].join(", ")
-  expect day_of(pie + broth, "10 leek, 5 butter, 5 oil", orders) == List.filled(80, "broth(leek)")
-}
-
-test "diners who are scattered through a large day get the one batch that suits them" {
-  big_soup = soup.replace("makes 2", "makes 6")
-  orders = List.filled(6, "Ada: soup, ".repeat(9) + "Bo: soup").join(", ")
-  for at, meal in day_of(big_soup, "10 leek, 9 butter, oil", orders) {
-    expect meal == if at % 10 == 9 { "soup(leek oil)" } else { "soup(leek butter)" }
-  }
-}
-
-test "when a large day runs out, it's the last orders that go without" {
-  served = day_of(soup, "20 leek, 10 butter, 10 oil", ["Ada: soup"; 50].join(", "))
-  for at, meal in served { expect meal.is_empty() == (at >= 40) }
-}
-
-test "no more diners are moved from their first choice than have to be" {
-  orders = ["Ada: pie or broth"; 80].join(", ")
-  expect day_of(pie + broth, "12 leek, 5 butter, 5 oil", orders)
-    == List<Text>.filled(16, "pie(leek butter)") + List<Text>.filled(64, "broth(leek)")
-}
-
-test "a diner who was moved to a third choice gets their first one back, and not their second" {
-  recipes = pie + "recipe flan makes 4\n  1 leek\n" + broth
-  orders = ["Ada: pie or flan or broth"; 80].join(", ")
-  expect day_of(recipes, "12 leek, 5 butter, 5 oil", orders)
-    == List<Text>.filled(16, "pie(leek butter)") + List<Text>.filled(64, "broth(leek)")
 }
 
 test "nobody gets nothing while their dish is left over" {
@@ -191,41 +121,6 @@ test "nobody gets nothing while their dish is left over" {
   orders = "Ada: soup or nothing, Cy: soup or pie, Cy: pie, Bo: soup"
   expect day_of(recipes, "925 g butter, 100 ml oil, leek", orders)
     == ["soup(leek oil)", "pie(sauce(butter))", "pie(sauce(butter))", "soup(leek oil)"]
-}
-
-test "these large days have a recipe whose lines are all optional, and are covered in full" {
-  set_time_limit(120s)
-  expect checked_large_plan(each(18, 22, 300, 345)).uncovered.size == 0
-}
-
-const egg_dishes = """
-  plain tofu
-  diner Di excludes tofu
-  recipe scramble makes 1
-    2 egg or 100 g tofu
-  recipe quiche makes 6
-    4 egg
-  """
-
-test "a donation of tofu loses no meals for sixty diners who exclude it" {
-  orders = ["Di: scramble or quiche"; 60].join(", ")
-  expect day_of(egg_dishes, each("40 egg", "40 egg, 1 kg tofu"), orders)
-    == List.filled(60, "quiche(egg)")
-}
-
-test "a donation of tofu covers ten more diners who can eat it" {
-  orders = ["Di: scramble or quiche"; 60].join(", ") + ", Ada: scramble or quiche".repeat(10)
-  expect day_of(egg_dishes, "40 egg, 1 kg tofu", orders)
-    == List<Text>.filled(60, "quiche(egg)") + List<Text>.filled(10, "scramble(tofu)")
-}
-
-test "donating a food that every diner excludes changes nothing in a large day's plan" (seed: u64) {
-  set_time_limit(120s)
-  (small, shunned) = World.shunning(seed)
-  var world = model.enlarged(small)
-  before = report.write(plan_of(world))
-  world.stock[shunned] = 1000
-  expect report.write(plan_of(world)) == before
 }
 
 const three_orders = """
@@ -349,67 +244,4 @@ test "an order that's covered late, after it was given up on, gets its place bac
   made = hasty_plan_of(world, seed)
   expect made.draft.served.is_sorted()
   expect best_alternatives(world, made.draft) == alternatives_taken(made.draft)
-}
-
-test "the 1,000 large test days lose no more than 120 meals in all" {
-  set_time_limit(600s)
-  var lost = 0
-  for seed in u64(0)..1000 {
-    lost += plan_of(model.enlarged(World.varied(seed))).uncovered.size
-  }
-
-  expect lost <= 120
-}
-
-test "a large day with dates and leftovers has no certain miss, and withholds nothing" (seed: u64) {
-  set_time_limit(120s)
-  world = model.enlarged(World.dated(seed))
-  made = plan_of(world)
-  expect not made.uncovered.any(miss => miss.is_certain)
-  expect_nothing_withheld(world, made)
-}
-
-test "however soon the search gives up, the cook has nothing ready for a missed order" {
-  set_time_limit(120s)
-  times: Size = each(1, 3)
-  for seed in u64(0)..300 {
-    world = World.plentiful(seed).repeated(times)
-    expect_nothing_withheld(world, hasty_plan_of(world, seed))
-  }
-}
-
-// The search gives up on Ada's soup, and her sandwiches take longer than a restart allows.
-fn after_hard_order(choices: Str, later: Str) -> List<Text> {
-  recipes = """
-    plain apple, pear
-    recipe sandwich makes 1
-      egg
-      egg
-    recipe soup makes 2
-      milk or oil
-    recipe pie makes 2
-      leek
-    """
-  pantry = "400 egg, 14 milk, 15 oil, leek, apple, pear, rice, butter"
-  orders = "Ada: 200 sandwich, Ada: 60 soup or {choices}, {later}"
-  copy day_of(recipes, pantry, orders)[1..]
-}
-
-test "an order whose first choice was given up on keeps its priority" {
-  expect after_hard_order("apple", "Bo: apple") == ["apple", ""]
-  expect after_hard_order("apple or nothing", "Bo: apple or pear") == ["apple", "pear"]
-}
-
-test "an order whose first choice was given up on still makes room for later ones" {
-  expect after_hard_order("apple or pear", "Bo: apple") == ["pear", "apple"]
-  expect after_hard_order("apple or 59 soup or nothing", "Bo: apple") == ["", "apple"]
-  expect after_hard_order("apple", "Cy: rice or butter, Bo: rice") == ["apple", "butter", "rice"]
-}
-
-test "an order whose first choice was given up on may have its second one cooked" {
-  expect after_hard_order("pie or nothing", "Bo: apple") == ["pie(leek)", "apple"]
-}
-
-test "an order that was given up on gets what's left of a later order's batch" {
-  expect after_hard_order("pie", "Bo: pie") == ["pie(leek)", "pie(leek)"]
 }
