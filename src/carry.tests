@@ -1,3 +1,4 @@
+// Tests of `--carry`, which writes tomorrow's pantry.
 import file_details
 import server/scenarios {
   CommandResult, check_all_or_nothing, main_host, read_file, read_file_bytes, run_command,
@@ -10,7 +11,6 @@ import ./plan
 import ./report
 import ./worlds { Week, World, ingredient_count }
 
-// Tests of `--carry`, which writes tomorrow's pantry.
 const soup_kitchen = """
   plain milk, leek, oil, carrot, apple, fish
   ingredient butter contains milk

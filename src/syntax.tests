@@ -28,7 +28,7 @@ fn outline(source: Str) -> Text {
     .join("; ")
 }
 
-test "ingredients and diners" {
+test "ingredient and diner lines are read, whatever their case and spacing" {
   expect outline("plain Leek, sea  salt") == "ingredient leek(); ingredient sea salt()"
   expect outline("ingredient butter contains milk, salt") == "ingredient butter(milk/salt)"
   expect outline("diner Mrs Ng excludes milk,egg") == "diner mrs ng(milk/egg)"
@@ -47,7 +47,7 @@ test "a recipe's lines have alternatives, which may go on to the next line" {
   expect outline(source) == "recipe <6>leek and pea soup(<1 l>stock|<2>cube&<1 l>water, <5 g>mint|)"
 }
 
-test "the pantry and the orders, where a bare name means one" {
+test "the pantry and the orders are read, and a bare name means one" {
   expect outline("pantry\n  0.5 kg leek\norders\n  Ada: soup + 2 roll\n  or stew")
     == "stock <500 g>leek; order ada(<1>soup&<2>roll|<1>stew)"
 }
@@ -71,7 +71,7 @@ test "part of a list of contents or exclusions is never silently dropped" {
     == "day:1: this line has a control character in it"
 }
 
-test "other mistakes name their line" {
+test "a mistake in a heading, an amount or an order names its line" {
   expect parse_complaint("pantry\n2 leek").starts_with("day:2: expected plain, ingredient")
   expect parse_complaint("pantry\n  500g leek").starts_with(`day:2: "500g" isn't a usable amount`)
   expect parse_complaint("pantry\n  2 kg") == "day:2: a name is missing"
@@ -108,7 +108,7 @@ test "wherever a name may stand, a heading is refused, with or without its first
   expect parse_complaint(place.replace("?", each(heading, try rest))) != "accepted"
 }
 
-test "today, and a pantry line's date" {
+test "`today` and a pantry line's date are read" {
   expect outline("today 2028-02-29\npantry\n  500 g leek ,use  by 2028-03-01")
     == "today 2028-02-29; stock <500 g>leek to 2028-03-01"
 }
@@ -134,7 +134,7 @@ test "`keeps` takes a whole number of days, and is 0 if it's left out" {
   expect keeps == days
 }
 
-test "any other `keeps` is a mistake" {
+test "a `keeps` that isn't a whole number of days is a mistake" {
   number = each("1.5", "-1", "two", "9".repeat(20))
   expect parse_complaint("recipe soup makes 3, keeps {number} days")
     == "day:1: \"{number}\" isn't a usable whole number"
