@@ -1,26 +1,11 @@
 #!/bin/sh
 # Tests the output and exit codes of the built program, $PROGRAM. It runs in an empty folder.
 set -eu
-
-# Runs a command, saves what it prints in the files out and err, and checks its exit code.
-expect_exit() {
-  expected_code=$1
-  shift
-  code=0
-  "$@" > out 2> err || code=$?
-  if [ "$code" != "$expected_code" ]; then
-    echo "$*: expected exit code $expected_code, but got $code: $(cat err)"
-    exit 1
-  fi
-}
-
-expect_text() {
-  grep -qF -- "$2" "$1" || { echo "expected '$2' in $1, but got: $(cat "$1")"; exit 1; }
-}
+. "$(dirname "$0")/checks.sh"
 
 examples=$(dirname "$0")/../examples
 expect_exit 1 "$PROGRAM" "$examples/kitchen.txt" "$examples/friday.txt"
-diff "$examples/friday.plan" out
+expect_same "$examples/friday.plan" out
 
 expect_exit 2 "$PROGRAM" missing
 expect_text err 'no such file or folder'
@@ -49,7 +34,7 @@ for again in pantry ./pantry "$PWD/pantry" symbolic hard; do
   expect_text err 'would replace the input file pantry'
 done
 expect_exit 2 "$PROGRAM" --carry pantry /dev/stdin orders today < pantry
-cmp pantry another
+expect_same pantry another
 
 mkdir folder
 ln -s loop loop
@@ -64,15 +49,15 @@ ln -s kept shortcut
 for name in kept shortcut /dev/stdin; do
   expect_exit 2 "$PROGRAM" --carry "$name" pantry orders today < kept
   expect_text err "--carry $name would replace a file that isn't a pantry"
-  cmp orders kept
+  expect_same orders kept
 done
 expect_exit 2 "$PROGRAM" --carry out pantry orders today
-[ ! -s out ]
+[ ! -s out ] || fail "the file that --carry refused was written to"
 
 # This one is a pantry until the plan is added to it.
 code=0
 "$PROGRAM" --carry another pantry orders today >> another 2> err || code=$?
-[ "$code" = 3 ]
+expect_equal "the exit code once the plan is in the pantry" 3 "$code"
 expect_text another 'Covered 0 of 1 meal.'
 
 # A device is written to, and a named pipe is refused without being read.
@@ -86,5 +71,6 @@ expect_exit 3 "$PROGRAM" --carry pipe pantry orders today
 # It's written though the meal is missed, and replaces a longer pantry.
 printf '# By hand\npantry\n  12 egg\n' > folder/after
 expect_exit 1 "$PROGRAM" --carry folder/after pantry orders today
-printf 'pantry\n  1 egg\n' | cmp - folder/after
-[ "$(ls -A folder)" = after ]
+printf 'pantry\n  1 egg\n' > expected
+expect_same expected folder/after
+expect_equal "the files beside tomorrow's pantry" after "$(ls -A folder)"
