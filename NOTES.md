@@ -14,20 +14,27 @@ There are none.
    passed through.
 5. Stock never goes negative: the plan takes no more than the pantry has, or than a batch makes.
 6. Abandoning an alternative returns exactly what it had reserved.
-7. Batches are whole, and a meal is covered in full or not at all. Every order that gets no food is
-   listed just once: under GIVEN NOTHING if it allows `nothing`, and otherwise under NOT COVERED.
+7. Batches are whole, and a meal is covered in full or is listed under NOT COVERED, just once.
 8. The orders are a priority list. An earlier meal may be changed to make room for a later one, but
-   is never dropped, even if that would feed two.
-9. No order is missed because of a choice that could have been made another way, unless the plan says
-   that the search gave up on it. Even then, none is missed while one of its choices suits the diner,
-   is spare and needs no cooking.
-10. With up to ten orders, covered or not, no later order's preference beats an earlier one's, unless
-    the plan says that it may have. It says so if the search gave up on the preferences, or on an
-    order that comes before a covered one. A larger day is a best effort, and never says so.
+   is never dropped, even if that would feed two. An order that allows `nothing` is always covered,
+   so an early `soup or nothing` loses its soup to a later order that has to have it. If it gets no
+   food, even by its first choice, it's listed under MEALS and once, by priority, under GIVEN
+   NOTHING.
+9. No order is missed because of a choice that could have been made another way, unless the plan
+   says that the search gave up on it. Even then, none is missed while one of its choices suits the
+   diner, is spare and needs no cooking.
+10. With up to ten orders, covered or not, no later order's preference beats an earlier one's,
+    unless the plan says that it may have. It says so if the search gave up on the preferences, or
+    on an order that comes before a covered one. That doesn't change the exit code. A larger day is
+    a best effort, and never says so.
 11. On a day of any size and at any effort, no meal or batch draws on a dish while some of that dish
-    remains that's offered earlier and suits everyone who would eat it.
-12. Extras never change a batch, a meal, which orders are covered or given nothing, or the exit code.
-    Nothing that would keep until tomorrow goes out as one, and nobody gets two.
+    remains that's offered earlier and suits everyone who would eat it, even if a new batch could
+    have a more preferred ingredient. The pantry's leftovers are offered first, by use-by date and
+    then as read, and then today's batches, oldest first. That counts as one of an order's
+    preferences. A helping that must leave some of a leftover gets only what later orders don't
+    take.
+12. Extras never change a batch, a meal, which orders are covered or given nothing, or the exit
+    code. Nothing that would keep until tomorrow goes out as one, and nobody gets two.
 13. Nothing is lost or invented overnight. All food is used, thrown away or carried, and the file
     reads back as exactly what remained.
 14. Tomorrow's pantry is written whole or not at all, never after a mistake, and never over an input
@@ -40,10 +47,10 @@ There are none.
   `,`, `+`, `:`, `#`, or the word `or`, `nothing`, `contains`, `makes` or `excludes` in it.
 - Amounts are above 0, with up to three decimal places. Each food is measured one way throughout: by
   count, by weight or by volume.
-- Pantry lines for the same ingredient add up if their dates match. A file that's given twice, by any
-  name, is refused, but a copy of it counts again, unless it has a leftover.
-- The pantry can only hold something that has a recipe as a leftover. Anything else that's ready-made
-  has to be recorded as an ingredient, under its own name.
+- Pantry lines for the same ingredient add up if their dates match. A file that's given twice, by
+  any name, is refused, but a copy of it counts again, unless it has a leftover.
+- The pantry can only hold something that has a recipe as a leftover. Anything else that's
+  ready-made has to be recorded as an ingredient, under its own name.
 - A leftover's line needs a recipe and all three clauses, in order. It was cooked before today, and
   may be larger than its recipe now makes. No two share a batch number and a day, even if they're of
   different recipes or are out of date.
@@ -58,16 +65,11 @@ There are none.
 - A batch is never cooked from nothing, or for nobody. If all of a recipe's lines are optional, any
   one of them will do, and with none the dish is short. So if a garnish is such a recipe, the dish
   that calls it needs its own `or nothing`.
-- Covering a meal matters more than any preference, and `nothing` covers an order that allows it. So
-  an early `soup or nothing` loses its soup to a later order that has to have it. After that, all of
-  an earlier order's preferences, down to its garnish, come before a later order's.
+- Covering a meal matters more than any preference. After that, all of an earlier order's
+  preferences, down to its garnish, come before a later order's.
 - Nobody gets a substitute, or `nothing`, if the food that remains at the end could make what they
   preferred. That food, like what then remains of a leftover, goes to meals by priority before it
   goes to batches.
-- Suitable leftovers are used before another batch is started, even if a new one could have a more
-  preferred ingredient. Those in the pantry are offered first, by use-by date and then as read, and
-  then today's, oldest first. That counts as one of the order's preferences. A helping that must
-  leave some of a leftover gets only what later orders don't take.
 - If the search gives up on an order, it takes a choice that needs no cooking in its own turn, ahead
   of later orders. What's left of today's batches needs none. That's giving up on a preference.
 - The 1,000 large test days may lose no more than 120 meals in all to a search that gives up.
@@ -85,26 +87,26 @@ There are none.
   orders. Each takes the first spare portion that suits them, even if it's the only one that a later
   diner could have had.
 - Foods are offered in the order of the `extras` line, where one that's named twice keeps its first
-  place. Within a food, the pantry's comes first, as read, and then today's batches by number.
+  place. Within a food, the pantry's comes first, as read, and then today's batches by number. A
+  recipe with no lines may be named, but goes to nobody.
 
 ### The printed plan
-- An order that gets `nothing` is under MEALS and, by priority, under GIVEN NOTHING, even if that was
-  its first choice.
 - A missed meal's reasons are the obstacles that the search met first. Removing those may reveal
   others.
 - A substitution or a missed meal is given by its names, with amounts only if another of its
   alternatives has the same names.
 - An unrecorded food is listed under NO RECORDED CONTENTS even if it's only in what's thrown away.
-- No warning changes the meals or the exit code, and nor does `A more preferred plan may have been
-  missed.`
+- CHECK BEFORE COOKING has a line for each diner and excluded ingredient. It names each food that's
+  both inside that ingredient and in one of the diner's meals, at any depth. It changes neither the
+  meals nor the exit code.
 
 ### Tomorrow's pantry
-- It's written after the plan, even if meals are missed, but not if the plan can't be printed. It has
-  all that's in date today, even what will be thrown away tomorrow.
-- A file is a pantry if it has one or more `pantry` lines, and every other line is indented, blank or
-  a comment, mistakes and all. If it stops being one during the run, it's left alone, and the exit
-  code is 3.
-- `--carry /dev/stdout` and `/dev/stderr` count as devices even if they're redirected to a file, which
-  is added to.
-- A counted food whose name begins with a unit is written with `portions`, as in `2 portions L eggs`,
-  so that it isn't read back as litres.
+- It's written after the plan, even if meals are missed, but not if the plan can't be printed. It
+  has all that's in date today, even what will be thrown away tomorrow.
+- A file is a pantry if it has one or more `pantry` lines, and every other line is indented, blank
+  or a comment, mistakes and all. If it stops being one during the run, it's left alone, and the
+  exit code is 3.
+- `--carry /dev/stdout` and `/dev/stderr` count as devices even if they're redirected to a file,
+  which is added to.
+- A counted food whose name begins with a unit is written with `portions`, as in
+  `2 portions L eggs`, so that it isn't read back as litres.
